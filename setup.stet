@@ -1,0 +1,83 @@
+// How a game describes its board, its wall shapes and its runners.
+
+// A square of the board. (0, 0) is at the top left, x grows to the right and y grows downward.
+pub data Cell { x: Int, y: Int }
+
+// One unit of wall, along the top or the left side of the cell at (x, y).
+pub data Segment { side: Side, x: Size, y: Size }
+
+pub type Side = top | left
+
+// The form of a wall, such as a line or an L. Each way of turning it is a separate shape.
+pub type Shape { pub readonly segments: List<Segment> }
+
+// One of the setup's shapes, moved right by x and down by y.
+pub data Wall { shape: Int, x: Int, y: Int }
+
+// A runner has a route if it can reach any one of its goals.
+pub data Runner { start: Cell, goals: List<Cell> }
+
+// Holes are cells that are missing from the board's rectangle.
+pub data Setup { shapes: List<Shape>, runners: List<Runner>, holes: List<Cell> = [] }
+
+// Makes a shape from its segments. They are moved as far up and to the left as they can go, so
+// that it doesn't matter where the shape was drawn.
+pub fn Shape.of(segments: [Segment]) -> Shape {
+  require not segments.is_empty()
+
+  var x = segments[0].x, y = segments[0].y
+  for segment in segments { (x, y) = (min(x, segment.x), min(y, segment.y)) }
+
+  var moved = List<Segment>()
+  for segment in segments {
+    moved.push_unique(Segment { side: segment.side, x: segment.x - x, y: segment.y - y })
+  }
+
+  Shape { segments: moved }
+}
+
+// A straight wall that starts above the cell where it's placed, and runs to the right.
+pub fn Shape.horizontal(length: Size) -> Shape {
+  require length > 0
+
+  Shape { segments: List.filled_by(length, x => Segment { side: :top, x, y: 0 }) }
+}
+
+// A straight wall that starts to the left of the cell where it's placed, and runs down.
+pub fn Shape.vertical(length: Size) -> Shape {
+  require length > 0
+
+  Shape { segments: List.filled_by(length, y => Segment { side: :left, x: 0, y }) }
+}
+
+// A point where grid lines meet, which is named for the cell whose top left corner it is.
+pub data Post { x: Int, y: Int }
+
+pub fn Segment.ends(self) -> [Post; 2] {
+  start = Post { x: @x, y: @y }
+  match @side {
+    :top => [start, Post { x: @x + 1, y: @y }]
+    :left => [start, Post { x: @x, y: @y + 1 }]
+  }
+}
+
+// The two cells that the segment separates.
+pub fn Segment.cells(self) -> [Cell; 2] {
+  own = Cell { x: @x, y: @y }
+  match @side {
+    :top => [Cell { x: @x, y: @y - 1 }, own]
+    :left => [Cell { x: @x - 1, y: @y }, own]
+  }
+}
+
+// Every post that the segments touch.
+pub fn posts_of(segments: [Segment]) -> List<Post> {
+  var posts = Set<Post>()
+  for segment in segments { posts.extend(segment.ends()) }
+  posts.keys()
+}
+
+// The posts where two or more of the segments meet. Walls cross if they share one.
+pub fn joints_of(segments: [Segment]) -> List<Post> {
+  posts_of(segments).filter(post => segments.count(segment => segment.ends().has(post)) >= 2)
+}
