@@ -51,9 +51,9 @@ pub fn Shape.vertical(length: Size) -> Shape {
 }
 
 // A point where grid lines meet, which is named for the cell whose top left corner it is.
-pub data Post { x: Int, y: Int }
+internal data Post { x: Int, y: Int }
 
-pub fn Segment.ends(self) -> [Post; 2] {
+internal fn Segment.ends(self) -> [Post; 2] {
   start = Post { x: @x, y: @y }
   match @side {
     :top => [start, Post { x: @x + 1, y: @y }]
@@ -62,7 +62,7 @@ pub fn Segment.ends(self) -> [Post; 2] {
 }
 
 // The two cells that the segment separates.
-pub fn Segment.cells(self) -> [Cell; 2] {
+internal fn Segment.cells(self) -> [Cell; 2] {
   own = Cell { x: @x, y: @y }
   match @side {
     :top => [Cell { x: @x, y: @y - 1 }, own]
@@ -71,13 +71,13 @@ pub fn Segment.cells(self) -> [Cell; 2] {
 }
 
 // Every post that the segments touch.
-pub fn posts_of(segments: [Segment]) -> List<Post> {
+internal fn posts_of(segments: [Segment]) -> List<Post> {
   var posts = Set<Post>()
   for segment in segments { posts.extend(segment.ends()) }
   posts.keys()
 }
 
 // The posts where two or more of the segments meet. Walls cross if they share one.
-pub fn joints_of(segments: [Segment]) -> List<Post> {
+internal fn joints_of(segments: [Segment]) -> List<Post> {
   posts_of(segments).filter(post => segments.count(segment => segment.ends().has(post)) >= 2)
 }

@@ -1,0 +1,66 @@
+// Setups for the tests.
+import random { Rng }
+import walls { Cell, Runner, Segment, Setup, Shape }
+
+// Quoridor's walls, with a runner in the middle of the bottom row and one in the top row.
+pub fn quoridor(width: Size, height: Size) -> Setup {
+  require width > 0, height > 0
+
+  Setup {
+    shapes: [Shape.horizontal(2), Shape.vertical(2)],
+    runners: [
+      Runner { start: Cell { x: width / 2, y: height - 1 }, goals: row(width, 0) },
+      Runner { start: Cell { x: width / 2, y: 0 }, goals: row(width, height - 1) },
+    ],
+  }
+}
+
+fn row(width: Size, y: Int) -> List<Cell> { List.filled_by(width, x => Cell { x, y }) }
+
+pub fn random_cell(edit rng: Rng, width: Int, height: Int) -> Cell {
+  Cell { x: rng.below(width), y: rng.below(height) }
+}
+
+// Any holes, shapes, runners and goals. The holes may leave a runner with no route.
+pub fn random_setup(edit rng: Rng, width: Int, height: Int) -> Setup {
+  var setup = Setup { shapes: [], runners: [] }
+  for _ in 0..rng.between(1, 3) { setup.shapes.push(random_shape(edit rng)) }
+  for _ in 0..rng.between(1, 4) {
+    start = random_cell(edit rng, width, height)
+    goals = List.filled_by(rng.between(1, 3), _ => random_cell(edit rng, width, height))
+    setup.runners.push(Runner { start, goals })
+  }
+
+  for _ in 0..rng.below(1 + width * height / 5) {
+    hole = random_cell(edit rng, width, height)
+    if setup.runners.all(runner => runner.start != hole and not runner.goals.has(hole)) {
+      setup.holes.push(hole)
+    }
+  }
+
+  setup
+}
+
+// A line, a closed box, or a few segments that may bend, branch or not touch at all.
+fn random_shape(edit rng: Rng) -> Shape {
+  match rng.below(8) {
+    0 | 1 => Shape.horizontal(rng.between(1, 3))
+    2 | 3 => Shape.vertical(rng.between(1, 3))
+    4 => box()
+    else => Shape.of(List.filled_by(rng.between(2, 5), _ => random_segment(edit rng)))
+  }
+}
+
+fn random_segment(edit rng: Rng) -> Segment {
+  Segment { side: if rng.chance(0.5) { :top } else { :left }, x: rng.below(2), y: rng.below(3) }
+}
+
+// All four sides of a cell.
+pub fn box() -> Shape {
+  Shape.of([
+    Segment { side: :top, x: 0, y: 0 },
+    Segment { side: :top, x: 0, y: 1 },
+    Segment { side: :left, x: 0, y: 0 },
+    Segment { side: :left, x: 1, y: 0 },
+  ])
+}

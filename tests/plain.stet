@@ -1,0 +1,60 @@
+// The rules in the slowest and most obvious way, to check the package against. It shares only the
+// package's plain data types, and must not call its code.
+//
+// The board is drawn on a grid of twice its size, where the cell (x, y) is the point
+// (2x + 1, 2y + 1). A wall is the set of points that it fills between the cells.
+import walls { Cell, Setup, Wall }
+
+type Point = (Int, Int)
+
+const directions = [(1, 0), (-1, 0), (0, 1), (0, -1)]
+
+pub data Plain {
+  width: Int,
+  height: Int,
+  setup: Setup,
+  positions: List<Cell>,
+  filled: Set<Point> = Set(),
+}
+
+pub fn Plain.new(width: Int, height: Int, setup: Setup) -> Plain {
+  Plain { width, height, setup, positions: setup.runners.map(runner => runner.start) }
+}
+
+pub fn Plain.has_cell(self, cell: Cell) -> Bool {
+  0 <= cell.x < @width and 0 <= cell.y < @height and not @setup.holes.has(cell)
+}
+
+pub fn Plain.can_step(self, from: Cell, to: Cell) -> Bool {
+  @has_cell(from)
+    and @has_cell(to)
+    and (from.x - to.x).abs() + (from.y - to.y).abs() == 1
+    and not @filled.has((from.x + to.x + 1, from.y + to.y + 1))
+}
+
+// A breadth-first search from the runner.
+pub fn Plain.distance(self, runner: Int) -> Int? {
+  var queue = Deque<(Cell, Int)>(), seen = List.filled(@width * @height, false)
+  queue.push_back((@positions[runner], 0))
+  while queue.pop_front() is some((cell, steps)) {
+    if @setup.runners[runner].goals.has(cell) { return steps }
+    for (dx, dy) in directions {
+      next = Cell { x: cell.x + dx, y: cell.y + dy }
+      if @can_step(cell, next) and not seen[next.y * @width + next.x] {
+        seen[next.y * @width + next.x] = true
+        queue.push_back((next, steps + 1))
+      }
+    }
+  }
+
+  none
+}
+
+// The first runner that has no route.
+pub fn Plain.trapped(self) -> Int? {
+  for runner in 0..@positions.size {
+    if @distance(runner) is none { return runner }
+  }
+
+  none
+}
