@@ -95,6 +95,14 @@ fn Footprint.of(segments: [Segment]) -> Footprint<w, h> {
   footprint
 }
 
+pub inline fn Footprint.union(self, other: Footprint<w, h>) -> Footprint<w, h> {
+  Footprint { edges: @edges.union(other.edges), joints: @joints.union(other.joints) }
+}
+
+pub inline fn Footprint.without(self, other: Footprint<w, h>) -> Footprint<w, h> {
+  Footprint { edges: @edges.without(other.edges), joints: @joints.without(other.joints) }
+}
+
 fn Stencil.of(shape: Shape, fits: Bits<w, h>) -> Stencil<w, h> {
   // A shape that fits nowhere needs no offsets, and they might be too large to work out.
   if fits.is_empty() { return Stencil { fits } }

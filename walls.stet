@@ -24,10 +24,31 @@ pub type Race<w, h> {
   built: Footprint<w, h>,
   goals: List<Bits<w, h>>,
   tracks: List<Track<w, h>>,
+  history: List<Turn> = [],
+  // The tracks that the turns in the history replaced, each with its runner's number.
+  replaced: List<(Int, Track<w, h>)> = [],
 }
 
 // The bit of a runner's cell, and one of its shortest routes.
 type Track<w, h> { at: Int, route: Route<w, h> }
+
+// What undo needs: the index of the wall, if one was placed, and how long `replaced` was before.
+type Turn { wall: Int?, replaced_size: Size }
+
+// Why a wall or a move was refused. `traps` holds the first runner that would have no route.
+pub type Refusal = does_not_fit | overlaps | crosses | not_a_cell | traps(Int)
+
+Refusal is Shown {
+  fn text(self) -> Text {
+    match self {
+      :does_not_fit => "the wall doesn't fit on the board"
+      :overlaps => "the wall overlaps another"
+      :crosses => "the wall crosses another"
+      :not_a_cell => "that isn't a cell of the board"
+      :traps(runner) => "runner {runner} would have no route to a goal"
+    }
+  }
+}
 
 // Why a setup was refused. `no_route` holds the runner's number.
 pub type SetupError = off_board(Cell) | no_route(Int)
@@ -84,6 +105,74 @@ pub fn Race.distance(self, runner: Int) -> Int {
   require 0 <= runner < @runner_count()
 
   @tracks[runner].route.length
+}
+
+// Whether two cells are neighbors with no wall between them. Runners aren't obstacles.
+pub fn Race.can_step(self, from: Cell, to: Cell) -> Bool {
+  start = @layout.bit_of(from) else return false
+  end = @layout.bit_of(to) else return false
+  match ((from.x - to.x).abs(), (from.y - to.y).abs()) {
+    (1, 0) => @open().left.has(max(start, end))
+    (0, 1) => @open().top.has(max(start, end))
+    else => false
+  }
+}
+
+// Builds a wall if it's legal. Otherwise it fails, and changes nothing.
+pub fn Race.place(edit self, wall: Wall) fails Refusal {
+  index = @layout.index_of(wall) else fail :does_not_fit
+  footprint = @layout.footprints[index]
+  if footprint.edges.meets(@built.edges) { fail :overlaps }
+  if footprint.joints.meets(@built.joints) { fail :crosses }
+
+  replaced_size = @replaced.size
+  for runner in 0..@tracks.size {
+    // A wall can't make a route shorter, so one that it misses is still a shortest route.
+    if not @tracks[runner].route.edges.meets(footprint.edges) { continue }
+    at = @tracks[runner].at
+    route = find_route(@open().without(footprint.edges), at, @goals[runner]) else {
+      @restore_tracks(replaced_size)
+      fail :traps(runner)
+    }
+
+    @replace_track(runner, Track { at, route })
+  }
+
+  @built = @built.union(footprint)
+  @history.push(Turn { wall: index, replaced_size })
+}
+
+// Puts a runner on any cell that has a route to its goals. Otherwise it fails, and changes nothing.
+// How far a runner may go in a turn is up to the game, which can ask can_step.
+pub fn Race.move_runner(edit self, runner: Int, to: Cell) fails Refusal {
+  require 0 <= runner < @runner_count()
+
+  at = @layout.bit_of(to) else fail :not_a_cell
+  route = find_route(@open(), at, @goals[runner]) else fail :traps(runner)
+  @history.push(Turn { wall: none, replaced_size: @replaced.size })
+  @replace_track(runner, Track { at, route })
+}
+
+// The number of walls and moves that can be taken back.
+pub fn Race.turn_count(self) -> Size { @history.size }
+
+// Takes back the latest wall or move. It never floods.
+pub fn Race.undo(edit self) {
+  require @turn_count() > 0
+
+  turn = @history.remove(@history.size - 1)
+  @restore_tracks(turn.replaced_size)
+  if turn.wall is some(index) { @built = @built.without(@layout.footprints[index]) }
+}
+
+inline fn Race.replace_track(edit self, runner: Int, track: Track<w, h>) {
+  @replaced.push((runner, replace(edit @tracks[runner], track)))
+}
+
+inline fn Race.restore_tracks(edit self, replaced_size: Size) {
+  // One turn replaces a runner's track at most once, so the order doesn't matter.
+  for (runner, track) in @replaced[replaced_size..] { @tracks[runner] = track }
+  @replaced.truncate(replaced_size)
 }
 
 inline fn Race.open(self) -> Edges<w, h> { @layout.passages.without(@built.edges) }

@@ -1,5 +1,5 @@
 // Positions whose answers were worked out by hand.
-import walls { Cell, Race, Runner, Setup }
+import walls { Cell, Race, Runner, Segment, Setup, Shape, Wall }
 import ./games { quoridor }
 
 test "both runners start eight steps from home" {
@@ -26,4 +26,52 @@ test "a runner can't start in a hole, or without a route" {
   expect Race<1, 3>.new(lone_runner(start, goals, [start])) fails :off_board(_)
   expect Race<1, 3>.new(lone_runner(start, goals, [Cell { x: 0, y: 1 }])) fails :no_route(0)
   expect Race<1, 3>.new(lone_runner(start, [])) fails :no_route(0)
+}
+
+fn horizontal(x: Int, y: Int) -> Wall { Wall { shape: 0, x, y } }
+fn vertical(x: Int, y: Int) -> Wall { Wall { shape: 1, x, y } }
+
+test "walls may touch, but not overlap or cross" {
+  var race = Race<9, 9>.new(quoridor(9, 9))
+  race.place(horizontal(3, 4))
+  expect race.place(horizontal(4, 4)) fails :overlaps
+  expect race.place(vertical(4, 3)) fails :crosses
+  expect race.place(horizontal(8, 4)) fails :does_not_fit
+  expect race.place(horizontal(Int.max_value(), Int.min_value())) fails :does_not_fit
+
+  race.place(vertical(4, 4))  // This ends against the middle of the first.
+  race.place(horizontal(1, 4))
+  race.place(vertical(3, 3))  // This passes between the ends of two.
+  expect race.turn_count() == 4
+}
+
+test "two L shapes can't share a corner" {
+  opening = Shape.of([Segment { side: :top, x: 0, y: 0 }, Segment { side: :left, x: 0, y: 0 }])
+  closing = Shape.of([Segment { side: :top, x: 0, y: 1 }, Segment { side: :left, x: 1, y: 0 }])
+  var race = Race<9, 9>.new(Setup { ..quoridor(9, 9), shapes: [opening, closing] })
+  race.place(Wall { shape: 0, x: 4, y: 4 })
+  expect race.place(Wall { shape: 1, x: 3, y: 3 }) fails :crosses
+}
+
+// Runner 1 is at (4, 0), in a pocket that's two cells wide and open at the bottom.
+fn pocket() -> Race<9, 9> {
+  var race = Race<9, 9>.new(quoridor(9, 9))
+  race.place(vertical(3, 0))
+  race.place(vertical(5, 0))
+  race
+}
+
+test "a wall that traps one runner is refused, and doesn't delay the other" {
+  var race = pocket()
+  expect race.place(horizontal(3, 2)) fails :traps(1)
+  expect race.distance(0) == 8 and race.turn_count() == 2
+}
+
+test "a runner can't be moved to where it has no route" {
+  var race = pocket()
+  race.move_runner(1, Cell { x: 4, y: 2 })
+  race.place(horizontal(3, 2))
+  expect race.move_runner(1, Cell { x: 4, y: 1 }) fails :traps(1)
+  expect race.move_runner(1, Cell { x: 9, y: 1 }) fails :not_a_cell
+  expect race.distance(0) == 9 and race.distance(1) == 6
 }

@@ -1,8 +1,38 @@
-// Compares the package with the plain version, on random boards.
-import random
-import walls { Race, SetupError }
+// Compares the package with the plain version, through random games on random boards.
+import random { Rng }
+import walls { Cell, Race, Refusal, SetupError, Wall }
 import ./games { random_setup }
 import ./plain { Plain }
+
+fn refusal_of(turn: fn() fails Refusal) -> Refusal? {
+  turn() catch refusal { return refusal }
+  none
+}
+
+// It may be just off the board.
+fn nearby_cell(edit rng: Rng, width: Int, height: Int) -> Cell {
+  Cell { x: rng.between(-1, width), y: rng.between(-1, height) }
+}
+
+// Tries the same wall or move on both, and returns whether it was accepted.
+fn try_turn<w, h>(edit rng: Rng, edit race: Race<w, h>, edit model: Plain) -> Bool {
+  before = copy race
+  cell = nearby_cell(edit rng, w, h)
+  (actual, expected) = if rng.chance(0.9) {
+    wall = Wall { shape: rng.below(model.setup.shapes.size), x: cell.x, y: cell.y }
+    (refusal_of(() => race.place(wall)), refusal_of(() => model.place(wall)))
+  } else {
+    runner = rng.below(model.positions.size)
+    (
+      refusal_of(() => race.move_runner(runner, cell)),
+      refusal_of(() => model.move_runner(runner, cell)),
+    )
+  }
+
+  expect actual == expected
+  if actual is not none { expect race == before }
+  actual is none
+}
 
 fn expect_same<w, h>(race: Race<w, h>, model: Plain) {
   expect race.runner_count() == model.positions.size
@@ -15,13 +45,35 @@ fn expect_same<w, h>(race: Race<w, h>, model: Plain) {
 fn compare<w, h>(seed: u64) {
   var rng = random.new(seed)
   setup = random_setup(edit rng, w, h)
-  model = Plain.new(w, h, setup)
-  race = Race<w, h>.new(setup) catch error {
+  var model = Plain.new(w, h, setup)
+  var race = Race<w, h>.new(setup) catch error {
     expect model.trapped() is some(runner) and error == SetupError.no_route(runner)
     return
   }
 
-  expect_same(race, model)
+  var earlier = List<(Race<w, h>, Plain)>()
+  for _ in 0..2 * w * h {
+    if rng.chance(0.05) and earlier.pop() is some((old_race, old_model)) {
+      race.undo()
+      expect race == old_race
+      model = old_model
+    } else {
+      before = (copy race, copy model)
+      if try_turn(edit rng, edit race, edit model) { earlier.push(before) }
+    }
+
+    expect race.turn_count() == earlier.size
+    expect_same(race, model)
+
+    from = nearby_cell(edit rng, w, h)
+    to = Cell { x: from.x + rng.between(-1, 1), y: from.y + rng.between(-1, 1) }
+    expect race.can_step(from, to) == model.can_step(from, to)
+  }
+
+  for (old_race, _) in reverse earlier {
+    race.undo()
+    expect race == old_race
+  }
 }
 
 test "a board of part of a word" (seed: u64) { compare<5, 4>(seed) }

@@ -3,7 +3,7 @@
 //
 // The board is drawn on a grid of twice its size, where the cell (x, y) is the point
 // (2x + 1, 2y + 1). A wall is the set of points that it fills between the cells.
-import walls { Cell, Setup, Wall }
+import walls { Cell, Refusal, Setup, Wall }
 
 type Point = (Int, Int)
 
@@ -57,4 +57,48 @@ pub fn Plain.trapped(self) -> Int? {
   }
 
   none
+}
+
+pub fn Plain.place(edit self, wall: Wall) fails Refusal {
+  shape = @setup.shapes.get(wall.shape) else fail :does_not_fit
+  var sides = List<Point>()
+  for segment in shape.segments {
+    cell = Cell { x: wall.x + segment.x, y: wall.y + segment.y }
+    other = if segment.side is :top {
+      Cell { ..cell, y: cell.y - 1 }
+    } else {
+      Cell { ..cell, x: cell.x - 1 }
+    }
+
+    if not (@has_cell(cell) and @has_cell(other)) { fail :does_not_fit }
+    sides.push((cell.x + other.x + 1, cell.y + other.y + 1))
+  }
+
+  // A corner between cells is filled if the wall comes to it from two or more directions.
+  corners = sides
+    .flat_map(side => neighbors(side))
+    .filter(((x, y)) => x % 2 == 0 and y % 2 == 0)
+    .filter(corner => neighbors(corner).count(point => sides.has(point)) >= 2)
+  if sides.any(point => @filled.has(point)) { fail :overlaps }
+  if corners.any(point => @filled.has(point)) { fail :crosses }
+
+  points = sides + corners
+  @filled.extend(points)
+  if @trapped() is some(runner) {
+    @filled.retain(point => not points.has(point))
+    fail :traps(runner)
+  }
+}
+
+pub fn Plain.move_runner(edit self, runner: Int, to: Cell) fails Refusal {
+  if not @has_cell(to) { fail :not_a_cell }
+  from = replace(edit @positions[runner], to)
+  if @distance(runner) is none {
+    @positions[runner] = from
+    fail :traps(runner)
+  }
+}
+
+fn neighbors(point: Point) -> List<Point> {
+  directions.map(((dx, dy)) => (point.0 + dx, point.1 + dy))
 }
