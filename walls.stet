@@ -5,9 +5,10 @@ pub module
 
 import ./bits { Bits }
 import ./edges { Edges }
-import ./layout { Footprint, Layout, cell_at }
+import ./layout { Footprint, Layout, cell_at, wall_index }
 import ./route { Route, find_route }
 import ./setup
+import ./wall_set
 
 pub type Cell = setup.Cell
 pub type Runner = setup.Runner
@@ -16,6 +17,8 @@ pub type Setup = setup.Setup
 pub type Shape = setup.Shape
 pub type Side = setup.Side
 pub type Wall = setup.Wall
+pub type WallIterator<w, h> = wall_set.WallIterator<w, h>
+pub type WallSet<w, h> = wall_set.WallSet<w, h>
 
 // A position on a board that is w cells wide and h high. Every runner always has a route.
 // Runners are numbered in the order of the setup's list. Copies share the board's tables.
@@ -115,6 +118,31 @@ pub fn Race.can_step(self, from: Cell, to: Cell) -> Bool {
     (1, 0) => @open().left.has(max(start, end))
     (0, 1) => @open().top.has(max(start, end))
     else => false
+  }
+}
+
+// Every wall that fits, crosses no other and leaves every runner a route.
+pub fn Race.legal_walls(self) -> WallSet<w, h> {
+  var legal = WallSet<w, h>.new()
+  @legal_walls_into(edit legal)
+  legal
+}
+
+// Does what legal_walls does, but reuses a set's memory. A search can keep one for each depth.
+pub fn Race.legal_walls_into(self, edit legal: WallSet<w, h>) {
+  legal.by_shape.clear()
+  for shape, stencil in @layout.stencils {
+    clear = stencil.clear_of(@built)
+    legal.by_shape.push(clear)
+    for runner, track in @tracks {
+      // A wall that misses the runner's route leaves it that route.
+      clear.within(stencil.covering(track.route.edges)).each(anchor => {
+        open = @open().without(@layout.footprints[wall_index<w, h>(shape, anchor)].edges)
+        if find_route(open, track.at, @goals[runner]) is none {
+          legal.by_shape[shape].remove(anchor)
+        }
+      })
+    }
   }
 }
 

@@ -75,3 +75,24 @@ test "a runner can't be moved to where it has no route" {
   expect race.move_runner(1, Cell { x: 9, y: 1 }) fails :not_a_cell
   expect race.distance(0) == 9 and race.distance(1) == 6
 }
+
+test "the wall that would close a pocket isn't offered, until a side is taken back" {
+  var race = pocket()
+  expect not race.legal_walls().has(horizontal(3, 2))
+  expect race.legal_walls().has(horizontal(4, 2))
+  race.undo()
+  expect race.legal_walls().has(horizontal(3, 2))
+  race.undo()
+  expect race.legal_walls() == Race<9, 9>.new(quoridor(9, 9)).legal_walls()
+  expect race.legal_walls().count() == 128
+}
+
+test "a set doesn't have walls that are off the board" {
+  legal = Race<9, 9>.new(quoridor(9, 9)).legal_walls()
+  expect not legal.has(each(horizontal(9, 1), horizontal(-2, 2), Wall { shape: 2, x: 1, y: 1 }))
+}
+
+test "a race needs no runners, and no shapes" {
+  expect Race<9, 9>.new(Setup { ..quoridor(9, 9), runners: [] }).legal_walls().count() == 128
+  expect Race<9, 9>.new(Setup { ..quoridor(9, 9), shapes: [] }).legal_walls().walls().count() == 0
+}

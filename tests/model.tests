@@ -42,6 +42,14 @@ fn expect_same<w, h>(race: Race<w, h>, model: Plain) {
   }
 }
 
+fn expect_same_walls<w, h>(race: Race<w, h>, model: Plain) {
+  expected = model.survey()
+  legal = race.legal_walls()
+  expect legal.walls().list() == expected.map(((wall, _)) => wall)
+  expect legal.count() == expected.size
+  expect expected.all(((wall, _)) => legal.has(wall))
+}
+
 fn compare<w, h>(seed: u64) {
   var rng = random.new(seed)
   setup = random_setup(edit rng, w, h)
@@ -64,6 +72,9 @@ fn compare<w, h>(seed: u64) {
 
     expect race.turn_count() == earlier.size
     expect_same(race, model)
+
+    // The plain survey is slow, so a game has about six, however large its board is.
+    if rng.below(w * h) < 3 { expect_same_walls(race, model) }
 
     from = nearby_cell(edit rng, w, h)
     to = Cell { x: from.x + rng.between(-1, 1), y: from.y + rng.between(-1, 1) }

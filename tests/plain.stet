@@ -102,3 +102,26 @@ pub fn Plain.move_runner(edit self, runner: Int, to: Cell) fails Refusal {
 fn neighbors(point: Point) -> List<Point> {
   directions.map(((dx, dy)) => (point.0 + dx, point.1 + dy))
 }
+
+// Tries every wall on a copy of the board. Returns each legal one with its delay for each runner.
+pub fn Plain.survey(self) -> List<(Wall, List<Int>)> {
+  var found = List<(Wall, List<Int>)>()
+  before = @distances()
+  for shape in 0..@setup.shapes.size {
+    for y in -1..=@height {
+      for x in -1..=@width {
+        wall = Wall { shape, x, y }
+        var trial = copy self
+        trial.place(wall) catch _ { continue }
+        after = trial.distances()
+        found.push((wall, List.filled_by(after.size, runner => after[runner] - before[runner])))
+      }
+    }
+  }
+
+  found
+}
+
+fn Plain.distances(self) -> List<Int> {
+  List.filled_by(@positions.size, runner => @distance(runner) else panic("a runner is trapped"))
+}
