@@ -31,6 +31,13 @@ pub inline fn Bits.add(edit self, bit: Int) {
   @words[bit >> 6] |= u64(1) << (bit & 63)
 }
 
+// This has no branch, for a condition that's hard to predict.
+pub inline fn Bits.add_if(edit self, bit: Int, condition: Bool) {
+  require 0 <= bit < w * h
+
+  @words[bit >> 6] |= u64(Int(condition)) << (bit & 63)
+}
+
 pub inline fn Bits.remove(edit self, bit: Int) {
   require 0 <= bit < w * h
 

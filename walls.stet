@@ -8,6 +8,7 @@ import ./edges { Edges }
 import ./layout { Footprint, Layout, cell_at, wall_index }
 import ./route { Route, find_route }
 import ./setup
+import ./survey
 import ./wall_set
 
 pub type Cell = setup.Cell
@@ -16,6 +17,7 @@ pub type Segment = setup.Segment
 pub type Setup = setup.Setup
 pub type Shape = setup.Shape
 pub type Side = setup.Side
+pub type Survey<w, h> = survey.Survey<w, h>
 pub type Wall = setup.Wall
 pub type WallIterator<w, h> = wall_set.WallIterator<w, h>
 pub type WallSet<w, h> = wall_set.WallSet<w, h>
@@ -131,16 +133,39 @@ pub fn Race.legal_walls(self) -> WallSet<w, h> {
 // Does what legal_walls does, but reuses a set's memory. A search can keep one for each depth.
 pub fn Race.legal_walls_into(self, edit legal: WallSet<w, h>) {
   legal.by_shape.clear()
+  for stencil in @layout.stencils { legal.by_shape.push(stencil.clear_of(@built)) }
+  @flood_doubtful((shape, anchor, _, distance) => {
+    if distance is none { legal.by_shape[shape].remove(anchor) }
+  })
+}
+
+// Every legal wall, and how much it would delay each runner.
+pub fn Race.survey(self) -> Survey<w, h> {
+  var found = Survey<w, h>.new()
+  @survey_into(edit found)
+  found
+}
+
+// Does what survey does, but reuses a survey's memory. A search can keep one for each depth.
+pub fn Race.survey_into(self, edit found: Survey<w, h>) {
+  stencils = @layout.stencils
+  found.reset(stencils.size, @tracks.size, shape => stencils[shape].clear_of(@built))
+  @flood_doubtful((shape, anchor, runner, distance) => {
+    found.record(shape, anchor, runner, distance.map(steps => steps - @tracks[runner].route.length))
+  })
+
+  found.finish()
+}
+
+// Reports a shape, an anchor, a runner and its new distance, for each clear wall that lies on that
+// runner's route. Any other wall leaves the runner that route, and so can't delay or trap it.
+inline fn Race.flood_doubtful(self, report: fn(Int, Int, Int, Int?)) {
   for shape, stencil in @layout.stencils {
     clear = stencil.clear_of(@built)
-    legal.by_shape.push(clear)
     for runner, track in @tracks {
-      // A wall that misses the runner's route leaves it that route.
       clear.within(stencil.covering(track.route.edges)).each(anchor => {
         open = @open().without(@layout.footprints[wall_index<w, h>(shape, anchor)].edges)
-        if find_route(open, track.at, @goals[runner]) is none {
-          legal.by_shape[shape].remove(anchor)
-        }
+        report(shape, anchor, runner, find_route(open, track.at, @goals[runner])?.length)
       })
     }
   }

@@ -1,5 +1,5 @@
 // Positions whose answers were worked out by hand.
-import walls { Cell, Race, Runner, Segment, Setup, Shape, Wall }
+import walls { Cell, Race, Runner, Segment, Setup, Shape, Survey, Wall, WallSet }
 import ./games { quoridor }
 
 test "both runners start eight steps from home" {
@@ -95,4 +95,41 @@ test "a set doesn't have walls that are off the board" {
 test "a race needs no runners, and no shapes" {
   expect Race<9, 9>.new(Setup { ..quoridor(9, 9), runners: [] }).legal_walls().count() == 128
   expect Race<9, 9>.new(Setup { ..quoridor(9, 9), shapes: [] }).legal_walls().walls().count() == 0
+}
+
+test "at the start, only the sixteen walls across the middle file delay anyone" {
+  survey = Race<9, 9>.new(quoridor(9, 9)).survey()
+  expect survey.delaying.count() == 16
+  expect survey.delay(horizontal(3, 4), 0) == 1 and survey.delay(horizontal(4, 1), 1) == 1
+  expect survey.delay(vertical(4, 4), 0) == 0
+}
+
+test "a wall across one of two equal routes is no delay" {
+  corner = lone_runner(Cell { x: 0, y: 0 }, [Cell { x: 1, y: 1 }])
+  setup = Setup { ..corner, shapes: [Shape.horizontal(1), Shape.vertical(1)] }
+  survey = Race<2, 2>.new(setup).survey()
+  expect survey.legal.count() == 4 and survey.delaying.count() == 0
+}
+
+test "a wall that would delay one runner and trap the other has no delays" {
+  survey = pocket().survey()
+  expect survey.delay(horizontal(3, 2), 0) is none and not survey.delaying.has(horizontal(3, 2))
+  expect survey.delay(horizontal(4, 2), 0) == 1 and survey.delay(horizontal(4, 2), 1) == 1
+}
+
+test "a runner that's home can be boxed in" {
+  home = Cell { x: 1, y: 1 }
+  survey = Race<3, 3>.new(Setup { ..lone_runner(home, [home]), shapes: [games.box()] }).survey()
+  expect survey.delay(Wall { shape: 0, x: 1, y: 1 }, 0) == 0
+}
+
+test "a reused set or survey keeps nothing from another race" {
+  var legal = WallSet<9, 9>.new(), survey = Survey<9, 9>.new()
+  home = Cell { x: 4, y: 4 }
+  other = Race<9, 9>.new(Setup { ..lone_runner(home, [home]), shapes: [Shape.horizontal(3)] })
+  for race in [pocket(), other, pocket()] {
+    race.legal_walls_into(edit legal)
+    race.survey_into(edit survey)
+    expect legal == race.legal_walls() and survey == race.survey()
+  }
 }

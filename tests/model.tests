@@ -47,7 +47,15 @@ fn expect_same_walls<w, h>(race: Race<w, h>, model: Plain) {
   legal = race.legal_walls()
   expect legal.walls().list() == expected.map(((wall, _)) => wall)
   expect legal.count() == expected.size
-  expect expected.all(((wall, _)) => legal.has(wall))
+
+  survey = race.survey()
+  expect survey.legal == legal
+  delaying = expected.filter(((_, delays)) => delays.any(delay => delay != 0))
+  expect survey.delaying.walls().list() == delaying.map(((wall, _)) => wall)
+  for (wall, delays) in expected {
+    expect legal.has(wall)
+    for runner, delay in delays { expect survey.delay(wall, runner) == delay }
+  }
 }
 
 fn compare<w, h>(seed: u64) {
