@@ -56,6 +56,12 @@ pub inline fn Bits.without(self, other: Bits<w, h>) -> Bits<w, h> {
   Bits<w, h>.from_words(i => @words[i] & ~other.words[i])
 }
 
+// These bits or none, with no branch.
+pub inline fn Bits.only_if(self, condition: Bool) -> Bits<w, h> {
+  mask = u64.wrap(-Int(condition))
+  Bits<w, h>.from_words(i => @words[i] & mask)
+}
+
 pub inline fn Bits.is_empty(self) -> Bool {
   var all: u64 = 0
   for i in 0..@words.size { all |= @words[i] }

@@ -81,3 +81,16 @@ internal fn posts_of(segments: [Segment]) -> List<Post> {
 internal fn joints_of(segments: [Segment]) -> List<Post> {
   posts_of(segments).filter(post => segments.count(segment => segment.ends().has(post)) >= 2)
 }
+
+// Whether the segments enclose anything. Trimming loose ends, over and over, leaves only loops.
+internal fn has_loop(segments: [Segment]) -> Bool {
+  var rest = copy segments
+  loop {
+    decreases rest.size
+
+    joints = joints_of(rest)
+    trimmed = rest.filter(segment => segment.ends().all(post => joints.has(post)))
+    if trimmed.size == rest.size { return not rest.is_empty() }
+    rest = trimmed
+  }
+}

@@ -1,9 +1,7 @@
-// The legal walls of one position, and how much each would delay every runner.
-import ./bits { Bits }
-import ./layout { wall_index }
-import ./setup { Wall }
-import ./wall_set { WallSet }
+// Finds all of a position's legal walls at once, and how much each would delay every runner.
+part of walls
 
+// The legal walls of one position, with their delays. It doesn't change when the race does.
 pub type Survey<w, h> {
   pub readonly legal: WallSet<w, h>,
   // The legal walls that delay at least one runner.
@@ -13,6 +11,7 @@ pub type Survey<w, h> {
   delays: List<u32>,
 }
 
+// An empty survey, for Race.survey_into to fill.
 pub fn Survey.new() -> Survey<w, h> {
   Survey { legal: WallSet<w, h>.new(), delaying: WallSet<w, h>.new(), runner_count: 0, delays: [] }
 }
@@ -22,46 +21,78 @@ pub fn Survey.delay(self, wall: Wall, runner: Int) -> Int? {
   require 0 <= runner < @runner_count
 
   if not @legal.has(wall) { return none }
-  Int(@delays[@slot(wall.shape, w * wall.y + wall.x, runner)])
+  Int(@delays[wall_index<w, h>(wall.shape, w * wall.y + wall.x) * @runner_count + runner])
 }
 
-// Starts again, taking each shape's clear anchors as legal and as delaying nobody.
-internal inline fn Survey.reset(
-  edit self,
-  shape_count: Size,
-  runner_count: Size,
-  clear_anchors: fn(Int) -> Bits<w, h>,
+// Every wall that fits, crosses no other and leaves every runner a route.
+pub fn Race.legal_walls(self) -> WallSet<w, h> {
+  var legal = WallSet<w, h>.new()
+  @legal_walls_into(edit legal)
+  legal
+}
+
+// Does what legal_walls does, but reuses a set's memory. A search can keep one for each depth.
+pub fn Race.legal_walls_into(self, edit legal: WallSet<w, h>) {
+  // Only a wall that closes a loop can trap a runner.
+  @find_legal(edit legal, shape => @groups.closing(shape), (_, _, _, _) => {})
+}
+
+// Every legal wall, and how much it would delay each runner.
+pub fn Race.survey(self) -> Survey<w, h> {
+  var found = Survey<w, h>.new()
+  @survey_into(edit found)
+  found
+}
+
+// Does what survey does, but reuses a survey's memory. A search can keep one for each depth.
+pub fn Race.survey_into(self, edit found: Survey<w, h>) {
+  stencils = @layout.stencils
+  runner_count = @runner_count()
+  found.runner_count = runner_count
+  found.delays.clear()
+  found.delays.grow_by(stencils.size * w * h * runner_count, 0)
+  found.delaying.by_shape.clear()
+  found.delaying.by_shape.grow_by(stencils.size, Bits<w, h>.empty())
+
+  @find_legal(
+    edit found.legal,
+    shape => stencils[shape].fits,
+    (shape, anchor, runner, delay) => {
+      found.delays[wall_index<w, h>(shape, anchor) * runner_count + runner] = u32(delay)
+      found.delaying.by_shape[shape].add_if(anchor, delay > 0)
+    },
+  )
+
+  // A wall that delays one runner may have turned out to trap another.
+  for shape, edit anchors in found.delaying.by_shape {
+    anchors = anchors.within(found.legal.by_shape[shape])
+  }
+}
+
+// Fills `legal`. A wall that misses a runner's route leaves it that route, and so can't delay or
+// trap it. The others are flooded if they're among a shape's `suspects`, which have to include all
+// that may close a loop. Each flood that gets through reports a shape, anchor, runner and delay.
+inline fn Race.find_legal(
+  self,
+  edit legal: WallSet<w, h>,
+  suspects: fn(Int) -> Bits<w, h>,
+  report: fn(Int, Int, Int, Int),
 ) {
-  @legal.by_shape.clear()
-  @delaying.by_shape.clear()
-  for shape in 0..shape_count {
-    @legal.by_shape.push(clear_anchors(shape))
-    @delaying.by_shape.push(Bits<w, h>.empty())
+  legal.by_shape.clear()
+  for shape, stencil in @layout.stencils {
+    clear = stencil.clear_of(@built)
+    legal.by_shape.push(clear)
+    doubtful = clear.within(suspects(shape))
+    if doubtful.is_empty() { continue }
+    for runner, track in @tracks {
+      doubtful.within(stencil.covering(track.route.edges)).each(anchor => {
+        open = @open().without(@layout.footprints[wall_index<w, h>(shape, anchor)].edges)
+        if find_route(open, track.at, @goals[runner]) is some(route) {
+          report(shape, anchor, runner, route.length - track.route.length)
+        } else {
+          legal.by_shape[shape].remove(anchor)
+        }
+      })
+    }
   }
-
-  @runner_count = runner_count
-  @delays.clear()
-  @delays.grow_by(shape_count * w * h * runner_count, 0)
-}
-
-// Records one wall's effect on one runner. A delay of none means that the runner is trapped.
-internal inline fn Survey.record(edit self, shape: Int, anchor: Int, runner: Int, delay: Int?) {
-  steps = delay else {
-    @legal.by_shape[shape].remove(anchor)
-    return
-  }
-
-  @delays[@slot(shape, anchor, runner)] = u32(steps)
-  @delaying.by_shape[shape].add_if(anchor, steps > 0)
-}
-
-// A wall may have been found to delay one runner, and to trap another.
-internal inline fn Survey.finish(edit self) {
-  for shape, legal in @legal.by_shape {
-    @delaying.by_shape[shape] = @delaying.by_shape[shape].within(legal)
-  }
-}
-
-inline fn Survey.slot(self, shape: Int, anchor: Int, runner: Int) -> Int {
-  wall_index<w, h>(shape, anchor) * @runner_count + runner
 }

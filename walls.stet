@@ -3,12 +3,14 @@
 
 pub module
 
+part survey
+
 import ./bits { Bits }
 import ./edges { Edges }
+import ./groups { Groups }
 import ./layout { Footprint, Layout, cell_at, wall_index }
 import ./route { Route, find_route }
 import ./setup
-import ./survey
 import ./wall_set
 
 pub type Cell = setup.Cell
@@ -17,7 +19,6 @@ pub type Segment = setup.Segment
 pub type Setup = setup.Setup
 pub type Shape = setup.Shape
 pub type Side = setup.Side
-pub type Survey<w, h> = survey.Survey<w, h>
 pub type Wall = setup.Wall
 pub type WallIterator<w, h> = wall_set.WallIterator<w, h>
 pub type WallSet<w, h> = wall_set.WallSet<w, h>
@@ -27,6 +28,7 @@ pub type WallSet<w, h> = wall_set.WallSet<w, h>
 pub type Race<w, h> {
   layout: Frozen<Layout<w, h>>,
   built: Footprint<w, h>,
+  groups: Groups<w, h>,
   goals: List<Bits<w, h>>,
   tracks: List<Track<w, h>>,
   history: List<Turn> = [],
@@ -77,8 +79,10 @@ pub fn Race.new(game: Setup) -> Race<w, h> fails SetupError {
     cells.remove(layout.bit_at<w, h>(hole.x, hole.y) else fail :off_board(hole))
   }
 
+  board = Layout<w, h>.new(cells, game.shapes)
   var race = Race {
-    layout: Frozen.of(Layout<w, h>.new(cells, game.shapes)),
+    groups: Groups<w, h>.new(board),
+    layout: Frozen.of(board),
     built: Footprint { edges: Edges<w, h>.empty(), joints: Bits<w, h>.empty() },
     goals: [],
     tracks: [],
@@ -123,54 +127,6 @@ pub fn Race.can_step(self, from: Cell, to: Cell) -> Bool {
   }
 }
 
-// Every wall that fits, crosses no other and leaves every runner a route.
-pub fn Race.legal_walls(self) -> WallSet<w, h> {
-  var legal = WallSet<w, h>.new()
-  @legal_walls_into(edit legal)
-  legal
-}
-
-// Does what legal_walls does, but reuses a set's memory. A search can keep one for each depth.
-pub fn Race.legal_walls_into(self, edit legal: WallSet<w, h>) {
-  legal.by_shape.clear()
-  for stencil in @layout.stencils { legal.by_shape.push(stencil.clear_of(@built)) }
-  @flood_doubtful((shape, anchor, _, distance) => {
-    if distance is none { legal.by_shape[shape].remove(anchor) }
-  })
-}
-
-// Every legal wall, and how much it would delay each runner.
-pub fn Race.survey(self) -> Survey<w, h> {
-  var found = Survey<w, h>.new()
-  @survey_into(edit found)
-  found
-}
-
-// Does what survey does, but reuses a survey's memory. A search can keep one for each depth.
-pub fn Race.survey_into(self, edit found: Survey<w, h>) {
-  stencils = @layout.stencils
-  found.reset(stencils.size, @tracks.size, shape => stencils[shape].clear_of(@built))
-  @flood_doubtful((shape, anchor, runner, distance) => {
-    found.record(shape, anchor, runner, distance.map(steps => steps - @tracks[runner].route.length))
-  })
-
-  found.finish()
-}
-
-// Reports a shape, an anchor, a runner and its new distance, for each clear wall that lies on that
-// runner's route. Any other wall leaves the runner that route, and so can't delay or trap it.
-inline fn Race.flood_doubtful(self, report: fn(Int, Int, Int, Int?)) {
-  for shape, stencil in @layout.stencils {
-    clear = stencil.clear_of(@built)
-    for runner, track in @tracks {
-      clear.within(stencil.covering(track.route.edges)).each(anchor => {
-        open = @open().without(@layout.footprints[wall_index<w, h>(shape, anchor)].edges)
-        report(shape, anchor, runner, find_route(open, track.at, @goals[runner])?.length)
-      })
-    }
-  }
-}
-
 // Builds a wall if it's legal. Otherwise it fails, and changes nothing.
 pub fn Race.place(edit self, wall: Wall) fails Refusal {
   index = @layout.index_of(wall) else fail :does_not_fit
@@ -192,6 +148,7 @@ pub fn Race.place(edit self, wall: Wall) fails Refusal {
   }
 
   @built = @built.union(footprint)
+  @groups.add_wall(@layout.posts[index], @layout.stencils)
   @history.push(Turn { wall: index, replaced_size })
 }
 
@@ -215,7 +172,10 @@ pub fn Race.undo(edit self) {
 
   turn = @history.remove(@history.size - 1)
   @restore_tracks(turn.replaced_size)
-  if turn.wall is some(index) { @built = @built.without(@layout.footprints[index]) }
+  if turn.wall is some(index) {
+    @built = @built.without(@layout.footprints[index])
+    @groups.remove_last_wall()
+  }
 }
 
 inline fn Race.replace_track(edit self, runner: Int, track: Track<w, h>) {
