@@ -34,7 +34,7 @@ pub fn Race.legal_walls(self) -> WallSet<w, h> {
 // Does what legal_walls does, but reuses a set's memory. A search can keep one for each depth.
 pub fn Race.legal_walls_into(self, edit legal: WallSet<w, h>) {
   // Only a wall that closes a loop can trap a runner.
-  @find_legal(edit legal, shape => @groups.closing(shape), (_, _, _, _) => {})
+  @find_legal(edit legal, shape => @groups.closing(shape), (_, _) => {})
 }
 
 // Every legal wall, and how much it would delay each runner.
@@ -57,7 +57,8 @@ pub fn Race.survey_into(self, edit found: Survey<w, h>) {
   @find_legal(
     edit found.legal,
     shape => stencils[shape].fits,
-    (shape, anchor, runner, delay) => {
+    (trial, delay) => {
+      Trial { shape, anchor, runner } = trial
       found.delays[wall_index<w, h>(shape, anchor) * runner_count + runner] = u32(delay)
       found.delaying.by_shape[shape].add_if(anchor, delay > 0)
     },
@@ -71,13 +72,15 @@ pub fn Race.survey_into(self, edit found: Survey<w, h>) {
 
 // Fills `legal`. A wall that misses a runner's route leaves it that route, and so can't delay or
 // trap it. The others are flooded if they're among a shape's `suspects`, which have to include all
-// that may close a loop. Each flood that gets through reports a shape, anchor, runner and delay.
+// that may close a loop. Each flood that gets through is reported with its delay.
 inline fn Race.find_legal(
   self,
   edit legal: WallSet<w, h>,
   suspects: fn(Int) -> Bits<w, h>,
-  report: fn(Int, Int, Int, Int),
+  report: fn(Trial, Int),
 ) {
+  var queue = Queue { floods: Floods<w, h>.new() }
+  open = @open()
   legal.by_shape.clear()
   for shape, stencil in @layout.stencils {
     clear = stencil.clear_of(@built)
@@ -85,14 +88,38 @@ inline fn Race.find_legal(
     doubtful = clear.within(suspects(shape))
     if doubtful.is_empty() { continue }
     for runner, track in @tracks {
+      start = Bits<w, h>.single(track.at)
       doubtful.within(stencil.covering(track.route.edges)).each(anchor => {
-        open = @open().without(@layout.footprints[wall_index<w, h>(shape, anchor)].edges)
-        if find_route(open, track.at, @goals[runner]) is some(route) {
-          report(shape, anchor, runner, route.length - track.route.length)
-        } else {
-          legal.by_shape[shape].remove(anchor)
-        }
+        wall = @layout.footprints[wall_index<w, h>(shape, anchor)]
+        queue.trials[queue.floods.size] = Trial { shape, anchor, runner }
+        queue.floods.add(open.without(wall.edges), start, @goals[runner])
+        if queue.floods.size == lanes { @settle(edit queue, edit legal, report) }
       })
+    }
+  }
+
+  if queue.floods.size > 0 { @settle(edit queue, edit legal, report) }
+}
+
+// One wall, which is being tried against one runner.
+type Trial { shape: Int = 0, anchor: Int = 0, runner: Int = 0 }
+
+// The floods that are waiting to run, and what each lane's is for.
+type Queue<w, h> { floods: Floods<w, h>, trials: [Trial; lanes] = [Trial {}; lanes] }
+
+inline fn Race.settle(
+  self,
+  edit queue: Queue<w, h>,
+  edit legal: WallSet<w, h>,
+  report: fn(Trial, Int),
+) {
+  size = queue.floods.size
+  distances = queue.floods.run()
+  for lane, trial in queue.trials[..size] {
+    if distances.get(lane) is some(distance) {
+      report(trial, distance - @tracks[trial.runner].route.length)
+    } else {
+      legal.by_shape[trial.shape].remove(trial.anchor)
     }
   }
 }

@@ -7,6 +7,7 @@ part survey
 
 import ./bits { Bits }
 import ./edges { Edges }
+import ./floods { Floods, lanes }
 import ./groups { Groups }
 import ./layout { Footprint, Layout, cell_at, wall_index }
 import ./route { Route, find_route }
