@@ -17,14 +17,18 @@ pub fn WallSet.has(self, wall: Wall) -> Bool {
 }
 
 // The walls by shape, then by y and then by x, for use in a `for`. It doesn't allocate.
-pub fn WallSet.walls(self) -> WallIterator<w, h> { WallIterator { by_shape: @by_shape } }
+pub fn WallSet.walls(self) -> WallIterator<w, h> {
+  require w > 0, h > 0
+
+  WallIterator { by_shape: @by_shape }
+}
 
 pub type WallIterator<w, h> {
   by_shape: [Bits<w, h>],
   // Words are counted through all of the shapes. `rest` is what's left of the last one taken.
   words_taken: Size = 0,
   rest: u64 = 0,
-}
+} where w > 0 and h > 0
 
 pub WallIterator<w, h> is Iterator {
   fn next(edit self) -> Wall? {

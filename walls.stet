@@ -130,6 +130,8 @@ pub fn Race.can_step(self, from: Cell, to: Cell) -> Bool {
 
 // Builds a wall if it's legal. Otherwise it fails, and changes nothing.
 pub fn Race.place(edit self, wall: Wall) fails Refusal {
+  require w > 0, h > 0
+
   index = @layout.index_of(wall) else fail :does_not_fit
   footprint = @layout.footprints[index]
   if footprint.edges.meets(@built.edges) { fail :overlaps }
@@ -156,7 +158,7 @@ pub fn Race.place(edit self, wall: Wall) fails Refusal {
 // Puts a runner on any cell that has a route to its goals. Otherwise it fails, and changes nothing.
 // How far a runner may go in a turn is up to the game, which can ask can_step.
 pub fn Race.move_runner(edit self, runner: Int, to: Cell) fails Refusal {
-  require 0 <= runner < @runner_count()
+  require w > 0, h > 0, 0 <= runner < @runner_count()
 
   at = @layout.bit_of(to) else fail :not_a_cell
   route = find_route(@open(), at, @goals[runner]) else fail :traps(runner)
