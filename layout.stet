@@ -45,7 +45,11 @@ pub inline fn bit_at<w, h>(x: Int, y: Int) -> Int? {
   if 0 <= x < w and 0 <= y < h { w * y + x } else { none }
 }
 
-pub inline fn cell_at<w>(bit: Size) -> Cell { Cell { x: bit % w, y: bit / w } }
+pub inline fn cell_at<w>(bit: Size) -> Cell {
+  require w > 0
+
+  Cell { x: bit % w, y: bit / w }
+}
 
 pub inline fn wall_index<w, h>(shape: Int, anchor: Int) -> Int { w * h * shape + anchor }
 

@@ -131,6 +131,7 @@ pub fn Race.can_step(self, from: Cell, to: Cell) -> Bool {
 // Builds a wall if it's legal. Otherwise it fails, and changes nothing.
 pub fn Race.place(edit self, wall: Wall) fails Refusal {
   require w > 0, h > 0
+  tested claim if fails { identical(self, old self) }
 
   index = @layout.index_of(wall) else fail :does_not_fit
   footprint = @layout.footprints[index]
@@ -159,6 +160,7 @@ pub fn Race.place(edit self, wall: Wall) fails Refusal {
 // How far a runner may go in a turn is up to the game, which can ask can_step.
 pub fn Race.move_runner(edit self, runner: Int, to: Cell) fails Refusal {
   require w > 0, h > 0, 0 <= runner < @runner_count()
+  tested claim if fails { identical(self, old self) } else { @position(runner) == to }
 
   at = @layout.bit_of(to) else fail :not_a_cell
   route = find_route(@open(), at, @goals[runner]) else fail :traps(runner)

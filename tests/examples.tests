@@ -133,3 +133,13 @@ test "a reused set or survey keeps nothing from another race" {
     expect legal == race.legal_walls() and survey == race.survey()
   }
 }
+
+test "a delay can be nearly as long as the board has cells" {
+  setup = lone_runner(Cell { x: 0, y: 0 }, [Cell { x: 0, y: 1 }])
+  var race =
+    Race<150, 2>.new(Setup { ..setup, shapes: [Shape.horizontal(1), Shape.horizontal(148)] })
+  race.place(Wall { shape: 1, x: 1, y: 1 })
+  expect race.survey().delay(horizontal(0, 1), 0) == 298
+  race.place(horizontal(0, 1))
+  expect race.distance(0) == 299 and race.legal_walls().count() == 0
+}

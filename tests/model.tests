@@ -1,7 +1,7 @@
 // Compares the package with the plain version, through random games on random boards.
 import random { Rng }
 import walls { Cell, Race, Refusal, SetupError, Wall }
-import ./games { random_setup }
+import ./games { quoridor, random_setup }
 import ./plain { Plain }
 
 fn refusal_of(turn: fn() fails Refusal) -> Refusal? {
@@ -14,13 +14,25 @@ fn nearby_cell(edit rng: Rng, width: Int, height: Int) -> Cell {
   Cell { x: rng.between(-1, width), y: rng.between(-1, height) }
 }
 
+// What's offered is what's accepted, and a reported delay is what then happens.
+fn expect_foreseen<w, h>(before: Race<w, h>, wall: Wall, is_accepted: Bool, after: Race<w, h>) {
+  expect before.legal_walls().has(wall) == is_accepted
+  if not is_accepted { return }
+  survey = before.survey()
+  for runner in 0..before.runner_count() {
+    expect survey.delay(wall, runner) == after.distance(runner) - before.distance(runner)
+  }
+}
+
 // Tries the same wall or move on both, and returns whether it was accepted.
 fn try_turn<w, h>(edit rng: Rng, edit race: Race<w, h>, edit model: Plain) -> Bool {
   before = copy race
   cell = nearby_cell(edit rng, w, h)
   (actual, expected) = if rng.chance(0.9) {
     wall = Wall { shape: rng.below(model.setup.shapes.size), x: cell.x, y: cell.y }
-    (refusal_of(() => race.place(wall)), refusal_of(() => model.place(wall)))
+    refusal = refusal_of(() => race.place(wall))
+    expect_foreseen(before, wall, refusal is none, race)
+    (refusal, refusal_of(() => model.place(wall)))
   } else {
     runner = rng.below(model.positions.size)
     (
@@ -106,4 +118,29 @@ test "boards that are one cell thick" (seed: u64) {
   compare<1, 1>(seed)
   compare<1, 6>(seed)
   compare<6, 1>(seed)
+}
+
+// Visits each position that adding walls from the choices can make. Returns how many there are.
+fn compare_all<w, h>(edit race: Race<w, h>, model: Plain, choices: [Wall]) -> Int {
+  expect_same(race, model)
+  expect_same_walls(race, model)
+  var visited = 1
+  for i, wall in choices {
+    var next = copy model
+    refusal = refusal_of(() => next.place(wall))
+    expect refusal_of(() => race.place(wall)) == refusal
+    if refusal is none {
+      visited += compare_all(edit race, next, choices[i + 1..])
+      race.undo()
+    }
+  }
+
+  visited
+}
+
+test "every way to put Quoridor's walls on a small board" {
+  set_time_limit(120s)
+  var race = Race<4, 4>.new(quoridor(4, 4))
+  model = Plain.new(4, 4, quoridor(4, 4))
+  expect compare_all(edit race, model, model.survey().map(((wall, _)) => wall)) > 1000
 }
