@@ -31,6 +31,8 @@ fn Player.search(edit self, edit game: Game, depth: Int, floor: Int, ceiling: In
   for choice in @choices(game) {
     @moves_tried += 1
     game.make(choice.move)
+
+    // allow(may-not-terminate): each call has less depth left, and 0 ends it.
     (reply, _) = @search(edit game, depth - 1, -ceiling, -score)
     game.unmake(choice.move)
     if -reply > score { (score, best) = (-reply, some(choice.move)) }
