@@ -15,7 +15,30 @@ pub fn quoridor(width: Size, height: Size) -> Setup {
   }
 }
 
+// Quoridor with a runner in the middle of each side of a square board.
+pub fn four_way_quoridor(side: Size) -> Setup {
+  require side > 0
+
+  var setup = quoridor(side, side)
+  setup.runners.push(Runner { start: Cell { x: 0, y: side / 2 }, goals: column(side, side - 1) })
+  setup.runners.push(Runner { start: Cell { x: side - 1, y: side / 2 }, goals: column(side, 0) })
+  setup
+}
+
+// A game for four on an 11 by 11 board, with a few holes, and an L that can be turned any way.
+pub fn quarry() -> Setup {
+  var setup = four_way_quoridor(11)
+  setup.holes = [(2, 3), (7, 2), (5, 5), (3, 8), (8, 7)].map(((x, y)) => Cell { x, y })
+  for (x, y) in [(0, 0), (1, 0), (0, 1), (1, 1)] {
+    setup.shapes.push(Shape.of([Segment { side: :top, x: 0, y }, Segment { side: :left, x, y: 0 }]))
+  }
+
+  setup
+}
+
 fn row(width: Size, y: Int) -> List<Cell> { List.filled_by(width, x => Cell { x, y }) }
+
+fn column(height: Size, x: Int) -> List<Cell> { List.filled_by(height, y => Cell { x, y }) }
 
 pub fn random_cell(edit rng: Rng, width: Int, height: Int) -> Cell {
   Cell { x: rng.below(width), y: rng.below(height) }
