@@ -150,19 +150,22 @@ fn time_game<w, h>(
 
   var scratch =
     List.filled(depth, Scratch { legal: WallSet<w, h>.new(), survey: Survey<w, h>.new() })
-  var sum = 0, step_count = 0
-  began = Clock.monotonic()
+  var sum = 0, times = List<Duration>()
   for _ in 0..rounds {
+    began = Clock.monotonic()
     for edit search in searches {
       var at = 0
       sum += explore(edit search, edit at, edit scratch)
-      step_count += at
     }
+
+    times.push(Clock.monotonic() - began)
   }
 
-  took = Clock.monotonic() - began
-  Console.print("{name}: {step_count.with_commas()} steps, sum {sum}")
-  Log.line("  {took}, or {took.micros() * 1000 / step_count} ns a step")
+  steps = searches.sum(search => search.steps.size)
+  took = times.sum()
+  best = times.min() else panic("there has to be a round")
+  Console.print("{name}: {(rounds * steps).with_commas()} steps, sum {sum}")
+  Log.line("  {took}, and {best.micros() * 1000 / steps} ns a step in the best round")
   took
 }
 
