@@ -1,127 +1,120 @@
-// A bitboard, with one bit for each cell of a board that is w cells wide and h high.
+// Bitboards for half of a board's cells, which is all that one step of a flood can reach.
 //
-// The cell at (x, y) is bit w * y + x. The size is known when the program is built, so the loops
-// over words are unrolled, and a 9 by 9 board lives in two registers.
+// The cell at (x, y) has the number stride * y + x. The stride is odd, so the even and the odd
+// numbers are the two colors of a checkerboard. Each color has a bitboard of its own, where a
+// cell's bit is half of its number. So on a board of up to 11 by 11, a bitboard is a single word.
 
-pub data Bits<w, h> { words: [u64; (w * h + 63) / 64] }
+pub inline fn stride<w>() -> Int { w | 1 }
 
-inline fn Bits.from_words(word_at: fn(Int) -> u64) -> Bits<w, h> {
-  var words = [u64(0); (w * h + 63) / 64]
-  for i in 0..words.size { words[i] = word_at(i) }
+// How many numbers two bitboards have room for.
+pub inline fn number_count<w, h>() -> Int { 128 * (((w | 1) * h + 127) / 128) }
+
+// Several bitboards side by side, one in each lane of a vector. words[i][lane] is word i of a
+// lane's.
+pub data Bits<w, h, lanes> { words: [[u64; lanes]; ((w | 1) * h + 127) / 128] }
+
+// A set of cells or of posts. Lane 0 has the even ones, and lane 1 the odd.
+pub type Cells<w, h> = Bits<w, h, 2>
+
+pub inline fn Bits.from_words(word_at: fn(Int, Int) -> u64) -> Bits<w, h, lanes> {
+  var words = [[u64(0); lanes]; ((w | 1) * h + 127) / 128]
+  for i in 0..words.size {
+    for lane in 0..lanes { words[i][lane] = word_at(i, lane) }
+  }
+
   Bits { words }
 }
 
-pub inline fn Bits.empty() -> Bits<w, h> { Bits<w, h>.from_words(_ => 0) }
+pub inline fn Bits.empty() -> Bits<w, h, lanes> { Bits<w, h, lanes>.from_words((_, _) => 0) }
 
-pub inline fn Bits.single(bit: Int) -> Bits<w, h> {
-  require 0 <= bit < w * h
+// The set of one cell.
+pub inline fn only<w, h>(number: Int) -> Cells<w, h> {
+  require 0 <= number < number_count<w, h>()
 
-  Bits<w, h>.from_words(i => u64(Int(i == bit >> 6)) << (bit & 63))
+  Cells<w, h>.from_words(
+    (i, lane) => u64(Int((i == number >> 7) & (lane == number & 1))) << ((number >> 1) & 63)
+  )
 }
 
-pub inline fn Bits.has(self, bit: Int) -> Bool {
-  require 0 <= bit < w * h
-
-  (@words[bit >> 6] >> (bit & 63)) & 1 == 1
+pub inline fn Bits.has(self, lane: Int, bit: Int) -> Bool {
+  (@words[bit >> 6][lane] >> (bit & 63)) & 1 == 1
 }
 
-pub inline fn Bits.add(edit self, bit: Int) {
-  require 0 <= bit < w * h
-
-  @words[bit >> 6] |= u64(1) << (bit & 63)
+pub inline fn Bits.add(edit self, lane: Int, bit: Int) {
+  @words[bit >> 6][lane] |= u64(1) << (bit & 63)
 }
 
-// This has no branch, for a condition that's hard to predict.
-pub inline fn Bits.add_if(edit self, bit: Int, condition: Bool) {
-  require 0 <= bit < w * h
-
-  @words[bit >> 6] |= u64(Int(condition)) << (bit & 63)
+pub inline fn Bits.lane(self, lane: Int) -> Bits<w, h, 1> {
+  Bits<w, h, 1>.from_words((i, _) => @words[i][lane])
 }
 
-pub inline fn Bits.remove(edit self, bit: Int) {
-  require 0 <= bit < w * h
-
-  @words[bit >> 6] &= ~(u64(1) << (bit & 63))
+pub inline fn pair<w, h>(even: Bits<w, h, 1>, odd: Bits<w, h, 1>) -> Cells<w, h> {
+  Cells<w, h>.from_words((i, lane) => if lane == 0 { even.words[i][0] } else { odd.words[i][0] })
 }
 
-pub inline fn Bits.union(self, other: Bits<w, h>) -> Bits<w, h> {
-  Bits<w, h>.from_words(i => @words[i] | other.words[i])
+pub inline fn Bits.union(self, other: Bits<w, h, lanes>) -> Bits<w, h, lanes> {
+  Bits<w, h, lanes>.from_words((i, lane) => @words[i][lane] | other.words[i][lane])
 }
 
-pub inline fn Bits.within(self, other: Bits<w, h>) -> Bits<w, h> {
-  Bits<w, h>.from_words(i => @words[i] & other.words[i])
+pub inline fn Bits.within(self, other: Bits<w, h, lanes>) -> Bits<w, h, lanes> {
+  Bits<w, h, lanes>.from_words((i, lane) => @words[i][lane] & other.words[i][lane])
 }
 
-pub inline fn Bits.without(self, other: Bits<w, h>) -> Bits<w, h> {
-  Bits<w, h>.from_words(i => @words[i] & ~other.words[i])
+pub inline fn Bits.without(self, other: Bits<w, h, lanes>) -> Bits<w, h, lanes> {
+  Bits<w, h, lanes>.from_words((i, lane) => @words[i][lane] & ~other.words[i][lane])
 }
 
-// These bits or none, with no branch.
-pub inline fn Bits.only_if(self, condition: Bool) -> Bits<w, h> {
-  mask = u64.wrap(-Int(condition))
-  Bits<w, h>.from_words(i => @words[i] & mask)
+pub inline fn Bits.toggled(self, other: Bits<w, h, lanes>) -> Bits<w, h, lanes> {
+  Bits<w, h, lanes>.from_words((i, lane) => @words[i][lane] ^ other.words[i][lane])
+}
+
+// This includes bits that stand for nothing on the board.
+pub inline fn Bits.complement(self) -> Bits<w, h, lanes> {
+  Bits<w, h, lanes>.from_words((i, lane) => ~@words[i][lane])
+}
+
+// A word for each lane, which is 0 only if the lane is empty.
+pub inline fn Bits.folded(self) -> [u64; lanes] {
+  var all = [u64(0); lanes]
+  for i in 0..@words.size {
+    for lane in 0..lanes { all[lane] |= @words[i][lane] }
+  }
+
+  all
 }
 
 pub inline fn Bits.is_empty(self) -> Bool {
+  folded = @folded()
   var all: u64 = 0
-  for i in 0..@words.size { all |= @words[i] }
+  for lane in 0..lanes { all |= folded[lane] }
   all == 0
 }
 
-pub inline fn Bits.meets(self, other: Bits<w, h>) -> Bool { not @within(other).is_empty() }
+pub inline fn Bits.meets(self, other: Bits<w, h, lanes>) -> Bool { not @within(other).is_empty() }
 
-pub inline fn Bits.count(self) -> Int { @words.sum(word => word.count_ones()) }
-
-// Visits the bits that are set, from the lowest.
-pub inline fn Bits.each(self, visit: fn(Int)) {
+// The lowest bit of each lane.
+pub inline fn Bits.lowest(self) -> Bits<w, h, lanes> {
+  var lowest = Bits<w, h, lanes>.empty(), earlier = [u64(0); lanes]
   for i in 0..@words.size {
-    var rest = @words[i]
-    while rest != 0 {
-      visit(64 * i + rest.trailing_zeros())
-      rest &= rest - 1
+    for lane in 0..lanes {
+      word = @words[i][lane]
+      lowest.words[i][lane] = if earlier[lane] == 0 { word & (0 -% word) } else { 0 }
+      earlier[lane] |= word
     }
   }
+
+  lowest
 }
 
-// Moves bit i to i + count. That can set spare bits past the last cell, so mask the result.
-pub inline fn Bits.raised(self, count: Size) -> Bits<w, h> {
-  Bits<w, h>.from_words(i => raised_word(i, count, at => @word_or_zero(at)))
+// Word i of a lane whose bits have moved down by count, or up if it's negative. A lane is a ring,
+// so the bits that leave one end come back at the other.
+pub inline fn Bits.turned_word(self, i: Int, lane: Int, count: Int) -> u64 {
+  if @words.size == 1 { return @words[0][lane].rotate_right(count & 63) }
+  low = @words[(i + (count >> 6)).floor_mod(@words.size)][lane]
+  high = @words[(i + (count >> 6) + 1).floor_mod(@words.size)][lane]
+  if count & 63 == 0 { low } else { (low >> (count & 63)) | (high <<% (64 - (count & 63))) }
 }
 
-// Moves bit i to i - count.
-pub inline fn Bits.lowered(self, count: Size) -> Bits<w, h> {
-  // Where count isn't a constant, this test lets the usual case keep its words in registers.
-  if count < 64 {
-    Bits<w, h>.from_words(i => low_word(@word_or_zero(i + 1), @words[i], count))
-  } else {
-    Bits<w, h>.from_words(i => lowered_word(i, count, at => @word_or_zero(at)))
-  }
-}
-
-inline fn Bits.word_or_zero(self, i: Int) -> u64 {
-  if 0 <= i < @words.size { @words[i] } else { 0 }
-}
-
-// Word i of a long number that has been shifted up by count bits.
-pub inline fn raised_word(i: Int, count: Size, word_at: fn(Int) -> u64) -> u64 {
-  high_word(word_at(i - count / 64), word_at(i - count / 64 - 1), count % 64)
-}
-
-// Word i of a long number that has been shifted down by count bits.
-pub inline fn lowered_word(i: Int, count: Size, word_at: fn(Int) -> u64) -> u64 {
-  low_word(word_at(i + count / 64 + 1), word_at(i + count / 64), count % 64)
-}
-
-// The high word of a pair that has been shifted up.
-inline fn high_word(high: u64, low: u64, count: Int) -> u64 {
-  require 0 <= count < 64
-
-  if count == 0 { high } else { (high <<% count) | (low >> (64 - count)) }
-}
-
-// The low word of a pair that has been shifted down.
-inline fn low_word(high: u64, low: u64, count: Int) -> u64 {
-  require 0 <= count < 64
-
-  if count == 0 { low } else { (low >> count) | (high <<% (64 - count)) }
+pub inline fn Bits.turned(self, count: Int) -> Bits<w, h, lanes> {
+  Bits<w, h, lanes>.from_words((i, lane) => @turned_word(i, lane, count))
 }

@@ -1,36 +1,43 @@
-// 16 by 12 fills three words exactly, so there are no spare bits.
-type Board = Bits<16, 12>
-type Bit = Int where 0 <= it < 192
+// Two lanes of three words each.
+type Board = Cells<31, 12>
+type Number = Int where 0 <= it < 384
 
-fn members(bits: Board) -> List<Int> {
-  var found = List<Int>()
-  bits.each(bit => found.push(bit))
-  found
+fn members(bits: Board, lane: Int) -> List<Int> {
+  List.filled_by(192, bit => bit).filter(bit => bits.has(lane, bit))
 }
 
 test "set operations work a bit at a time" (a: Board, b: Board) {
-  for bit in 0..192 {
-    expect a.union(b).has(bit) == (a.has(bit) or b.has(bit))
-    expect a.within(b).has(bit) == (a.has(bit) and b.has(bit))
-    expect a.without(b).has(bit) == (a.has(bit) and not b.has(bit))
-    expect members(a).has(bit) == a.has(bit)
+  for lane in 0..2 {
+    for bit in 0..192 {
+      (in_a, in_b) = (a.has(lane, bit), b.has(lane, bit))
+      expect a.union(b).has(lane, bit) == (in_a or in_b)
+      expect a.within(b).has(lane, bit) == (in_a and in_b)
+      expect a.without(b).has(lane, bit) == (in_a and not in_b)
+      expect a.toggled(b).has(lane, bit) == (in_a != in_b)
+    }
+
+    expect members(a.lowest(), lane) == members(a, lane).first_items(1)
   }
 
-  expect a.meets(b) == members(a).any(bit => b.has(bit))
-  expect a.count() == members(a).size
+  expect a.meets(b) == [0, 1].any(lane => members(a, lane).any(bit => b.has(lane, bit)))
+  expect pair(a.lane(0), a.lane(1)) == a
 }
 
-test "one bit is added and removed" (bit: Bit) {
+test "a cell is in its color's lane" (number: Number) {
   var bits = Board.empty()
-  bits.add(bit)
-  expect members(bits) == [bit] and bits == Board.single(bit)
-  bits.remove(bit)
-  expect bits.is_empty()
+  bits.add(number % 2, number / 2)
+  expect members(bits, number % 2) == [number / 2] and bits == only<31, 12>(number)
+  expect bits.without(only<31, 12>(number)).is_empty()
 }
 
-test "shifts carry between words, and drop what leaves" {
-  count = each(0..200)
-  bits = Board { words: [0x9e37_79b9_7f4a_7c15, 0xbf58_476d_1ce4_e5b9, 0x94d0_49bb_1331_11eb] }
-  expect members(bits.raised(count)) == members(bits).map(i => i + count).filter(i => i < 192)
-  expect members(bits.lowered(count)) == members(bits).map(i => i - count).filter(i => i >= 0)
+test "turns carry between words, and around the ring" {
+  count = each(-200..200)
+  bits = Board {
+    words: [[0x9e37_79b9_7f4a_7c15, 1], [0xbf58_476d_1ce4_e5b9, 2], [0x94d0_49bb_1331_11eb, 3]],
+  }
+
+  for lane in 0..2 {
+    expected = members(bits, lane).map(bit => (bit - count).floor_mod(192)).sorted()
+    expect members(bits.turned(count), lane) == expected
+  }
 }

@@ -1,29 +1,86 @@
-// Sets of the edges between neighboring cells. A wall is one, and so is a route.
-import ./bits { Bits }
-import ./setup { Segment }
+// Sets of the edges between neighboring cells, and how a flood crosses them.
+//
+// A post is a point where grid lines meet, and has the number of the cell whose top left corner it
+// is. Each edge runs from an odd post to an even one, so it's known as one of an odd post's four
+// arms:
+//
+//                north
+//        odd cell  |  even cell
+//     west ------ post ------ east
+//       even cell  |  odd cell, whose number the post has
+//                south
+import ./bits { Bits, Cells, number_count, pair, stride }
+import ./setup { Side }
 
-// A cell's bit in `top` is the edge to the cell above it, and in `left`, to the cell on its left.
-pub data Edges<w, h> { top: Bits<w, h>, left: Bits<w, h> }
+// Each arm has a lane, in which an edge has its odd post's bit.
+pub type Edges<w, h> = Bits<w, h, 4>
 
-pub inline fn Edges.empty() -> Edges<w, h> {
-  Edges { top: Bits<w, h>.empty(), left: Bits<w, h>.empty() }
-}
+const west = 0
+const east = 1
+const north = 2
+const south = 3
 
-pub fn Edges.add(edit self, segment: Segment) {
-  match segment.side {
-    :top => @top.add(w * segment.y + segment.x)
-    :left => @left.add(w * segment.y + segment.x)
+// The lane and the bit of the edge along one side of a cell.
+pub fn edge_at<w, h>(number: Int, side: Side) -> (Int, Int) {
+  (arm, post) = match (side, number % 2 == 1) {
+    (:top, true) => (east, number)
+    (:top, false) => (west, number + 1)
+    (:left, true) => (south, number)
+    (:left, false) => (north, number + stride<w>())
   }
+
+  (arm, post % number_count<w, h>() / 2)
 }
 
-pub inline fn Edges.union(self, other: Edges<w, h>) -> Edges<w, h> {
-  Edges { top: @top.union(other.top), left: @left.union(other.left) }
+// The two cells below a post have its bit. The two above it have bits that are this much lower.
+inline fn above_right<w>() -> Int { stride<w>() / 2 }
+inline fn above_left<w>() -> Int { stride<w>() / 2 + 1 }
+
+// The edges that join two of the cells. This includes some that lead off the board.
+pub inline fn edges_among<w, h>(cells: Cells<w, h>) -> Edges<w, h> {
+  Edges<w, h>.from_words((i, arm) => {
+    even = cells.turned_word(i, 0, if arm == east or arm == north { -above_right<w>() } else { 0 })
+    odd = cells.turned_word(i, 1, if arm == west or arm == north { -above_left<w>() } else { 0 })
+    even & odd
+  })
 }
 
-pub inline fn Edges.without(self, other: Edges<w, h>) -> Edges<w, h> {
-  Edges { top: @top.without(other.top), left: @left.without(other.left) }
+// The posts that have all four of their edges.
+pub inline fn posts_amid<w, h>(edges: Edges<w, h>) -> Cells<w, h> {
+  all = Maze<w, h, 1>.of(edges)
+  even = all.west
+    .within(all.east.turned(-1))
+    .within(all.north.turned(above_right<w>()))
+    .within(all.south.turned(-above_left<w>()))
+  pair(even, all.west.within(all.east).within(all.north).within(all.south))
 }
 
-pub inline fn Edges.meets(self, other: Edges<w, h>) -> Bool {
-  not @top.within(other.top).union(@left.within(other.left)).is_empty()
+// The edges that are open to the flood in each lane.
+pub type Maze<w, h, lanes> {
+  west: Bits<w, h, lanes>,
+  east: Bits<w, h, lanes>,
+  north: Bits<w, h, lanes>,
+  south: Bits<w, h, lanes>,
+}
+
+pub inline fn Maze.from_arms(arm_at: fn(Int) -> Bits<w, h, lanes>) -> Maze<w, h, lanes> {
+  Maze { west: arm_at(west), east: arm_at(east), north: arm_at(north), south: arm_at(south) }
+}
+
+pub inline fn Maze.of(open: Edges<w, h>) -> Maze<w, h, lanes> {
+  Maze<w, h, lanes>.from_arms(arm => Bits<w, h, lanes>.from_words((i, _) => open.words[i][arm]))
+}
+
+// The odd cells that are one step from these even ones.
+pub inline fn Maze.from_even(self, even: Bits<w, h, lanes>) -> Bits<w, h, lanes> {
+  above = even.turned(-above_right<w>())
+  to_above = even.within(@west).union(above.within(@north))
+  even.within(@south).union(above.within(@east)).union(to_above.turned(above_left<w>()))
+}
+
+// The even cells that are one step from these odd ones.
+pub inline fn Maze.from_odd(self, odd: Bits<w, h, lanes>) -> Bits<w, h, lanes> {
+  above = odd.turned(-above_left<w>())
+  to_above = odd.within(@east).union(above.within(@north))
+  odd.within(@south).union(above.within(@west)).union(to_above.turned(above_right<w>()))
 }

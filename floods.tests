@@ -1,37 +1,33 @@
-import random { Rng }
+import random
+import ./bits { Cells }
+import ./mazes { random_cell, random_maze }
 import ./route { find_route }
 
-// About a third of the edges are closed, so that many floods are cut off and many wind.
-fn random_maze<w, h>(edit rng: Rng) -> Edges<w, h> {
-  var open = Edges<w, h>.empty()
-  for bit in 0..w * h {
-    open.top.add_if(bit, bit >= w and rng.chance(0.65))
-    open.left.add_if(bit, bit % w > 0 and rng.chance(0.65))
-  }
-
-  open
+fn side_by_side<w, h, n>(boards: [Bits<w, h, n>], part: Int) -> Bits<w, h, lanes> {
+  Bits<w, h, lanes>.from_words((i, lane) => boards[lane].words[i][part])
 }
 
-// A small batch comes after a full one, whose leftovers must not matter.
-fn compare<w, h>(seed: u64) {
-  var rng = random.new(seed), floods = Floods<w, h>.new()
-  for size in [lanes, rng.below(lanes)] {
-    var expected = List<Int?>()
-    for _ in 0..size {
-      open = random_maze<w, h>(edit rng)
-      start = rng.below(w * h)
-      goals = Bits<w, h>.single(rng.below(w * h))
-      floods.add(open, Bits<w, h>.single(start), goals)
-      expected.push(find_route(open, start, goals)?.length)
-    }
+fn lane_cells<w, h>(cells: [Cells<w, h>]) -> LaneCells<w, h> {
+  LaneCells { even: side_by_side(cells, 0), odd: side_by_side(cells, 1) }
+}
 
-    distances = floods.run()
-    for lane, length in expected { expect distances.get(lane) == length }
+fn compare<w, h>(seed: u64) {
+  var rng = random.new(seed)
+  mazes = List.filled_by(lanes, _ => random_maze<w, h>(edit rng))
+  starts = List.filled_by(lanes, _ => random_cell<w, h>(edit rng))
+  goals = starts.map(
+    start => random_cell<w, h>(edit rng).union(random_cell<w, h>(edit rng)).without(start)
+  )
+  maze = Maze<w, h, lanes>.from_arms(arm => side_by_side(mazes, arm))
+  lengths = flood(maze, lane_cells(starts), lane_cells(goals))
+  for lane in 0..lanes {
+    expect Int(lengths[lane]) == (find_route(mazes[lane], starts[lane], goals[lane])?.length else 0)
   }
 }
 
 test "each lane agrees with a single flood" (seed: u64) {
   compare<3, 3>(seed)
   compare<9, 9>(seed)
+  compare<11, 11>(seed)
   compare<70, 4>(seed)
 }

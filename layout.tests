@@ -1,17 +1,53 @@
-fn board<w, h>(shapes: [Shape], holes: [Int] = []) -> Layout<w, h> {
-  var cells = Bits<w, h>.empty()
-  for bit in 0..w * h {
-    if not holes.has(bit) { cells.add(bit) }
+import ./edges { posts_amid }
+import ./stencil { Anchors, as_posts }
+
+const straight = [Shape.horizontal(2), Shape.vertical(2)]
+
+fn board<w, h>(shapes: [Shape], holes: [(Int, Int)] = []) -> Layout<w, h> {
+  var missing = Cells<w, h>.empty()
+  for (x, y) in holes { missing = missing.union(only<w, h>(stride<w>() * y + x)) }
+  Layout<w, h>.new(missing, shapes)
+}
+
+// Where the first two shapes' anchors are, as (x, y).
+fn places<w, h>(anchors: Anchors<w, h>) -> List<List<(Int, Int)>> {
+  [0, 1].map(shape => {
+    var found = List<(Int, Int)>()
+    each_place<w, h>((x, y, n) => if anchors.has(2 * shape + n % 2, n / 2) { found.push((x, y)) })
+    found
+  })
+}
+
+// The places for the first two shapes that are clear of the walls, and those of them that may close
+// a loop.
+fn Layout.around(
+  self,
+  walls: [(Int, Int, Int)],
+) -> (List<List<(Int, Int)>>, List<List<(Int, Int)>>) {
+  var open = copy @passages, joints = Cells<w, h>.empty()
+  for (shape, x, y) in walls {
+    index = @index_of(Wall { shape, x, y }) else panic("the wall doesn't fit")
+    (open, joints) = (open.without(@edges[index]), joints.union(@joints[index]))
   }
 
-  Layout<w, h>.new(cells, shapes)
+  clear = @stencils[0].clear_of(open.complement(), as_posts(joints))
+  (
+    places(clear),
+    places(clear.within(@stencils[0].closing(as_posts(posts_amid(open).complement())))),
+  )
+}
+
+fn Layout.clear(self, walls: [(Int, Int, Int)] = []) -> List<List<(Int, Int)>> { @around(walls).0 }
+
+fn Layout.closing(self, walls: [(Int, Int, Int)] = []) -> List<List<(Int, Int)>> {
+  @around(walls).1
 }
 
 test "Quoridor has 64 places for each shape" {
-  layout = board<9, 9>([Shape.horizontal(2), Shape.vertical(2)])
-  expect layout.stencils.map(stencil => stencil.fits.count()) == [64, 64]
+  layout = board<9, 9>(straight)
+  expect layout.clear().map(anchors => anchors.size) == [64, 64]
   expect layout.index_of(Wall { shape: 0, x: 7, y: 8 }) == 79
-  expect layout.index_of(Wall { shape: 1, x: 1, y: 0 }) == 82
+  expect layout.index_of(Wall { shape: 1, x: 1, y: 0 }) == 129
 }
 
 test "a wall doesn't fit on the rim, over it or in a shape that doesn't exist" {
@@ -21,17 +57,48 @@ test "a wall doesn't fit on the rim, over it or in a shape that doesn't exist" {
 }
 
 test "a wall doesn't fit along a hole" {
-  expect board<3, 3>([Shape.horizontal(1)], holes: [4]).stencils[0].fits.count() == 4
+  expect board<3, 3>([Shape.horizontal(1)], holes: [(1, 1)]).clear()[0].size == 4
 }
 
 test "a shape that's larger than the board fits nowhere" {
   far = Shape.of([Segment { side: :top, x: 0, y: 0 }, Segment { side: :top, x: 0, y: 1 << 56 }])
-  expect board<200, 2>([far, Shape.vertical(3)]).stencils.all(stencil => stencil.fits.is_empty())
+  expect board<200, 2>([far, Shape.vertical(3)]).clear().all(anchors => anchors.is_empty())
 }
 
 test "a wall rules out those that overlap it or cross it" {
-  layout = board<9, 9>([Shape.horizontal(2), Shape.vertical(2)])
-  built = layout.footprints[9 * 4 + 3]
-  expect layout.stencils.map(stencil => stencil.clear_of(built).count()) == [61, 63]
-  expect not layout.stencils[1].clear_of(built).has(9 * 3 + 4)
+  clear = board<9, 9>(straight).clear([(0, 3, 4)])
+  expect clear.map(anchors => anchors.size) == [61, 63] and not clear[1].has((4, 3))
+}
+
+test "nothing closes a loop on an empty board" {
+  expect board<9, 9>(straight).closing().all(anchors => anchors.is_empty())
+  expect board<11, 11>(straight).closing().all(anchors => anchors.is_empty())
+  expect board<8, 8>(straight).closing().all(anchors => anchors.is_empty())
+}
+
+test "a wall may close a loop only if it's a bridge between two others" {
+  layout = board<9, 9>(straight)
+  expect not layout.closing([(1, 3, 3)])[0].has((3, 5))
+  expect layout.closing([(1, 3, 3), (1, 5, 3), (0, 3, 3)])[0].has((3, 5))
+}
+
+test "the rim counts as a wall, on each of its sides" {
+  layout = board<9, 9>(straight)
+  expect layout.closing([(1, 2, 0)])[0].has((0, 2))
+  expect layout.closing([(1, 7, 7)])[0].has((7, 7))
+  expect layout.closing([(0, 7, 7)])[1].has((7, 7))
+  expect layout.closing([(0, 7, 2)])[1].has((7, 0))
+}
+
+test "so do the corners of a hole" {
+  expect board<9, 9>(straight, holes: [(3, 0), (2, 1)]).closing()[0].has((0, 2))
+  expect not board<9, 9>(straight, holes: [(3, 0)]).closing()[0].has((0, 2))
+}
+
+test "a box closes a loop wherever it fits" {
+  top = Segment { side: :top, x: 0, y: 0 }
+  left = Segment { side: :left, x: 0, y: 0 }
+  cup = [left, Segment { ..top, y: 1 }, Segment { ..left, x: 1 }]
+  closing = board<9, 9>([Shape.of([top, cup[0], cup[1], cup[2]]), Shape.of(cup)]).closing()
+  expect closing[0].size == 49 and not closing[1].has((4, 4))
 }

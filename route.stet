@@ -1,47 +1,51 @@
-// Finds a shortest route by flooding a bitboard, a step at a time, from the goals to the runner.
-import ./bits { Bits }
-import ./edges { Edges }
+// Finds a shortest route, by flooding from the runner to a goal and then walking back.
+import ./bits { Bits, Cells, pair }
+import ./edges { Edges, Maze }
 
-pub data Route<w, h> { length: Int, edges: Edges<w, h> }
+// No two of a shortest route's cells have an open edge between them but its own, so the cells are
+// enough to say which way it goes.
+pub data Route<w, h> { length: Int, cells: Cells<w, h> }
 
 // One shortest route from the start to any goal, or none if they're all cut off.
-pub fn find_route<w, h>(open: Edges<w, h>, start: Int, goals: Bits<w, h>) -> Route<w, h>? {
-  target = Bits<w, h>.single(start)
-  var reached = copy goals, length = 0
-  var signs = Signs { vertical: Bits<w, h>.empty(), backward: Bits<w, h>.empty() }
-  while not reached.meets(target) {
-    from_above = reached.raised(w).within(open.top)
-    from_below = reached.within(open.top).lowered(w)
-    from_left = reached.raised(1).within(open.left)
-    from_right = reached.within(open.left).lowered(1)
-    vertical = from_above.union(from_below)
-    fresh = vertical.union(from_left.union(from_right)).without(reached)
-    if fresh.is_empty() { return none }
+pub fn find_route<w, h>(open: Edges<w, h>, start: Cells<w, h>, goals: Cells<w, h>) -> Route<w, h>? {
+  if start.meets(goals) { return Route { length: 0, cells: start } }
 
-    // A cell that's reached from several sides points up or down if it can.
-    backward = from_above.union(from_left.without(from_below))
-    signs.vertical = signs.vertical.union(vertical.within(fresh))
-    signs.backward = signs.backward.union(backward.within(fresh))
-    reached = reached.union(fresh)
-    length += 1
+  // Each pass takes two steps. A flood from an odd cell sits out the first step of all.
+  maze = Maze<w, h, 1>.of(open)
+  var even = start.lane(0), odd = start.lane(1), passes = 0
+
+  // These have the cells that were reached in the last pass, or an even number of passes before it.
+  var even_stripes = copy even, odd_stripes = Bits<w, h, 1>.empty()
+  loop {
+    odd = odd.union(maze.from_even(even))
+    grown = even.union(maze.from_odd(odd))
+    odd_stripes = odd_stripes.toggled(odd)
+    even_stripes = even_stripes.toggled(grown)
+    passes += 1
+    is_stuck = grown == even
+    even = grown
+    if not odd.within(goals.lane(1)).union(even.within(goals.lane(0))).is_empty() { break }
+    if is_stuck { return none }
   }
 
-  Route { length, edges: signs.follow(start, length) }
-}
-
-// Which way the nearest goal lies from each flooded cell. Backward is up or to the left.
-data Signs<w, h> { vertical: Bits<w, h>, backward: Bits<w, h> }
-
-// A route's turns are hard to predict, so this uses arithmetic in place of branches.
-inline fn Signs.follow(self, start: Int, length: Int) -> Edges<w, h> {
-  var crossed = [Bits<w, h>.empty(); 2], at = start
-  for _ in 0..length {
-    vertical = Int(@vertical.has(at))
-    stride = 1 + (w - 1) * vertical
-    next = at + stride - 2 * stride * Int(@backward.has(at))
-    crossed[vertical].add(max(at, next))
-    at = next
+  // A cell's neighbors are one step nearer the start or one step further, in opposite stripes.
+  odd_goals = odd.within(goals.lane(1))
+  ends_odd = not odd_goals.is_empty()
+  var at = Bits<w, h, 1>
+    .from_words((i, _) => even.words[i][0] & goals.words[i][0] & (u64(Int(ends_odd)) -% 1))
+    .lowest()
+  var even_cells = copy at, odd_cells = Bits<w, h, 1>.empty()
+  var choices = maze.from_even(at).union(odd_goals)
+  for _ in 0..passes {
+    at = choices.within(odd_stripes).lowest()
+    odd_cells = odd_cells.union(at)
+    odd_stripes = odd_stripes.toggled(odd)
+    even_stripes = even_stripes.toggled(even)
+    at = maze.from_odd(at).within(even_stripes).lowest()
+    even_cells = even_cells.union(at)
+    choices = maze.from_even(at)
   }
 
-  Edges { left: crossed[0], top: crossed[1] }
+  length = 2 * passes - Int(ends_odd) - Int(start.lane(0).is_empty())
+  Route { length, cells: pair(even_cells, odd_cells) }
 }

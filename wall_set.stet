@@ -1,31 +1,91 @@
-// A set of walls, as one bitboard of anchors for each shape.
+// A set of walls, with a bit for each wall index.
 import hint
-import ./bits { Bits }
-import ./layout { bit_at }
+import ./bits { number_count, stride }
+import ./layout { number_at, wall_index }
 import ./setup { Wall }
+import ./stencil { Anchors }
 
-pub type WallSet<w, h> { internal by_shape: List<Bits<w, h>> }
+pub type WallSet<w, h> { internal words: List<u64> }
 
 pub WallSet is Equal
 
-pub fn WallSet.new() -> WallSet<w, h> { WallSet { by_shape: [] } }
+pub fn WallSet.new() -> WallSet<w, h> { WallSet { words: [] } }
 
-pub fn WallSet.count(self) -> Int { @by_shape.sum(anchors => anchors.count()) }
+pub fn WallSet.count(self) -> Int { @words.sum(word => word.count_ones()) }
 
-pub fn WallSet.has(self, wall: Wall) -> Bool {
-  anchors = @by_shape.get(wall.shape) else return false
-  bit_at<w, h>(wall.x, wall.y) is some(anchor) and anchors.has(anchor)
+pub inline fn WallSet.has(self, wall: Wall) -> Bool { @index_of(wall) is not none }
+
+// The wall's index, or none if it isn't in the set.
+internal inline fn WallSet.index_of(self, wall: Wall) -> Int? {
+  anchor = try number_at<w, h>(wall.x, wall.y)
+  if not 0 <= wall.shape < @words.size / words_per_shape<w, h>() { return none }
+  index = wall_index<w, h>(wall.shape, anchor)
+  if (@words[index >> 6] >> (index & 63)) & 1 == 1 { index } else { none }
+}
+
+inline fn words_per_shape<w, h>() -> Int { number_count<w, h>() / 64 }
+
+// Makes the set the right size for this many shapes, and leaves its bits for the caller to set.
+internal inline fn WallSet.resize(edit self, shape_count: Size) {
+  size = shape_count * words_per_shape<w, h>()
+  if @words.size != size { @words = List.filled(size, 0) }
+}
+
+// Sets the walls of a stencil's two shapes, or of its only one.
+internal inline fn WallSet.set_pair(edit self, stencil: Size, anchors: Anchors<w, h>) {
+  size = words_per_shape<w, h>()
+  edit words = @words[2 * stencil * size..]
+  for i in 0..anchors.words.size {
+    merged = interleaved(anchors.words[i])
+    words[2 * i] = merged[0]
+    words[2 * i + 1] = merged[1]
+    if words.size > size {
+      words[size + 2 * i] = merged[2]
+      words[size + 2 * i + 1] = merged[3]
+    }
+  }
+}
+
+// Takes bits from lanes 0 and 1 in turn, to fill those two lanes, and does the same for 2 and 3.
+inline fn interleaved(colors: [u64; 4]) -> [u64; 4] {
+  var words = [u64(0); 4]
+  for lane in 0..4 {
+    own = colors[lane]
+    other = colors[lane ^ 1]
+    words[lane] = if lane % 2 == 0 {
+      (own & 0xffff_ffff) | (other <<% 32)
+    } else {
+      (other >> 32) | (own & 0xffff_ffff_0000_0000)
+    }
+  }
+
+  words = swapped(words, 0x0000_0000_ffff_0000, 16)
+  words = swapped(words, 0x0000_ff00_0000_ff00, 8)
+  words = swapped(words, 0x00f0_00f0_00f0_00f0, 4)
+  words = swapped(words, 0x0c0c_0c0c_0c0c_0c0c, 2)
+  swapped(words, 0x2222_2222_2222_2222, 1)
+}
+
+// Swaps each bit of the mask with the one that's `distance` above it.
+inline fn swapped(words: [u64; 4], mask: u64, distance: Int) -> [u64; 4] {
+  var result = [u64(0); 4]
+  for lane in 0..4 {
+    differing = (words[lane] ^ (words[lane] >> distance)) & mask
+    result[lane] = words[lane] ^ differing ^ (differing <<% distance)
+  }
+
+  result
 }
 
 // The walls by shape, then by y and then by x, for use in a `for`. It doesn't allocate.
 pub fn WallSet.walls(self) -> WallIterator<w, h> {
   require w > 0, h > 0
 
-  WallIterator { by_shape: @by_shape, cells: cells_by_word<w, h>[0] }
+  WallIterator { words: @words, cells: cells_by_word<w, h>[0] }
 }
 
 pub type WallIterator<w, h> {
-  by_shape: [Bits<w, h>],
+  words: [u64],
   words_taken: Size = 0,
   // These describe the last word that was taken: its shape, its bits' cells and what's left of it.
   shape: Size = 0,
@@ -36,26 +96,22 @@ pub type WallIterator<w, h> {
 // The x and y of each bit in a word. Looking them up is quicker than dividing.
 type WordCells = [[u32; 2]; 64]
 
-const cells_by_word<w, h>: [WordCells; (w * h + 63) / 64] = word_cells<w, h>()
-
-fn word_cells<w, h>() -> [WordCells; (w * h + 63) / 64] {
-  var cells = [[[u32(0); 2]; 64]; (w * h + 63) / 64]
-  for y in 0..h {
-    for x in 0..w { cells[(w * y + x) / 64][(w * y + x) % 64] = [u32(x), u32(y)] }
+const cells_by_word<w, h>: List<WordCells> = List.filled_by(words_per_shape<w, h>(), word => {
+  var cells = [[u32(0); 2]; 64]
+  for bit in 0..64 {
+    cells[bit] = [u32((64 * word + bit) % stride<w>()), u32((64 * word + bit) / stride<w>())]
   }
 
   cells
-}
+})
 
 pub WallIterator<w, h> is Iterator {
   inline fn next(edit self) -> Wall? {
-    words = (w * h + 63) / 64
     while @rest == 0 {
       hint.cold_path()
-      anchors = try @by_shape.get(@words_taken / words)
-      @shape = @words_taken / words
-      @cells = cells_by_word<w, h>[@words_taken % words]
-      @rest = anchors.words[@words_taken % words]
+      @rest = try @words.get(@words_taken)
+      @shape = @words_taken / words_per_shape<w, h>()
+      @cells = cells_by_word<w, h>[@words_taken % words_per_shape<w, h>()]
       @words_taken += 1
     }
 

@@ -5,13 +5,15 @@ pub module
 
 part survey
 
-import ./bits { Bits }
-import ./edges { Edges }
-import ./floods { Floods, lanes }
-import ./groups { Groups }
-import ./layout { Footprint, Layout, cell_at, wall_index }
+import hint
+import cpu/simd512
+import ./bits { Bits, Cells, number_count, only }
+import ./edges { Edges, Maze, edge_at, edges_among, posts_amid }
+import ./floods { LaneCells, Row, flood, lanes }
+import ./layout { Layout, cell_at, wall_index }
 import ./route { Route, find_route }
 import ./setup
+import ./stencil { Anchors, Posts, Stencil, as_posts }
 import ./wall_set
 
 pub type Cell = setup.Cell
@@ -28,16 +30,20 @@ pub type WallSet<w, h> = wall_set.WallSet<w, h>
 // Runners are numbered in the order of the setup's list. Copies share the board's tables.
 pub type Race<w, h> {
   layout: Frozen<Layout<w, h>>,
-  built: Footprint<w, h>,
-  groups: Groups<w, h>,
-  goals: List<Bits<w, h>>,
+  open: Edges<w, h>,
+  // The posts that walls run through, or bend at.
+  joints: Cells<w, h>,
+  ends: List<Ends<w, h>>,
   tracks: List<Track<w, h>>,
   history: List<Turn> = [],
   // The tracks that the turns in the history replaced, each with its runner's number.
   replaced: List<(Int, Track<w, h>)> = [],
 }
 
-// The bit of a runner's cell, and one of its shortest routes.
+// A runner's cell in lanes 0 and 1, and its goals in lanes 2 and 3, ready to be loaded for a flood.
+type Ends<w, h> = Bits<w, h, 4>
+
+// The number of a runner's cell, and one of its shortest routes.
 type Track<w, h> { at: Int, route: Route<w, h> }
 
 // What undo needs: the index of the wall, if one was placed, and how long `replaced` was before.
@@ -74,18 +80,18 @@ SetupError is Shown {
 pub fn Race.new(game: Setup) -> Race<w, h> fails SetupError {
   require w > 0, h > 0
 
-  var cells = Bits<w, h>.empty()
-  for bit in 0..w * h { cells.add(bit) }
+  var holes = Cells<w, h>.empty()
   for hole in game.holes {
-    cells.remove(layout.bit_at<w, h>(hole.x, hole.y) else fail :off_board(hole))
+    holes =
+      holes.union(only<w, h>(layout.number_at<w, h>(hole.x, hole.y) else fail :off_board(hole)))
   }
 
-  board = Layout<w, h>.new(cells, game.shapes)
+  board = Layout<w, h>.new(holes, game.shapes)
   var race = Race {
-    groups: Groups<w, h>.new(board),
+    open: board.passages,
     layout: Frozen.of(board),
-    built: Footprint { edges: Edges<w, h>.empty(), joints: Bits<w, h>.empty() },
-    goals: [],
+    joints: Cells<w, h>.empty(),
+    ends: [],
     tracks: [],
   }
 
@@ -94,12 +100,33 @@ pub fn Race.new(game: Setup) -> Race<w, h> fails SetupError {
 }
 
 fn Race.add_runner(edit self, runner: Runner) fails SetupError {
-  at = @layout.bit_of(runner.start) else fail :off_board(runner.start)
-  var goals = Bits<w, h>.empty()
-  for goal in runner.goals { goals.add(@layout.bit_of(goal) else fail :off_board(goal)) }
-  route = find_route(@open(), at, goals) else fail :no_route(@tracks.size)
-  @goals.push(goals)
+  at = @layout.number_of(runner.start) else fail :off_board(runner.start)
+  var goals = Cells<w, h>.empty()
+  for goal in runner.goals {
+    goals = goals.union(only<w, h>(@layout.number_of(goal) else fail :off_board(goal)))
+  }
+
+  start = only<w, h>(at)
+  route = find_route(@open, start, goals) else fail :no_route(@tracks.size)
+  @ends.push(Ends<w, h>.from_words((i, lane) => if lane < 2 {
+    start.words[i][lane % 2]
+  } else {
+    goals.words[i][lane % 2]
+  }))
+
   @tracks.push(Track { at, route })
+}
+
+inline fn Race.goals(self, runner: Int) -> Cells<w, h> {
+  Cells<w, h>.from_words((i, lane) => @ends[runner].words[i][2 + lane])
+}
+
+inline fn Race.set_start(edit self, runner: Int, at: Int) {
+  start = only<w, h>(at)
+  edit ends = @ends[runner]
+  for i in 0..start.words.size {
+    for lane in 0..2 { ends.words[i][lane] = start.words[i][lane] }
+  }
 }
 
 pub fn Race.runner_count(self) -> Size { @tracks.size }
@@ -119,13 +146,15 @@ pub fn Race.distance(self, runner: Int) -> Int {
 
 // Whether two cells are neighbors with no wall between them. Runners aren't obstacles.
 pub fn Race.can_step(self, from: Cell, to: Cell) -> Bool {
-  start = @layout.bit_of(from) else return false
-  end = @layout.bit_of(to) else return false
-  match ((from.x - to.x).abs(), (from.y - to.y).abs()) {
-    (1, 0) => @open().left.has(max(start, end))
-    (0, 1) => @open().top.has(max(start, end))
-    else => false
+  start = @layout.number_of(from) else return false
+  end = @layout.number_of(to) else return false
+  (arm, bit) = match ((from.x - to.x).abs(), (from.y - to.y).abs()) {
+    (1, 0) => edge_at<w, h>(max(start, end), :left)
+    (0, 1) => edge_at<w, h>(max(start, end), :top)
+    else => return false
   }
+
+  @open.has(arm, bit)
 }
 
 // Builds a wall if it's legal. Otherwise it fails, and changes nothing.
@@ -134,16 +163,17 @@ pub fn Race.place(edit self, wall: Wall) fails Refusal {
   tested claim if fails { identical(self, old self) }
 
   index = @layout.index_of(wall) else fail :does_not_fit
-  footprint = @layout.footprints[index]
-  if footprint.edges.meets(@built.edges) { fail :overlaps }
-  if footprint.joints.meets(@built.joints) { fail :crosses }
+  edges = @layout.edges[index]
+  if not edges.without(@open).is_empty() { fail :overlaps }
+  if @layout.joints[index].meets(@joints) { fail :crosses }
+  open = @open.without(edges)
 
   replaced_size = @replaced.size
   for runner in 0..@tracks.size {
     // A wall can't make a route shorter, so one that it misses is still a shortest route.
-    if not @tracks[runner].route.edges.meets(footprint.edges) { continue }
+    if not edges_among(@tracks[runner].route.cells).meets(edges) { continue }
     at = @tracks[runner].at
-    route = find_route(@open().without(footprint.edges), at, @goals[runner]) else {
+    route = find_route(open, only<w, h>(at), @goals(runner)) else {
       @restore_tracks(replaced_size)
       fail :traps(runner)
     }
@@ -151,8 +181,8 @@ pub fn Race.place(edit self, wall: Wall) fails Refusal {
     @replace_track(runner, Track { at, route })
   }
 
-  @built = @built.union(footprint)
-  @groups.add_wall(@layout.posts[index], @layout.stencils)
+  @open = open
+  @joints = @joints.union(@layout.joints[index])
   @history.push(Turn { wall: index, replaced_size })
 }
 
@@ -162,10 +192,11 @@ pub fn Race.move_runner(edit self, runner: Int, to: Cell) fails Refusal {
   require w > 0, h > 0, 0 <= runner < @runner_count()
   tested claim if fails { identical(self, old self) } else { @position(runner) == to }
 
-  at = @layout.bit_of(to) else fail :not_a_cell
-  route = find_route(@open(), at, @goals[runner]) else fail :traps(runner)
+  at = @layout.number_of(to) else fail :not_a_cell
+  route = find_route(@open, only<w, h>(at), @goals(runner)) else fail :traps(runner)
   @history.push(Turn { wall: none, replaced_size: @replaced.size })
   @replace_track(runner, Track { at, route })
+  @set_start(runner, at)
 }
 
 // The number of walls and moves that can be taken back.
@@ -178,8 +209,8 @@ pub fn Race.undo(edit self) {
   turn = @history.remove(@history.size - 1)
   @restore_tracks(turn.replaced_size)
   if turn.wall is some(index) {
-    @built = @built.without(@layout.footprints[index])
-    @groups.remove_last_wall()
+    @open = @open.union(@layout.edges[index])
+    @joints = @joints.without(@layout.joints[index])
   }
 }
 
@@ -189,8 +220,11 @@ inline fn Race.replace_track(edit self, runner: Int, track: Track<w, h>) {
 
 inline fn Race.restore_tracks(edit self, replaced_size: Size) {
   // One turn replaces a runner's track at most once, so the order doesn't matter.
-  for (runner, track) in @replaced[replaced_size..] { @tracks[runner] = track }
+  for i in replaced_size..@replaced.size {
+    (runner, track) = @replaced[i]
+    @tracks[runner] = track
+    @set_start(runner, track.at)
+  }
+
   @replaced.truncate(replaced_size)
 }
-
-inline fn Race.open(self) -> Edges<w, h> { @layout.passages.without(@built.edges) }

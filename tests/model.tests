@@ -107,12 +107,13 @@ fn compare<w, h>(seed: u64) {
   }
 }
 
-test "a board of part of a word" (seed: u64) { compare<5, 4>(seed) }
-test "a board of exactly one word" (seed: u64) { compare<8, 8>(seed) }
-test "a board of two words" (seed: u64) { compare<9, 9>(seed) }
-test "a board of three words" (seed: u64) { compare<11, 14>(seed) }
-test "a board whose rows are a word long" (seed: u64) { compare<64, 2>(seed) }
-test "a board whose rows are longer than a word" (seed: u64) { compare<67, 3>(seed) }
+test "a small board" (seed: u64) { compare<5, 4>(seed) }
+test "a board of even width" (seed: u64) { compare<8, 8>(seed) }
+test "Quoridor's board" (seed: u64) { compare<9, 9>(seed) }
+test "a board whose last row's edges wrap around the word" (seed: u64) { compare<11, 11>(seed) }
+test "a board of two words" (seed: u64) { compare<11, 14>(seed) }
+test "a board whose rows are half a word long" (seed: u64) { compare<64, 2>(seed) }
+test "a board whose rows are a little longer" (seed: u64) { compare<67, 3>(seed) }
 
 test "boards that are one cell thick" (seed: u64) {
   compare<1, 1>(seed)

@@ -57,8 +57,12 @@ fn soak<w, h>(games: Int, most_walls: Int = Int.max_value()) {
 fn main() {
   soak<5, 4>(2000)
   soak<9, 9>(100)
+  soak<11, 11>(20)
   soak<11, 14>(12)
   soak<19, 19>(2)
   soak<67, 3>(10)
+  soak<127, 2>(6)
+  soak<131, 3>(4)
+  soak<1, 128>(10)
   soak<64, 64>(1, most_walls: 1)
 }

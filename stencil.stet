@@ -1,0 +1,117 @@
+// Asks a question about every place for a shape at once.
+//
+// A wall's anchor is the number of the cell at its (x, y). For anchors of one color, each part of a
+// shape is in the same lane of the board's bitboards, and the same number of bits from the anchor.
+// So turning that lane by that much asks about the part for all of those anchors.
+import ./bits { Bits, Cells, number_count, stride }
+import ./edges { Edges, edge_at }
+import ./setup { Post, Segment, has_loop, joints_of, posts_of }
+
+// A set of anchors for each of two shapes. Lanes 0 and 1 have the first shape's even and odd ones.
+pub type Anchors<w, h> = Bits<w, h, 4>
+
+// A set of posts, as in Cells, beside two empty lanes.
+pub type Posts<w, h> = Bits<w, h, 4>
+
+const empty_lane = 2
+
+// Two shapes, which together fill a vector.
+pub type Stencil<w, h> {
+  // The anchors where the shape fits on the empty board.
+  fits: Anchors<w, h>,
+  // Those where it encloses cells by itself.
+  enclosing: Anchors<w, h>,
+  edges: List<Probe>,
+  joints: List<Probe>,
+  posts: List<Probe>,
+}
+
+// Where one part of the shapes is, for each lane of anchors.
+type Probe { lane: [u64; 4], distance: [u64; 4] }
+
+// A shape, and the anchors where it fits.
+pub data Fitted<w, h> { segments: List<Segment>, fits: Cells<w, h> }
+
+pub fn Stencil.of(shapes: [Fitted<w, h>; 2]) -> Stencil<w, h> {
+  // A shape that fits nowhere needs no offsets, and they might be too large to work out.
+  parts: List<List<Segment>> =
+    shapes.map(shape => if shape.fits.is_empty() { [] } else { shape.segments })
+  fits = Anchors<w, h>.from_words((i, lane) => shapes[lane / 2].fits.words[i][lane % 2])
+  loops = parts.map(segments => has_loop(segments))
+  Stencil {
+    fits,
+    enclosing: Anchors<w, h>.from_words((i, lane) => if loops[lane / 2] {
+      fits.words[i][lane]
+    } else {
+      0
+    }),
+    edges: edge_probes<w, h>(parts),
+    joints: post_probes<w, h>(parts.map(segments => joints_of(segments))),
+    posts: post_probes<w, h>(parts.map(segments => posts_of(segments))),
+  }
+}
+
+// The shape with fewer edges asks about its last one again.
+fn edge_probes<w, h>(shapes: [List<Segment>]) -> List<Probe> {
+  List.filled_by(max(shapes[0].size, shapes[1].size), i => Probe.of((shape, color) => {
+    segment = shapes[shape].first_items(i + 1).last() else return (0, 0)
+    edge_at<w, h>(color + stride<w>() * segment.y + segment.x, segment.side)
+  }))
+}
+
+// The shape with fewer posts asks about an empty lane.
+fn post_probes<w, h>(shapes: [List<Post>]) -> List<Probe> {
+  List.filled_by(max(shapes[0].size, shapes[1].size), i => Probe.of((shape, color) => {
+    post = shapes[shape].get(i) else return (empty_lane, 0)
+    offset = (color + stride<w>() * post.y + post.x) % number_count<w, h>()
+    (offset % 2, offset / 2)
+  }))
+}
+
+fn Probe.of(place: fn(Int, Int) -> (Int, Int)) -> Probe {
+  var probe = Probe { lane: [0; 4], distance: [0; 4] }
+  for i in 0..4 {
+    (lane, distance) = place(i / 2, i % 2)
+    (probe.lane[i], probe.distance[i]) = (u64(lane), u64(distance))
+  }
+
+  probe
+}
+
+// The anchors that put this part on one of the bits.
+inline fn Probe.hits<w, h>(self, bits: Bits<w, h, 4>) -> Anchors<w, h> {
+  chosen = Anchors<w, h>.from_words((i, lane) => bits.words[i][Int(@lane[lane] & 3)])
+  Anchors<w, h>.from_words((i, lane) => chosen.turned_word(i, lane, Int.wrap(@distance[lane])))
+}
+
+inline fn any_hit<w, h>(probes: [Probe], bits: Bits<w, h, 4>) -> Anchors<w, h> {
+  var anchors = Anchors<w, h>.empty()
+  for probe in probes { anchors = anchors.union(probe.hits(bits)) }
+  anchors
+}
+
+pub inline fn as_posts<w, h>(posts: Cells<w, h>) -> Posts<w, h> {
+  Posts<w, h>.from_words((i, lane) => if lane < 2 { posts.words[i][lane % 2] } else { 0 })
+}
+
+// The anchors where the shape would lie on one of the edges. This says nothing about an anchor
+// where it doesn't fit.
+pub inline fn Stencil.covering(self, edges: Edges<w, h>) -> Anchors<w, h> { any_hit(@edges, edges) }
+
+// The anchors where the shape fits, lies on no closed edge and fills none of the joints.
+pub inline fn Stencil.clear_of(self, closed: Edges<w, h>, joints: Posts<w, h>) -> Anchors<w, h> {
+  @fits.without(@covering(closed)).without(any_hit(@joints, joints))
+}
+
+// The anchors where the shape may close a loop, given the posts that touch a wall, a hole or the
+// rim. It has to meet two of those, unless it has a loop of its own.
+pub inline fn Stencil.closing(self, touched: Posts<w, h>) -> Anchors<w, h> {
+  var once = Anchors<w, h>.empty(), twice = copy @enclosing
+  for probe in @posts {
+    hits = probe.hits(touched)
+    twice = twice.union(once.within(hits))
+    once = once.union(hits)
+  }
+
+  twice
+}
