@@ -33,16 +33,15 @@ pub fn edge_at<w, h>(number: Int, side: Side) -> (Int, Int) {
 }
 
 // The two cells below a post have its bit. The two above it have bits that are this much lower.
-inline fn above_right<w>() -> Int { stride<w>() / 2 }
-inline fn above_left<w>() -> Int { stride<w>() / 2 + 1 }
+pub inline fn above_right<w>() -> Int { stride<w>() / 2 }
+pub inline fn above_left<w>() -> Int { stride<w>() / 2 + 1 }
 
 // The edges that join two of the cells. This includes some that lead off the board.
 pub inline fn edges_among<w, h>(cells: Cells<w, h>) -> Edges<w, h> {
-  Edges<w, h>.from_words((i, arm) => {
-    even = cells.turned_word(i, 0, if arm == east or arm == north { -above_right<w>() } else { 0 })
-    odd = cells.turned_word(i, 1, if arm == west or arm == north { -above_left<w>() } else { 0 })
-    even & odd
-  })
+  even = Edges<w, h>.from_words((i, _) => cells.words[i][0])
+  odd = Edges<w, h>.from_words((i, _) => cells.words[i][1])
+  even.turned_each([0, -above_right<w>(), -above_right<w>(), 0])
+    .within(odd.turned_each([-above_left<w>(), 0, -above_left<w>(), 0]))
 }
 
 // The posts that have all four of their edges.

@@ -1,7 +1,7 @@
 import random
-import ./bits { Cells }
+import ./bits { Cells, only, stride }
 import ./mazes { random_cell, random_maze }
-import ./route { find_route }
+import ./route { TwoWays, find_routes }
 
 fn side_by_side<w, h, n>(boards: [Bits<w, h, n>], part: Int) -> Bits<w, h, lanes> {
   Bits<w, h, lanes>.from_words((i, lane) => boards[lane].words[i][part])
@@ -14,14 +14,16 @@ fn lane_cells<w, h>(cells: [Cells<w, h>]) -> LaneCells<w, h> {
 fn compare<w, h>(seed: u64) {
   var rng = random.new(seed)
   mazes = List.filled_by(lanes, _ => random_maze<w, h>(edit rng))
-  starts = List.filled_by(lanes, _ => random_cell<w, h>(edit rng))
+  numbers = List.filled_by(lanes, _ => stride<w>() * rng.below(h) + rng.below(w))
+  starts = numbers.map(number => only<w, h>(number))
   goals = starts.map(
     start => random_cell<w, h>(edit rng).union(random_cell<w, h>(edit rng)).without(start)
   )
   maze = Maze<w, h, lanes>.from_arms(arm => side_by_side(mazes, arm))
   lengths = flood(maze, lane_cells(starts), lane_cells(goals))
   for lane in 0..lanes {
-    expect Int(lengths[lane]) == (find_route(mazes[lane], starts[lane], goals[lane])?.length else 0)
+    routes = find_routes(mazes[lane], numbers[lane], TwoWays<w, h>.of(goals[lane]))
+    expect lengths[lane] == (routes?.length else 0)
   }
 }
 

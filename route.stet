@@ -1,51 +1,97 @@
-// Finds a shortest route, by flooding from the runner to a goal and then walking back.
-import ./bits { Bits, Cells, pair }
-import ./edges { Edges, Maze }
+// Finds two shortest routes, by flooding from the runner to a goal and then walking back.
+//
+// One walk takes the lowest cell wherever it has a choice. The other does the same on a copy of the
+// board that's upside down, in a second lane. So the two keep to opposite sides of all the shortest
+// routes, and a wall that cuts both nearly always cuts the rest.
+import cpu/simd512
+import ./bits { Bits, Cells, only, pair }
+import ./edges { Edges, Maze, above_left, above_right, edges_among }
 
-// No two of a shortest route's cells have an open edge between them but its own, so the cells are
-// enough to say which way it goes.
-pub data Route<w, h> { length: Int, cells: Cells<w, h> }
+// Lanes 0 and 1 have one route's even and odd cells, and lanes 2 and 3 the other's. Its cells are
+// enough to say which way a shortest route goes, since any other edge among them would be a
+// shortcut.
+pub data Routes<w, h> { cells: Bits<w, h, 4>, length: u32 }
 
-// One shortest route from the start to any goal, or none if they're all cut off.
-pub fn find_route<w, h>(open: Edges<w, h>, start: Cells<w, h>, goals: Cells<w, h>) -> Route<w, h>? {
-  if start.meets(goals) { return Route { length: 0, cells: start } }
+// A set of cells in lane 0, and the same set upside down in lane 1.
+pub data TwoWays<w, h> { even: Bits<w, h, 2>, odd: Bits<w, h, 2> }
+
+pub inline fn TwoWays.of(cells: Cells<w, h>) -> TwoWays<w, h> {
+  flipped = upside_down(cells)
+  TwoWays { even: pair(cells.lane(0), flipped.lane(0)), odd: pair(cells.lane(1), flipped.lane(1)) }
+}
+
+// Reversing the bits takes each post to its place on the turned board, and a cell's bottom right
+// corner becomes its top left.
+inline fn upside_down<w, h>(cells: Cells<w, h>) -> Cells<w, h> {
+  cells.reversed().turned_each([above_right<w>(), above_left<w>()])
+}
+
+// Shortest routes from the start to any goal, or none if they're all cut off.
+pub simd fn find_routes<w, h>(
+  open: Edges<w, h>,
+  start_number: Int,
+  goals: TwoWays<w, h>,
+) -> Routes<w, h>? {
+  simd512.enable()
+  start = TwoWays<w, h>.of(only<w, h>(start_number))
+  if not start.even.within(goals.even).union(start.odd.within(goals.odd)).is_empty() {
+    return Routes { cells: Bits<w, h, 4>.empty(), length: 0 }
+  }
+
+  // Turning the board swaps west with east, and north with south.
+  flipped = open.reversed()
+  maze = Maze<w, h, 2>.from_arms(arm => {
+    Bits<w, h, 2>.from_words((i, lane) => if lane == 0 {
+      open.words[i][arm]
+    } else {
+      flipped.words[i][arm ^ 1]
+    })
+  })
 
   // Each pass takes two steps. A flood from an odd cell sits out the first step of all.
-  maze = Maze<w, h, 1>.of(open)
-  var even = start.lane(0), odd = start.lane(1), passes = 0
+  var even = copy start.even, odd = copy start.odd, passes: u32 = 0
 
   // These have the cells that were reached in the last pass, or an even number of passes before it.
-  var even_stripes = copy even, odd_stripes = Bits<w, h, 1>.empty()
+  var even_stripes = copy even, odd_stripes = Bits<w, h, 2>.empty()
   loop {
     odd = odd.union(maze.from_even(even))
     grown = even.union(maze.from_odd(odd))
     odd_stripes = odd_stripes.toggled(odd)
     even_stripes = even_stripes.toggled(grown)
     passes += 1
-    is_stuck = grown == even
+    growth = grown.toggled(even)
     even = grown
-    if not odd.within(goals.lane(1)).union(even.within(goals.lane(0))).is_empty() { break }
-    if is_stuck { return none }
+    if not odd.within(goals.odd).union(even.within(goals.even)).is_empty() { break }
+    if growth.is_empty() { return none }
   }
 
   // A cell's neighbors are one step nearer the start or one step further, in opposite stripes.
-  odd_goals = odd.within(goals.lane(1))
-  ends_odd = not odd_goals.is_empty()
-  var at = Bits<w, h, 1>
-    .from_words((i, _) => even.words[i][0] & goals.words[i][0] & (u64(Int(ends_odd)) -% 1))
-    .lowest()
-  var even_cells = copy at, odd_cells = Bits<w, h, 1>.empty()
-  var choices = maze.from_even(at).union(odd_goals)
+  odd_goals = odd.within(goals.odd)
+  var even_cells = even.within(goals.even).unless(odd_goals).lowest()
+  var odd_cells = Bits<w, h, 2>.empty(), choices = maze.from_even(even_cells).union(odd_goals)
   for _ in 0..passes {
-    at = choices.within(odd_stripes).lowest()
-    odd_cells = odd_cells.union(at)
+    odd_step = choices.within(odd_stripes).lowest()
     odd_stripes = odd_stripes.toggled(odd)
     even_stripes = even_stripes.toggled(even)
-    at = maze.from_odd(at).within(even_stripes).lowest()
-    even_cells = even_cells.union(at)
-    choices = maze.from_even(at)
+    even_step = maze.from_odd(odd_step).within(even_stripes).lowest()
+    choices = maze.from_even(even_step)
+    odd_cells = odd_cells.union(odd_step)
+    even_cells = even_cells.union(even_step)
   }
 
-  length = 2 * passes - Int(ends_odd) - Int(start.lane(0).is_empty())
-  Route { length, cells: pair(even_cells, odd_cells) }
+  first = pair(even_cells.lane(0), odd_cells.lane(0))
+  second = upside_down(pair(even_cells.lane(1), odd_cells.lane(1)))
+  Routes {
+    cells: Bits<w, h, 4>.from_words((i, lane) => if lane < 2 {
+      first.words[i][lane % 2]
+    } else {
+      second.words[i][lane % 2]
+    }),
+    length: 2 * passes - u32(Int(not odd_goals.is_empty())) - u32(start_number & 1),
+  }
+}
+
+// The edges of the first route or the second, and some that aren't open.
+pub inline fn Routes.edges(self, route: Int) -> Edges<w, h> {
+  edges_among(Cells<w, h>.from_words((i, lane) => @cells.words[i][2 * route + lane]))
 }

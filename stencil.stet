@@ -27,7 +27,7 @@ pub type Stencil<w, h> {
 }
 
 // Where one part of the shapes is, for each lane of anchors.
-type Probe { lane: [u64; 4], distance: [u64; 4] }
+type Probe { lane: [u64; 4], distance: [Int; 4] }
 
 // A shape, and the anchors where it fits.
 pub data Fitted<w, h> { segments: List<Segment>, fits: Cells<w, h> }
@@ -72,7 +72,7 @@ fn Probe.of(place: fn(Int, Int) -> (Int, Int)) -> Probe {
   var probe = Probe { lane: [0; 4], distance: [0; 4] }
   for i in 0..4 {
     (lane, distance) = place(i / 2, i % 2)
-    (probe.lane[i], probe.distance[i]) = (u64(lane), u64(distance))
+    (probe.lane[i], probe.distance[i]) = (u64(lane), distance)
   }
 
   probe
@@ -81,7 +81,7 @@ fn Probe.of(place: fn(Int, Int) -> (Int, Int)) -> Probe {
 // The anchors that put this part on one of the bits.
 inline fn Probe.hits<w, h>(self, bits: Bits<w, h, 4>) -> Anchors<w, h> {
   chosen = Anchors<w, h>.from_words((i, lane) => bits.words[i][Int(@lane[lane] & 3)])
-  Anchors<w, h>.from_words((i, lane) => chosen.turned_word(i, lane, Int.wrap(@distance[lane])))
+  chosen.turned_each(@distance)
 }
 
 inline fn any_hit<w, h>(probes: [Probe], bits: Bits<w, h, 4>) -> Anchors<w, h> {

@@ -47,7 +47,9 @@ pub simd fn Race.legal_walls_into(self, edit legal: WallSet<w, h>) {
     // Only a wall that closes a loop can trap a runner.
     doubtful = clear.within(stencil.closing(touched))
     for runner, track in @tracks {
-      cutting = doubtful.within(stencil.covering(edges_among(track.route.cells)))
+      cutting = doubtful
+        .within(stencil.covering(track.routes.edges(0)))
+        .within(stencil.covering(track.routes.edges(1)))
       queue.add(number, runner, cutting, (edit full) => @remove_traps(edit full, edit legal))
     }
   }
@@ -90,7 +92,9 @@ pub simd fn Race.survey_into(self, edit found: Survey<w, h>) {
     clear = stencil.clear_of(closed, joints)
     found.legal.set_pair(number, clear)
     for runner, track in @tracks {
-      cutting = clear.within(stencil.covering(edges_among(track.route.cells)))
+      cutting = clear
+        .within(stencil.covering(track.routes.edges(0)))
+        .within(stencil.covering(track.routes.edges(1)))
       queue.add(number, runner, cutting, (edit full) => @measure(edit full, edit found))
     }
   }
@@ -105,7 +109,7 @@ simd fn Race.measure(self, edit queue: Queue, edit found: Survey<w, h>) {
   hint.no_inline()
   simd512.enable()
   @run(edit queue, (wall, runner, length) => {
-    delay = max(length - @tracks[runner].route.length, 0)
+    delay = max(length - @tracks[runner].routes.length, 0)
     found.delays[wall * found.runner_count + runner] = u32(delay)
     found.delaying.words[wall >> 6] |= u64(Int(delay > 0)) << (wall & 63)
     found.legal.words[wall >> 6] &= ~(u64(Int(length == 0)) << (wall & 63))

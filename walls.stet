@@ -8,10 +8,10 @@ part survey
 import hint
 import cpu/simd512
 import ./bits { Bits, Cells, number_count, only }
-import ./edges { Edges, Maze, edge_at, edges_among, posts_amid }
+import ./edges { Edges, Maze, edge_at, posts_amid }
 import ./floods { LaneCells, Row, flood, lanes }
 import ./layout { Layout, cell_at, wall_index }
-import ./route { Route, find_route }
+import ./route { Routes, TwoWays, find_routes }
 import ./setup
 import ./stencil { Anchors, Posts, Stencil, as_posts }
 import ./wall_set
@@ -33,6 +33,7 @@ pub type Race<w, h> {
   open: Edges<w, h>,
   // The posts that walls run through, or bend at.
   joints: Cells<w, h>,
+  goals: List<TwoWays<w, h>>,
   ends: List<Ends<w, h>>,
   tracks: List<Track<w, h>>,
   history: List<Turn> = [],
@@ -43,8 +44,8 @@ pub type Race<w, h> {
 // A runner's cell in lanes 0 and 1, and its goals in lanes 2 and 3, ready to be loaded for a flood.
 type Ends<w, h> = Bits<w, h, 4>
 
-// The number of a runner's cell, and one of its shortest routes.
-type Track<w, h> { at: Int, route: Route<w, h> }
+// The number of a runner's cell, and two of its shortest routes.
+type Track<w, h> { at: Int, routes: Routes<w, h> }
 
 // What undo needs: the index of the wall, if one was placed, and how long `replaced` was before.
 type Turn { wall: Int?, replaced_size: Size }
@@ -91,6 +92,7 @@ pub fn Race.new(game: Setup) -> Race<w, h> fails SetupError {
     open: board.passages,
     layout: Frozen.of(board),
     joints: Cells<w, h>.empty(),
+    goals: [],
     ends: [],
     tracks: [],
   }
@@ -107,18 +109,15 @@ fn Race.add_runner(edit self, runner: Runner) fails SetupError {
   }
 
   start = only<w, h>(at)
-  route = find_route(@open, start, goals) else fail :no_route(@tracks.size)
+  @goals.push(TwoWays<w, h>.of(goals))
+  routes = find_routes(@open, at, @goals[@tracks.size]) else fail :no_route(@tracks.size)
   @ends.push(Ends<w, h>.from_words((i, lane) => if lane < 2 {
     start.words[i][lane % 2]
   } else {
     goals.words[i][lane % 2]
   }))
 
-  @tracks.push(Track { at, route })
-}
-
-inline fn Race.goals(self, runner: Int) -> Cells<w, h> {
-  Cells<w, h>.from_words((i, lane) => @ends[runner].words[i][2 + lane])
+  @tracks.push(Track { at, routes })
 }
 
 inline fn Race.set_start(edit self, runner: Int, at: Int) {
@@ -141,7 +140,7 @@ pub fn Race.position(self, runner: Int) -> Cell {
 pub fn Race.distance(self, runner: Int) -> Int {
   require 0 <= runner < @runner_count()
 
-  @tracks[runner].route.length
+  @tracks[runner].routes.length
 }
 
 // Whether two cells are neighbors with no wall between them. Runners aren't obstacles.
@@ -171,14 +170,17 @@ pub fn Race.place(edit self, wall: Wall) fails Refusal {
   replaced_size = @replaced.size
   for runner in 0..@tracks.size {
     // A wall can't make a route shorter, so one that it misses is still a shortest route.
-    if not edges_among(@tracks[runner].route.cells).meets(edges) { continue }
+    if not @tracks[runner].routes.edges(0).union(@tracks[runner].routes.edges(1)).meets(edges) {
+      continue
+    }
+
     at = @tracks[runner].at
-    route = find_route(open, only<w, h>(at), @goals(runner)) else {
+    routes = find_routes(open, at, @goals[runner]) else {
       @restore_tracks(replaced_size)
       fail :traps(runner)
     }
 
-    @replace_track(runner, Track { at, route })
+    @replace_track(runner, Track { at, routes })
   }
 
   @open = open
@@ -193,9 +195,9 @@ pub fn Race.move_runner(edit self, runner: Int, to: Cell) fails Refusal {
   tested claim if fails { identical(self, old self) } else { @position(runner) == to }
 
   at = @layout.number_of(to) else fail :not_a_cell
-  route = find_route(@open, only<w, h>(at), @goals(runner)) else fail :traps(runner)
+  routes = find_routes(@open, at, @goals[runner]) else fail :traps(runner)
   @history.push(Turn { wall: none, replaced_size: @replaced.size })
-  @replace_track(runner, Track { at, route })
+  @replace_track(runner, Track { at, routes })
   @set_start(runner, at)
 }
 
