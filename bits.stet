@@ -116,7 +116,7 @@ pub inline fn Bits.reversed(self) -> Bits<w, h, lanes> {
   Bits<w, h, lanes>.from_words((i, lane) => @words[@words.size - 1 - i][lane].reverse_bits())
 }
 
-// Moves each lane's bits down by its count, or up if that's negative. A lane is a ring, so the bits
+// Moves each lane's bits up by its count, or down if that's negative. A lane is a ring, so the bits
 // that leave one end come back at the other.
 pub inline fn Bits.turned_each(self, counts: [Int; lanes]) -> Bits<w, h, lanes> {
   Bits<w, h, lanes>.from_words((i, lane) => @turned_word(i, lane, counts[lane]))
@@ -127,8 +127,8 @@ pub inline fn Bits.turned(self, count: Int) -> Bits<w, h, lanes> {
 }
 
 inline fn Bits.turned_word(self, i: Int, lane: Int, count: Int) -> u64 {
-  if @words.size == 1 { return @words[0][lane].rotate_right(count & 63) }
-  low = @words[(i + (count >> 6)).floor_mod(@words.size)][lane]
-  high = @words[(i + (count >> 6) + 1).floor_mod(@words.size)][lane]
-  if count & 63 == 0 { low } else { (low >> (count & 63)) | (high <<% (64 - (count & 63))) }
+  if @words.size == 1 { return @words[0][lane].rotate_left(count) }
+  high = @words[(i - (count >> 6)).floor_mod(@words.size)][lane]
+  low = @words[(i - (count >> 6) - 1).floor_mod(@words.size)][lane]
+  if count & 63 == 0 { high } else { (high <<% (count & 63)) | (low >> (64 - (count & 63))) }
 }

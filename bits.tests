@@ -37,7 +37,7 @@ test "turns carry between words, and around the ring" {
   }
 
   for lane in 0..2 {
-    expected = members(bits, lane).map(bit => (bit - count).floor_mod(192)).sorted()
+    expected = members(bits, lane).map(bit => (bit + count).floor_mod(192)).sorted()
     expect members(bits.turned(count), lane) == expected
   }
 }

@@ -40,17 +40,17 @@ pub inline fn above_left<w>() -> Int { stride<w>() / 2 + 1 }
 pub inline fn edges_among<w, h>(cells: Cells<w, h>) -> Edges<w, h> {
   even = Edges<w, h>.from_words((i, _) => cells.words[i][0])
   odd = Edges<w, h>.from_words((i, _) => cells.words[i][1])
-  even.turned_each([0, -above_right<w>(), -above_right<w>(), 0])
-    .within(odd.turned_each([-above_left<w>(), 0, -above_left<w>(), 0]))
+  even.turned_each([0, above_right<w>(), above_right<w>(), 0])
+    .within(odd.turned_each([above_left<w>(), 0, above_left<w>(), 0]))
 }
 
 // The posts that have all four of their edges.
 pub inline fn posts_amid<w, h>(edges: Edges<w, h>) -> Cells<w, h> {
   all = Maze<w, h, 1>.of(edges)
   even = all.west
-    .within(all.east.turned(-1))
-    .within(all.north.turned(above_right<w>()))
-    .within(all.south.turned(-above_left<w>()))
+    .within(all.east.turned(1))
+    .within(all.north.turned(-above_right<w>()))
+    .within(all.south.turned(above_left<w>()))
   pair(even, all.west.within(all.east).within(all.north).within(all.south))
 }
 
@@ -72,14 +72,14 @@ pub inline fn Maze.of(open: Edges<w, h>) -> Maze<w, h, lanes> {
 
 // The odd cells that are one step from these even ones.
 pub inline fn Maze.from_even(self, even: Bits<w, h, lanes>) -> Bits<w, h, lanes> {
-  above = even.turned(-above_right<w>())
+  above = even.turned(above_right<w>())
   to_above = even.within(@west).union(above.within(@north))
-  even.within(@south).union(above.within(@east)).union(to_above.turned(above_left<w>()))
+  even.within(@south).union(above.within(@east)).union(to_above.turned(-above_left<w>()))
 }
 
 // The even cells that are one step from these odd ones.
 pub inline fn Maze.from_odd(self, odd: Bits<w, h, lanes>) -> Bits<w, h, lanes> {
-  above = odd.turned(-above_left<w>())
+  above = odd.turned(above_left<w>())
   to_above = odd.within(@east).union(above.within(@north))
-  odd.within(@south).union(above.within(@west)).union(to_above.turned(above_right<w>()))
+  odd.within(@south).union(above.within(@west)).union(to_above.turned(-above_right<w>()))
 }

@@ -21,14 +21,13 @@ pub inline fn flood<w, h>(
 ) -> Row {
   // Each pass takes two steps. A flood from an odd cell sits out the first step of all.
   var even = copy starts.even, odd = copy starts.odd
-  var even_misses = [u64(0); lanes], odd_misses = [u64(0); lanes]
+  var even_misses = [u64(0); lanes], odd_misses = [u64(0); lanes], passes: u64 = 0
   loop {
     odd = odd.union(maze.from_even(even))
     grown = even.union(maze.from_odd(odd))
     odd_goals = odd.within(goals.odd).folded()
     even_goals = grown.within(goals.even).folded()
     growth = grown.toggled(even).folded()
-    even = grown
 
     var busy: u8 = 0
     for lane in 0..lanes {
@@ -39,20 +38,30 @@ pub inline fn flood<w, h>(
         even_misses[lane]
       }
 
-      is_busy = (odd_goals[lane] == 0) & (even_goals[lane] == 0) & (growth[lane] != 0)
+      is_growing = if even.words.size == 1 {
+        grown.words[0][lane] != even.words[0][lane]
+      } else {
+        growth[lane] != 0
+      }
+
+      is_busy = (odd_goals[lane] == 0) & (even_goals[lane] == 0) & is_growing
       busy |= if is_busy { u8(1) << lane } else { 0 }
     }
 
+    even = grown
+    passes = passes +% 2
     if busy == 0 { break }
   }
 
-  reached = odd.within(goals.odd).union(even.within(goals.even)).folded()
   late = starts.odd.folded()
   var lengths = [u64(0); lanes]
   for lane in 0..lanes {
     steps = min(odd_misses[lane] +% 1, even_misses[lane] +% 2)
-      -% if late[lane] == 0 { 0 } else { 1 }
-    lengths[lane] = if reached[lane] == 0 { 0 } else { steps }
+    lengths[lane] = if steps > passes {
+      0
+    } else {
+      steps -% if late[lane] == 0 { 0 } else { 1 }
+    }
   }
 
   lengths

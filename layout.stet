@@ -1,8 +1,10 @@
 // Everything about a board, its shapes and its goals that doesn't change during a game.
-import ./bits { Cells, number_count, only, stride }
+import ./bits { Bits, Cells, number_count, only, stride }
 import ./edges { Edges, edge_at }
+import ./route { TwoWays }
 import ./setup { Cell, Segment, Shape, Wall, joints_of }
 import ./stencil { Fitted, Stencil }
+import ./trials { SquadCells, squad_size }
 
 pub data Layout<w, h> {
   cells: Cells<w, h>,
@@ -14,6 +16,9 @@ pub data Layout<w, h> {
   // What each wall takes up. They're indexed by wall_index, and are empty if it doesn't fit.
   edges: List<Edges<w, h>> = [],
   joints: List<Cells<w, h>> = [],
+  // Each runner's goals, and the same again by squad. There's a squad even if there are no runners.
+  goals: List<TwoWays<w, h>> = [],
+  squad_goals: List<SquadCells<w, h>> = [],
 }
 
 // The cell's number, or none if it's outside the board's rectangle.
@@ -55,6 +60,22 @@ pub fn Layout.new(holes: Cells<w, h>, shapes: [Shape]) -> Layout<w, h> {
   }
 
   layout
+}
+
+pub fn Layout.set_goals(edit self, goals: [Cells<w, h>]) {
+  @goals = goals.map(cells => TwoWays<w, h>.of(cells))
+  @squad_goals = List.filled_by(max(1, goals.size.ceil_div(squad_size)), squad => {
+    members = goals[squad_size * squad..]
+    SquadCells { even: side_by_side(members, 0), odd: side_by_side(members, 1) }
+  })
+}
+
+fn side_by_side<w, h>(members: [Cells<w, h>], color: Int) -> Bits<w, h, squad_size> {
+  Bits<w, h, squad_size>.from_words((i, lane) => if lane < members.size {
+    members[lane].words[i][color]
+  } else {
+    0
+  })
 }
 
 inline fn each_place<w, h>(visit: fn(Int, Int, Int)) {

@@ -23,7 +23,7 @@ pub inline fn TwoWays.of(cells: Cells<w, h>) -> TwoWays<w, h> {
 // Reversing the bits takes each post to its place on the turned board, and a cell's bottom right
 // corner becomes its top left.
 inline fn upside_down<w, h>(cells: Cells<w, h>) -> Cells<w, h> {
-  cells.reversed().turned_each([above_right<w>(), above_left<w>()])
+  cells.reversed().turned_each([-above_right<w>(), -above_left<w>()])
 }
 
 // Shortest routes from the start to any goal, or none if they're all cut off.

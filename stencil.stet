@@ -27,7 +27,7 @@ pub type Stencil<w, h> {
 }
 
 // Where one part of the shapes is, for each lane of anchors.
-type Probe { lane: [u64; 4], distance: [Int; 4] }
+type Probe { lane: [u64; 4], turn: [Int; 4] }
 
 // A shape, and the anchors where it fits.
 pub data Fitted<w, h> { segments: List<Segment>, fits: Cells<w, h> }
@@ -69,10 +69,10 @@ fn post_probes<w, h>(shapes: [List<Post>]) -> List<Probe> {
 }
 
 fn Probe.of(place: fn(Int, Int) -> (Int, Int)) -> Probe {
-  var probe = Probe { lane: [0; 4], distance: [0; 4] }
+  var probe = Probe { lane: [0; 4], turn: [0; 4] }
   for i in 0..4 {
     (lane, distance) = place(i / 2, i % 2)
-    (probe.lane[i], probe.distance[i]) = (u64(lane), distance)
+    (probe.lane[i], probe.turn[i]) = (u64(lane), -distance)
   }
 
   probe
@@ -81,7 +81,7 @@ fn Probe.of(place: fn(Int, Int) -> (Int, Int)) -> Probe {
 // The anchors that put this part on one of the bits.
 inline fn Probe.hits<w, h>(self, bits: Bits<w, h, 4>) -> Anchors<w, h> {
   chosen = Anchors<w, h>.from_words((i, lane) => bits.words[i][Int(@lane[lane] & 3)])
-  chosen.turned_each(@distance)
+  chosen.turned_each(@turn)
 }
 
 inline fn any_hit<w, h>(probes: [Probe], bits: Bits<w, h, 4>) -> Anchors<w, h> {
@@ -97,6 +97,21 @@ pub inline fn as_posts<w, h>(posts: Cells<w, h>) -> Posts<w, h> {
 // The anchors where the shape would lie on one of the edges. This says nothing about an anchor
 // where it doesn't fit.
 pub inline fn Stencil.covering(self, edges: Edges<w, h>) -> Anchors<w, h> { any_hit(@edges, edges) }
+
+// The anchors where the shape would lie on an edge from each set.
+pub inline fn Stencil.covering_both(
+  self,
+  first: Edges<w, h>,
+  second: Edges<w, h>,
+) -> Anchors<w, h> {
+  var on_first = Anchors<w, h>.empty(), on_second = Anchors<w, h>.empty()
+  for probe in @edges {
+    on_first = on_first.union(probe.hits(first))
+    on_second = on_second.union(probe.hits(second))
+  }
+
+  on_first.within(on_second)
+}
 
 // The anchors where the shape fits, lies on no closed edge and fills none of the joints.
 pub inline fn Stencil.clear_of(self, closed: Edges<w, h>, joints: Posts<w, h>) -> Anchors<w, h> {

@@ -7,20 +7,36 @@ pub type Survey<w, h> {
   // The legal walls that delay at least one runner.
   pub readonly delaying: WallSet<w, h>,
   pub readonly runner_count: Size,
-  // Each wall index has a row here, with an item for each runner.
-  delays: List<u32>,
+  // Each runner has a row here, with a mark for each wall index.
+  marks: List<u8>,
+  // This has the same rows, but only on a board that's large enough for a delay to overflow a mark.
+  long_delays: List<u32>,
 }
+
+// A mark is a wall's delay, up to the longest that fits, or else says that the wall traps the
+// runner.
+const longest_mark = 127
+const trap_mark = 128
+
+inline fn has_long_delays<w, h>() -> Bool { w * h > longest_mark + 1 }
 
 // An empty survey, for Race.survey_into to fill.
 pub fn Survey.new() -> Survey<w, h> {
-  Survey { legal: WallSet<w, h>.new(), delaying: WallSet<w, h>.new(), runner_count: 0, delays: [] }
+  Survey {
+    legal: WallSet<w, h>.new(),
+    delaying: WallSet<w, h>.new(),
+    runner_count: 0,
+    marks: [],
+    long_delays: [],
+  }
 }
 
 // How many steps the wall would add to the runner's distance, or none if the wall isn't legal.
 pub inline fn Survey.delay(self, wall: Wall, runner: Int) -> Int? {
   require 0 <= runner < @runner_count
 
-  Int(@delays[(try @legal.index_of(wall)) * @runner_count + runner])
+  at = runner * @legal.index_count() + (try @legal.index_of(wall))
+  if has_long_delays<w, h>() { Int(@long_delays[at]) } else { Int(@marks[at]) }
 }
 
 // Every wall that fits, crosses no other and leaves every runner a route.
@@ -36,32 +52,48 @@ pub simd fn Race.legal_walls_into(self, edit legal: WallSet<w, h>) {
 
   simd512.enable()
   legal.resize(@layout.shape_count)
+
+  // Only a wall that closes a loop can trap a runner.
   touched = as_posts(posts_amid(@open).complement())
-  var queue = Queue {}
-  closed = @open.complement()
-  joints = as_posts(@joints)
-  for number, stencil in @layout.stencils {
-    clear = stencil.clear_of(closed, joints)
-    legal.set_pair(number, clear)
-
-    // Only a wall that closes a loop can trap a runner.
-    doubtful = clear.within(stencil.closing(touched))
-    for runner, track in @tracks {
-      cutting = doubtful
-        .within(stencil.covering(track.routes.edges(0)))
-        .within(stencil.covering(track.routes.edges(1)))
-      queue.add(number, runner, cutting, (edit full) => @remove_traps(edit full, edit legal))
+  var trials = Trials.new()
+  for squad in 0..@layout.squad_goals.size {
+    for number, stencil in @layout.stencils {
+      clear = stencil.clear_of(@open.complement(), as_posts(@joints))
+      if squad == 0 { legal.set_pair(number, clear) }
+      doubtful = clear.within(stencil.closing(touched))
+      for member, track in @members(squad) {
+        trials.set_member(member, track.at, track.routes.length)
+        cutting =
+          doubtful.within(stencil.covering_both(track.routes.edges(0), track.routes.edges(1)))
+        trials.add<w, h, 2>(
+          number,
+          cutting,
+          member,
+          (edit full) => @remove_traps(squad, edit full, edit legal),
+        )
+      }
     }
-  }
 
-  if queue.size > 0 { @remove_traps(edit queue, edit legal) }
+    if not trials.is_empty() { @remove_traps(squad, edit trials, edit legal) }
+  }
 }
 
-simd fn Race.remove_traps(self, edit queue: Queue, edit legal: WallSet<w, h>) {
+inline fn Race.members(self, squad: Int) -> [Track<w, h>] {
+  @tracks[squad_size * squad..].first_items(squad_size)
+}
+
+simd fn Race.remove_traps(self, squad: Int, edit trials: Trials, edit legal: WallSet<w, h>) {
   hint.no_inline()
   simd512.enable()
-  @run(edit queue, (wall, _, length) => {
-    legal.words[wall >> 6] &= ~(u64(Int(length == 0)) << (wall & 63))
+  edit words = legal.words[..]
+  trials.run(@open, @layout.edges, @layout.squad_goals[squad], found => {
+    var places = [u64(0); lanes], kept = [u64(0); lanes]
+    for lane in 0..lanes {
+      places[lane] = found.walls[lane] >> 6
+      kept[lane] = ~(found.is_trapped[lane] <<% Int(found.walls[lane] & 63))
+    }
+
+    for lane in 0..lanes { words[Int.wrap(places[lane])] &= kept[lane] }
   })
 }
 
@@ -77,98 +109,85 @@ pub simd fn Race.survey_into(self, edit found: Survey<w, h>) {
   require w > 0, h > 0
 
   simd512.enable()
-  shape_count = @layout.shape_count
-  found.runner_count = @runner_count()
-  found.delays.clear()
-  found.delays.grow_by(wall_index<w, h>(shape_count, 0) * @runner_count(), 0)
-  found.legal.resize(shape_count)
-  found.delaying.resize(shape_count)
-  found.delaying.words.fill(0)
-
-  var queue = Queue {}
-  closed = @open.complement()
-  joints = as_posts(@joints)
-  for number, stencil in @layout.stencils {
-    clear = stencil.clear_of(closed, joints)
-    found.legal.set_pair(number, clear)
-    for runner, track in @tracks {
-      cutting = clear
-        .within(stencil.covering(track.routes.edges(0)))
-        .within(stencil.covering(track.routes.edges(1)))
-      queue.add(number, runner, cutting, (edit full) => @measure(edit full, edit found))
+  found.reset(@layout.shape_count, @runner_count())
+  var trials = Trials.new()
+  for squad in 0..@layout.squad_goals.size {
+    for number, stencil in @layout.stencils {
+      clear = stencil.clear_of(@open.complement(), as_posts(@joints))
+      found.legal.set_pair(number, clear)
+      for member, track in @members(squad) {
+        trials.set_member(member, track.at, track.routes.length)
+        cutting = clear.within(stencil.covering_both(track.routes.edges(0), track.routes.edges(1)))
+        trials.add<w, h, 4>(
+          number,
+          cutting,
+          member,
+          (edit full) => @mark_delays(squad, edit full, edit found),
+        )
+      }
     }
+
+    if not trials.is_empty() { @mark_delays(squad, edit trials, edit found) }
   }
 
-  if queue.size > 0 { @measure(edit queue, edit found) }
-
-  // A wall that delays one runner may have turned out to trap another.
-  for i, edit word in found.delaying.words { word &= found.legal.words[i] }
+  found.read_marks()
 }
 
-simd fn Race.measure(self, edit queue: Queue, edit found: Survey<w, h>) {
+inline fn Survey.reset(edit self, shape_count: Size, runner_count: Size) {
+  @legal.resize(shape_count)
+  @delaying.resize(shape_count)
+  @runner_count = runner_count
+  size = @legal.index_count() * runner_count
+  if @marks.size == size { @marks.fill(0) } else { @marks = List.filled(size, 0) }
+  if has_long_delays<w, h>() {
+    @long_delays.clear()
+    @long_delays.grow_by(size, 0)
+  }
+}
+
+simd fn Race.mark_delays(self, squad: Int, edit trials: Trials, edit found: Survey<w, h>) {
   hint.no_inline()
   simd512.enable()
-  @run(edit queue, (wall, runner, length) => {
-    delay = max(length - @tracks[runner].routes.length, 0)
-    found.delays[wall * found.runner_count + runner] = u32(delay)
-    found.delaying.words[wall >> 6] |= u64(Int(delay > 0)) << (wall & 63)
-    found.legal.words[wall >> 6] &= ~(u64(Int(length == 0)) << (wall & 63))
+  row_size = found.legal.index_count()
+  first = squad_size * squad * row_size
+  edit marks = found.marks[first..]
+  trials.run(@open, @layout.edges, @layout.squad_goals[squad], outcomes => {
+    var places = [u64(0); lanes], values = [u64(0); lanes]
+    for lane in 0..lanes {
+      member = outcomes.members[lane]
+      places[lane] = outcomes.walls[lane]
+        +% (if member & 1 == 1 { u64(row_size) } else { 0 })
+        +% (if member & 2 == 2 { 2 *% u64(row_size) } else { 0 })
+      values[lane] = if outcomes.is_trapped[lane] == 1 {
+        trap_mark
+      } else {
+        min(outcomes.delays[lane], longest_mark)
+      }
+    }
+
+    for lane in 0..lanes { marks[Int.wrap(places[lane])] = u8.wrap(values[lane]) }
+    if has_long_delays<w, h>() {
+      for lane in 0..lanes {
+        if outcomes.is_trapped[lane] == 0 {
+          found.long_delays[first + Int(places[lane])] = u32(outcomes.delays[lane])
+        }
+      }
+    }
   })
 }
 
-// The walls that are waiting to be tried, each against one runner.
-type Queue { walls: [u32; 80] = [0; 80], runners: [u32; 80] = [0; 80], size: Size = 0 }
-
-inline fn Queue.add<w, h>(
-  edit self,
-  stencil: Int,
-  runner: Int,
-  anchors: Anchors<w, h>,
-  run: fn(edit Queue),
-) {
-  for i in 0..anchors.words.size {
-    for lane in 0..4 {
-      first = wall_index<w, h>(2 * stencil + lane / 2, 128 * i + lane % 2)
-      var rest = anchors.words[i][lane]
-      while rest != 0 {
-        @walls[@size] = u32(first + 2 * rest.trailing_zeros())
-        @runners[@size] = u32(runner)
-        @size += 1
-        rest &= rest - 1
-        if @size == 64 { run(edit self) }
-      }
+// Takes the traps out of the legal walls, and fills in the delaying ones.
+inline fn Survey.read_marks(edit self) {
+  row_size = @legal.index_count()
+  for i, edit legal in @legal.words {
+    var merged = [u8(0); 64], at = 64 * i
+    while at <= @marks.size - 64 {
+      marks = @marks[at..at + 64]
+      for k in 0..64 { merged[k] |= marks[k] }
+      at += row_size
     }
+
+    legal &= ~masks.bitmask_x64(k => merged[k] >= trap_mark)
+    @delaying.words[i] = legal & masks.bitmask_x64(k => merged[k] != 0)
   }
-}
-
-// Floods for each trial in the queue, and empties it.
-inline fn Race.run(self, edit queue: Queue, report: fn(Int, Int, Int)) {
-  size = queue.size
-  (last_wall, last_runner) = (queue.walls[size - 1], queue.runners[size - 1])
-  for lane in 0..lanes {
-    queue.walls[size + lane] = last_wall
-    queue.runners[size + lane] = last_runner
-  }
-
-  table = @layout.edges[..]
-  for at in 0..size by lanes {
-    walls = queue.walls[at..at + lanes]
-    runners = queue.runners[at..at + lanes]
-    maze = Maze<w, h, lanes>.from_arms(arm => {
-      Bits<w, h, lanes>.from_words(
-        (i, lane) => @open.words[i][arm] & ~table[walls[lane]].words[i][arm]
-      )
-    })
-
-    starts = LaneCells { even: @gather(runners, 0), odd: @gather(runners, 1) }
-    goals = LaneCells { even: @gather(runners, 2), odd: @gather(runners, 3) }
-    lengths = flood(maze, starts, goals)
-    for lane in 0..lanes { report(walls[lane], runners[lane], Int(lengths[lane])) }
-  }
-
-  queue.size = 0
-}
-
-inline fn Race.gather(self, runners: [u32], end: Int) -> Bits<w, h, lanes> {
-  Bits<w, h, lanes>.from_words((i, lane) => @ends[runners[lane]].words[i][end])
 }

@@ -23,6 +23,9 @@ internal inline fn WallSet.index_of(self, wall: Wall) -> Int? {
   if (@words[index >> 6] >> (index & 63)) & 1 == 1 { index } else { none }
 }
 
+// How many wall indexes the set has room for.
+internal inline fn WallSet.index_count(self) -> Int { 64 * @words.size }
+
 inline fn words_per_shape<w, h>() -> Int { number_count<w, h>() / 64 }
 
 // Makes the set the right size for this many shapes, and leaves its bits for the caller to set.

@@ -6,14 +6,16 @@ pub module
 part survey
 
 import hint
+import masks
 import cpu/simd512
-import ./bits { Bits, Cells, number_count, only }
-import ./edges { Edges, Maze, edge_at, posts_amid }
-import ./floods { LaneCells, Row, flood, lanes }
-import ./layout { Layout, cell_at, wall_index }
+import ./bits { Cells, only }
+import ./edges { Edges, edge_at, posts_amid }
+import ./floods { lanes }
+import ./layout { Layout, cell_at }
 import ./route { Routes, TwoWays, find_routes }
 import ./setup
-import ./stencil { Anchors, Posts, Stencil, as_posts }
+import ./stencil { as_posts }
+import ./trials { Trials, squad_size }
 import ./wall_set
 
 pub type Cell = setup.Cell
@@ -33,19 +35,14 @@ pub type Race<w, h> {
   open: Edges<w, h>,
   // The posts that walls run through, or bend at.
   joints: Cells<w, h>,
-  goals: List<TwoWays<w, h>>,
-  ends: List<Ends<w, h>>,
   tracks: List<Track<w, h>>,
   history: List<Turn> = [],
   // The tracks that the turns in the history replaced, each with its runner's number.
   replaced: List<(Int, Track<w, h>)> = [],
 }
 
-// A runner's cell in lanes 0 and 1, and its goals in lanes 2 and 3, ready to be loaded for a flood.
-type Ends<w, h> = Bits<w, h, 4>
-
 // The number of a runner's cell, and two of its shortest routes.
-type Track<w, h> { at: Int, routes: Routes<w, h> }
+type Track<w, h> { at: u32, routes: Routes<w, h> }
 
 // What undo needs: the index of the wall, if one was placed, and how long `replaced` was before.
 type Turn { wall: Int?, replaced_size: Size }
@@ -87,45 +84,23 @@ pub fn Race.new(game: Setup) -> Race<w, h> fails SetupError {
       holes.union(only<w, h>(layout.number_at<w, h>(hole.x, hole.y) else fail :off_board(hole)))
   }
 
-  board = Layout<w, h>.new(holes, game.shapes)
-  var race = Race {
-    open: board.passages,
-    layout: Frozen.of(board),
-    joints: Cells<w, h>.empty(),
-    goals: [],
-    ends: [],
-    tracks: [],
+  var board = Layout<w, h>.new(holes, game.shapes)
+  var goals = List<Cells<w, h>>()
+  var tracks = List<Track<w, h>>()
+  for number, runner in game.runners {
+    at = board.number_of(runner.start) else fail :off_board(runner.start)
+    var cells = Cells<w, h>.empty()
+    for goal in runner.goals {
+      cells = cells.union(only<w, h>(board.number_of(goal) else fail :off_board(goal)))
+    }
+
+    routes = find_routes(board.passages, at, TwoWays<w, h>.of(cells)) else fail :no_route(number)
+    goals.push(cells)
+    tracks.push(Track { at: u32(at), routes })
   }
 
-  for runner in game.runners { race.add_runner(runner) }
-  race
-}
-
-fn Race.add_runner(edit self, runner: Runner) fails SetupError {
-  at = @layout.number_of(runner.start) else fail :off_board(runner.start)
-  var goals = Cells<w, h>.empty()
-  for goal in runner.goals {
-    goals = goals.union(only<w, h>(@layout.number_of(goal) else fail :off_board(goal)))
-  }
-
-  start = only<w, h>(at)
-  @goals.push(TwoWays<w, h>.of(goals))
-  routes = find_routes(@open, at, @goals[@tracks.size]) else fail :no_route(@tracks.size)
-  @ends.push(Ends<w, h>.from_words((i, lane) => if lane < 2 {
-    start.words[i][lane % 2]
-  } else {
-    goals.words[i][lane % 2]
-  }))
-
-  @tracks.push(Track { at, routes })
-}
-
-inline fn Race.set_start(edit self, runner: Int, at: Int) {
-  start = only<w, h>(at)
-  edit ends = @ends[runner]
-  for i in 0..start.words.size {
-    for lane in 0..2 { ends.words[i][lane] = start.words[i][lane] }
-  }
+  board.set_goals(goals)
+  Race { open: board.passages, layout: Frozen.of(board), joints: Cells<w, h>.empty(), tracks }
 }
 
 pub fn Race.runner_count(self) -> Size { @tracks.size }
@@ -175,7 +150,7 @@ pub fn Race.place(edit self, wall: Wall) fails Refusal {
     }
 
     at = @tracks[runner].at
-    routes = find_routes(open, at, @goals[runner]) else {
+    routes = find_routes(open, at, @layout.goals[runner]) else {
       @restore_tracks(replaced_size)
       fail :traps(runner)
     }
@@ -195,10 +170,9 @@ pub fn Race.move_runner(edit self, runner: Int, to: Cell) fails Refusal {
   tested claim if fails { identical(self, old self) } else { @position(runner) == to }
 
   at = @layout.number_of(to) else fail :not_a_cell
-  routes = find_routes(@open, at, @goals[runner]) else fail :traps(runner)
+  routes = find_routes(@open, at, @layout.goals[runner]) else fail :traps(runner)
   @history.push(Turn { wall: none, replaced_size: @replaced.size })
-  @replace_track(runner, Track { at, routes })
-  @set_start(runner, at)
+  @replace_track(runner, Track { at: u32(at), routes })
 }
 
 // The number of walls and moves that can be taken back.
@@ -222,11 +196,6 @@ inline fn Race.replace_track(edit self, runner: Int, track: Track<w, h>) {
 
 inline fn Race.restore_tracks(edit self, replaced_size: Size) {
   // One turn replaces a runner's track at most once, so the order doesn't matter.
-  for i in replaced_size..@replaced.size {
-    (runner, track) = @replaced[i]
-    @tracks[runner] = track
-    @set_start(runner, track.at)
-  }
-
+  for (runner, track) in @replaced[replaced_size..] { @tracks[runner] = track }
   @replaced.truncate(replaced_size)
 }

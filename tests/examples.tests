@@ -143,3 +143,20 @@ test "a delay can be nearly as long as the board has cells" {
   race.place(horizontal(0, 1))
   expect race.distance(0) == 299 and race.legal_walls().count() == 0
 }
+
+test "delays on each side of 128 are exact" {
+  setup = lone_runner(Cell { x: 0, y: 0 }, [Cell { x: 0, y: 1 }])
+  full = Race<64, 2>.new(Setup { ..setup, shapes: [Shape.horizontal(63)] })
+  larger = Race<65, 2>.new(Setup { ..setup, shapes: [Shape.horizontal(64)] })
+  expect full.survey().delay(horizontal(0, 1), 0) == 126
+  expect larger.survey().delay(horizontal(0, 1), 0) == 128
+}
+
+test "every wall in a long corridor traps each of many runners" {
+  runner = Runner { start: Cell { x: 0, y: 0 }, goals: [Cell { x: 0, y: 127 }] }
+  at_home = Runner { ..runner, start: runner.goals[0] }
+  (idle, running) = each((0, 1), (0, 9), (8, 1))
+  runners = List.filled(idle, at_home) + List.filled(running, runner)
+  race = Race<1, 128>.new(Setup { shapes: [Shape.horizontal(1)], runners })
+  expect race.legal_walls().count() == 0 and race.survey().legal.count() == 0
+}

@@ -47,8 +47,9 @@ pub fn random_cell(edit rng: Rng, width: Int, height: Int) -> Cell {
 // Any holes, shapes, runners and goals. The holes may leave a runner with no route.
 pub fn random_setup(edit rng: Rng, width: Int, height: Int) -> Setup {
   var setup = Setup { shapes: [], runners: [] }
-  for _ in 0..rng.between(1, 3) { setup.shapes.push(random_shape(edit rng)) }
-  for _ in 0..rng.between(1, 4) {
+  (most_shapes, most_runners) = if rng.chance(0.2) { (5, 9) } else { (3, 4) }
+  for _ in 0..rng.between(1, most_shapes) { setup.shapes.push(random_shape(edit rng)) }
+  for _ in 0..rng.between(1, most_runners) {
     start = random_cell(edit rng, width, height)
     goals = List.filled_by(rng.between(1, 3), _ => random_cell(edit rng, width, height))
     setup.runners.push(Runner { start, goals })
