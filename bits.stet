@@ -27,6 +27,14 @@ pub inline fn Bits.from_words(word_at: fn(Int, Int) -> u64) -> Bits<w, h, lanes>
 
 pub inline fn Bits.empty() -> Bits<w, h, lanes> { Bits<w, h, lanes>.from_words((_, _) => 0) }
 
+// One bit in each lane.
+pub inline fn Bits.single(bits: [u64; lanes]) -> Bits<w, h, lanes> {
+  Bits<w, h, lanes>.from_words((i, lane) => {
+    bit = u64(1) << Int(bits[lane] & 63)
+    if number_count<w, h>() == 128 or bits[lane] >> 6 == u64(i) { bit } else { 0 }
+  })
+}
+
 // The set of one cell.
 pub inline fn only<w, h>(number: Int) -> Cells<w, h> {
   require 0 <= number < number_count<w, h>()
@@ -48,8 +56,17 @@ pub inline fn Bits.lane(self, lane: Int) -> Bits<w, h, 1> {
   Bits<w, h, 1>.from_words((i, _) => @words[i][lane])
 }
 
-pub inline fn pair<w, h>(even: Bits<w, h, 1>, odd: Bits<w, h, 1>) -> Cells<w, h> {
-  Cells<w, h>.from_words((i, lane) => if lane == 0 { even.words[i][0] } else { odd.words[i][0] })
+// One lane of each, side by side.
+pub inline fn pair<w, h, n>(
+  left: Bits<w, h, n>,
+  right: Bits<w, h, n>,
+  lane: Int = 0,
+) -> Bits<w, h, 2> {
+  Bits<w, h, 2>.from_words((i, side) => if side == 0 {
+    left.words[i][lane]
+  } else {
+    right.words[i][lane]
+  })
 }
 
 pub inline fn Bits.union(self, other: Bits<w, h, lanes>) -> Bits<w, h, lanes> {
@@ -66,6 +83,12 @@ pub inline fn Bits.without(self, other: Bits<w, h, lanes>) -> Bits<w, h, lanes> 
 
 pub inline fn Bits.toggled(self, other: Bits<w, h, lanes>) -> Bits<w, h, lanes> {
   Bits<w, h, lanes>.from_words((i, lane) => @words[i][lane] ^ other.words[i][lane])
+}
+
+pub inline fn Bits.toggle(edit self, other: Bits<w, h, lanes>) {
+  for i in 0..@words.size {
+    for lane in 0..lanes { @words[i][lane] ^= other.words[i][lane] }
+  }
 }
 
 // This includes bits that stand for nothing on the board.
@@ -85,9 +108,13 @@ pub inline fn Bits.folded(self) -> [u64; lanes] {
 
 pub inline fn Bits.is_empty(self) -> Bool {
   folded = @folded()
-  var all: u64 = 0
-  for lane in 0..lanes { all |= folded[lane] }
-  all == 0
+  if lanes <= 2 { return (folded[0] | folded[lanes - 1]) == 0 }
+  var filled: u8 = 0
+  for lane in 0..lanes {
+    filled |= if folded[lane] != 0 { u8(1) << lane } else { 0 }
+  }
+
+  filled == 0
 }
 
 pub inline fn Bits.meets(self, other: Bits<w, h, lanes>) -> Bool { not @within(other).is_empty() }

@@ -22,7 +22,7 @@ fn compare<w, h>(seed: u64) {
   maze = Maze<w, h, lanes>.from_arms(arm => side_by_side(mazes, arm))
   lengths = flood(maze, lane_cells(starts), lane_cells(goals))
   for lane in 0..lanes {
-    routes = find_routes(mazes[lane], numbers[lane], TwoWays<w, h>.of(goals[lane]))
+    routes = find_routes(mazes[lane], u32(numbers[lane]), TwoWays<w, h>.of(goals[lane]))
     expect lengths[lane] == (routes?.length else 0)
   }
 }

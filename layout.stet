@@ -51,7 +51,7 @@ pub fn Layout.new(holes: Cells<w, h>, shapes: [Shape]) -> Layout<w, h> {
     }
   })
 
-  layout.edges.grow_by(wall_index<w, h>(shapes.size, 0), Edges<w, h>.empty())
+  layout.edges.grow_by(layout.no_wall() + 1, Edges<w, h>.empty())
   layout.joints.grow_by(layout.edges.size, Cells<w, h>.empty())
   for first in 0..shapes.size by 2 {
     var two = [Fitted { segments: [], fits: Cells<w, h>.empty() }; 2]
@@ -77,6 +77,9 @@ fn side_by_side<w, h>(members: [Cells<w, h>], color: Int) -> Bits<w, h, squad_si
     0
   })
 }
+
+// An index past all the others, whose wall takes up nothing.
+pub inline fn Layout.no_wall(self) -> Int { wall_index<w, h>(@shape_count, 0) }
 
 inline fn each_place<w, h>(visit: fn(Int, Int, Int)) {
   for y in 0..h {

@@ -3,21 +3,19 @@
 // One walk takes the lowest cell wherever it has a choice. The other does the same on a copy of the
 // board that's upside down, in a second lane. So the two keep to opposite sides of all the shortest
 // routes, and a wall that cuts both nearly always cuts the rest.
-import cpu/simd512
 import ./bits { Bits, Cells, only, pair }
 import ./edges { Edges, Maze, above_left, above_right, edges_among }
 
-// Lanes 0 and 1 have one route's even and odd cells, and lanes 2 and 3 the other's. Its cells are
-// enough to say which way a shortest route goes, since any other edge among them would be a
-// shortcut.
-pub data Routes<w, h> { cells: Bits<w, h, 4>, length: u32 }
+// Its cells are enough to say which way a shortest route goes, since any other open edge among them
+// would be a shortcut.
+pub data Routes<w, h> { first: Cells<w, h>, second: Cells<w, h>, start: u32, length: u32 }
 
 // A set of cells in lane 0, and the same set upside down in lane 1.
 pub data TwoWays<w, h> { even: Bits<w, h, 2>, odd: Bits<w, h, 2> }
 
 pub inline fn TwoWays.of(cells: Cells<w, h>) -> TwoWays<w, h> {
   flipped = upside_down(cells)
-  TwoWays { even: pair(cells.lane(0), flipped.lane(0)), odd: pair(cells.lane(1), flipped.lane(1)) }
+  TwoWays { even: pair(cells, flipped, 0), odd: pair(cells, flipped, 1) }
 }
 
 // Reversing the bits takes each post to its place on the turned board, and a cell's bottom right
@@ -27,15 +25,19 @@ inline fn upside_down<w, h>(cells: Cells<w, h>) -> Cells<w, h> {
 }
 
 // Shortest routes from the start to any goal, or none if they're all cut off.
-pub simd fn find_routes<w, h>(
+pub inline fn find_routes<w, h>(
   open: Edges<w, h>,
-  start_number: Int,
+  start_number: u32,
   goals: TwoWays<w, h>,
 ) -> Routes<w, h>? {
-  simd512.enable()
   start = TwoWays<w, h>.of(only<w, h>(start_number))
   if not start.even.within(goals.even).union(start.odd.within(goals.odd)).is_empty() {
-    return Routes { cells: Bits<w, h, 4>.empty(), length: 0 }
+    return Routes {
+      first: Cells<w, h>.empty(),
+      second: Cells<w, h>.empty(),
+      start: start_number,
+      length: 0,
+    }
   }
 
   // Turning the board swaps west with east, and north with south.
@@ -79,19 +81,15 @@ pub simd fn find_routes<w, h>(
     even_cells = even_cells.union(even_step)
   }
 
-  first = pair(even_cells.lane(0), odd_cells.lane(0))
-  second = upside_down(pair(even_cells.lane(1), odd_cells.lane(1)))
   Routes {
-    cells: Bits<w, h, 4>.from_words((i, lane) => if lane < 2 {
-      first.words[i][lane % 2]
-    } else {
-      second.words[i][lane % 2]
-    }),
-    length: 2 * passes - u32(Int(not odd_goals.is_empty())) - u32(start_number & 1),
+    first: pair(even_cells, odd_cells, 0),
+    second: upside_down(pair(even_cells, odd_cells, 1)),
+    start: start_number,
+    length: 2 * passes - u32(Int(not odd_goals.is_empty())) - (start_number & 1),
   }
 }
 
-// The edges of the first route or the second, and some that aren't open.
-pub inline fn Routes.edges(self, route: Int) -> Edges<w, h> {
-  edges_among(Cells<w, h>.from_words((i, lane) => @cells.words[i][2 * route + lane]))
+// Whether any of these edges joins two cells of the routes.
+pub inline fn Routes.may_cross(self, edges: Edges<w, h>) -> Bool {
+  edges_among(@first.union(@second)).meets(edges)
 }

@@ -61,10 +61,11 @@ pub simd fn Race.legal_walls_into(self, edit legal: WallSet<w, h>) {
       clear = stencil.clear_of(@open.complement(), as_posts(@joints))
       if squad == 0 { legal.set_pair(number, clear) }
       doubtful = clear.within(stencil.closing(touched))
-      for member, track in @members(squad) {
-        trials.set_member(member, track.at, track.routes.length)
-        cutting =
-          doubtful.within(stencil.covering_both(track.routes.edges(0), track.routes.edges(1)))
+      for member, routes in @members(squad) {
+        trials.set_member(member, routes.start, routes.length)
+        cutting = doubtful.within(
+          stencil.covering_both(edges_among(routes.first), edges_among(routes.second))
+        )
         trials.add<w, h, 2>(
           number,
           cutting,
@@ -78,8 +79,8 @@ pub simd fn Race.legal_walls_into(self, edit legal: WallSet<w, h>) {
   }
 }
 
-inline fn Race.members(self, squad: Int) -> [Track<w, h>] {
-  @tracks[squad_size * squad..].first_items(squad_size)
+inline fn Race.members(self, squad: Int) -> [Routes<w, h>] {
+  @routes[squad_size * squad..].first_items(squad_size)
 }
 
 simd fn Race.remove_traps(self, squad: Int, edit trials: Trials, edit legal: WallSet<w, h>) {
@@ -115,9 +116,10 @@ pub simd fn Race.survey_into(self, edit found: Survey<w, h>) {
     for number, stencil in @layout.stencils {
       clear = stencil.clear_of(@open.complement(), as_posts(@joints))
       found.legal.set_pair(number, clear)
-      for member, track in @members(squad) {
-        trials.set_member(member, track.at, track.routes.length)
-        cutting = clear.within(stencil.covering_both(track.routes.edges(0), track.routes.edges(1)))
+      for member, routes in @members(squad) {
+        trials.set_member(member, routes.start, routes.length)
+        cutting =
+          clear.within(stencil.covering_both(edges_among(routes.first), edges_among(routes.second)))
         trials.add<w, h, 4>(
           number,
           cutting,

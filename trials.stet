@@ -1,6 +1,7 @@
 // A queue of walls to flood around, each for one runner.
+import arrays
 import hint
-import ./bits { Bits, Cells, number_count }
+import ./bits { Bits, Cells }
 import ./edges { Edges, Maze }
 import ./floods { LaneCells, Row, flood, lanes }
 import ./layout { wall_index }
@@ -113,11 +114,7 @@ pub inline fn Trials.run<w, h>(
       odd: Bits<w, h, lanes>.from_words((i, lane) => goals.odd.words[i][Int(members[lane] & 3)]),
     }
 
-    start = Bits<w, h, lanes>.from_words((i, lane) => {
-      bit = u64(1) << Int((starts[lane] >> 1) & 63)
-      if number_count<w, h>() == 128 or starts[lane] >> 7 == u64(i) { bit } else { 0 }
-    })
-
+    start = Bits<w, h, lanes>.single(arrays.map(starts, number => number / 2))
     odd = Bits<w, h, lanes>.from_words((i, lane) => if starts[lane] & 1 == 1 {
       start.words[i][lane]
     } else {

@@ -9,7 +9,7 @@ import hint
 import masks
 import cpu/simd512
 import ./bits { Cells, only }
-import ./edges { Edges, edge_at, posts_amid }
+import ./edges { Edges, edge_at, edges_among, posts_amid }
 import ./floods { lanes }
 import ./layout { Layout, cell_at }
 import ./route { Routes, TwoWays, find_routes }
@@ -35,17 +35,17 @@ pub type Race<w, h> {
   open: Edges<w, h>,
   // The posts that walls run through, or bend at.
   joints: Cells<w, h>,
-  tracks: List<Track<w, h>>,
+  // Each runner's cell, and two of its shortest routes.
+  routes: List<Routes<w, h>>,
   history: List<Turn> = [],
-  // The tracks that the turns in the history replaced, each with its runner's number.
-  replaced: List<(Int, Track<w, h>)> = [],
+  replaced: List<Replaced<w, h>> = [],
 }
 
-// The number of a runner's cell, and two of its shortest routes.
-type Track<w, h> { at: u32, routes: Routes<w, h> }
+// What undo needs: the index of the wall, and how many runners had their routes replaced. A move
+// has the layout's `no_wall`, so that both kinds of turn are taken back without a branch.
+type Turn { wall: u32, replaced_count: u32 }
 
-// What undo needs: the index of the wall, if one was placed, and how long `replaced` was before.
-type Turn { wall: Int?, replaced_size: Size }
+type Replaced<w, h> { runner: u32, routes: Routes<w, h> }
 
 // Why a wall or a move was refused. `traps` holds the first runner that would have no route.
 pub type Refusal = does_not_fit | overlaps | crosses | not_a_cell | traps(Int)
@@ -86,7 +86,7 @@ pub fn Race.new(game: Setup) -> Race<w, h> fails SetupError {
 
   var board = Layout<w, h>.new(holes, game.shapes)
   var goals = List<Cells<w, h>>()
-  var tracks = List<Track<w, h>>()
+  var routes = List<Routes<w, h>>()
   for number, runner in game.runners {
     at = board.number_of(runner.start) else fail :off_board(runner.start)
     var cells = Cells<w, h>.empty()
@@ -94,28 +94,28 @@ pub fn Race.new(game: Setup) -> Race<w, h> fails SetupError {
       cells = cells.union(only<w, h>(board.number_of(goal) else fail :off_board(goal)))
     }
 
-    routes = find_routes(board.passages, at, TwoWays<w, h>.of(cells)) else fail :no_route(number)
+    found = find_routes(board.passages, u32(at), TwoWays<w, h>.of(cells))
+    routes.push(found else fail :no_route(number))
     goals.push(cells)
-    tracks.push(Track { at: u32(at), routes })
   }
 
   board.set_goals(goals)
-  Race { open: board.passages, layout: Frozen.of(board), joints: Cells<w, h>.empty(), tracks }
+  Race { open: board.passages, layout: Frozen.of(board), joints: Cells<w, h>.empty(), routes }
 }
 
-pub fn Race.runner_count(self) -> Size { @tracks.size }
+pub fn Race.runner_count(self) -> Size { @routes.size }
 
 pub fn Race.position(self, runner: Int) -> Cell {
   require w > 0, 0 <= runner < @runner_count()
 
-  cell_at<w>(@tracks[runner].at)
+  cell_at<w>(@routes[runner].start)
 }
 
 // The number of steps from the runner to its nearest goal, ignoring other runners.
 pub fn Race.distance(self, runner: Int) -> Int {
   require 0 <= runner < @runner_count()
 
-  @tracks[runner].routes.length
+  @routes[runner].length
 }
 
 // Whether two cells are neighbors with no wall between them. Runners aren't obstacles.
@@ -132,70 +132,72 @@ pub fn Race.can_step(self, from: Cell, to: Cell) -> Bool {
 }
 
 // Builds a wall if it's legal. Otherwise it fails, and changes nothing.
-pub fn Race.place(edit self, wall: Wall) fails Refusal {
+pub simd fn Race.place(edit self, wall: Wall) fails Refusal {
   require w > 0, h > 0
   tested claim if fails { identical(self, old self) }
 
+  simd512.enable()
   index = @layout.index_of(wall) else fail :does_not_fit
   edges = @layout.edges[index]
   if not edges.without(@open).is_empty() { fail :overlaps }
   if @layout.joints[index].meets(@joints) { fail :crosses }
-  open = @open.without(edges)
 
-  replaced_size = @replaced.size
-  for runner in 0..@tracks.size {
+  @toggle_wall(index)
+  replaced_before = @replaced.size
+  for runner in 0..@routes.size {
     // A wall can't make a route shorter, so one that it misses is still a shortest route.
-    if not @tracks[runner].routes.edges(0).union(@tracks[runner].routes.edges(1)).meets(edges) {
-      continue
-    }
-
-    at = @tracks[runner].at
-    routes = find_routes(open, at, @layout.goals[runner]) else {
-      @restore_tracks(replaced_size)
+    if @routes[runner].may_cross(edges) and not @reroute(runner, @routes[runner].start) {
+      @take_back(Turn { wall: u32(index), replaced_count: u32(@replaced.size - replaced_before) })
       fail :traps(runner)
     }
-
-    @replace_track(runner, Track { at, routes })
   }
 
-  @open = open
-  @joints = @joints.union(@layout.joints[index])
-  @history.push(Turn { wall: index, replaced_size })
+  @history.push(Turn { wall: u32(index), replaced_count: u32(@replaced.size - replaced_before) })
 }
 
 // Puts a runner on any cell that has a route to its goals. Otherwise it fails, and changes nothing.
 // How far a runner may go in a turn is up to the game, which can ask can_step.
-pub fn Race.move_runner(edit self, runner: Int, to: Cell) fails Refusal {
+pub simd fn Race.move_runner(edit self, runner: Int, to: Cell) fails Refusal {
   require w > 0, h > 0, 0 <= runner < @runner_count()
   tested claim if fails { identical(self, old self) } else { @position(runner) == to }
 
-  at = @layout.number_of(to) else fail :not_a_cell
-  routes = find_routes(@open, at, @layout.goals[runner]) else fail :traps(runner)
-  @history.push(Turn { wall: none, replaced_size: @replaced.size })
-  @replace_track(runner, Track { at: u32(at), routes })
+  simd512.enable()
+  start = @layout.number_of(to) else fail :not_a_cell
+  if not @reroute(runner, u32(start)) { fail :traps(runner) }
+  @history.push(Turn { wall: u32(@layout.no_wall()), replaced_count: 1 })
 }
 
 // The number of walls and moves that can be taken back.
 pub fn Race.turn_count(self) -> Size { @history.size }
 
 // Takes back the latest wall or move. It never floods.
-pub fn Race.undo(edit self) {
+pub simd fn Race.undo(edit self) {
   require @turn_count() > 0
 
-  turn = @history.remove(@history.size - 1)
-  @restore_tracks(turn.replaced_size)
-  if turn.wall is some(index) {
-    @open = @open.union(@layout.edges[index])
-    @joints = @joints.without(@layout.joints[index])
-  }
+  turn = @history[@history.size - 1]
+  @history.truncate(@history.size - 1)
+  @take_back(turn)
 }
 
-inline fn Race.replace_track(edit self, runner: Int, track: Track<w, h>) {
-  @replaced.push((runner, replace(edit @tracks[runner], track)))
+// Builds a wall that isn't there, or removes one that is.
+inline fn Race.toggle_wall(edit self, index: Int) {
+  @open.toggle(@layout.edges[index])
+  @joints.toggle(@layout.joints[index])
 }
 
-inline fn Race.restore_tracks(edit self, replaced_size: Size) {
-  // One turn replaces a runner's track at most once, so the order doesn't matter.
-  for (runner, track) in @replaced[replaced_size..] { @tracks[runner] = track }
-  @replaced.truncate(replaced_size)
+// Replaces the runner's routes with ones from this start, or returns false if there are none.
+inline fn Race.reroute(edit self, runner: Int, start: u32) -> Bool {
+  routes = find_routes(@open, start, @layout.goals[runner]) else return false
+  @replaced.push(Replaced { runner: u32(runner), routes: @routes[runner] })
+  @routes[runner] = routes
+  true
+}
+
+inline fn Race.take_back(edit self, turn: Turn) {
+  @toggle_wall(turn.wall)
+
+  // One turn replaces a runner's routes at most once, so the order doesn't matter.
+  kept = @replaced.size - turn.replaced_count
+  for earlier in @replaced[kept..] { @routes[earlier.runner] = earlier.routes }
+  @replaced.truncate(kept)
 }
