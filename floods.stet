@@ -13,56 +13,62 @@ pub type Row = [u64; lanes]
 // A set of cells for each lane.
 pub data LaneCells<w, h> { even: Bits<w, h, lanes>, odd: Bits<w, h, lanes> }
 
-// The length of each lane's shortest route, or 0 if it has none. No start may be a goal.
+// A flood's length if it has no route.
+pub const no_route = 0
+
+// The length of each lane's shortest route. No start may be a goal.
+//
+// The flood only looks at even cells, two steps at a time. A cell beside an odd goal stands in for
+// that goal, and an odd start takes its first step before the rest.
 pub inline fn flood<w, h>(
   maze: Maze<w, h, lanes>,
   starts: LaneCells<w, h>,
   goals: LaneCells<w, h>,
 ) -> Row {
-  // Each pass takes two steps. A flood from an odd cell sits out the first step of all.
-  var even = copy starts.even, odd = copy starts.odd
-  var even_misses = [u64(0); lanes], odd_misses = [u64(0); lanes], passes: u64 = 0
+  near_goals = goals.even.union(maze.from_odd(goals.odd))
+  var reached = starts.even.union(maze.from_odd(starts.odd)), passes: u64 = 0
+  var near_misses = count_misses([u64(0); lanes], reached.within(near_goals))
+  var goal_misses = count_misses([u64(0); lanes], reached.within(goals.even))
   loop {
-    odd = odd.union(maze.from_even(even))
-    grown = even.union(maze.from_odd(odd))
-    odd_goals = odd.within(goals.odd).folded()
-    even_goals = grown.within(goals.even).folded()
-    growth = grown.toggled(even).folded()
-
+    // Nothing is lost by leaving out what was reached before, since two steps can lead back.
+    next = maze.from_odd(maze.from_even(reached))
+    near_misses = count_misses(near_misses, next.within(near_goals))
+    goal_misses = count_misses(goal_misses, next.within(goals.even))
+    near = next.within(near_goals).folded()
+    growth = next.toggled(reached).folded()
     var busy: u8 = 0
     for lane in 0..lanes {
-      odd_misses[lane] = if odd_goals[lane] == 0 { odd_misses[lane] +% 2 } else { odd_misses[lane] }
-      even_misses[lane] = if even_goals[lane] == 0 {
-        even_misses[lane] +% 2
-      } else {
-        even_misses[lane]
-      }
-
-      is_growing = if even.words.size == 1 {
-        grown.words[0][lane] != even.words[0][lane]
+      is_growing = if next.words.size == 1 {
+        next.words[0][lane] != reached.words[0][lane]
       } else {
         growth[lane] != 0
       }
 
-      is_busy = (odd_goals[lane] == 0) & (even_goals[lane] == 0) & is_growing
-      busy |= if is_busy { u8(1) << lane } else { 0 }
+      busy |= if (near[lane] == 0) & is_growing { u8(1) << lane } else { 0 }
     }
 
-    even = grown
-    passes = passes +% 2
+    reached = next
+    passes = passes +% 1
     if busy == 0 { break }
   }
 
-  late = starts.odd.folded()
+  odd_starts = starts.odd.folded()
   var lengths = [u64(0); lanes]
   for lane in 0..lanes {
-    steps = min(odd_misses[lane] +% 1, even_misses[lane] +% 2)
-    lengths[lane] = if steps > passes {
-      0
-    } else {
-      steps -% if late[lane] == 0 { 0 } else { 1 }
-    }
+    steps = min(2 *% near_misses[lane] +% 1, 2 *% goal_misses[lane])
+      +% if odd_starts[lane] == 0 { 0 } else { 1 }
+    lengths[lane] = if near_misses[lane] > passes { no_route } else { steps }
   }
 
   lengths
+}
+
+inline fn count_misses<w, h>(counts: Row, hits: Bits<w, h, lanes>) -> Row {
+  folded = hits.folded()
+  var more = [u64(0); lanes]
+  for lane in 0..lanes {
+    more[lane] = if folded[lane] == 0 { counts[lane] +% 1 } else { counts[lane] }
+  }
+
+  more
 }
