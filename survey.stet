@@ -66,7 +66,7 @@ pub simd fn Race.legal_walls_into(self, edit legal: WallSet<w, h>) {
         cutting = doubtful.within(
           stencil.covering_both(edges_among(routes.first), edges_among(routes.second))
         )
-        trials.add<w, h, 2>(
+        trials.add<w, h, 3>(
           number,
           cutting,
           member,
@@ -120,7 +120,7 @@ pub simd fn Race.survey_into(self, edit found: Survey<w, h>) {
         trials.set_member(member, routes.start, routes.length)
         cutting =
           clear.within(stencil.covering_both(edges_among(routes.first), edges_among(routes.second)))
-        trials.add<w, h, 4>(
+        trials.add<w, h, 6>(
           number,
           cutting,
           member,
