@@ -44,14 +44,17 @@ pub inline fn edges_among<w, h>(cells: Cells<w, h>) -> Edges<w, h> {
     .within(odd.turned_each([above_left<w>(), 0, above_left<w>(), 0]))
 }
 
-// The posts that have all four of their edges.
-pub inline fn posts_amid<w, h>(edges: Edges<w, h>) -> Cells<w, h> {
-  all = Maze<w, h, 1>.of(edges)
-  even = all.west
-    .within(all.east.turned(1))
-    .within(all.north.turned(-above_right<w>()))
-    .within(all.south.turned(above_left<w>()))
-  pair(even, all.west.within(all.east).within(all.north).within(all.south))
+// The posts at the ends of the edges.
+pub inline fn posts_on<w, h>(edges: Edges<w, h>) -> Cells<w, h> {
+  // An arm's far end is the even post to the west, the east, the north or the south.
+  far_ends = edges.turned_each([0, 1, -above_right<w>(), above_left<w>()])
+  ends = Edges<w, h>.from_words((i, lane) => if lane % 2 == 0 {
+    far_ends.words[i][lane] | far_ends.words[i][lane ^ 1]
+  } else {
+    edges.words[i][lane] | edges.words[i][lane ^ 1]
+  })
+
+  Cells<w, h>.from_words((i, lane) => ends.words[i][lane] | ends.words[i][lane + 2])
 }
 
 // The edges that are open to the flood in each lane.

@@ -78,6 +78,30 @@ fn side_by_side<w, h>(members: [Cells<w, h>], color: Int) -> Bits<w, h, squad_si
   })
 }
 
+// The posts of the rim, and then those of each hole.
+pub fn Layout.borders(self) -> List<Cells<w, h>> {
+  var borders = List.filled(1, outline<w, h>(0, 0, w, h))
+  each_place<w, h>((x, y, _) => {
+    if @number_of(Cell { x, y }) is none { borders.push(outline<w, h>(x, y, 1, 1)) }
+  })
+
+  borders
+}
+
+// The posts around a rectangle. Those past the last cell's number wrap around, onto the rim.
+fn outline<w, h>(left: Int, top: Int, width: Int, height: Int) -> Cells<w, h> {
+  var posts = Cells<w, h>.empty()
+  for y in 0..=height {
+    for x in 0..=width {
+      if 0 < x < width and 0 < y < height { continue }
+      number = (stride<w>() * (top + y) + left + x) % number_count<w, h>()
+      posts.add(number % 2, number / 2)
+    }
+  }
+
+  posts
+}
+
 // An index past all the others, whose wall takes up nothing.
 pub inline fn Layout.no_wall(self) -> Int { wall_index<w, h>(@shape_count, 0) }
 

@@ -1,5 +1,4 @@
-import ./edges { posts_amid }
-import ./stencil { Anchors, as_posts }
+import ./stencil { Anchors }
 
 const straight = [Shape.horizontal(2), Shape.vertical(2)]
 
@@ -18,29 +17,15 @@ fn places<w, h>(anchors: Anchors<w, h>) -> List<List<(Int, Int)>> {
   })
 }
 
-// The places for the first two shapes that are clear of the walls, and those of them that may close
-// a loop.
-fn Layout.around(
-  self,
-  walls: [(Int, Int, Int)],
-) -> (List<List<(Int, Int)>>, List<List<(Int, Int)>>) {
+// The places for the first two shapes that are clear of the walls.
+fn Layout.clear(self, walls: [(Int, Int, Int)] = []) -> List<List<(Int, Int)>> {
   var open = copy @passages, joints = Cells<w, h>.empty()
   for (shape, x, y) in walls {
     index = @index_of(Wall { shape, x, y }) else panic("the wall doesn't fit")
     (open, joints) = (open.without(@edges[index]), joints.union(@joints[index]))
   }
 
-  clear = @stencils[0].clear_of(open.complement(), as_posts(joints))
-  (
-    places(clear),
-    places(clear.within(@stencils[0].closing(as_posts(posts_amid(open).complement())))),
-  )
-}
-
-fn Layout.clear(self, walls: [(Int, Int, Int)] = []) -> List<List<(Int, Int)>> { @around(walls).0 }
-
-fn Layout.closing(self, walls: [(Int, Int, Int)] = []) -> List<List<(Int, Int)>> {
-  @around(walls).1
+  places(@stencils[0].clear_of(open, joints))
 }
 
 test "Quoridor has 64 places for each shape" {
@@ -68,37 +53,4 @@ test "a shape that's larger than the board fits nowhere" {
 test "a wall rules out those that overlap it or cross it" {
   clear = board<9, 9>(straight).clear([(0, 3, 4)])
   expect clear.map(anchors => anchors.size) == [61, 63] and not clear[1].has((4, 3))
-}
-
-test "nothing closes a loop on an empty board" {
-  expect board<9, 9>(straight).closing().all(anchors => anchors.is_empty())
-  expect board<11, 11>(straight).closing().all(anchors => anchors.is_empty())
-  expect board<8, 8>(straight).closing().all(anchors => anchors.is_empty())
-}
-
-test "a wall may close a loop only if it's a bridge between two others" {
-  layout = board<9, 9>(straight)
-  expect not layout.closing([(1, 3, 3)])[0].has((3, 5))
-  expect layout.closing([(1, 3, 3), (1, 5, 3), (0, 3, 3)])[0].has((3, 5))
-}
-
-test "the rim counts as a wall, on each of its sides" {
-  layout = board<9, 9>(straight)
-  expect layout.closing([(1, 2, 0)])[0].has((0, 2))
-  expect layout.closing([(1, 7, 7)])[0].has((7, 7))
-  expect layout.closing([(0, 7, 7)])[1].has((7, 7))
-  expect layout.closing([(0, 7, 2)])[1].has((7, 0))
-}
-
-test "so do the corners of a hole" {
-  expect board<9, 9>(straight, holes: [(3, 0), (2, 1)]).closing()[0].has((0, 2))
-  expect not board<9, 9>(straight, holes: [(3, 0)]).closing()[0].has((0, 2))
-}
-
-test "a box closes a loop wherever it fits" {
-  top = Segment { side: :top, x: 0, y: 0 }
-  left = Segment { side: :left, x: 0, y: 0 }
-  cup = [left, Segment { ..top, y: 1 }, Segment { ..left, x: 1 }]
-  closing = board<9, 9>([Shape.of([top, cup[0], cup[1], cup[2]]), Shape.of(cup)]).closing()
-  expect closing[0].size == 49 and not closing[1].has((4, 4))
 }

@@ -11,7 +11,7 @@ import ./setup { Post, Segment, has_loop, joints_of, posts_of }
 pub type Anchors<w, h> = Bits<w, h, 4>
 
 // A set of posts, as in Cells, beside two empty lanes.
-pub type Posts<w, h> = Bits<w, h, 4>
+type Posts<w, h> = Bits<w, h, 4>
 
 const empty_lane = 2
 
@@ -20,7 +20,7 @@ pub type Stencil<w, h> {
   // The anchors where the shape fits on the empty board.
   fits: Anchors<w, h>,
   // Those where it encloses cells by itself.
-  enclosing: Anchors<w, h>,
+  pub readonly enclosing: Anchors<w, h>,
   edges: List<Probe>,
   joints: List<Probe>,
   posts: List<Probe>,
@@ -90,15 +90,12 @@ inline fn any_hit<w, h>(probes: [Probe], bits: Bits<w, h, 4>) -> Anchors<w, h> {
   anchors
 }
 
-pub inline fn as_posts<w, h>(posts: Cells<w, h>) -> Posts<w, h> {
+inline fn as_posts<w, h>(posts: Cells<w, h>) -> Posts<w, h> {
   Posts<w, h>.from_words((i, lane) => if lane < 2 { posts.words[i][lane % 2] } else { 0 })
 }
 
-// The anchors where the shape would lie on one of the edges. This says nothing about an anchor
+// The anchors where the shape would lie on an edge from each set. This says nothing about an anchor
 // where it doesn't fit.
-pub inline fn Stencil.covering(self, edges: Edges<w, h>) -> Anchors<w, h> { any_hit(@edges, edges) }
-
-// The anchors where the shape would lie on an edge from each set.
 pub inline fn Stencil.covering_both(
   self,
   first: Edges<w, h>,
@@ -113,17 +110,17 @@ pub inline fn Stencil.covering_both(
   on_first.within(on_second)
 }
 
-// The anchors where the shape fits, lies on no closed edge and fills none of the joints.
-pub inline fn Stencil.clear_of(self, closed: Edges<w, h>, joints: Posts<w, h>) -> Anchors<w, h> {
-  @fits.without(@covering(closed)).without(any_hit(@joints, joints))
+// The anchors where the shape fits, lies only on open edges and fills none of the joints.
+pub inline fn Stencil.clear_of(self, open: Edges<w, h>, joints: Cells<w, h>) -> Anchors<w, h> {
+  @fits.without(any_hit(@edges, open.complement())).without(any_hit(@joints, as_posts(joints)))
 }
 
-// The anchors where the shape may close a loop, given the posts that touch a wall, a hole or the
-// rim. It has to meet two of those, unless it has a loop of its own.
-pub inline fn Stencil.closing(self, touched: Posts<w, h>) -> Anchors<w, h> {
-  var once = Anchors<w, h>.empty(), twice = copy @enclosing
+// The anchors where two or more of the shape's posts would be among these.
+pub inline fn Stencil.touching_twice(self, posts: Cells<w, h>) -> Anchors<w, h> {
+  padded = as_posts(posts)
+  var once = Anchors<w, h>.empty(), twice = Anchors<w, h>.empty()
   for probe in @posts {
-    hits = probe.hits(touched)
+    hits = probe.hits(padded)
     twice = twice.union(once.within(hits))
     once = once.union(hits)
   }

@@ -54,13 +54,14 @@ pub simd fn Race.legal_walls_into(self, edit legal: WallSet<w, h>) {
   legal.resize(@layout.shape_count)
 
   // Only a wall that closes a loop can trap a runner.
-  touched = as_posts(posts_amid(@open).complement())
+  closing = @groups.closing(@layout.stencils.size)
   var trials = Trials.new()
   for squad in 0..@layout.squad_goals.size {
     for number, stencil in @layout.stencils {
-      clear = stencil.clear_of(@open.complement(), as_posts(@joints))
+      clear = stencil.clear_of(@open, @joints)
       if squad == 0 { legal.set_pair(number, clear) }
-      doubtful = clear.within(stencil.closing(touched))
+      doubtful = clear.within(closing[number])
+      if doubtful.is_empty() { continue }
       for member, routes in @members(squad) {
         trials.set_member(member, routes.start, routes.length)
         cutting = doubtful.within(
@@ -114,7 +115,7 @@ pub simd fn Race.survey_into(self, edit found: Survey<w, h>) {
   var trials = Trials.new()
   for squad in 0..@layout.squad_goals.size {
     for number, stencil in @layout.stencils {
-      clear = stencil.clear_of(@open.complement(), as_posts(@joints))
+      clear = stencil.clear_of(@open, @joints)
       found.legal.set_pair(number, clear)
       for member, routes in @members(squad) {
         trials.set_member(member, routes.start, routes.length)

@@ -9,12 +9,12 @@ import hint
 import masks
 import cpu/simd512
 import ./bits { Cells, only }
-import ./edges { Edges, edge_at, edges_among, posts_amid }
+import ./edges { Edges, edge_at, edges_among, posts_on }
 import ./floods { lanes }
+import ./groups { Groups }
 import ./layout { Layout, cell_at }
 import ./route { Routes, TwoWays, find_routes }
 import ./setup
-import ./stencil { as_posts }
 import ./trials { Trials, squad_size }
 import ./wall_set
 
@@ -35,6 +35,7 @@ pub type Race<w, h> {
   open: Edges<w, h>,
   // The posts that walls run through, or bend at.
   joints: Cells<w, h>,
+  groups: Groups<w, h>,
   // Each runner's cell, and two of its shortest routes.
   routes: List<Routes<w, h>>,
   history: List<Turn> = [],
@@ -100,7 +101,13 @@ pub fn Race.new(game: Setup) -> Race<w, h> fails SetupError {
   }
 
   board.set_goals(goals)
-  Race { open: board.passages, layout: Frozen.of(board), joints: Cells<w, h>.empty(), routes }
+  Race {
+    groups: Groups<w, h>.new(board.borders(), board.stencils),
+    open: board.passages,
+    layout: Frozen.of(board),
+    joints: Cells<w, h>.empty(),
+    routes,
+  }
 }
 
 pub fn Race.runner_count(self) -> Size { @routes.size }
@@ -152,6 +159,7 @@ pub simd fn Race.place(edit self, wall: Wall) fails Refusal {
     }
   }
 
+  @groups.add_wall(posts_on(edges), @layout.stencils)
   @history.push(Turn { wall: u32(index), replaced_count: u32(@replaced.size - replaced_before) })
 }
 
@@ -177,6 +185,7 @@ pub simd fn Race.undo(edit self) {
   turn = @history[@history.size - 1]
   @history.truncate(@history.size - 1)
   @take_back(turn)
+  @groups.remove_last_walls(Int(turn.wall != @layout.no_wall()), @layout.stencils.size)
 }
 
 // Builds a wall that isn't there, or removes one that is.
