@@ -3,6 +3,8 @@
 // A wall's anchor is the number of the cell at its (x, y). For anchors of one color, each part of a
 // shape is in the same lane of the board's bitboards, and the same number of bits from the anchor.
 // So turning that lane by that much asks about the part for all of those anchors.
+import arrays
+import hint
 import ./bits { Bits, Cells, number_count, stride }
 import ./edges { Edges, edge_at }
 import ./setup { Post, Segment, has_loop, joints_of, posts_of }
@@ -21,9 +23,28 @@ pub type Stencil<w, h> {
   fits: Anchors<w, h>,
   // Those where it encloses cells by itself.
   pub readonly enclosing: Anchors<w, h>,
-  edges: List<Probe>,
-  joints: List<Probe>,
-  posts: List<Probe>,
+  edges: Probes<2>,
+  joints: Probes<1>,
+  posts: Probes<3>,
+}
+
+// Most shapes have no more parts than `usual`, and those need no loop.
+type Probes<usual> { first: [Probe; usual], rest: List<Probe> }
+
+inline fn Probes.each(self, visit: fn(Probe)) {
+  for i in 0..usual { visit(@first[i]) }
+  if not @rest.is_empty() {
+    hint.cold_path()
+    for probe in @rest { visit(probe) }
+  }
+}
+
+// Makes at least `count` probes.
+fn Probes.of(count: Size, probe_at: fn(Int) -> Probe) -> Probes<usual> {
+  Probes {
+    first: arrays.filled_by(i => probe_at(i)),
+    rest: List.filled_by(max(count - usual, 0), i => probe_at(usual + i)),
+  }
 }
 
 // Where one part of the shapes is, for each lane of anchors.
@@ -46,22 +67,22 @@ pub fn Stencil.of(shapes: [Fitted<w, h>; 2]) -> Stencil<w, h> {
       0
     }),
     edges: edge_probes<w, h>(parts),
-    joints: post_probes<w, h>(parts.map(segments => joints_of(segments))),
-    posts: post_probes<w, h>(parts.map(segments => posts_of(segments))),
+    joints: post_probes<w, h, 1>(parts.map(segments => joints_of(segments))),
+    posts: post_probes<w, h, 3>(parts.map(segments => posts_of(segments))),
   }
 }
 
 // The shape with fewer edges asks about its last one again.
-fn edge_probes<w, h>(shapes: [List<Segment>]) -> List<Probe> {
-  List.filled_by(max(shapes[0].size, shapes[1].size), i => Probe.of((shape, color) => {
+fn edge_probes<w, h>(shapes: [List<Segment>]) -> Probes<2> {
+  Probes<2>.of(max(shapes[0].size, shapes[1].size), i => Probe.of((shape, color) => {
     segment = shapes[shape].first_items(i + 1).last() else return (0, 0)
     edge_at<w, h>(color + stride<w>() * segment.y + segment.x, segment.side)
   }))
 }
 
 // The shape with fewer posts asks about an empty lane.
-fn post_probes<w, h>(shapes: [List<Post>]) -> List<Probe> {
-  List.filled_by(max(shapes[0].size, shapes[1].size), i => Probe.of((shape, color) => {
+fn post_probes<w, h, usual>(shapes: [List<Post>]) -> Probes<usual> {
+  Probes<usual>.of(max(shapes[0].size, shapes[1].size), i => Probe.of((shape, color) => {
     post = shapes[shape].get(i) else return (empty_lane, 0)
     offset = (color + stride<w>() * post.y + post.x) % number_count<w, h>()
     (offset % 2, offset / 2)
@@ -84,9 +105,9 @@ inline fn Probe.hits<w, h>(self, bits: Bits<w, h, 4>) -> Anchors<w, h> {
   chosen.turned_each(@turn)
 }
 
-inline fn any_hit<w, h>(probes: [Probe], bits: Bits<w, h, 4>) -> Anchors<w, h> {
+inline fn any_hit<w, h, usual>(probes: Probes<usual>, bits: Bits<w, h, 4>) -> Anchors<w, h> {
   var anchors = Anchors<w, h>.empty()
-  for probe in probes { anchors = anchors.union(probe.hits(bits)) }
+  probes.each(probe => anchors = anchors.union(probe.hits(bits)))
   anchors
 }
 
@@ -102,10 +123,10 @@ pub inline fn Stencil.covering_both(
   second: Edges<w, h>,
 ) -> Anchors<w, h> {
   var on_first = Anchors<w, h>.empty(), on_second = Anchors<w, h>.empty()
-  for probe in @edges {
+  @edges.each(probe => {
     on_first = on_first.union(probe.hits(first))
     on_second = on_second.union(probe.hits(second))
-  }
+  })
 
   on_first.within(on_second)
 }
@@ -119,11 +140,11 @@ pub inline fn Stencil.clear_of(self, open: Edges<w, h>, joints: Cells<w, h>) -> 
 pub inline fn Stencil.touching_twice(self, posts: Cells<w, h>) -> Anchors<w, h> {
   padded = as_posts(posts)
   var once = Anchors<w, h>.empty(), twice = Anchors<w, h>.empty()
-  for probe in @posts {
+  @posts.each(probe => {
     hits = probe.hits(padded)
     twice = twice.union(once.within(hits))
     once = once.union(hits)
-  }
+  })
 
   twice
 }
