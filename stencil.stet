@@ -101,8 +101,28 @@ fn Probe.of(place: fn(Int, Int) -> (Int, Int)) -> Probe {
 
 // The anchors that put this part on one of the bits.
 inline fn Probe.hits<w, h>(self, bits: Bits<w, h, 4>) -> Anchors<w, h> {
-  chosen = Anchors<w, h>.from_words((i, lane) => bits.words[i][Int(@lane[lane] & 3)])
-  chosen.turned_each(@turn)
+  if bits.words.size > 1 { return @long_hits(bits) }
+  Anchors<w, h>.from_words((i, lane) => bits.words[i][Int(@lane[lane] & 3)]).turned_each(@turn)
+}
+
+// Lanes of several words turn by different numbers of words, which a vector can't do.
+fn Probe.long_hits<w, h>(self, bits: Bits<w, h, 4>) -> Anchors<w, h> {
+  hint.no_inline()
+  size = bits.words.size
+  var anchors = Anchors<w, h>.empty()
+  for lane in 0..4 {
+    (source, distance) = (Int(@lane[lane]), -@turn[lane])
+    var from = distance / 64, to = 0
+    while to < size {
+      low = bits.words[from][source]
+      from = if from + 1 == size { 0 } else { from + 1 }
+      anchors.words[to][lane] =
+        (low >> (distance & 63)) | (bits.words[from][source] <<% 1 <<% (63 - (distance & 63)))
+      to += 1
+    }
+  }
+
+  anchors
 }
 
 inline fn any_hit<w, h, usual>(probes: Probes<usual>, bits: Bits<w, h, 4>) -> Anchors<w, h> {
