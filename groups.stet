@@ -4,6 +4,7 @@
 // count as walls. A new wall closes a loop only if it touches one connected group at two posts, or
 // has a loop of its own. Any other wall leaves every runner a route.
 import ./bits { Cells }
+import ./lists { push_snugly }
 import ./stencil { Anchors, Stencil }
 
 // Both lists only grow as walls are placed, so taking one back just shortens them.
@@ -40,12 +41,12 @@ pub inline fn Groups.closing(self, stencil_count: Size) -> [Anchors<w, h>] {
 
 pub inline fn Groups.add_wall(edit self, posts: Cells<w, h>, stencils: [Stencil<w, h>]) {
   group = joined(@groups, posts)
-  @groups.push(group)
+  push_snugly(edit @groups, group)
 
   // Groups never split, so an anchor that closed a loop still does, and only this group adds any.
   for stencil in stencils {
     earlier = @closing[@closing.size - stencils.size]
-    @closing.push(earlier.union(stencil.touching_twice(group)))
+    push_snugly(edit @closing, earlier.union(stencil.touching_twice(group)))
   }
 }
 

@@ -13,6 +13,7 @@ import ./edges { Edges, edge_at, edges_among, posts_on }
 import ./floods { lanes }
 import ./groups { Groups }
 import ./layout { Layout, cell_at }
+import ./lists { push_snugly }
 import ./route { Routes, TwoWays, find_routes }
 import ./setup
 import ./trials { Trials, squad_size }
@@ -160,7 +161,10 @@ pub simd fn Race.place(edit self, wall: Wall) fails Refusal {
   }
 
   @groups.add_wall(posts_on(edges), @layout.stencils)
-  @history.push(Turn { wall: u32(index), replaced_count: u32(@replaced.size - replaced_before) })
+  push_snugly(edit @history, Turn {
+    wall: u32(index),
+    replaced_count: u32(@replaced.size - replaced_before),
+  })
 }
 
 // Puts a runner on any cell that has a route to its goals. Otherwise it fails, and changes nothing.
@@ -172,7 +176,7 @@ pub simd fn Race.move_runner(edit self, runner: Int, to: Cell) fails Refusal {
   simd512.enable()
   start = @layout.number_of(to) else fail :not_a_cell
   if not @reroute(runner, u32(start)) { fail :traps(runner) }
-  @history.push(Turn { wall: u32(@layout.no_wall()), replaced_count: 1 })
+  push_snugly(edit @history, Turn { wall: u32(@layout.no_wall()), replaced_count: 1 })
 }
 
 // The number of walls and moves that can be taken back.
@@ -197,7 +201,7 @@ inline fn Race.toggle_wall(edit self, index: Int) {
 // Replaces the runner's routes with ones from this start, or returns false if there are none.
 inline fn Race.reroute(edit self, runner: Int, start: u32) -> Bool {
   routes = find_routes(@open, start, @layout.goals[runner]) else return false
-  @replaced.push(Replaced { runner: u32(runner), routes: @routes[runner] })
+  push_snugly(edit @replaced, Replaced { runner: u32(runner), routes: @routes[runner] })
   @routes[runner] = routes
   true
 }

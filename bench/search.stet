@@ -144,6 +144,7 @@ fn time_game<w, h>(
       if searches.size == positions { break }
       var race = copy position, steps = List<Step>()
       plan(edit rng, edit race, depth, edit steps)
+      steps.shrink_to_fit()
       searches.push(Search { race, steps })
     }
   }
