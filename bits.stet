@@ -28,10 +28,11 @@ pub inline fn Bits.from_words(word_at: fn(Int, Int) -> u64) -> Bits<w, h, lanes>
 pub inline fn Bits.empty() -> Bits<w, h, lanes> { Bits<w, h, lanes>.from_words((_, _) => 0) }
 
 // One bit in each lane.
-pub inline fn Bits.single(bits: [u64; lanes]) -> Bits<w, h, lanes> {
+pub inline fn Bits.single(bit_in: fn(Int) -> u64) -> Bits<w, h, lanes> {
   Bits<w, h, lanes>.from_words((i, lane) => {
-    bit = u64(1) << Int(bits[lane] & 63)
-    if number_count<w, h>() == 128 or bits[lane] >> 6 == u64(i) { bit } else { 0 }
+    bit = bit_in(lane)
+    is_here = number_count<w, h>() == 128 or bit / 64 == u64(i)
+    if is_here { u64(1) << Int(bit % 64) } else { 0 }
   })
 }
 
@@ -39,9 +40,12 @@ pub inline fn Bits.single(bits: [u64; lanes]) -> Bits<w, h, lanes> {
 pub inline fn only<w, h>(number: Int) -> Cells<w, h> {
   require 0 <= number < number_count<w, h>()
 
-  Cells<w, h>.from_words(
-    (i, lane) => u64(Int((i == number >> 7) & (lane == number & 1))) << ((number >> 1) & 63)
-  )
+  bit = Cells<w, h>.single(_ => u64(number / 2))
+  Cells<w, h>.from_words((i, lane) => if u64(lane) == u64(number % 2) {
+    bit.words[i][lane]
+  } else {
+    0
+  })
 }
 
 pub inline fn Bits.has(self, lane: Int, bit: Int) -> Bool {
@@ -54,6 +58,14 @@ pub inline fn Bits.add(edit self, lane: Int, bit: Int) {
 
 pub inline fn Bits.lane(self, lane: Int) -> Bits<w, h, 1> {
   Bits<w, h, 1>.from_words((i, _) => @words[i][lane])
+}
+
+// One of four lanes.
+pub type Lane = Int where 0 <= it < 4
+
+// Each lane of the result is a copy of the one that it chooses.
+pub inline fn Bits.picked<w, h, lanes, n>(self, choices: [Lane; n]) -> Bits<w, h, n> {
+  Bits<w, h, n>.from_words((i, lane) => @words[i][choices[lane]])
 }
 
 // One lane of each, side by side.

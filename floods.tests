@@ -7,7 +7,7 @@ fn side_by_side<w, h, n>(boards: [Bits<w, h, n>], part: Int) -> Bits<w, h, lanes
   Bits<w, h, lanes>.from_words((i, lane) => boards[lane].words[i][part])
 }
 
-fn lane_cells<w, h>(cells: [Cells<w, h>]) -> LaneCells<w, h> {
+fn lane_cells<w, h>(cells: [Cells<w, h>]) -> LaneCells<w, h, lanes> {
   LaneCells { even: side_by_side(cells, 0), odd: side_by_side(cells, 1) }
 }
 

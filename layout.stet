@@ -66,7 +66,7 @@ pub fn Layout.set_goals(edit self, goals: [Cells<w, h>]) {
   @goals = goals.map(cells => TwoWays<w, h>.of(cells))
   @squad_goals = List.filled_by(max(1, goals.size.ceil_div(squad_size)), squad => {
     members = goals[squad_size * squad..]
-    SquadCells { even: side_by_side(members, 0), odd: side_by_side(members, 1) }
+    SquadCells<w, h> { even: side_by_side(members, 0), odd: side_by_side(members, 1) }
   })
 }
 

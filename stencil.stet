@@ -5,7 +5,7 @@
 // So turning that lane by that much asks about the part for all of those anchors.
 import arrays
 import hint
-import ./bits { Bits, Cells, number_count, stride }
+import ./bits { Bits, Cells, Lane, number_count, stride }
 import ./edges { Edges, edge_at }
 import ./setup { Post, Segment, has_loop, joints_of, posts_of }
 
@@ -48,7 +48,7 @@ fn Probes.of(count: Size, probe_at: fn(Int) -> Probe) -> Probes<usual> {
 }
 
 // Where one part of the shapes is, for each lane of anchors.
-type Probe { lane: [u64; 4], turn: [Int; 4] }
+type Probe { lane: [Lane; 4], turn: [Int; 4] }
 
 // A shape, and the anchors where it fits.
 pub data Fitted<w, h> { segments: List<Segment>, fits: Cells<w, h> }
@@ -93,7 +93,7 @@ fn Probe.of(place: fn(Int, Int) -> (Int, Int)) -> Probe {
   var probe = Probe { lane: [0; 4], turn: [0; 4] }
   for i in 0..4 {
     (lane, distance) = place(i / 2, i % 2)
-    (probe.lane[i], probe.turn[i]) = (u64(lane), -distance)
+    (probe.lane[i], probe.turn[i]) = (lane, -distance)
   }
 
   probe
@@ -102,7 +102,7 @@ fn Probe.of(place: fn(Int, Int) -> (Int, Int)) -> Probe {
 // The anchors that put this part on one of the bits.
 inline fn Probe.hits<w, h>(self, bits: Bits<w, h, 4>) -> Anchors<w, h> {
   if bits.words.size > 1 { return @long_hits(bits) }
-  Anchors<w, h>.from_words((i, lane) => bits.words[i][Int(@lane[lane] & 3)]).turned_each(@turn)
+  bits.picked(@lane).turned_each(@turn)
 }
 
 // Lanes of several words turn by different numbers of words, which a vector can't do.
@@ -111,7 +111,7 @@ fn Probe.long_hits<w, h>(self, bits: Bits<w, h, 4>) -> Anchors<w, h> {
   size = bits.words.size
   var anchors = Anchors<w, h>.empty()
   for lane in 0..4 {
-    (source, distance) = (Int(@lane[lane]), -@turn[lane])
+    (source, distance) = (@lane[lane], -@turn[lane])
     var from = distance / 64, to = 0
     while to < size {
       low = bits.words[from][source]

@@ -15,6 +15,8 @@ pub type Survey<w, h> {
 
 // A mark is a wall's delay, up to the longest that fits, or else says that the wall traps the
 // runner.
+type Mark = Int where 0 <= it <= trap_mark
+
 const longest_mark = 127
 const trap_mark = 128
 
@@ -48,54 +50,66 @@ pub fn Race.legal_walls(self) -> WallSet<w, h> {
 
 // Does what legal_walls does, but reuses a set's memory. A search can keep one for each depth.
 pub simd fn Race.legal_walls_into(self, edit legal: WallSet<w, h>) {
-  require w > 0, h > 0
-
   simd512.enable()
   legal.resize(@layout.shape_count)
-
-  // Only a wall that closes a loop can trap a runner.
   closing = @groups.closing(@layout.stencils.size)
   var trials = Trials.new()
   for squad in 0..@layout.squad_goals.size {
     for number, stencil in @layout.stencils {
       clear = stencil.clear_of(@open, @joints)
       if squad == 0 { legal.set_pair(number, clear) }
+
+      // Only a wall that closes a loop can trap a runner.
       doubtful = clear.within(closing[number])
       if doubtful.is_empty() { continue }
-      for member, routes in @members(squad) {
-        trials.set_member(member, routes.start, routes.length)
-        cutting = doubtful.within(
-          stencil.covering_both(edges_among(routes.first), edges_among(routes.second))
-        )
-        trials.add<w, h, 3>(
-          number,
-          cutting,
-          member,
-          (edit full) => @remove_traps(squad, edit full, edit legal),
-        )
-      }
+      @queue<usual_traps>(
+        edit trials,
+        squad,
+        number,
+        doubtful,
+        (edit full) => @remove_traps(squad, edit full, edit legal),
+      )
     }
 
     if not trials.is_empty() { @remove_traps(squad, edit trials, edit legal) }
   }
 }
 
-inline fn Race.members(self, squad: Int) -> [Routes<w, h>] {
-  @routes[squad_size * squad..].first_items(squad_size)
+// How many trials of each kind a word of anchors seldom exceeds.
+const usual_traps = 3
+const usual_delays = 6
+
+// Queues each doubtful wall for the runners whose two routes it cuts. A wall that misses a route
+// leaves the runner that route, and so can't delay or trap it.
+inline fn Race.queue<w, h, usual>(
+  self,
+  edit trials: Trials,
+  squad: Int,
+  stencil: Size,
+  doubtful: Anchors<w, h>,
+  run: fn(edit Trials),
+) {
+  for member, routes in @routes[squad_size * squad..].first_items(squad_size) {
+    trials.set_member(member, routes.start, routes.length)
+    cutting =
+      @layout.stencils[stencil].covering_both(edges_among(routes.first), edges_among(routes.second))
+    trials.add<w, h, usual>(stencil, doubtful.within(cutting), member, run)
+  }
 }
 
 simd fn Race.remove_traps(self, squad: Int, edit trials: Trials, edit legal: WallSet<w, h>) {
   hint.no_inline()
   simd512.enable()
   edit words = legal.words[..]
-  trials.run(@open, @layout.edges, @layout.squad_goals[squad], found => {
-    var places = [u64(0); lanes], kept = [u64(0); lanes]
+  trials.run(@open, @layout.edges, @layout.squad_goals[squad], outcomes => {
+    var places = [0; lanes], kept = [u64(0); lanes]
     for lane in 0..lanes {
-      places[lane] = found.walls[lane] >> 6
-      kept[lane] = ~(found.is_trapped[lane] <<% Int(found.walls[lane] & 63))
+      places[lane] = outcomes.walls[lane] >> 6
+      bit = u64(1) << (outcomes.walls[lane] & 63)
+      kept[lane] = ~(if outcomes.delays[lane] < 0 { bit } else { 0 })
     }
 
-    for lane in 0..lanes { words[Int.wrap(places[lane])] &= kept[lane] }
+    for lane in 0..lanes { words[places[lane]] &= kept[lane] }
   })
 }
 
@@ -108,8 +122,6 @@ pub fn Race.survey(self) -> Survey<w, h> {
 
 // Does what survey does, but reuses a survey's memory. A search can keep one for each depth.
 pub simd fn Race.survey_into(self, edit found: Survey<w, h>) {
-  require w > 0, h > 0
-
   simd512.enable()
   found.reset(@layout.shape_count, @runner_count())
   var trials = Trials.new()
@@ -117,17 +129,13 @@ pub simd fn Race.survey_into(self, edit found: Survey<w, h>) {
     for number, stencil in @layout.stencils {
       clear = stencil.clear_of(@open, @joints)
       found.legal.set_pair(number, clear)
-      for member, routes in @members(squad) {
-        trials.set_member(member, routes.start, routes.length)
-        cutting =
-          clear.within(stencil.covering_both(edges_among(routes.first), edges_among(routes.second)))
-        trials.add<w, h, 6>(
-          number,
-          cutting,
-          member,
-          (edit full) => @mark_delays(squad, edit full, edit found),
-        )
-      }
+      @queue<usual_delays>(
+        edit trials,
+        squad,
+        number,
+        clear,
+        (edit full) => @mark_delays(squad, edit full, edit found),
+      )
     }
 
     if not trials.is_empty() { @mark_delays(squad, edit trials, edit found) }
@@ -151,29 +159,22 @@ inline fn Survey.reset(edit self, shape_count: Size, runner_count: Size) {
 simd fn Race.mark_delays(self, squad: Int, edit trials: Trials, edit found: Survey<w, h>) {
   hint.no_inline()
   simd512.enable()
-  row_size = found.legal.index_count()
+  row_size = Int(u32(found.legal.index_count()))
   first = squad_size * squad * row_size
   edit marks = found.marks[first..]
+  rows: [Size; squad_size] = [0, row_size, 2 * row_size, 3 * row_size]
   trials.run(@open, @layout.edges, @layout.squad_goals[squad], outcomes => {
-    var places = [u64(0); lanes], values = [u64(0); lanes]
+    var places = [0; lanes], values: [Mark; lanes] = [0; lanes]
     for lane in 0..lanes {
-      member = outcomes.members[lane]
-      places[lane] = outcomes.walls[lane]
-        +% (if member & 1 == 1 { u64(row_size) } else { 0 })
-        +% (if member & 2 == 2 { 2 *% u64(row_size) } else { 0 })
-      values[lane] = if outcomes.is_trapped[lane] == 1 {
-        trap_mark
-      } else {
-        min(outcomes.delays[lane], longest_mark)
-      }
+      delay = outcomes.delays[lane]
+      places[lane] = rows[outcomes.members[lane]] + outcomes.walls[lane]
+      values[lane] = if delay < 0 { trap_mark } else { min(delay, longest_mark) }
     }
 
-    for lane in 0..lanes { marks[Int.wrap(places[lane])] = u8.wrap(values[lane]) }
+    for lane in 0..lanes { marks[places[lane]] = u8(values[lane]) }
     if has_long_delays<w, h>() {
-      for lane in 0..lanes {
-        if outcomes.is_trapped[lane] == 0 {
-          found.long_delays[first + Int(places[lane])] = u32(outcomes.delays[lane])
-        }
+      for lane, delay in outcomes.delays {
+        if delay > 0 { found.long_delays[first + places[lane]] = u32(delay) }
       }
     }
   })

@@ -16,6 +16,7 @@ import ./layout { Layout, cell_at }
 import ./lists { push_snugly }
 import ./route { Routes, TwoWays, find_routes }
 import ./setup
+import ./stencil { Anchors }
 import ./trials { Trials, squad_size }
 import ./wall_set
 
