@@ -7,20 +7,8 @@ pub type Survey<w, h> {
   // The legal walls that delay at least one runner.
   pub readonly delaying: WallSet<w, h>,
   pub readonly runner_count: Size,
-  // Each runner has a row here, with a mark for each wall index.
-  marks: List<u8>,
-  // This has the same rows, but only on a board that's large enough for a delay to overflow a mark.
-  long_delays: List<u32>,
-}
-
-// A mark is a wall's delay, up to the longest that fits, or else says that the wall traps the
-// runner.
-type Mark = Int where 0 <= it <= trap_mark
-
-const longest_mark = 127
-const trap_mark = 128
-
-inline fn has_long_delays<w, h>() -> Bool { w * h > longest_mark + 1 }
+  delays: Delays<w, h>,
+} where delays.runner_count == runner_count and delays.row_size == 64 * legal.words.size
 
 // An empty survey, for Race.survey_into to fill.
 pub fn Survey.new() -> Survey<w, h> {
@@ -28,8 +16,7 @@ pub fn Survey.new() -> Survey<w, h> {
     legal: WallSet<w, h>.new(),
     delaying: WallSet<w, h>.new(),
     runner_count: 0,
-    marks: [],
-    long_delays: [],
+    delays: Delays<w, h>.new(),
   }
 }
 
@@ -37,8 +24,7 @@ pub fn Survey.new() -> Survey<w, h> {
 pub inline fn Survey.delay(self, wall: Wall, runner: Int) -> Int? {
   require 0 <= runner < @runner_count
 
-  at = runner * @legal.index_count() + (try @legal.index_of(wall))
-  if has_long_delays<w, h>() { Int(@long_delays[at]) } else { Int(@marks[at]) }
+  @delays.get(runner, try @legal.index_of(wall))
 }
 
 // Every wall that fits, crosses no other and leaves every runner a route.
@@ -134,64 +120,34 @@ pub simd fn Race.survey_into(self, edit found: Survey<w, h>) {
         squad,
         number,
         clear,
-        (edit full) => @mark_delays(squad, edit full, edit found),
+        (edit full) => @record_delays(squad, edit full, edit found.delays),
       )
     }
 
-    if not trials.is_empty() { @mark_delays(squad, edit trials, edit found) }
+    if not trials.is_empty() { @record_delays(squad, edit trials, edit found.delays) }
   }
 
-  found.read_marks()
+  for i, edit legal in found.legal.words {
+    (trapping, hindering) = found.delays.summary(64 * i)
+    legal &= ~trapping
+    found.delaying.words[i] = legal & hindering
+  }
+}
+
+simd fn Race.record_delays(self, squad: Int, edit trials: Trials, edit delays: Delays<w, h>) {
+  hint.no_inline()
+  simd512.enable()
+  trials.run(
+    @open,
+    @layout.edges,
+    @layout.squad_goals[squad],
+    outcomes => delays.record(squad, outcomes),
+  )
 }
 
 inline fn Survey.reset(edit self, shape_count: Size, runner_count: Size) {
   @legal.resize(shape_count)
   @delaying.resize(shape_count)
   @runner_count = runner_count
-  size = @legal.index_count() * runner_count
-  if @marks.size == size { @marks.fill(0) } else { @marks = List.filled(size, 0) }
-  if has_long_delays<w, h>() {
-    @long_delays.clear()
-    @long_delays.grow_by(size, 0)
-  }
-}
-
-simd fn Race.mark_delays(self, squad: Int, edit trials: Trials, edit found: Survey<w, h>) {
-  hint.no_inline()
-  simd512.enable()
-  row_size = Int(u32(found.legal.index_count()))
-  first = squad_size * squad * row_size
-  edit marks = found.marks[first..]
-  rows: [Size; squad_size] = [0, row_size, 2 * row_size, 3 * row_size]
-  trials.run(@open, @layout.edges, @layout.squad_goals[squad], outcomes => {
-    var places = [0; lanes], values: [Mark; lanes] = [0; lanes]
-    for lane in 0..lanes {
-      delay = outcomes.delays[lane]
-      places[lane] = rows[outcomes.members[lane]] + outcomes.walls[lane]
-      values[lane] = if delay < 0 { trap_mark } else { min(delay, longest_mark) }
-    }
-
-    for lane in 0..lanes { marks[places[lane]] = u8(values[lane]) }
-    if has_long_delays<w, h>() {
-      for lane, delay in outcomes.delays {
-        if delay > 0 { found.long_delays[first + places[lane]] = u32(delay) }
-      }
-    }
-  })
-}
-
-// Takes the traps out of the legal walls, and fills in the delaying ones.
-inline fn Survey.read_marks(edit self) {
-  row_size = @legal.index_count()
-  for i, edit legal in @legal.words {
-    var merged = [u8(0); 64], at = 64 * i
-    while at <= @marks.size - 64 {
-      marks = @marks[at..at + 64]
-      for k in 0..64 { merged[k] |= marks[k] }
-      at += row_size
-    }
-
-    legal &= ~masks.bitmask_x64(k => merged[k] >= trap_mark)
-    @delaying.words[i] = legal & masks.bitmask_x64(k => merged[k] != 0)
-  }
+  @delays.reset(runner_count, @legal.index_count())
 }

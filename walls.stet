@@ -6,9 +6,9 @@ pub module
 part survey
 
 import hint
-import masks
 import cpu/simd512
 import ./bits { Cells, only }
+import ./delays { Delays }
 import ./edges { Edges, edge_at, edges_among, posts_on }
 import ./floods { lanes }
 import ./groups { Groups }
