@@ -9,8 +9,7 @@ pub inline fn stride<w>() -> Int { w | 1 }
 // How many numbers two bitboards have room for.
 pub inline fn number_count<w, h>() -> Int { 128 * (((w | 1) * h + 127) / 128) }
 
-// Several bitboards side by side, one in each lane of a vector. words[i][lane] is word i of a
-// lane's.
+// Several bitboards, one in each lane of a vector. words[i][lane] is word i of a lane's.
 pub data Bits<w, h, lanes> { words: [[u64; lanes]; ((w | 1) * h + 127) / 128] }
 
 // A set of cells or of posts. Lane 0 has the even ones, and lane 1 the odd.
@@ -49,15 +48,15 @@ pub inline fn only<w, h>(number: Int) -> Cells<w, h> {
 }
 
 pub inline fn Bits.has(self, lane: Int, bit: Int) -> Bool {
+  require 0 <= lane < lanes, 0 <= bit < 64 * @words.size
+
   (@words[bit >> 6][lane] >> (bit & 63)) & 1 == 1
 }
 
 pub inline fn Bits.add(edit self, lane: Int, bit: Int) {
-  @words[bit >> 6][lane] |= u64(1) << (bit & 63)
-}
+  require 0 <= lane < lanes, 0 <= bit < 64 * @words.size
 
-pub inline fn Bits.lane(self, lane: Int) -> Bits<w, h, 1> {
-  Bits<w, h, 1>.from_words((i, _) => @words[i][lane])
+  @words[bit >> 6][lane] |= u64(1) << (bit & 63)
 }
 
 // One of four lanes.
@@ -69,11 +68,7 @@ pub inline fn Bits.picked<w, h, lanes, n>(self, choices: [Lane; n]) -> Bits<w, h
 }
 
 // One lane of each, side by side.
-pub inline fn pair<w, h, n>(
-  left: Bits<w, h, n>,
-  right: Bits<w, h, n>,
-  lane: Int = 0,
-) -> Bits<w, h, 2> {
+pub inline fn pair<w, h, n>(left: Bits<w, h, n>, right: Bits<w, h, n>, lane: Int) -> Bits<w, h, 2> {
   Bits<w, h, 2>.from_words((i, side) => if side == 0 {
     left.words[i][lane]
   } else {
@@ -97,6 +92,7 @@ pub inline fn Bits.toggled(self, other: Bits<w, h, lanes>) -> Bits<w, h, lanes> 
   Bits<w, h, lanes>.from_words((i, lane) => @words[i][lane] ^ other.words[i][lane])
 }
 
+// This stores whole vectors, where an assignment stores halves that are slow to load as one.
 pub inline fn Bits.toggle(edit self, other: Bits<w, h, lanes>) {
   for i in 0..@words.size {
     for lane in 0..lanes { @words[i][lane] ^= other.words[i][lane] }
@@ -120,6 +116,8 @@ pub inline fn Bits.folded(self) -> [u64; lanes] {
 
 pub inline fn Bits.is_empty(self) -> Bool {
   folded = @folded()
+
+  // Each of these forms is the one that compiles to a single test, at its width.
   if lanes <= 2 { return (folded[0] | folded[lanes - 1]) == 0 }
   var filled: u8 = 0
   for lane in 0..lanes {

@@ -20,7 +20,7 @@ test "set operations work a bit at a time" (a: Board, b: Board) {
   }
 
   expect a.meets(b) == [0, 1].any(lane => members(a, lane).any(bit => b.has(lane, bit)))
-  expect pair(a.lane(0), a.lane(1)) == a and pair(a, b, 1).lane(1) == b.lane(1)
+  expect [0, 1].map(side => members(pair(a, b, 1), side)) == [members(a, 1), members(b, 1)]
 }
 
 test "a cell is in its color's lane" (number: Number) {

@@ -9,7 +9,7 @@
 //     west ------ post ------ east
 //       even cell  |  odd cell, whose number the post has
 //                south
-import ./bits { Bits, Cells, number_count, pair, stride }
+import ./bits { Bits, Cells, number_count, stride }
 import ./setup { Side }
 
 // Each arm has a lane, in which an edge has its odd post's bit.
@@ -22,6 +22,8 @@ const south = 3
 
 // The lane and the bit of the edge along one side of a cell.
 pub fn edge_at<w, h>(number: Int, side: Side) -> (Int, Int) {
+  require w > 0, h > 0
+
   (arm, post) = match (side, number % 2 == 1) {
     (:top, true) => (east, number)
     (:top, false) => (west, number + 1)
@@ -67,10 +69,6 @@ pub type Maze<w, h, lanes> {
 
 pub inline fn Maze.from_arms(arm_at: fn(Int) -> Bits<w, h, lanes>) -> Maze<w, h, lanes> {
   Maze { west: arm_at(west), east: arm_at(east), north: arm_at(north), south: arm_at(south) }
-}
-
-pub inline fn Maze.of(open: Edges<w, h>) -> Maze<w, h, lanes> {
-  Maze<w, h, lanes>.from_arms(arm => Bits<w, h, lanes>.from_words((i, _) => open.words[i][arm]))
 }
 
 // The odd cells that are one step from these even ones.

@@ -8,6 +8,7 @@ pub type Survey<w, h> {
   pub readonly delaying: WallSet<w, h>,
   pub readonly runner_count: Size,
   delays: Delays<w, h>,
+  // Knowing these sizes agree takes the guards out of a caller's loop over `delay`.
 } where delays.runner_count == runner_count and delays.row_size == 64 * legal.words.size
 
 // An empty survey, for Race.survey_into to fill.

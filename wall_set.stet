@@ -42,7 +42,7 @@ internal inline fn WallSet.set_pair(edit self, stencil: Size, anchors: Anchors<w
     merged = interleaved(anchors.words[i])
     words[2 * i] = merged[0]
     words[2 * i + 1] = merged[1]
-    if words.size > size {
+    if words.size >= 2 * size {
       words[size + 2 * i] = merged[2]
       words[size + 2 * i + 1] = merged[3]
     }
