@@ -172,7 +172,7 @@ pub simd fn Race.place(edit self, wall: Wall) fails Refusal {
 // How far a runner may go in a turn is up to the game, which can ask can_step.
 pub simd fn Race.move_runner(edit self, runner: Int, to: Cell) fails Refusal {
   require w > 0, h > 0, 0 <= runner < @runner_count()
-  tested claim if fails { identical(self, old self) } else { @position(runner) == to }
+  claim if fails { identical(self, old self) } else { @position(runner) == to }
 
   simd512.enable()
   start = @layout.number_of(to) else fail :not_a_cell
