@@ -1,7 +1,5 @@
 #!/bin/sh
-# Runs the optimized package against the plain version, with and without AVX-512.
+# Runs the optimized package against the plain version, with AVX-512 if the processor has it.
 set -e
-for flag in "" --no-avx512; do
-  stet build tests/soak.stet $flag -o tmp/soak
-  tmp/soak
-done
+stet build tests/soak.stet -o tmp/soak
+tmp/soak

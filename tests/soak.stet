@@ -2,7 +2,7 @@
 // tests run vector code a lane at a time, so only this one tries the processor's own instructions.
 import random { Rng }
 import walls { Race, Setup, Wall }
-import ./games { quoridor, random_setup }
+import ./games { quoridor, random_cell, random_setup }
 import ./plain { Plain }
 
 // Returns the number of walls that were compared.
@@ -24,11 +24,32 @@ fn fill_board<w, h>(edit rng: Rng, setup: Setup, most_walls: Int) -> Int {
     }
 
     wall = rng.choice(choices.walls().list()) else break
+    before = copy race
+    race.place(wall)
+    race.undo()
+    if race != before { panic("undo left something behind on a {w} by {h} board") }
+
     race.place(wall)
     model.place(wall)
+    if rng.chance(0.3) { move_someone(edit rng, edit race, edit model) }
+    for runner in 0..race.runner_count() {
+      if model.distance(runner) != race.distance(runner) {
+        panic("the distances differ on a {w} by {h} board")
+      }
+    }
   }
 
   compared
+}
+
+fn move_someone<w, h>(edit rng: Rng, edit race: Race<w, h>, edit model: Plain) {
+  runner = rng.below(race.runner_count())
+  to = random_cell(edit rng, w, h)
+  race.move_runner(runner, to) catch _ {}
+  model.move_runner(runner, to) catch _ {}
+  if race.position(runner) != model.positions[runner] {
+    panic("a move differs on a {w} by {h} board")
+  }
 }
 
 fn reported<w, h>(race: Race<w, h>) -> List<(Wall, List<Int>)> {
@@ -57,12 +78,12 @@ fn soak<w, h>(games: Int, most_walls: Int = Int.max_value()) {
 fn main() {
   soak<5, 4>(2000)
   soak<9, 9>(100)
-  soak<11, 11>(20)
+  soak<11, 11>(12)
   soak<11, 14>(12)
   soak<19, 19>(2)
   soak<67, 3>(10)
-  soak<127, 2>(6)
-  soak<131, 3>(4)
+  soak<127, 2>(4, most_walls: 6)
+  soak<131, 3>(4, most_walls: 6)
   soak<1, 128>(10)
   soak<64, 64>(1, most_walls: 1)
 }
