@@ -3,8 +3,6 @@
 // A wall's anchor is the number of the cell at its (x, y). For anchors of one color, each part of a
 // shape is in the same lane of the board's bitboards, and the same number of bits from the anchor.
 // So turning that lane by that much asks about the part for all of those anchors.
-import arrays
-import hint
 import ./bits { Bits, Cells, Lane, number_count, stride }
 import ./edges { Edges, edge_at }
 import ./setup { Post, Segment, has_loop, joints_of, posts_of }
@@ -33,18 +31,18 @@ type Probes<usual> { first: [Probe; usual], rest: List<Probe> }
 
 inline fn Probes.each(self, visit: fn(Probe)) {
   for i in 0..usual { visit(@first[i]) }
+
+  // The loop's own test comes after more work.
   if not @rest.is_empty() {
-    hint.cold_path()
     for probe in @rest { visit(probe) }
   }
 }
 
 // Makes at least `count` probes.
 fn Probes.of(count: Size, probe_at: fn(Int) -> Probe) -> Probes<usual> {
-  Probes {
-    first: arrays.filled_by(i => probe_at(i)),
-    rest: List.filled_by(max(count - usual, 0), i => probe_at(usual + i)),
-  }
+  var first = [probe_at(0); usual]
+  for i in 1..usual { first[i] = probe_at(i) }
+  Probes { first, rest: List.filled_by(max(count - usual, 0), i => probe_at(usual + i)) }
 }
 
 // Where one part of the shapes is, for each lane of anchors.
@@ -107,7 +105,6 @@ inline fn Probe.hits<w, h>(self, bits: Bits<w, h, 4>) -> Anchors<w, h> {
 
 // Lanes of several words turn by different numbers of words, which a vector can't do.
 fn Probe.long_hits<w, h>(self, bits: Bits<w, h, 4>) -> Anchors<w, h> {
-  hint.no_inline()
   size = bits.words.size
   var anchors = Anchors<w, h>.empty()
   for lane in 0..4 {

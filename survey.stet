@@ -85,7 +85,6 @@ inline fn Race.queue<w, h, usual>(
 }
 
 simd fn Race.remove_traps(self, squad: Int, edit trials: Trials, edit legal: WallSet<w, h>) {
-  hint.no_inline()
   simd512.enable()
   edit words = legal.words[..]
   trials.run(@open, @layout.edges, @layout.squad_goals[squad], outcomes => {
@@ -136,7 +135,6 @@ pub simd fn Race.survey_into(self, edit found: Survey<w, h>) {
 }
 
 simd fn Race.record_delays(self, squad: Int, edit trials: Trials, edit delays: Delays<w, h>) {
-  hint.no_inline()
   simd512.enable()
   trials.run(
     @open,

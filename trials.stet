@@ -1,5 +1,4 @@
 // A queue of trials, each of which floods around one wall for one runner.
-import hint
 import masks
 import ./bits { Bits }
 import ./edges { Edges, Maze }
@@ -69,7 +68,6 @@ pub inline fn Trials.add<w, h, usual>(
 
         size += count
       } else {
-        hint.cold_path()
         while rest != 0 {
           @waiting[size] = first + 2 * squad_size * rest.trailing_zeros()
           rest = masks.clear_first_set_bit(rest)

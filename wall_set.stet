@@ -1,5 +1,4 @@
 // A set of walls, with a bit for each wall index.
-import hint
 import ./bits { number_count, stride }
 import ./layout { number_at, wall_index }
 import ./setup { Wall }
@@ -110,16 +109,21 @@ const cells_by_word<w, h>: List<WordCells> = List.filled_by(words_per_shape<w, h
 
 pub WallIterator<w, h> is Iterator {
   inline fn next(edit self) -> Wall? {
+    // Returning early gives the caller's loop one taken branch for each wall, and not two.
+    if @rest != 0 { return @take_wall() }
     while @rest == 0 {
-      hint.cold_path()
       @rest = try @words.get(@words_taken)
       @shape = @words_taken / words_per_shape<w, h>()
       @cells = cells_by_word<w, h>[@words_taken % words_per_shape<w, h>()]
       @words_taken += 1
     }
 
-    cell = @cells[@rest.trailing_zeros()]
-    @rest &= @rest - 1
-    Wall { shape: @shape, x: cell[0], y: cell[1] }
+    @take_wall()
   }
+}
+
+inline fn WallIterator.take_wall(edit self) -> Wall {
+  cell = @cells[@rest.trailing_zeros()]
+  @rest &= @rest - 1
+  Wall { shape: @shape, x: cell[0], y: cell[1] }
 }

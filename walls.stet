@@ -5,7 +5,6 @@ pub module
 
 part survey
 
-import hint
 import cpu/simd512
 import ./bits { Cells, only }
 import ./delays { Delays }
