@@ -62,32 +62,47 @@ same grid point. Runners never block each other. Turns, jumps and wall supplies 
 | `can_step(from, to)` | Says whether two cells are neighbors with no wall between them. |
 
 ## Speed
-A few shifts find every wall that fits and crosses nothing (layout.stet). Only a wall that lies on a
-runner's stored shortest route can delay it (route.stet), and only one that also closes a loop in a
-connected group of walls can trap it (groups.stet). The few that remain are flooded on bitboards,
-eight at a time in vector lanes (floods.stet).
+A step of a flood only reaches one color of a checkerboard, so each color has its own bitboard, and
+up to 11 by 11 that's a single word (bits.stet). A few shifts find every wall that fits and crosses
+nothing (stencil.stet). Each runner has two stored shortest routes, on opposite sides of all the
+others (route.stet). Only a wall that cuts both can delay it, and only one that also closes a loop in
+a connected group of walls can trap it (groups.stet). The few that remain are flooded eight at a time
+in vector lanes (trials.stet and floods.stet).
 
-These are means over 2,000 Quoridor positions with 0 to 19 walls, on one core of an AMD EPYC:
+bench/search.stet times ten million steps of a depth-first search, from 3,000 positions out of whole
+games. A step places a wall or moves a runner, reads the distances, goes through either the legal
+walls or the delaying ones with their delays, and is taken back. These are its best rounds on one
+core of an Intel Xeon. A whole run takes about 4.2 s with AVX-512, and peaks at 8 MB.
+
+| A step on | AVX-512 | AVX2 |
+|-|-:|-:|
+| 9 by 9, two runners | 290 ns | 390 ns |
+| 9 by 9, four runners | 400 ns | 570 ns |
+| 11 by 11, four runners, holes and six shapes | 1,050 ns | 1,480 ns |
+
+bench/main.stet times single calls, over 2,000 Quoridor positions with 0 to 19 walls:
 
 | | AVX-512 | AVX2 |
 |-|-:|-:|
-| All legal walls | 110 ns | 160 ns |
-| All legal walls, with both runners' delays | 540 ns | 730 ns |
-| Place and undo, with new distances | 90 ns | 90 ns |
-| Five million steps of place, survey and undo | 2.4 s | 3.4 s |
+| All legal walls | 110 ns | 170 ns |
+| All legal walls, with both runners' delays | 260 ns | 400 ns |
+| Place and undo, with new distances | 100 ns | 120 ns |
 
-    stet build bench/main.stet -o tmp/bench && tmp/bench
+    stet build bench/search.stet -o tmp/search && tmp/search
 
-The package is meant for boards that people play on. Its tables take about cells² / 2 bytes for each
-shape, which is 5 KB at 9 by 9, 70 KB at 19 by 19 and 8 MB at 64 by 64. Copies of a race share them.
+The package is meant for boards that people play on. Its tables take about 0.4 × cells² bytes for
+each shape, which is 6 KB at 9 by 9, 55 KB at 19 by 19 and 7 MB at 64 by 64. Copies of a race share
+them. A Quoridor race also keeps about 80 bytes for each turn that can be taken back.
 
 ## What's proved and what's tested
-Nothing is proved yet. These are tested:
+One thing is proved, for each size of board that this project builds: a refused move changes nothing,
+and an accepted one puts the runner on its cell. Which moves are refused is only tested, as is the rest:
 - Legal walls, refusals, distances and delays match a plain version that tries each wall with a
   breadth-first search (tests/plain.stet). They're compared in random games with holes, odd shapes
-  and up to four runners, and for every set of Quoridor walls on a 4 by 4 board.
-- Legal walls and delays also match in the optimized vector code, on boards of up to 64 by 64.
-- Undo restores the whole position, and a refused wall or move changes nothing.
+  and up to nine runners, and for every set of Quoridor walls on a 4 by 4 board.
+- Legal walls, moves, distances and delays also match in the optimized vector code, on boards of up
+  to 64 by 64.
+- Undo restores the whole position, and a refused wall changes nothing.
 - Quoridor has 131, 16,677 and 2,062,264 openings of one, two and three moves.
 
 Indexes and arithmetic are checked at run time where the compiler can't show that they're safe. It's
