@@ -134,6 +134,16 @@ test "a reused set or survey keeps nothing from another race" {
   }
 }
 
+// A board of more than 128 cells keeps its delays in a second, wider list.
+test "a reused survey forgets a delay on a large board" {
+  var race = Race<13, 13>.new(quoridor(13, 13)), survey = Survey<13, 13>.new()
+  race.survey_into(edit survey)
+  expect survey.delay(horizontal(6, 4), 0) == 1
+  race.move_runner(0, Cell { x: 0, y: 12 })
+  race.survey_into(edit survey)
+  expect survey.delay(horizontal(6, 4), 0) == 0 and survey.delay(horizontal(6, 4), 1) == 1
+}
+
 test "a delay can be nearly as long as the board has cells" {
   setup = lone_runner(Cell { x: 0, y: 0 }, [Cell { x: 0, y: 1 }])
   var race =

@@ -1,6 +1,6 @@
 // Compares the package with the plain version, through random games on random boards.
 import random { Rng }
-import walls { Cell, Race, Refusal, SetupError, Wall }
+import walls { Cell, Race, Refusal, SetupError, Survey, Wall, WallSet }
 import ./games { quoridor, random_setup }
 import ./plain { Plain }
 
@@ -12,6 +12,20 @@ fn refusal_of(turn: fn() fails Refusal) -> Refusal? {
 // It may be just off the board.
 fn nearby_cell(edit rng: Rng, width: Int, height: Int) -> Cell {
   Cell { x: rng.between(-1, width), y: rng.between(-1, height) }
+}
+
+// A search fills the same set and survey again and again, and so do these tests.
+type Reused<w, h> { legal: WallSet<w, h>, survey: Survey<w, h> }
+
+fn Reused.new() -> Reused<w, h> {
+  Reused { legal: WallSet<w, h>.new(), survey: Survey<w, h>.new() }
+}
+
+// Nothing may be left of what they held before.
+fn Reused.refill(edit self, race: Race<w, h>) {
+  race.legal_walls_into(edit @legal)
+  race.survey_into(edit @survey)
+  expect @legal == race.legal_walls() and @survey == race.survey()
 }
 
 // What's offered is what's accepted, and a reported delay is what then happens.
@@ -54,13 +68,14 @@ fn expect_same<w, h>(race: Race<w, h>, model: Plain) {
   }
 }
 
-fn expect_same_walls<w, h>(race: Race<w, h>, model: Plain) {
+fn expect_same_walls<w, h>(race: Race<w, h>, model: Plain, edit reused: Reused<w, h>) {
+  reused.refill(race)
   expected = model.survey()
-  legal = race.legal_walls()
+  legal = reused.legal
   expect legal.walls().list() == expected.map(((wall, _)) => wall)
   expect legal.count() == expected.size
 
-  survey = race.survey()
+  survey = reused.survey
   expect survey.legal == legal
   delaying = expected.filter(((_, delays)) => delays.any(delay => delay != 0))
   expect survey.delaying.walls().list() == delaying.map(((wall, _)) => wall)
@@ -79,7 +94,7 @@ fn compare<w, h>(seed: u64) {
     return
   }
 
-  var earlier = List<(Race<w, h>, Plain)>()
+  var earlier = List<(Race<w, h>, Plain)>(), reused = Reused<w, h>.new()
   for _ in 0..2 * w * h {
     if rng.chance(0.05) and earlier.pop() is some((old_race, old_model)) {
       race.undo()
@@ -94,7 +109,7 @@ fn compare<w, h>(seed: u64) {
     expect_same(race, model)
 
     // The plain survey is slow, so a game has about six, however large its board is.
-    if rng.below(w * h) < 3 { expect_same_walls(race, model) }
+    if rng.below(w * h) < 3 { expect_same_walls(race, model, edit reused) }
 
     from = nearby_cell(edit rng, w, h)
     to = Cell { x: from.x + rng.between(-1, 1), y: from.y + rng.between(-1, 1) }
@@ -121,17 +136,35 @@ test "boards that are one cell thick" (seed: u64) {
   compare<6, 1>(seed)
 }
 
+// The races differ in their numbers of shapes and runners, or else just in what those are.
+fn reuse_across_races<w, h>(seed: u64) {
+  var rng = random.new(seed), reused = Reused<w, h>.new()
+  for _ in 0..8 {
+    reused.refill(Race<w, h>.new(random_setup(edit rng, w, h)) catch _ { continue })
+  }
+}
+
+test "a set and a survey can go from one race to another" (seed: u64) {
+  reuse_across_races<5, 4>(seed)
+  reuse_across_races<11, 14>(seed)
+}
+
 // Visits each position that adding walls from the choices can make. Returns how many there are.
-fn compare_all<w, h>(edit race: Race<w, h>, model: Plain, choices: [Wall]) -> Int {
+fn compare_all<w, h>(
+  edit race: Race<w, h>,
+  model: Plain,
+  choices: [Wall],
+  edit reused: Reused<w, h>,
+) -> Int {
   expect_same(race, model)
-  expect_same_walls(race, model)
+  expect_same_walls(race, model, edit reused)
   var visited = 1
   for i, wall in choices {
     var next = copy model
     refusal = refusal_of(() => next.place(wall))
     expect refusal_of(() => race.place(wall)) == refusal
     if refusal is none {
-      visited += compare_all(edit race, next, choices[i + 1..])
+      visited += compare_all(edit race, next, choices[i + 1..], edit reused)
       race.undo()
     }
   }
@@ -141,7 +174,8 @@ fn compare_all<w, h>(edit race: Race<w, h>, model: Plain, choices: [Wall]) -> In
 
 test "every way to put Quoridor's walls on a small board" {
   set_time_limit(120s)
-  var race = Race<4, 4>.new(quoridor(4, 4))
+  var race = Race<4, 4>.new(quoridor(4, 4)), reused = Reused<4, 4>.new()
   model = Plain.new(4, 4, quoridor(4, 4))
-  expect compare_all(edit race, model, model.survey().map(((wall, _)) => wall)) > 1000
+  choices = model.survey().map(((wall, _)) => wall)
+  expect compare_all(edit race, model, choices, edit reused) > 1000
 }
