@@ -1,59 +1,107 @@
 // Compares the optimized package with the plain version, by filling boards with walls. The other
 // tests run vector code a lane at a time, so only this one tries the processor's own instructions.
 import random { Rng }
-import walls { Race, Setup, Wall }
-import ./games { quoridor, random_cell, random_setup }
+import walls { Cell, Race, Refusal, Setup, Survey, Wall, WallSet }
+import ./games { quoridor, random_setup }
 import ./plain { Plain }
 
-// Returns the number of walls that were compared.
-fn fill_board<w, h>(edit rng: Rng, setup: Setup, most_walls: Int) -> Int {
-  var model = Plain.new(w, h, setup), compared = 0
-  if model.trapped() is not none { return 0 }
+// Every game on one size of board shares these, as the positions of a search would.
+type Soak<w, h> {
+  legal: WallSet<w, h>,
+  survey: Survey<w, h>,
+  // How much has been compared.
+  legal_count: Int = 0,
+  refusals: Map<Refusal, Int> = Map(),
+}
+
+fn confirm<w, h>(is_same: Bool, what: Str) {
+  if not is_same { panic("{what} differ on a {w} by {h} board") }
+}
+
+fn refusal_of(turn: fn() fails Refusal) -> Refusal? {
+  turn() catch refusal { return refusal }
+  none
+}
+
+fn Soak.fill_board(edit self, edit rng: Rng, setup: Setup, most_walls: Int) {
+  var model = Plain.new(w, h, setup)
+  if model.trapped() is not none { return }
   var race = Race<w, h>.new(setup)
   for _ in 0..most_walls {
-    expected = model.survey()
-    if reported(race) != expected { panic("the surveys differ on a {w} by {h} board") }
-    compared += expected.size
-
-    survey = race.survey()
-    if race.legal_walls() != survey.legal { panic("the legal walls differ on a {w} by {h} board") }
-    choices = if survey.delaying.count() > 0 and rng.chance(0.5) {
-      survey.delaying
+    @compare_surveys(race, model)
+    @compare_refusals(edit race, edit model)
+    choices = if @survey.delaying.count() > 0 and rng.chance(0.5) {
+      @survey.delaying
     } else {
-      survey.legal
+      @survey.legal
     }
 
     wall = rng.choice(choices.walls().list()) else break
     before = copy race
     race.place(wall)
     race.undo()
-    if race != before { panic("undo left something behind on a {w} by {h} board") }
+    confirm<w, h>(race == before, "the positions before a wall and after its undo")
 
     race.place(wall)
     model.place(wall)
     if rng.chance(0.3) { move_someone(edit rng, edit race, edit model) }
     for runner in 0..race.runner_count() {
-      if model.distance(runner) != race.distance(runner) {
-        panic("the distances differ on a {w} by {h} board")
+      confirm<w, h>(model.distance(runner) == race.distance(runner), "the distances")
+    }
+  }
+}
+
+fn Soak.compare_surveys(edit self, race: Race<w, h>, model: Plain) {
+  race.legal_walls_into(edit @legal)
+  race.survey_into(edit @survey)
+  confirm<w, h>(@legal == race.legal_walls(), "a reused set and a new one")
+  confirm<w, h>(@survey == race.survey(), "a reused survey and a new one")
+
+  expected = model.survey()
+  delaying = expected.filter(((_, delays)) => delays.any(delay => delay != 0))
+  confirm<w, h>(reported(@survey) == expected, "the surveys")
+  confirm<w, h>(@legal == @survey.legal, "the legal walls")
+  confirm<w, h>(
+    @survey.delaying.walls().list() == delaying.map(((wall, _)) => wall),
+    "the delaying walls",
+  )
+  @legal_count += expected.size
+}
+
+// Tries every wall that isn't offered, including those just off the board.
+fn Soak.compare_refusals(edit self, edit race: Race<w, h>, edit model: Plain) {
+  before = copy race
+  for shape in 0..=model.setup.shapes.size {
+    for y in -1..=h {
+      for x in -1..=w {
+        wall = Wall { shape, x, y }
+        if @legal.has(wall) { continue }
+        refusal = refusal_of(() => model.place(wall)) else panic("a legal wall wasn't offered")
+        confirm<w, h>(refusal_of(() => race.place(wall)) == refusal, "the refusals of a wall")
+        confirm<w, h>(race == before, "the positions before and after a refused wall")
+        @refusals.increment(refusal)
       }
     }
   }
-
-  compared
 }
 
 fn move_someone<w, h>(edit rng: Rng, edit race: Race<w, h>, edit model: Plain) {
   runner = rng.below(race.runner_count())
-  to = random_cell(edit rng, w, h)
-  race.move_runner(runner, to) catch _ {}
-  model.move_runner(runner, to) catch _ {}
-  if race.position(runner) != model.positions[runner] {
-    panic("a move differs on a {w} by {h} board")
-  }
+  to = Cell { x: rng.between(-1, w), y: rng.between(-1, h) }
+  before = copy race
+  refusal = refusal_of(() => race.move_runner(runner, to))
+  confirm<w, h>(
+    refusal == refusal_of(() => model.move_runner(runner, to)),
+    "the refusals of a move",
+  )
+  confirm<w, h>(race.position(runner) == model.positions[runner], "a runner's cells")
+
+  var undone = copy race
+  if refusal is none { undone.undo() }
+  confirm<w, h>(undone == before, "the positions before a move and after its refusal or undo")
 }
 
-fn reported<w, h>(race: Race<w, h>) -> List<(Wall, List<Int>)> {
-  survey = race.survey()
+fn reported<w, h>(survey: Survey<w, h>) -> List<(Wall, List<Int>)> {
   survey.legal.walls().map(wall => {
     (
       wall,
@@ -65,25 +113,37 @@ fn reported<w, h>(race: Race<w, h>) -> List<(Wall, List<Int>)> {
   })
 }
 
-fn soak<w, h>(games: Int, most_walls: Int = Int.max_value()) {
-  var rng = random.new(w * h), compared = 0
+// Returns how many times each refusal of a wall was compared.
+fn soak<w, h>(games: Int, most_walls: Int = Int.max_value()) -> Map<Refusal, Int> {
+  var rng = random.new(w * h)
+  var run = Soak { legal: WallSet<w, h>.new(), survey: Survey<w, h>.new() }
   for game in 0..games {
     setup = if game % 2 == 0 { quoridor(w, h) } else { random_setup(edit rng, w, h) }
-    compared += fill_board<w, h>(edit rng, setup, most_walls)
+    run.fill_board(edit rng, setup, most_walls)
   }
 
-  Console.print("{w} by {h}: {compared.with_commas()} legal walls and their delays agree")
+  legal = run.legal_count.with_commas()
+  refused = run.refusals.values().sum().with_commas()
+  Console.print("{w} by {h}: {legal} legal walls, their delays and {refused} refusals agree")
+  run.refusals
+}
+
+// A wall that traps a later runner has to put back the routes of the earlier ones.
+fn expect_every_kind(refusals: Map<Refusal, Int>) {
+  for kind in [Refusal.does_not_fit, :overlaps, :crosses, :traps(0), :traps(1)] {
+    if not refusals.has(kind) { panic("no wall was refused because {kind}") }
+  }
 }
 
 fn main() {
-  soak<5, 4>(2000)
-  soak<9, 9>(100)
-  soak<11, 11>(12)
-  soak<11, 14>(12)
-  soak<19, 19>(2)
-  soak<67, 3>(10)
-  soak<127, 2>(4, most_walls: 6)
-  soak<131, 3>(4, most_walls: 6)
-  soak<1, 128>(10)
-  soak<64, 64>(1, most_walls: 1)
+  expect_every_kind(soak<5, 4>(2000))
+  expect_every_kind(soak<9, 9>(100))
+  expect_every_kind(soak<11, 11>(12))
+  expect_every_kind(soak<11, 14>(12))
+  expect_every_kind(soak<19, 19>(2))
+  expect_every_kind(soak<67, 3>(10))
+  _ = soak<127, 2>(4, most_walls: 6)
+  _ = soak<131, 3>(4, most_walls: 6)
+  _ = soak<1, 128>(10)
+  _ = soak<64, 64>(1, most_walls: 1)
 }
