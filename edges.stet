@@ -10,7 +10,9 @@
 //       even cell  |  odd cell, whose number the post has
 //                south
 import ./bits { Bits, Cells, number_count, stride }
+import ./rings { AnyInt }
 import ./setup { Side }
+import ./trips { Graph, even_neighbors, odd_neighbors }
 
 // Each arm has a lane, in which an edge has its odd post's bit.
 pub type Edges<w, h> = Bits<w, h, 4>
@@ -19,6 +21,16 @@ const west = 0
 const east = 1
 const north = 2
 const south = 3
+
+pub spec fn graph_of<w, h>(open: Edges<w, h>) -> Graph {
+  Graph {
+    rise: above_right<w>(),
+    west: open.ring(west),
+    east: open.ring(east),
+    north: open.ring(north),
+    south: open.ring(south),
+  }
+}
 
 // The lane and the bit of the edge along one side of a cell.
 pub fn edge_at<w, h>(number: Int, side: Side) -> (Int, Int) {
@@ -40,8 +52,31 @@ pub inline fn above_left<w>() -> Int { stride<w>() / 2 + 1 }
 
 // The edges that join two of the cells. This includes some that lead off the board.
 pub inline fn edges_among<w, h>(cells: Cells<w, h>) -> Edges<w, h> {
+  claim every b: AnyInt {
+    result.holds(west, b.n) == (cells.holds(0, b.n) and cells.holds(1, b.n - above_left<w>()))
+  }
+
+  claim every b: AnyInt {
+    result.holds(east, b.n) == (cells.holds(0, b.n - above_right<w>()) and cells.holds(1, b.n))
+  }
+
+  claim every b: AnyInt {
+    result.holds(north, b.n)
+      == (cells.holds(0, b.n - above_right<w>()) and cells.holds(1, b.n - above_left<w>()))
+  }
+
+  claim every b: AnyInt {
+    result.holds(south, b.n) == (cells.holds(0, b.n) and cells.holds(1, b.n))
+  }
+
   even = Edges<w, h>.from_words((i, _) => cells.words[i][0])
   odd = Edges<w, h>.from_words((i, _) => cells.words[i][1])
+  prove every arm in 0..4 {
+    every b: AnyInt {
+      even.holds(arm, b.n) == cells.holds(0, b.n) and odd.holds(arm, b.n) == cells.holds(1, b.n)
+    }
+  }
+
   even.turned_each([0, above_right<w>(), above_right<w>(), 0])
     .within(odd.turned_each([above_left<w>(), 0, above_left<w>(), 0]))
 }
@@ -67,12 +102,34 @@ pub type Maze<w, h, lanes> {
   south: Bits<w, h, lanes>,
 }
 
+pub spec fn Maze.graph(self, lane: Int) -> Graph {
+  require 0 <= lane < lanes
+
+  Graph {
+    rise: above_right<w>(),
+    west: @west.ring(lane),
+    east: @east.ring(lane),
+    north: @north.ring(lane),
+    south: @south.ring(lane),
+  }
+}
+
 pub inline fn Maze.from_arms(arm_at: fn(Int) -> Bits<w, h, lanes>) -> Maze<w, h, lanes> {
   Maze { west: arm_at(west), east: arm_at(east), north: arm_at(north), south: arm_at(south) }
 }
 
 // The odd cells that are one step from these even ones.
 pub inline fn Maze.from_even(self, even: Bits<w, h, lanes>) -> Bits<w, h, lanes> {
+  claim every lane in 0..lanes {
+    every odd: AnyInt {
+      result.holds(lane, odd.n) == any from: AnyInt {
+        @graph(lane).links(from.n, odd.n) and even.holds(lane, from.n)
+      }
+    }
+  } by {
+    even_neighbors(@graph(lane), even.ring(lane), odd.n)
+  }
+
   above = even.turned(above_right<w>())
   to_above = even.within(@west).union(above.within(@north))
   even.within(@south).union(above.within(@east)).union(to_above.turned(-above_left<w>()))
@@ -80,6 +137,16 @@ pub inline fn Maze.from_even(self, even: Bits<w, h, lanes>) -> Bits<w, h, lanes>
 
 // The even cells that are one step from these odd ones.
 pub inline fn Maze.from_odd(self, odd: Bits<w, h, lanes>) -> Bits<w, h, lanes> {
+  claim every lane in 0..lanes {
+    every even: AnyInt {
+      result.holds(lane, even.n) == any from: AnyInt {
+        @graph(lane).links(even.n, from.n) and odd.holds(lane, from.n)
+      }
+    }
+  } by {
+    odd_neighbors(@graph(lane), odd.ring(lane), even.n)
+  }
+
   above = odd.turned(above_left<w>())
   to_above = odd.within(@east).union(above.within(@north))
   odd.within(@south).union(above.within(@west)).union(to_above.turned(-above_right<w>()))

@@ -1,0 +1,64 @@
+// Lemmas about the words of a bitboard.
+part of bits
+
+pub proof fn empty_lanes<w, h, lanes>(bits: Bits<w, h, lanes>) {
+  claim every lane in 0..lanes {
+    bits.has_any(lane) == any i in 0..bits.words.size { bits.words[i][lane] != 0 }
+  }
+
+  prove every lane in 0..lanes {
+    every i in 0..bits.words.size {
+      if bits.words[i][lane] != 0 { bits.has_any(lane) }
+    }
+  } by {
+    k = bits.words[i][lane].trailing_zeros()
+    prove k < 64 and has_bit(bits.words[i][lane], k)
+    prove bits.holds(lane, 64 * i + k)
+  }
+}
+
+spec fn is_lowest_so_far<w, h, lanes>(
+  bits: Bits<w, h, lanes>,
+  lowest: Bits<w, h, lanes>,
+  earlier: u64,
+  lane: Int,
+  done: Int,
+) -> Bool {
+  0 <= lane < lanes
+    and done <= bits.words.size
+    and (every i in 0..done {
+      every k in 0..64 {
+        if has_bit(lowest.words[i][lane], k) { has_bit(bits.words[i][lane], k) }
+      }
+    })
+    and (earlier != 0 or every i in 0..done { bits.words[i][lane] == 0 })
+    and (earlier == 0 or any i in 0..done { lowest.words[i][lane] != 0 })
+}
+
+proof fn lowest_bit(word: u64) {
+  claim every k in 0..64 {
+    if has_bit(word & (0 -% word), k) { has_bit(word, k) }
+  }
+
+  claim (word & (0 -% word) == 0) == (word == 0)
+}
+
+proof fn reversed_bit<w, h, lanes>(bits: Bits<w, h, lanes>, lane: Int, bit: Int) {
+  spec size = bits.words.size
+
+  require 0 <= lane < lanes
+
+  claim bits.holds(lane, -1 - bit) == has_bit(
+    bits.words[size - 1 - bit.floor_div(64).floor_mod(size)][lane].reverse_bits(),
+    bit.floor_mod(64),
+  )
+
+  prove (-1 - bit).floor_mod(64) == 63 - bit.floor_mod(64)
+  prove (-1 - bit).floor_div(64).floor_mod(size) == size - 1 - bit.floor_div(64).floor_mod(size)
+  reversed_word(bits.words[size - 1 - bit.floor_div(64).floor_mod(size)][lane], bit.floor_mod(64))
+}
+
+proof fn reversed_word(word: u64, k: Int) {
+  require 0 <= k < 64
+  claim has_bit(word.reverse_bits(), k) == has_bit(word, 63 - k)
+}
