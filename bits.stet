@@ -6,6 +6,7 @@
 part proofs/bits
 
 import ./rings { AnyInt, Ring }
+import ./trips { Nodes }
 
 pub inline fn stride<w>() -> Int { w | 1 }
 
@@ -29,14 +30,22 @@ pub spec fn Bits.has_any(self, lane: Int) -> Bool {
   any b: AnyInt { @holds(lane, b.n) }
 }
 
+pub spec fn Bits.is_blank(self) -> Bool {
+  every lane in 0..lanes { not @has_any(lane) }
+}
+
 pub spec fn Bits.ring(self, lane: Int) -> Ring {
   opaque
 
   require 0 <= lane < lanes
-  claim result.words.size == @words.size
+  claim result.words.size == @words.size and result.mirror is none
   claim every b: AnyInt { result.has(b.n) == @holds(lane, b.n) }
 
   Ring { words: @words.map(word => word[lane]) }
+}
+
+pub spec fn nodes_of<w, h>(cells: Cells<w, h>) -> Nodes {
+  Nodes { even: cells.ring(0), odd: cells.ring(1) }
 }
 
 // Where a bit is on the first time around the ring.
@@ -215,7 +224,7 @@ pub inline fn Bits.folded(self) -> [u64; lanes] {
 }
 
 pub inline fn Bits.is_empty(self) -> Bool {
-  claim result == every lane in 0..lanes { not @has_any(lane) }
+  claim result == @is_blank()
 
   folded = @folded()
 

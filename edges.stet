@@ -122,9 +122,7 @@ pub inline fn Maze.from_arms(arm_at: fn(Int) -> Bits<w, h, lanes>) -> Maze<w, h,
 pub inline fn Maze.from_even(self, even: Bits<w, h, lanes>) -> Bits<w, h, lanes> {
   claim every lane in 0..lanes {
     every odd: AnyInt {
-      result.holds(lane, odd.n) == any from: AnyInt {
-        @graph(lane).links(from.n, odd.n) and even.holds(lane, from.n)
-      }
+      result.holds(lane, odd.n) == @graph(lane).is_beside_even(even.ring(lane), odd.n)
     }
   } by {
     even_neighbors(@graph(lane), even.ring(lane), odd.n)
@@ -139,9 +137,7 @@ pub inline fn Maze.from_even(self, even: Bits<w, h, lanes>) -> Bits<w, h, lanes>
 pub inline fn Maze.from_odd(self, odd: Bits<w, h, lanes>) -> Bits<w, h, lanes> {
   claim every lane in 0..lanes {
     every even: AnyInt {
-      result.holds(lane, even.n) == any from: AnyInt {
-        @graph(lane).links(even.n, from.n) and odd.holds(lane, from.n)
-      }
+      result.holds(lane, even.n) == @graph(lane).is_beside_odd(odd.ring(lane), even.n)
     }
   } by {
     odd_neighbors(@graph(lane), odd.ring(lane), even.n)

@@ -20,6 +20,11 @@ pub spec fn Nodes.has(self, node: Node) -> Bool {
   if node.is_odd { @odd.has(node.bit) } else { @even.has(node.bit) }
 }
 
+pub spec fn are_same(a: Nodes, b: Nodes) -> Bool {
+  (every i: AnyInt { a.even.has(i.n) == b.even.has(i.n) })
+    and (every i: AnyInt { a.odd.has(i.n) == b.odd.has(i.n) })
+}
+
 // The open edges, by their arms (edges.stet). `rise` is half of the stride, rounded down.
 pub spec data Graph { rise: Int, west: Ring, east: Ring, north: Ring, south: Ring }
 
@@ -34,6 +39,17 @@ pub spec fn Graph.links(self, even: Int, odd: Int) -> Bool {
 
 pub spec fn Graph.joins(self, a: Node, b: Node) -> Bool {
   a.is_odd != b.is_odd and if a.is_odd { @links(b.bit, a.bit) } else { @links(a.bit, b.bit) }
+}
+
+// Whether an odd cell is one step from any of these even ones, and the other way around.
+pub spec fn Graph.is_beside_even(self, cells: Ring, odd: Int) -> Bool {
+  opaque
+  any even: AnyInt { @links(even.n, odd) and cells.has(even.n) }
+}
+
+pub spec fn Graph.is_beside_odd(self, cells: Ring, even: Int) -> Bool {
+  opaque
+  any odd: AnyInt { @links(even, odd.n) and cells.has(odd.n) }
 }
 
 // The four cells that an edge could join to this one.

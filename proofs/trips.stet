@@ -2,7 +2,7 @@
 part of trips
 
 pub proof fn even_neighbors(graph: Graph, cells: Ring, odd: Int) {
-  claim (any even: AnyInt { graph.links(even.n, odd) and cells.has(even.n) })
+  claim graph.is_beside_even(cells, odd)
     == ((graph.south.has(odd) and cells.has(odd))
       or (graph.east.has(odd) and cells.has(odd - graph.rise))
       or (graph.west.has(odd + graph.rise + 1) and cells.has(odd + graph.rise + 1))
@@ -10,7 +10,7 @@ pub proof fn even_neighbors(graph: Graph, cells: Ring, odd: Int) {
 }
 
 pub proof fn odd_neighbors(graph: Graph, cells: Ring, even: Int) {
-  claim (any odd: AnyInt { graph.links(even, odd.n) and cells.has(odd.n) })
+  claim graph.is_beside_odd(cells, even)
     == ((graph.south.has(even) and cells.has(even))
       or (graph.east.has(even + graph.rise) and cells.has(even + graph.rise))
       or (graph.west.has(even) and cells.has(even - graph.rise - 1))
@@ -234,6 +234,57 @@ pub proof fn depths(trip: Trip) {
   } by {
     one_step(trip, even_node(even.n), odd_node(odd.n))
     one_step(trip, odd_node(odd.n), even_node(even.n))
+  }
+}
+
+// A step from the cells that are within some depth gets to those that are within one more.
+pub proof fn step_from_even(trip: Trip, cells: Ring, depth: Int) {
+  require depth + 1 < far
+  require every b: AnyInt {
+    if cells.has(b.n) { trip.depth(even_node(b.n)) <= depth }
+  }
+
+  require every e: AnyInt {
+    every o: AnyInt {
+      if trip.graph.links(e.n, o.n) and trip.depth(even_node(e.n)) <= depth { cells.has(e.n) }
+    }
+  }
+
+  claim every b: AnyInt {
+    if trip.graph.is_beside_even(cells, b.n) { trip.depth(odd_node(b.n)) <= depth + 1 }
+  } by {
+    depths(trip)
+  }
+
+  claim every b: AnyInt {
+    if 0 < trip.depth(odd_node(b.n)) <= depth + 1 { trip.graph.is_beside_even(cells, b.n) }
+  } by {
+    has_nearer(trip, odd_node(b.n))
+  }
+}
+
+pub proof fn step_from_odd(trip: Trip, cells: Ring, depth: Int) {
+  require depth + 1 < far
+  require every b: AnyInt {
+    if cells.has(b.n) { trip.depth(odd_node(b.n)) <= depth }
+  }
+
+  require every e: AnyInt {
+    every o: AnyInt {
+      if trip.graph.links(e.n, o.n) and trip.depth(odd_node(o.n)) <= depth { cells.has(o.n) }
+    }
+  }
+
+  claim every b: AnyInt {
+    if trip.graph.is_beside_odd(cells, b.n) { trip.depth(even_node(b.n)) <= depth + 1 }
+  } by {
+    depths(trip)
+  }
+
+  claim every b: AnyInt {
+    if 0 < trip.depth(even_node(b.n)) <= depth + 1 { trip.graph.is_beside_odd(cells, b.n) }
+  } by {
+    has_nearer(trip, even_node(b.n))
   }
 }
 
