@@ -9,7 +9,7 @@
 //     west ------ post ------ east
 //       even cell  |  odd cell, whose number the post has
 //                south
-import ./bits { Bits, Cells, number_count, stride }
+import ./bits { Bits, Cells, number_count, stride, wrapped }
 import ./rings { AnyInt }
 import ./setup { Side }
 import ./trips { Graph, even_neighbors, odd_neighbors }
@@ -32,9 +32,34 @@ pub spec fn graph_of<w, h>(open: Edges<w, h>) -> Graph {
   }
 }
 
+pub spec fn arm_of(number: Int, side: Side) -> Int {
+  is_odd = number.floor_mod(2) == 1
+  if side is :top {
+    if is_odd { east } else { west }
+  } else if is_odd {
+    south
+  } else {
+    north
+  }
+}
+
+pub spec fn bit_of<w>(number: Int, side: Side) -> Int {
+  number.floor_div(2)
+    + if side is :left and number.floor_mod(2) == 0 { above_right<w>() } else { 0 }
+}
+
+// Whether the set has the edge along one side of a cell.
+pub spec fn has_edge<w, h>(edges: Edges<w, h>, number: Int, side: Side) -> Bool {
+  opaque
+  edges.holds(arm_of(number, side), bit_of<w>(number, side))
+}
+
 // The lane and the bit of the edge along one side of a cell.
 pub fn edge_at<w, h>(number: Int, side: Side) -> (Int, Int) {
   require w > 0, h > 0
+  claim if number >= 0 {
+    result.0 == arm_of(number, side) and result.1 == wrapped<w, h>(bit_of<w>(number, side))
+  }
 
   (arm, post) = match (side, number % 2 == 1) {
     (:top, true) => (east, number)

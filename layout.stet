@@ -1,24 +1,60 @@
 // Everything about a board, its shapes and its goals that doesn't change during a game.
-import ./bits { Bits, Cells, number_count, only, stride }
-import ./edges { Edges, edge_at }
+import ./bits { Bits, Cells, number_count, stride }
+import ./edges { Edges, edge_at, has_edge }
+import ./geometry {
+  are_edges_of, are_joints_of, are_passages, fits_at, has_number, is_cell, is_same_number, x_of,
+  y_of,
+}
+import ./rings { AnyInt }
 import ./route { TwoWays }
-import ./setup { Cell, Segment, Shape, Wall, joints_of }
+import ./setup { Cell, Post, Segment, Shape, Side, Wall, joints_of }
 import ./stencil { Fitted, Stencil }
 import ./trials { SquadCells, squad_size }
 
 pub data Layout<w, h> {
+  // This includes numbers that are outside the board's rectangle.
   cells: Cells<w, h>,
   // The edges that have a cell on both sides.
   passages: Edges<w, h>,
   // There is one for every two shapes.
   stencils: List<Stencil<w, h>> = [],
-  shape_count: Size,
+  shapes: List<Shape>,
   // What each wall takes up. They're indexed by wall_index, and are empty if it doesn't fit.
   edges: List<Edges<w, h>> = [],
   joints: List<Cells<w, h>> = [],
   // Each runner's goals, and the same again by squad. There's a squad even if there are no runners.
   goals: List<TwoWays<w, h>> = [],
   squad_goals: List<SquadCells<w, h>> = [],
+}
+
+// Whether the tables say where the board's passages are, and what each wall takes up.
+pub spec fn Layout.has_right_tables(self) -> Bool {
+  count = number_count<w, h>() * @shapes.size
+  are_passages(@passages, @cells)
+    and @edges.size == count + 1
+    and @joints.size == count + 1
+    and @edges[count].is_blank()
+    and @joints[count].is_blank()
+    and every index in 0..count {
+      takes_up(@cells, @shapes, index, @edges[index], @joints[index])
+    }
+}
+
+pub spec fn takes_up<w, h>(
+  cells: Cells<w, h>,
+  shapes: [Shape],
+  index: Int,
+  edges: Edges<w, h>,
+  joints: Cells<w, h>,
+) -> Bool {
+  opaque
+  shape = shapes.get(index / number_count<w, h>()) else return false
+  anchor = index % number_count<w, h>()
+  if fits_at(cells, shape.segments, anchor) {
+    are_edges_of(edges, shape.segments, anchor) and are_joints_of(joints, shape.segments, anchor)
+  } else {
+    edges.is_blank()
+  }
 }
 
 // The cell's number, or none if it's outside the board's rectangle.
@@ -36,30 +72,87 @@ pub inline fn wall_index<w, h>(shape: Int, anchor: Int) -> Int {
 
 // The holes have to be inside the board's rectangle.
 pub fn Layout.new(holes: Cells<w, h>, shapes: [Shape]) -> Layout<w, h> {
-  var cells = Cells<w, h>.empty()
-  each_place<w, h>((_, _, number) => cells.add(number % 2, number / 2))
-  var layout = Layout {
-    cells: cells.without(holes),
-    passages: Edges<w, h>.empty(),
-    shape_count: shapes.size,
+  claim result.shapes == shapes and result.has_right_tables()
+  claim every y in 0..h {
+    every x in 0..w {
+      is_cell(result.cells, x, y) == not has_number(holes, geometry.number<w>(x, y))
+    }
   }
 
-  each_place<w, h>((x, y, number) => {
-    for segment in [Segment { side: :top, x, y }, Segment { side: :left, x, y }] {
-      (arm, bit) = edge_at<w, h>(number, segment.side)
-      if layout.is_passage(segment) { layout.passages.add(arm, bit) }
-    }
-  })
+  cells = holes.complement()
+  var edges = List<Edges<w, h>>(), joints = List<Cells<w, h>>()
+  edges.reserve_exact(wall_index<w, h>(shapes.size, 1))
+  joints.reserve_exact(wall_index<w, h>(shapes.size, 1))
+  for number, shape in shapes {
+    invariant edges.size == number_count<w, h>() * number and joints.size == edges.size
+    invariant every i in 0..edges.size { takes_up(cells, shapes, i, edges[i], joints[i]) }
 
-  layout.edges.grow_by(layout.no_wall() + 1, Edges<w, h>.empty())
-  layout.joints.grow_by(layout.edges.size, Cells<w, h>.empty())
+    corners = joints_of(shape.segments)
+    for anchor in 0..number_count<w, h>() {
+      invariant edges.size == number_count<w, h>() * number + anchor and joints.size == edges.size
+      invariant every i in 0..edges.size { takes_up(cells, shapes, i, edges[i], joints[i]) }
+
+      is_fit = does_fit(cells, shape, anchor)
+      own_edges = if is_fit { edges_at<w, h>(shape.segments, anchor) } else { Edges<w, h>.empty() }
+      own_joints = if is_fit { posts_at<w, h>(corners, anchor) } else { Cells<w, h>.empty() }
+      prove if is_fit { are_joints_of(own_joints, shape.segments, anchor) }
+      prove takes_up(cells, shapes, edges.size, own_edges, own_joints)
+      edges.push(own_edges)
+      joints.push(own_joints)
+    }
+  }
+
+  edges.push(Edges<w, h>.empty())
+  joints.push(Cells<w, h>.empty())
+  Layout {
+    cells,
+    passages: passages_of(cells),
+    stencils: stencils_of(cells, shapes),
+    shapes,
+    edges,
+    joints,
+  }
+}
+
+fn passages_of<w, h>(cells: Cells<w, h>) -> Edges<w, h> {
+  claim are_passages(result, cells)
+
+  var passages = Edges<w, h>.empty()
+  for number in 0..number_count<w, h>() {
+    invariant every n: AnyInt {
+      every side: Side {
+        has_edge(passages, n.n, side)
+          == (n.n.floor_mod(number_count<w, h>()) < number
+            and geometry.is_passage(cells, x_of<w, h>(n.n), y_of<w, h>(n.n), side))
+      }
+    }
+
+    cell = cell_at<w>(number)
+    if is_passage(cells, cell.x, cell.y, :top) { add_edge(edit passages, number, :top) }
+    if is_passage(cells, cell.x, cell.y, :left) { add_edge(edit passages, number, :left) }
+  }
+
+  passages
+}
+
+fn stencils_of<w, h>(cells: Cells<w, h>, shapes: [Shape]) -> List<Stencil<w, h>> {
+  var stencils = List<Stencil<w, h>>()
   for first in 0..shapes.size by 2 {
     var two = [Fitted { segments: [], fits: Cells<w, h>.empty() }; 2]
-    for i, shape in shapes[first..].first_items(2) { two[i] = layout.add_shape(first + i, shape) }
-    layout.stencils.push(Stencil<w, h>.of(two))
+    for i, shape in shapes[first..].first_items(2) { two[i] = fitted(cells, shape) }
+    stencils.push(Stencil<w, h>.of(two))
   }
 
-  layout
+  stencils
+}
+
+fn fitted<w, h>(cells: Cells<w, h>, shape: Shape) -> Fitted<w, h> {
+  var fits = Cells<w, h>.empty()
+  for anchor in 0..number_count<w, h>() {
+    if does_fit(cells, shape, anchor) { add_number(edit fits, anchor) }
+  }
+
+  Fitted { segments: shape.segments, fits }
 }
 
 pub fn Layout.set_goals(edit self, goals: [Cells<w, h>]) {
@@ -103,7 +196,7 @@ fn outline<w, h>(left: Int, top: Int, width: Int, height: Int) -> Cells<w, h> {
 }
 
 // An index past all the others, whose wall takes up nothing.
-pub inline fn Layout.no_wall(self) -> Int { wall_index<w, h>(@shape_count, 0) }
+pub inline fn Layout.no_wall(self) -> Int { wall_index<w, h>(@shapes.size, 0) }
 
 inline fn each_place<w, h>(visit: fn(Int, Int, Int)) {
   for y in 0..h {
@@ -112,45 +205,100 @@ inline fn each_place<w, h>(visit: fn(Int, Int, Int)) {
 }
 
 // The cell's number, or none if it's off the board or a hole.
-pub inline fn Layout.number_of(self, cell: Cell) -> Int? {
-  number = try number_at<w, h>(cell.x, cell.y)
-  if @cells.has(number & 1, number >> 1) { number } else { none }
+pub inline fn Layout.number_of(self, cell: Cell) -> Int? { number_among(@cells, cell.x, cell.y) }
+
+inline fn number_among<w, h>(cells: Cells<w, h>, x: Int, y: Int) -> Int? {
+  claim (result is not none) == is_cell(cells, x, y)
+  claim if result is some(number) { number == geometry.number<w>(x, y) }
+
+  number = try number_at<w, h>(x, y)
+  if cells.has(number & 1, number >> 1) { number } else { none }
 }
 
 // The wall's index, or none if it doesn't fit on the empty board.
 pub inline fn Layout.index_of(self, wall: Wall) -> Int? {
-  if not 0 <= wall.shape < @shape_count { return none }
+  if not 0 <= wall.shape < @shapes.size { return none }
   index = wall_index<w, h>(wall.shape, try number_at<w, h>(wall.x, wall.y))
   if @edges[index].is_empty() { none } else { index }
 }
 
-fn Layout.is_passage(self, segment: Segment) -> Bool {
-  segment.cells().all(cell => @number_of(cell) is not none)
+fn is_passage<w, h>(cells: Cells<w, h>, x: Int, y: Int, side: Side) -> Bool {
+  claim result == geometry.is_passage(cells, x, y, side)
+
+  if number_among(cells, x, y) is none { return false }
+  match side {
+    :top => number_among(cells, x, y - 1) is not none
+    :left => number_among(cells, x - 1, y) is not none
+  }
 }
 
-fn Layout.add_shape(edit self, shape_number: Int, shape: Shape) -> Fitted<w, h> {
-  var fits = Cells<w, h>.empty()
-  joints = joints_of(shape.segments)
-  each_place<w, h>((x, y, anchor) => {
-    if not shape.segments.all(s => s.x < w - x and s.y < h - y and @is_passage(moved(s, x, y))) {
-      return
-    }
+fn does_fit<w, h>(cells: Cells<w, h>, shape: Shape, anchor: Size) -> Bool {
+  require anchor < number_count<w, h>()
+  claim result == fits_at(cells, shape.segments, anchor)
 
-    fits.add(anchor % 2, anchor / 2)
-    index = wall_index<w, h>(shape_number, anchor)
-    for segment in shape.segments {
-      (arm, bit) = edge_at<w, h>(anchor + stride<w>() * segment.y + segment.x, segment.side)
-      @edges[index].add(arm, bit)
-    }
-
-    for joint in joints {
-      @joints[index] = @joints[index].union(only<w, h>(anchor + stride<w>() * joint.y + joint.x))
-    }
-  })
-
-  Fitted { segments: shape.segments, fits }
+  Cell { x, y } = cell_at<w>(anchor)
+  x < w and y < h and shape.segments.all(s => is_passage(cells, x + s.x, y + s.y, s.side))
 }
 
-fn moved(segment: Segment, x: Size, y: Size) -> Segment {
-  Segment { side: segment.side, x: segment.x + x, y: segment.y + y }
+fn edges_at<w, h>(segments: [Segment], anchor: Size) -> Edges<w, h> {
+  claim are_edges_of(result, segments, anchor)
+
+  var edges = Edges<w, h>.empty()
+  for done, segment in segments {
+    invariant every n: AnyInt {
+      every side: Side {
+        has_edge(edges, n.n, side) == any i in 0..done {
+          segments[i].side == side
+            and is_same_number<w, h>(n.n, anchor + geometry.number<w>(segments[i].x, segments[i].y))
+        }
+      }
+    }
+
+    add_edge(edit edges, anchor + stride<w>() * segment.y + segment.x, segment.side)
+  }
+
+  edges
+}
+
+fn posts_at<w, h>(posts: [Post], anchor: Size) -> Cells<w, h> {
+  claim every n: AnyInt {
+    has_number(result, n.n) == any p in posts {
+      is_same_number<w, h>(n.n, anchor + geometry.number<w>(p.x, p.y))
+    }
+  }
+
+  var all = Cells<w, h>.empty()
+  for done, post in posts {
+    invariant every n: AnyInt {
+      has_number(all, n.n) == any i in 0..done {
+        is_same_number<w, h>(n.n, anchor + geometry.number<w>(posts[i].x, posts[i].y))
+      }
+    }
+
+    add_number(edit all, anchor + stride<w>() * post.y + post.x)
+  }
+
+  all
+}
+
+fn add_edge<w, h>(edit edges: Edges<w, h>, number: Size, side: Side) {
+  claim every n: AnyInt {
+    every other: Side {
+      has_edge(edges, n.n, other)
+        == (has_edge(old edges, n.n, other)
+          or (other == side and is_same_number<w, h>(n.n, number)))
+    }
+  }
+
+  (arm, bit) = edge_at<w, h>(number, side)
+  edges.add(arm, bit)
+}
+
+// A number that's past the last wraps around.
+pub fn add_number<w, h>(edit cells: Cells<w, h>, number: Size) {
+  claim every n: AnyInt {
+    has_number(cells, n.n) == (has_number(old cells, n.n) or is_same_number<w, h>(n.n, number))
+  }
+
+  cells.add(number % 2, number % number_count<w, h>() / 2)
 }

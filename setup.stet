@@ -10,6 +10,7 @@ pub type Side = top | left
 
 // The form of a wall, such as a line or an L. Each way of turning it is a separate shape.
 pub type Shape { pub readonly segments: List<Segment> }
+  claim @segments.size > 0
 
 // One of the setup's shapes, moved right by x and down by y.
 pub data Wall { shape: Int, x: Int, y: Int }
@@ -53,7 +54,27 @@ pub fn Shape.vertical(length: Size) -> Shape {
 // A point where grid lines meet, which is named for the cell whose top left corner it is.
 internal data Post { x: Int, y: Int }
 
+internal spec fn Segment.touches(self, post: Post) -> Bool {
+  (post.x == @x and post.y == @y)
+    or if @side is :top {
+      post.x == @x + 1 and post.y == @y
+    } else {
+      post.x == @x and post.y == @y + 1
+    }
+}
+
+internal spec fn is_post(segments: [Segment], post: Post) -> Bool {
+  any segment in segments { segment.touches(post) }
+}
+
+internal spec fn is_joint(segments: [Segment], post: Post) -> Bool {
+  opaque
+  segments.count(segment => segment.touches(post)) >= 2
+}
+
 internal fn Segment.ends(self) -> [Post; 2] {
+  claim every post: Post { result.has(post) == @touches(post) }
+
   start = Post { x: @x, y: @y }
   match @side {
     :top => [start, Post { x: @x + 1, y: @y }]
@@ -61,17 +82,10 @@ internal fn Segment.ends(self) -> [Post; 2] {
   }
 }
 
-// The two cells that the segment separates.
-internal fn Segment.cells(self) -> [Cell; 2] {
-  own = Cell { x: @x, y: @y }
-  match @side {
-    :top => [Cell { x: @x, y: @y - 1 }, own]
-    :left => [Cell { x: @x - 1, y: @y }, own]
-  }
-}
-
 // Every post that the segments touch.
 internal fn posts_of(segments: [Segment]) -> List<Post> {
+  claim every post: Post { result.has(post) == is_post(segments, post) }
+
   var posts = Set<Post>()
   for segment in segments { posts.extend(segment.ends()) }
   posts.keys()
@@ -79,6 +93,8 @@ internal fn posts_of(segments: [Segment]) -> List<Post> {
 
 // The posts where two or more of the segments meet. Walls cross if they share one.
 internal fn joints_of(segments: [Segment]) -> List<Post> {
+  claim every post: Post { result.has(post) == is_joint(segments, post) }
+
   posts_of(segments).filter(post => segments.count(segment => segment.ends().has(post)) >= 2)
 }
 

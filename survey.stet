@@ -38,7 +38,7 @@ pub fn Race.legal_walls(self) -> WallSet<w, h> {
 // Does what legal_walls does, but reuses a set's memory. A search can keep one for each depth.
 pub simd fn Race.legal_walls_into(self, edit legal: WallSet<w, h>) {
   simd512.enable()
-  legal.resize(@layout.shape_count)
+  legal.resize(@layout.shapes.size)
   closing = @groups.closing(@layout.stencils.size)
   var trials = Trials.new()
   for squad in 0..@layout.squad_goals.size {
@@ -109,7 +109,7 @@ pub fn Race.survey(self) -> Survey<w, h> {
 // Does what survey does, but reuses a survey's memory. A search can keep one for each depth.
 pub simd fn Race.survey_into(self, edit found: Survey<w, h>) {
   simd512.enable()
-  found.reset(@layout.shape_count, @runner_count())
+  found.reset(@layout.shapes.size, @runner_count())
   var trials = Trials.new()
   for squad in 0..@layout.squad_goals.size {
     for number, stencil in @layout.stencils {

@@ -1,0 +1,75 @@
+// Where cells and walls are, in the words that the claims use. None of this is compiled.
+import ./bits { Bits, Cells, number_count, stride }
+import ./edges { Edges, has_edge }
+import ./rings { AnyInt }
+import ./setup { Post, Segment, Side, is_joint }
+
+pub spec fn number<w>(x: Int, y: Int) -> Int { stride<w>() * y + x }
+
+// Numbers go around a ring, as bits do.
+pub spec fn is_same_number<w, h>(a: Int, b: Int) -> Bool {
+  (a - b).floor_mod(number_count<w, h>()) == 0
+}
+
+pub spec fn x_of<w, h>(n: Int) -> Int { n.floor_mod(number_count<w, h>()) % stride<w>() }
+pub spec fn y_of<w, h>(n: Int) -> Int { n.floor_mod(number_count<w, h>()) / stride<w>() }
+
+pub spec fn has_number<w, h, lanes>(cells: Bits<w, h, lanes>, n: Int) -> Bool {
+  opaque
+  cells.holds(n.floor_mod(2), n.floor_div(2))
+}
+
+pub spec fn is_cell<w, h>(cells: Cells<w, h>, x: Int, y: Int) -> Bool {
+  opaque
+
+  claim if result { 0 <= x < w and 0 <= y < h }
+
+  0 <= x < w and 0 <= y < h and has_number(cells, number<w>(x, y))
+}
+
+// Whether there's a cell on both sides of this side of (x, y).
+pub spec fn is_passage<w, h>(cells: Cells<w, h>, x: Int, y: Int, side: Side) -> Bool {
+  is_cell(cells, x, y)
+    and if side is :top { is_cell(cells, x, y - 1) } else { is_cell(cells, x - 1, y) }
+}
+
+pub spec fn are_passages<w, h>(edges: Edges<w, h>, cells: Cells<w, h>) -> Bool {
+  opaque
+  every n: AnyInt {
+    every side: Side {
+      has_edge(edges, n.n, side) == is_passage(cells, x_of<w, h>(n.n), y_of<w, h>(n.n), side)
+    }
+  }
+}
+
+// Whether each of a wall's segments lies between two cells.
+pub spec fn fits<w, h>(cells: Cells<w, h>, segments: [Segment], x: Int, y: Int) -> Bool {
+  opaque
+  0 <= x < w and 0 <= y < h and every s in segments { is_passage(cells, x + s.x, y + s.y, s.side) }
+}
+
+pub spec fn fits_at<w, h>(cells: Cells<w, h>, segments: [Segment], anchor: Int) -> Bool {
+  fits(cells, segments, x_of<w, h>(anchor), y_of<w, h>(anchor))
+}
+
+// Whether these are the edges that the segments lie on, once they're moved to the anchor.
+pub spec fn are_edges_of<w, h>(edges: Edges<w, h>, segments: [Segment], anchor: Int) -> Bool {
+  opaque
+  every n: AnyInt {
+    every side: Side {
+      has_edge(edges, n.n, side) == any s in segments {
+        s.side == side and is_same_number<w, h>(n.n, anchor + number<w>(s.x, s.y))
+      }
+    }
+  }
+}
+
+// Whether these are the posts where they meet.
+pub spec fn are_joints_of<w, h>(joints: Cells<w, h>, segments: [Segment], anchor: Int) -> Bool {
+  opaque
+  every n: AnyInt {
+    has_number(joints, n.n) == any p: Post {
+      is_joint(segments, p) and is_same_number<w, h>(n.n, anchor + number<w>(p.x, p.y))
+    }
+  }
+}
