@@ -75,23 +75,34 @@ pub fn edge_at<w, h>(number: Int, side: Side) -> (Int, Int) {
 pub inline fn above_right<w>() -> Int { stride<w>() / 2 }
 pub inline fn above_left<w>() -> Int { stride<w>() / 2 + 1 }
 
+// Whether this edge has one of the cells on each side.
+pub spec fn is_among<w, h>(cells: Cells<w, h>, arm: Int, bit: Int) -> Bool {
+  even = if arm == east or arm == north { bit - above_right<w>() } else { bit }
+  odd = if arm == west or arm == north { bit - above_left<w>() } else { bit }
+  cells.holds(0, even) and cells.holds(1, odd)
+}
+
+// Whether any of the edges joins two of the cells.
+pub spec fn cuts<w, h>(edges: Edges<w, h>, cells: Cells<w, h>) -> Bool {
+  opaque
+  any arm in 0..4 {
+    any b: AnyInt { edges.holds(arm, b.n) and is_among(cells, arm, b.n) }
+  }
+}
+
+// Whether `walled` is what's left open, once a wall is built on these edges.
+pub spec fn is_walled<w, h>(walled: Edges<w, h>, open: Edges<w, h>, wall: Edges<w, h>) -> Bool {
+  every arm in 0..4 {
+    every b: AnyInt {
+      walled.holds(arm, b.n) == (open.holds(arm, b.n) and not wall.holds(arm, b.n))
+    }
+  }
+}
+
 // The edges that join two of the cells. This includes some that lead off the board.
 pub inline fn edges_among<w, h>(cells: Cells<w, h>) -> Edges<w, h> {
-  claim every b: AnyInt {
-    result.holds(west, b.n) == (cells.holds(0, b.n) and cells.holds(1, b.n - above_left<w>()))
-  }
-
-  claim every b: AnyInt {
-    result.holds(east, b.n) == (cells.holds(0, b.n - above_right<w>()) and cells.holds(1, b.n))
-  }
-
-  claim every b: AnyInt {
-    result.holds(north, b.n)
-      == (cells.holds(0, b.n - above_right<w>()) and cells.holds(1, b.n - above_left<w>()))
-  }
-
-  claim every b: AnyInt {
-    result.holds(south, b.n) == (cells.holds(0, b.n) and cells.holds(1, b.n))
+  claim every arm in 0..4 {
+    every b: AnyInt { result.holds(arm, b.n) == is_among(cells, arm, b.n) }
   }
 
   even = Edges<w, h>.from_words((i, _) => cells.words[i][0])

@@ -11,9 +11,9 @@ import ./stencil { Anchors, Stencil }
 pub type Groups<w, h> {
   // Each wall adds the posts of the whole group that it became part of. The groups that it joined
   // stay in the list, which does no harm, since they are subsets of the new one.
-  groups: List<Cells<w, h>>,
+  pub readonly groups: List<Cells<w, h>>,
   // Each wall adds a mask for each stencil, of the anchors where its shapes may now close a loop.
-  closing: List<Anchors<w, h>>,
+  pub readonly masks: List<Anchors<w, h>>,
 }
 
 // The borders are the posts of the rim, and of each hole.
@@ -25,34 +25,37 @@ pub fn Groups.new(borders: [Cells<w, h>], stencils: [Stencil<w, h>]) -> Groups<w
     groups.push(group)
   }
 
-  closing = stencils.map(stencil => {
+  masks = stencils.map(stencil => {
     var anchors = copy stencil.enclosing
     for group in groups { anchors = anchors.union(stencil.touching_twice(group)) }
     anchors
   })
 
-  Groups { groups, closing }
+  Groups { groups, masks }
 }
 
 // The anchors where each stencil's shapes may close a loop.
 pub inline fn Groups.closing(self, stencil_count: Size) -> [Anchors<w, h>] {
-  @closing[@closing.size - stencil_count..]
+  @masks[@masks.size - stencil_count..]
 }
 
 pub inline fn Groups.add_wall(edit self, posts: Cells<w, h>, stencils: [Stencil<w, h>]) {
+  claim @groups.size == old @groups.size + 1 and @groups[..old @groups.size] == old @groups
+  claim @masks.size == old @masks.size + stencils.size and @masks[..old @masks.size] == old @masks
+
   group = joined(@groups, posts)
   push_snugly(edit @groups, group)
 
   // Groups never split, so an anchor that closed a loop still does, and only this group adds any.
   for stencil in stencils {
-    earlier = @closing[@closing.size - stencils.size]
-    push_snugly(edit @closing, earlier.union(stencil.touching_twice(group)))
+    earlier = @masks[@masks.size - stencils.size]
+    push_snugly(edit @masks, earlier.union(stencil.touching_twice(group)))
   }
 }
 
 pub inline fn Groups.remove_last_walls(edit self, count: Size, stencil_count: Size) {
   @groups.truncate(@groups.size - count)
-  @closing.truncate(@closing.size - count * stencil_count)
+  @masks.truncate(@masks.size - count * stencil_count)
 }
 
 // The posts, with those of every group that they touch.

@@ -156,6 +156,10 @@ fn fitted<w, h>(cells: Cells<w, h>, shape: Shape) -> Fitted<w, h> {
 }
 
 pub fn Layout.set_goals(edit self, goals: [Cells<w, h>]) {
+  claim @goals.size == goals.size
+    and every r in 0..goals.size { @goals[r] == TwoWays<w, h>.of(goals[r]) }
+  claim identical(self, Layout { ..old self, goals: @goals, squad_goals: @squad_goals })
+
   @goals = goals.map(cells => TwoWays<w, h>.of(cells))
   @squad_goals = List.filled_by(max(1, goals.size.ceil_div(squad_size)), squad => {
     members = goals[squad_size * squad..]

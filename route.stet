@@ -6,7 +6,7 @@
 part proofs/route
 
 import ./bits { Bits, Cells, nodes_of, only, pair }
-import ./edges { Edges, Maze, above_left, above_right, edges_among, graph_of }
+import ./edges { Edges, Maze, above_left, above_right, cuts, edges_among, graph_of, is_walled }
 import ./proofs/waves { Walk, Wave }
 import ./rings { AnyInt, Ring }
 import ./trips { Graph, Nodes, Trip, missed_route_remains, node_at, are_same, walls_never_help }
@@ -39,6 +39,54 @@ pub spec fn Routes.are_shortest(self, trip: Trip) -> Bool {
     } else {
       trip.runs_through(nodes_of(@first), @length) and trip.runs_through(nodes_of(@second), @length)
     }
+}
+
+pub spec fn is_shortest<w, h>(
+  routes: Routes<w, h>,
+  open: Edges<w, h>,
+  goals: TwoWays<w, h>,
+) -> Bool {
+  opaque
+  routes.are_shortest(trip_of(open, routes.start, goals))
+}
+
+// A wall that misses either of a runner's routes doesn't delay it. If it misses both, they're still
+// shortest routes.
+pub proof fn missed_route_is_no_delay<w, h>(
+  routes: Routes<w, h>,
+  open: Edges<w, h>,
+  goals: TwoWays<w, h>,
+  wall: Edges<w, h>,
+  walled: Edges<w, h>,
+) {
+  spec trip = trip_of(open, routes.start, goals)
+  spec after = trip_of(walled, routes.start, goals)
+
+  require is_shortest(routes, open, goals), is_walled(walled, open, wall)
+
+  claim if not cuts(wall, routes.first) or not cuts(wall, routes.second) {
+    after.takes(routes.length)
+  }
+
+  claim if not cuts(wall, routes.first) and not cuts(wall, routes.second) {
+    is_shortest(routes, walled, goals)
+  }
+
+  unfold is_shortest(routes, open, goals)
+  spared(walled, open, wall, routes.first)
+  spared(walled, open, wall, routes.second)
+  walls_never_help(after, trip, routes.length - 1)
+  if routes.length == 0 {
+    trips.stays_home(after, trip)
+  } else {
+    if not cuts(wall, routes.first) {
+      missed_route_remains(after, trip, nodes_of(routes.first), routes.length)
+    }
+
+    if not cuts(wall, routes.second) {
+      missed_route_remains(after, trip, nodes_of(routes.second), routes.length)
+    }
+  }
 }
 
 pub inline fn TwoWays.of(cells: Cells<w, h>) -> TwoWays<w, h> {
@@ -402,5 +450,7 @@ inline fn lowest_seen<w, h>(cells: Bits<w, h, 2>) -> Bits<w, h, 2> {
 
 // Whether any of these edges joins two cells of the routes.
 pub inline fn Routes.may_cross(self, edges: Edges<w, h>) -> Bool {
+  claim result or not (cuts(edges, @first) or cuts(edges, @second))
+
   edges_among(@first.union(@second)).meets(edges)
 }

@@ -3,20 +3,22 @@
 
 pub module
 
-part survey
+part survey, proofs/race
 
 import cpu/simd512
-import ./bits { Cells, only }
+import ./bits { Cells, number_count, only }
 import ./delays { Delays }
-import ./edges { Edges, edge_at, edges_among, posts_on }
+import ./edges { Edges, edge_at, edges_among, is_walled, posts_on }
 import ./floods { lanes }
+import ./geometry
 import ./groups { Groups }
 import ./layout { Layout, cell_at }
 import ./lists { push_snugly }
-import ./route { Routes, TwoWays, find_routes }
+import ./route { Routes, TwoWays, find_routes, is_shortest, trip_of }
 import ./setup
 import ./stencil { Anchors }
 import ./trials { Trials, squad_size }
+import ./trips { Trip }
 import ./wall_set
 
 pub type Cell = setup.Cell
@@ -41,6 +43,51 @@ pub type Race<w, h> {
   routes: List<Routes<w, h>>,
   history: List<Turn> = [],
   replaced: List<Replaced<w, h>> = [],
+}
+  // Every runner always has a route, and its stored distance is exact.
+  claim has_shortest_routes(@routes, @open, @layout.goals)
+  // That goes for every position that undo could go back to.
+  claim @state().is_sound(@layout)
+  claim @layout.has_right_tables()
+
+// The runner's way to its goals, through these open edges.
+spec fn Race.trip(self, runner: Int, open: Edges<w, h>) -> Trip {
+  require 0 <= runner < @routes.size
+
+  trip_of(open, @routes[runner].start, @layout.goals[runner])
+}
+
+// Whether the wall that has this index fits, and neither overlaps nor crosses another.
+spec fn Race.is_clear(self, index: Int) -> Bool {
+  0 <= index < number_count<w, h>() * @layout.shapes.size
+    and not @layout.edges[index].is_blank()
+    and @layout.edges[index].without(@open).is_blank()
+    and @layout.joints[index].within(@joints).is_blank()
+}
+
+// The runner's way to its goals, if that wall were built.
+spec fn Race.trip_past(self, index: Int, runner: Int) -> Trip {
+  require 0 <= index < @layout.edges.size, 0 <= runner < @routes.size
+
+  @trip(runner, @open.without(@layout.edges[index]))
+}
+
+spec fn Race.allows_index(self, index: Int) -> Bool {
+  @is_clear(index) and every runner in 0..@routes.size { @trip_past(index, runner).has_route() }
+}
+
+// The rule for walls: it fits, crosses no other and leaves every runner a route.
+spec fn Race.allows(self, wall: Wall) -> Bool {
+  0 <= wall.x < w and 0 <= wall.y < h and @allows_index(index_of<w, h>(wall))
+}
+
+spec fn index_of<w, h>(wall: Wall) -> Int {
+  number_count<w, h>() * wall.shape + geometry.number<w>(wall.x, wall.y)
+}
+
+// Whether undo would turn this race into that one.
+spec fn Race.is_one_turn_after(self, earlier: Race<w, h>) -> Bool {
+  identical(@layout, earlier.layout) and @state().undone(@layout) == earlier.state()
 }
 
 // What undo needs: the index of the wall, and how many runners had their routes replaced. A move
@@ -90,6 +137,11 @@ pub fn Race.new(game: Setup) -> Race<w, h> fails SetupError {
   var goals = List<Cells<w, h>>()
   var routes = List<Routes<w, h>>()
   for number, runner in game.runners {
+    invariant routes.size == number and goals.size == number
+    invariant every r in 0..number {
+      is_shortest(routes[r], board.passages, TwoWays<w, h>.of(goals[r]))
+    }
+
     at = board.number_of(runner.start) else fail :off_board(runner.start)
     var cells = Cells<w, h>.empty()
     for goal in runner.goals {
@@ -122,6 +174,7 @@ pub fn Race.position(self, runner: Int) -> Cell {
 // The number of steps from the runner to its nearest goal, ignoring other runners.
 pub fn Race.distance(self, runner: Int) -> Int {
   require 0 <= runner < @runner_count()
+  claim @trip(runner, @open).takes(result)
 
   @routes[runner].length
 }
@@ -142,7 +195,13 @@ pub fn Race.can_step(self, from: Cell, to: Cell) -> Bool {
 // Builds a wall if it's legal. Otherwise it fails, and changes nothing.
 pub simd fn Race.place(edit self, wall: Wall) fails Refusal {
   require w > 0, h > 0
-  tested claim if fails { identical(self, old self) }
+  claim succeeds == (old self).allows(wall)
+  claim if fails { identical(self, old self) } else { @is_one_turn_after(old self) }
+  claim if succeeds {
+    @open == (old @open).without(@layout.edges[index_of<w, h>(wall)])
+      and @joints == (old @joints).union(@layout.joints[index_of<w, h>(wall)])
+      and every r in 0..@routes.size { @routes[r].start == (old @routes)[r].start }
+  }
 
   simd512.enable()
   index = @layout.index_of(wall) else fail :does_not_fit
@@ -150,33 +209,67 @@ pub simd fn Race.place(edit self, wall: Wall) fails Refusal {
   if not edges.without(@open).is_empty() { fail :overlaps }
   if @layout.joints[index].meets(@joints) { fail :crosses }
 
-  @toggle_wall(index)
+  spec before = self
+  proof {
+    prove index == index_of<w, h>(wall) and @is_clear(index)
+    bits.toggling_a_part(@open, edges)
+    bits.toggling_apart(@joints, @layout.joints[index])
+    bits.toggling_twice(@open, edges)
+    bits.toggling_twice(@joints, @layout.joints[index])
+  }
+
+  toggle_wall(edit @open, edit @joints, @layout, index)
   replaced_before = @replaced.size
-  for runner in 0..@routes.size {
-    // A wall can't make a route shorter, so one that it misses is still a shortest route.
-    if @routes[runner].may_cross(edges) and not @reroute(runner, @routes[runner].start) {
-      @take_back(Turn { wall: u32(index), replaced_count: u32(@replaced.size - replaced_before) })
-      fail :traps(runner)
-    }
+  trapped = reroute_around(
+    edges,
+    @open,
+    @layout.goals,
+    edit @routes,
+    edit @replaced,
+    proof_only(before.open),
+  )
+  turn = Turn { wall: u32(index), replaced_count: u32(@replaced.size - replaced_before) }
+  if trapped is some(runner) {
+    toggle_wall(edit @open, edit @joints, @layout, index)
+    restore_routes(edit @routes, edit @replaced, turn.replaced_count)
+    prove not before.trip_past(index, runner).has_route()
+    prove identical(self, before)
+    fail :traps(runner)
   }
 
   @groups.add_wall(posts_on(edges), @layout.stencils)
-  push_snugly(edit @history, Turn {
-    wall: u32(index),
-    replaced_count: u32(@replaced.size - replaced_before),
-  })
+  push_snugly(edit @history, turn)
+  prove @state().undone(@layout) == before.state()
+  prove every r in 0..@routes.size { before.trip_past(index, r).has_route() } by {
+    route.has_a_route(@routes[r], @open, @layout.goals[r])
+  }
 }
 
 // Puts a runner on any cell that has a route to its goals. Otherwise it fails, and changes nothing.
 // How far a runner may go in a turn is up to the game, which can ask can_step.
 pub simd fn Race.move_runner(edit self, runner: Int, to: Cell) fails Refusal {
   require w > 0, h > 0, 0 <= runner < @runner_count()
+  claim succeeds
+    == (geometry.is_cell(@layout.cells, to.x, to.y)
+      and trip_of(old @open, geometry.number<w>(to.x, to.y), @layout.goals[runner]).has_route())
   claim if fails { identical(self, old self) } else { @position(runner) == to }
+  claim if succeeds { @is_one_turn_after(old self) }
+  claim @open == old @open and @joints == old @joints
+  claim every r in 0..@routes.size { r == runner or @routes[r] == (old @routes)[r] }
 
   simd512.enable()
   start = @layout.number_of(to) else fail :not_a_cell
-  if not @reroute(runner, u32(start)) { fail :traps(runner) }
+  routes = find_routes(@open, u32(start), @layout.goals[runner]) else fail :traps(runner)
+  spec before = self
+  replace_routes(edit @routes, edit @replaced, runner, routes)
   push_snugly(edit @history, Turn { wall: u32(@layout.no_wall()), replaced_count: 1 })
+  proof {
+    bits.toggling_nothing(@open, @layout.edges[@layout.no_wall()])
+    bits.toggling_nothing(@joints, @layout.joints[@layout.no_wall()])
+    prove all_restored(@routes, @replaced[before.replaced.size..]) == before.routes
+    prove @state().undone(@layout) == before.state()
+    prove is_shortest(routes, @open, @layout.goals[runner])
+  }
 }
 
 // The number of walls and moves that can be taken back.
@@ -185,32 +278,107 @@ pub fn Race.turn_count(self) -> Size { @history.size }
 // Takes back the latest wall or move. It never floods.
 pub simd fn Race.undo(edit self) {
   require @turn_count() > 0
+  claim (old self).is_one_turn_after(self)
 
+  spec before = self
+  proof unfold before.state().is_sound(@layout)
   turn = @history[@history.size - 1]
   @history.truncate(@history.size - 1)
-  @take_back(turn)
+  toggle_wall(edit @open, edit @joints, @layout, turn.wall)
+  restore_routes(edit @routes, edit @replaced, turn.replaced_count)
   @groups.remove_last_walls(Int(turn.wall != @layout.no_wall()), @layout.stencils.size)
+  prove before.state().undone(@layout) == @state()
+  prove @state().is_sound(@layout)
 }
+
+// A race breaks its claims partway through a turn, so these helpers take its fields and not itself.
 
 // Builds a wall that isn't there, or removes one that is.
-inline fn Race.toggle_wall(edit self, index: Int) {
-  @open.toggle(@layout.edges[index])
-  @joints.toggle(@layout.joints[index])
+inline fn toggle_wall<w, h>(
+  edit open: Edges<w, h>,
+  edit joints: Cells<w, h>,
+  layout: Layout<w, h>,
+  index: Int,
+) {
+  open.toggle(layout.edges[index])
+  joints.toggle(layout.joints[index])
 }
 
-// Replaces the runner's routes with ones from this start, or returns false if there are none.
-inline fn Race.reroute(edit self, runner: Int, start: u32) -> Bool {
-  routes = find_routes(@open, start, @layout.goals[runner]) else return false
-  push_snugly(edit @replaced, Replaced { runner: u32(runner), routes: @routes[runner] })
-  @routes[runner] = routes
-  true
+// Replaces the routes that a new wall may have cut. It stops at the first runner that has none
+// left, and returns its number.
+inline fn reroute_around<w, h>(
+  wall: Edges<w, h>,
+  open: Edges<w, h>,
+  goals: [TwoWays<w, h>],
+  edit routes: List<Routes<w, h>>,
+  edit replaced: List<Replaced<w, h>>,
+  was_open: ProofOnly<Edges<w, h>>,
+) -> Int? {
+  spec kept = old replaced.size
+  proved require has_shortest_routes(routes, was_open, goals) and is_walled(open, was_open, wall)
+  claim replaced.size >= kept and replaced[..kept] == old replaced
+  claim all_restored(routes, replaced[kept..]) == old routes
+  claim every r in 0..routes.size { routes[r].start == (old routes)[r].start }
+  claim if result is some(r) {
+    0 <= r < routes.size and not trip_of(open, routes[r].start, goals[r]).has_route()
+  } else {
+    has_shortest_routes(routes, open, goals)
+  }
+
+  for runner in 0..routes.size {
+    invariant routes.size == goals.size
+      and replaced.size >= kept
+      and replaced[..kept] == old replaced
+    invariant every r in 0..routes.size {
+      restored(routes[r], r, replaced[kept..]) == (old routes)[r]
+    }
+
+    invariant every r in 0..runner {
+      is_shortest(routes[r], open, goals[r]) and routes[r].start == (old routes)[r].start
+    }
+
+    invariant every r in runner..routes.size { routes[r] == (old routes)[r] }
+
+    // A wall can't make a route shorter, so one that it misses is still a shortest route.
+    proof route.missed_route_is_no_delay(routes[runner], was_open, goals[runner], wall, open)
+    if routes[runner].may_cross(wall) {
+      found = find_routes(open, routes[runner].start, goals[runner]) else return runner
+      prove is_shortest(found, open, goals[runner])
+      replace_routes(edit routes, edit replaced, runner, found)
+    }
+  }
+
+  none
 }
 
-inline fn Race.take_back(edit self, turn: Turn) {
-  @toggle_wall(turn.wall)
+inline fn replace_routes<w, h>(
+  edit routes: List<Routes<w, h>>,
+  edit replaced: List<Replaced<w, h>>,
+  runner: Int,
+  found: Routes<w, h>,
+) {
+  push_snugly(edit replaced, Replaced { runner: u32(runner), routes: routes[runner] })
+  routes[runner] = found
+}
 
-  // One turn replaces a runner's routes at most once, so the order doesn't matter.
-  kept = @replaced.size - turn.replaced_count
-  for earlier in @replaced[kept..] { @routes[earlier.runner] = earlier.routes }
-  @replaced.truncate(kept)
+// One turn replaces a runner's routes at most once, so the order doesn't matter.
+inline fn restore_routes<w, h>(
+  edit routes: List<Routes<w, h>>,
+  edit replaced: List<Replaced<w, h>>,
+  count: u32,
+) {
+  claim count <= old replaced.size and replaced == (old replaced)[..old replaced.size - count]
+  claim routes == all_restored(old routes, (old replaced)[replaced.size..])
+
+  kept = replaced.size - count
+  for done, earlier in replaced[kept..] {
+    invariant routes.size == old routes.size
+    invariant every r in 0..routes.size {
+      routes[r] == restored((old routes)[r], r, replaced[kept..kept + done])
+    }
+
+    routes[earlier.runner] = earlier.routes
+  }
+
+  replaced.truncate(kept)
 }

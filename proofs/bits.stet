@@ -62,3 +62,53 @@ proof fn reversed_word(word: u64, k: Int) {
   require 0 <= k < 64
   claim has_bit(word.reverse_bits(), k) == has_bit(word, 63 - k)
 }
+
+proof fn same_bits<w, h, lanes>(a: Bits<w, h, lanes>, b: Bits<w, h, lanes>) {
+  require every lane in 0..lanes {
+    every i: AnyInt { a.holds(lane, i.n) == b.holds(lane, i.n) }
+  }
+
+  claim a == b
+
+  prove every i in 0..a.words.size {
+    every lane in 0..lanes { a.words[i][lane] == b.words[i][lane] }
+  } by {
+    k = (a.words[i][lane] ^ b.words[i][lane]).trailing_zeros()
+    first_difference(a.words[i][lane], b.words[i][lane])
+    prove a.holds(lane, 64 * i + k) == b.holds(lane, 64 * i + k)
+  }
+
+  prove every i in 0..a.words.size { a.words[i] == b.words[i] }
+}
+
+proof fn first_difference(a: u64, b: u64) {
+  spec k = (a ^ b).trailing_zeros()
+  claim a == b or (k < 64 and has_bit(a, k) != has_bit(b, k))
+}
+
+pub proof fn toggling_twice<w, h, lanes>(bits: Bits<w, h, lanes>, other: Bits<w, h, lanes>) {
+  claim bits.toggled(other).toggled(other) == bits
+
+  same_bits(bits.toggled(other).toggled(other), bits)
+}
+
+pub proof fn toggling_nothing<w, h, lanes>(bits: Bits<w, h, lanes>, other: Bits<w, h, lanes>) {
+  require other.is_blank()
+  claim bits.toggled(other) == bits
+
+  same_bits(bits.toggled(other), bits)
+}
+
+pub proof fn toggling_a_part<w, h, lanes>(bits: Bits<w, h, lanes>, part: Bits<w, h, lanes>) {
+  require part.without(bits).is_blank()
+  claim bits.toggled(part) == bits.without(part)
+
+  same_bits(bits.toggled(part), bits.without(part))
+}
+
+pub proof fn toggling_apart<w, h, lanes>(bits: Bits<w, h, lanes>, other: Bits<w, h, lanes>) {
+  require other.within(bits).is_blank()
+  claim bits.toggled(other) == bits.union(other)
+
+  same_bits(bits.toggled(other), bits.union(other))
+}

@@ -130,3 +130,31 @@ proof fn steps_both_ways<w, h>(
   trips.odd_neighbors(graph, odd_seen(cells, lane), bit)
   cases lane
 }
+
+pub proof fn spared<w, h>(
+  walled: Edges<w, h>,
+  open: Edges<w, h>,
+  wall: Edges<w, h>,
+  cells: Cells<w, h>,
+) {
+  require is_walled(walled, open, wall)
+  claim graph_of(walled).is_within(graph_of(open))
+  claim cuts(wall, cells) or graph_of(walled).spares(graph_of(open), nodes_of(cells))
+
+  if not cuts(wall, cells) {
+    unfold cuts(wall, cells)
+    prove every e: AnyInt {
+      every o: AnyInt {
+        if graph_of(open).links(e.n, o.n) and cells.holds(0, e.n) and cells.holds(1, o.n) {
+          graph_of(walled).links(e.n, o.n)
+        }
+      }
+    }
+  }
+}
+
+pub proof fn has_a_route<w, h>(routes: Routes<w, h>, open: Edges<w, h>, goals: TwoWays<w, h>) {
+  require is_shortest(routes, open, goals)
+  claim trip_of(open, routes.start, goals).takes(routes.length)
+    and trip_of(open, routes.start, goals).has_route()
+}

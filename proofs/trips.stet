@@ -62,6 +62,13 @@ pub proof fn walls_never_help(walled: Trip, trip: Trip, steps: Int) {
   reaches_without_walls(walled, trip, steps)
 }
 
+pub proof fn stays_home(walled: Trip, trip: Trip) {
+  require walled.is_like(trip), trip.arrives(0)
+  claim walled.arrives(0)
+
+  prove every node: Node { walled.reaches(node, 0) == trip.reaches(node, 0) }
+}
+
 proof fn reaches_without_walls(walled: Trip, trip: Trip, steps: Int) {
   require walled.is_like(trip), walled.graph.is_within(trip.graph)
   decreases steps
