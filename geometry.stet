@@ -73,3 +73,19 @@ pub spec fn are_joints_of<w, h>(joints: Cells<w, h>, segments: [Segment], anchor
     }
   }
 }
+
+// Whether any of a wall's segments lies on one of the edges.
+pub spec fn covers<w, h>(edges: Edges<w, h>, segments: [Segment], anchor: Int) -> Bool {
+  opaque
+  any s in segments { has_edge(edges, anchor + number<w>(s.x, s.y), s.side) }
+}
+
+pub spec fn has_post<w, h>(posts: Cells<w, h>, anchor: Int, post: Post) -> Bool {
+  has_number(posts, anchor + number<w>(post.x, post.y))
+}
+
+// Whether a wall runs through one of the posts, or bends at one.
+pub spec fn fills<w, h>(posts: Cells<w, h>, segments: [Segment], anchor: Int) -> Bool {
+  opaque
+  any p: Post { is_joint(segments, p) and has_post(posts, anchor, p) }
+}

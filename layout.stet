@@ -57,6 +57,34 @@ pub spec fn takes_up<w, h>(
   }
 }
 
+// Whether there's a stencil for every two shapes, which knows where they fit and what they touch.
+pub spec fn are_stencils<w, h>(
+  stencils: [Stencil<w, h>],
+  cells: Cells<w, h>,
+  shapes: [Shape],
+) -> Bool {
+  stencils.size == (shapes.size + 1) / 2 and every i in 0..stencils.size {
+    every side in 0..2 { is_half(stencils[i], side, cells, shapes, 2 * i + side) }
+  }
+}
+
+pub spec fn is_half<w, h>(
+  stencil: Stencil<w, h>,
+  side: Int,
+  cells: Cells<w, h>,
+  shapes: [Shape],
+  number: Int,
+) -> Bool {
+  opaque
+  every anchor in 0..number_count<w, h>() {
+    if shapes.get(number) is some(shape) and fits_at(cells, shape.segments, anchor) {
+      stencil.fits_at(side, anchor) and stencil.stands_for(side, shape.segments)
+    } else {
+      not stencil.fits_at(side, anchor)
+    }
+  }
+}
+
 // The cell's number, or none if it's outside the board's rectangle.
 pub inline fn number_at<w, h>(x: Int, y: Int) -> Int? {
   if 0 <= x < w and 0 <= y < h { stride<w>() * y + x } else { none }
@@ -72,7 +100,9 @@ pub inline fn wall_index<w, h>(shape: Int, anchor: Int) -> Int {
 
 // The holes have to be inside the board's rectangle.
 pub fn Layout.new(holes: Cells<w, h>, shapes: [Shape]) -> Layout<w, h> {
-  claim result.shapes == shapes and result.has_right_tables()
+  claim result.shapes == shapes
+    and result.has_right_tables()
+    and are_stencils(result.stencils, result.cells, shapes)
   claim every y in 0..h {
     every x in 0..w {
       is_cell(result.cells, x, y) == not has_number(holes, geometry.number<w>(x, y))
@@ -136,19 +166,32 @@ fn passages_of<w, h>(cells: Cells<w, h>) -> Edges<w, h> {
 }
 
 fn stencils_of<w, h>(cells: Cells<w, h>, shapes: [Shape]) -> List<Stencil<w, h>> {
-  var stencils = List<Stencil<w, h>>()
-  for first in 0..shapes.size by 2 {
-    var two = [Fitted { segments: [], fits: Cells<w, h>.empty() }; 2]
-    for i, shape in shapes[first..].first_items(2) { two[i] = fitted(cells, shape) }
-    stencils.push(Stencil<w, h>.of(two))
-  }
+  claim are_stencils(result, cells, shapes)
 
-  stencils
+  List.filled_by((shapes.size + 1) / 2, i => stencil_of(cells, shapes, 2 * i))
 }
 
-fn fitted<w, h>(cells: Cells<w, h>, shape: Shape) -> Fitted<w, h> {
+fn stencil_of<w, h>(cells: Cells<w, h>, shapes: [Shape], first: Size) -> Stencil<w, h> {
+  claim every side in 0..2 { is_half(result, side, cells, shapes, first + side) }
+
+  Stencil<w, h>.of([fitted(cells, shapes, first), fitted(cells, shapes, first + 1)])
+}
+
+// A shape that's past the last one fits nowhere.
+fn fitted<w, h>(cells: Cells<w, h>, shapes: [Shape], number: Size) -> Fitted<w, h> {
+  claim if number < shapes.size { result.segments == shapes[number].segments }
+  claim every anchor in 0..number_count<w, h>() {
+    has_number(result.fits, anchor)
+      == (number < shapes.size and fits_at(cells, shapes[number].segments, anchor))
+  }
+
   var fits = Cells<w, h>.empty()
+  shape = shapes.get(number) else return Fitted { segments: [], fits }
   for anchor in 0..number_count<w, h>() {
+    invariant every a in 0..number_count<w, h>() {
+      has_number(fits, a) == (a < anchor and fits_at(cells, shape.segments, a))
+    }
+
     if does_fit(cells, shape, anchor) { add_number(edit fits, anchor) }
   }
 

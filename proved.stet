@@ -6,6 +6,7 @@ pub type Turn = build(Wall) | move(Int, Cell)
 // A search leaves the race exactly as it found it, however deep it goes and whatever is refused.
 pub fn search<w, h>(edit race: Race<w, h>, turns: [Turn]) {
   require w > 0, h > 0
+  decreases turns.size
   claim identical(race, old race)
 
   for i, turn in turns {

@@ -3,12 +3,20 @@
 // A wall's anchor is the number of the cell at its (x, y). For anchors of one color, each part of a
 // shape is in the same lane of the board's bitboards, and the same number of bits from the anchor.
 // So turning that lane by that much asks about the part for all of those anchors.
-import ./bits { Bits, Cells, Lane, number_count, stride }
-import ./edges { Edges, edge_at }
-import ./setup { Post, Segment, has_loop, joints_of, posts_of }
+part proofs/stencil
+
+import ./bits { Bits, Cells, Lane, number_count, stride, wrapped, wraps_around }
+import ./edges { Edges, arm_of, bit_of, edge_at, has_edge }
+import ./geometry { covers, fills, has_number, has_post, number }
+import ./rings { AnyInt }
+import ./setup { Post, Segment, has_loop, is_joint, joints_of, posts_of }
 
 // A set of anchors for each of two shapes. Lanes 0 and 1 have the first shape's even and odd ones.
 pub type Anchors<w, h> = Bits<w, h, 4>
+
+pub spec fn has_anchor<w, h>(anchors: Anchors<w, h>, shape: Int, anchor: Int) -> Bool {
+  anchors.holds(2 * shape + anchor.floor_mod(2), anchor.floor_div(2))
+}
 
 // A set of posts, as in Cells, beside two empty lanes.
 type Posts<w, h> = Bits<w, h, 4>
@@ -26,38 +34,81 @@ pub type Stencil<w, h> {
   posts: Probes<3>,
 }
 
+pub spec fn Stencil.fits_at(self, shape: Int, anchor: Int) -> Bool {
+  has_anchor(@fits, shape, anchor)
+}
+
+// Whether the probes for one of the two shapes ask about exactly these segments and their joints.
+pub spec fn Stencil.stands_for(self, shape: Int, segments: [Segment]) -> Bool {
+  opaque
+  (every edges: Edges<w, h> {
+    every a: AnyInt {
+      finds(@edges, edges, shape, a.n) == covers(edges, segments, a.n)
+    }
+  })
+    and (every posts: Cells<w, h> {
+      every a: AnyInt {
+        finds(@joints, as_posts(posts), shape, a.n) == fills(posts, segments, a.n)
+      }
+    })
+}
+
 // Most shapes have no more parts than `usual`, and those need no loop.
 type Probes<usual> { first: [Probe; usual], rest: List<Probe> }
 
-inline fn Probes.each(self, visit: fn(Probe)) {
-  for i in 0..usual { visit(@first[i]) }
+inline fn Probes.each(self, visit: fn(Int, Probe)) {
+  for i in 0..usual { visit(i, @first[i]) }
 
   // The loop's own test comes after more work.
   if not @rest.is_empty() {
-    for probe in @rest { visit(probe) }
+    for i, probe in @rest { visit(usual + i, probe) }
   }
 }
 
-// Makes at least `count` probes.
-fn Probes.of(count: Size, probe_at: fn(Int) -> Probe) -> Probes<usual> {
-  var first = [probe_at(0); usual]
-  for i in 1..usual { first[i] = probe_at(i) }
-  Probes { first, rest: List.filled_by(max(count - usual, 0), i => probe_at(usual + i)) }
+fn Probes.of(all: [Probe]) -> Probes<usual> {
+  require all.size >= usual
+  claim result.size() == all.size and every i in 0..all.size { result.at(i) == all[i] }
+
+  var first = [all[0]; usual]
+  for i in 1..usual { first[i] = all[i] }
+  Probes { first, rest: all[usual..] }
 }
 
 // Where one part of the shapes is, for each lane of anchors.
 type Probe { lane: [Lane; 4], turn: [Int; 4] }
+  claim every lane in 0..4 { @turn[lane] <= 0 }
 
 // A shape, and the anchors where it fits.
 pub data Fitted<w, h> { segments: List<Segment>, fits: Cells<w, h> }
 
 pub fn Stencil.of(shapes: [Fitted<w, h>; 2]) -> Stencil<w, h> {
+  claim every shape in 0..2 {
+    every a: AnyInt {
+      result.fits_at(shape, a.n) == has_number(shapes[shape].fits, a.n)
+    }
+  }
+
+  claim every shape in 0..2 {
+    shapes[shape].fits.is_blank()
+      or shapes[shape].segments.size == 0
+      or result.stands_for(shape, shapes[shape].segments)
+  }
+
   // A shape that fits nowhere needs no offsets, and they might be too large to work out.
   parts: List<List<Segment>> =
     shapes.map(shape => if shape.fits.is_empty() { [] } else { shape.segments })
   fits = Anchors<w, h>.from_words((i, lane) => shapes[lane / 2].fits.words[i][lane % 2])
+  prove every shape in 0..2 {
+    every color in 0..2 {
+      every b: AnyInt {
+        fits.holds(2 * shape + color, b.n) == shapes[shape].fits.holds(color, b.n)
+      }
+    }
+  }
+
   loops = parts.map(segments => has_loop(segments))
-  Stencil {
+  joints = parts.map(segments => joints_of(segments))
+  stencil = Stencil {
     fits,
     enclosing: Anchors<w, h>.from_words((i, lane) => if loops[lane / 2] {
       fits.words[i][lane]
@@ -65,26 +116,61 @@ pub fn Stencil.of(shapes: [Fitted<w, h>; 2]) -> Stencil<w, h> {
       0
     }),
     edges: edge_probes<w, h>(parts),
-    joints: post_probes<w, h, 1>(parts.map(segments => joints_of(segments))),
+    joints: post_probes<w, h, 1>(joints),
     posts: post_probes<w, h, 3>(parts.map(segments => posts_of(segments))),
   }
+
+  prove every shape in 0..2 {
+    parts[shape].size == 0 or stencil.stands_for(shape, parts[shape])
+  } by {
+    all_probes_find(stencil, shape, parts[shape], joints[shape])
+  }
+
+  stencil
 }
 
 // The shape with fewer edges asks about its last one again.
 fn edge_probes<w, h>(shapes: [List<Segment>]) -> Probes<2> {
-  Probes<2>.of(max(shapes[0].size, shapes[1].size), i => Probe.of((shape, color) => {
+  require shapes.size == 2
+  claim every shape in 0..2 {
+    shapes[shape].size == 0 or are_edge_probes<w, h>(result, shape, shapes[shape])
+  }
+
+  count = max(2, max(shapes[0].size, shapes[1].size))
+  Probes<2>.of(List.filled_by(count, i => edge_probe<w, h>(shapes, i)))
+}
+
+fn edge_probe<w, h>(shapes: [List<Segment>], i: Size) -> Probe {
+  require shapes.size == 2
+  claim every shape in 0..2 {
+    shapes[shape].size == 0
+      or is_edge_probe<w, h>(result, shape, shapes[shape][min(i, shapes[shape].size - 1)])
+  }
+
+  Probe.of((shape, color) => {
     segment = shapes[shape].first_items(i + 1).last() else return (0, 0)
     edge_at<w, h>(color + stride<w>() * segment.y + segment.x, segment.side)
-  }))
+  })
 }
 
 // The shape with fewer posts asks about an empty lane.
 fn post_probes<w, h, usual>(shapes: [List<Post>]) -> Probes<usual> {
-  Probes<usual>.of(max(shapes[0].size, shapes[1].size), i => Probe.of((shape, color) => {
+  require shapes.size == 2
+  claim every shape in 0..2 { are_post_probes<w, h, usual>(result, shape, shapes[shape]) }
+
+  count = max(usual, max(shapes[0].size, shapes[1].size))
+  Probes<usual>.of(List.filled_by(count, i => post_probe<w, h>(shapes, i)))
+}
+
+fn post_probe<w, h>(shapes: [List<Post>], i: Size) -> Probe {
+  require shapes.size == 2
+  claim every shape in 0..2 { is_post_probe<w, h>(result, shape, shapes[shape], i) }
+
+  Probe.of((shape, color) => {
     post = shapes[shape].get(i) else return (empty_lane, 0)
-    offset = (color + stride<w>() * post.y + post.x) % number_count<w, h>()
+    offset = (color + stride<w>() * post.y + post.x).floor_mod(number_count<w, h>())
     (offset % 2, offset / 2)
-  }))
+  })
 }
 
 fn Probe.of(place: fn(Int, Int) -> (Int, Int)) -> Probe {
@@ -99,36 +185,92 @@ fn Probe.of(place: fn(Int, Int) -> (Int, Int)) -> Probe {
 
 // The anchors that put this part on one of the bits.
 inline fn Probe.hits<w, h>(self, bits: Bits<w, h, 4>) -> Anchors<w, h> {
+  claim every lane in 0..4 {
+    every b: AnyInt { result.holds(lane, b.n) == @finds(bits, lane, b.n) }
+  }
+
   if bits.words.size > 1 { return @long_hits(bits) }
   bits.picked(@lane).turned_each(@turn)
 }
 
 // Lanes of several words turn by different numbers of words, which a vector can't do.
 fn Probe.long_hits<w, h>(self, bits: Bits<w, h, 4>) -> Anchors<w, h> {
+  claim every lane in 0..4 {
+    every b: AnyInt { result.holds(lane, b.n) == @finds(bits, lane, b.n) }
+  }
+
   size = bits.words.size
   var anchors = Anchors<w, h>.empty()
   for lane in 0..4 {
+    invariant every k in 0..lane {
+      every i in 0..size { is_hit_word(self, bits, k, i, anchors.words[i][k]) }
+    }
+
     (source, distance) = (@lane[lane], -@turn[lane])
     var from = distance / 64, to = 0
     while to < size {
+      invariant 0 <= to <= size
+        and (to == 0 and from == distance / 64 or from == (distance / 64 + to) % size)
+      invariant every k in 0..lane {
+        every i in 0..size { is_hit_word(self, bits, k, i, anchors.words[i][k]) }
+      }
+
+      invariant every i in 0..to { is_hit_word(self, bits, lane, i, anchors.words[i][lane]) }
+
       low = bits.words[from][source]
+      proof hit_word(self, bits, lane, to, from)
       from = if from + 1 == size { 0 } else { from + 1 }
-      anchors.words[to][lane] =
-        (low >> (distance & 63)) | (bits.words[from][source] <<% 1 <<% (63 - (distance & 63)))
+      anchors.words[to][lane] = joined_words(low, bits.words[from][source], distance & 63)
       to += 1
     }
+  }
+
+  prove every lane in 0..4 {
+    every b: AnyInt { anchors.holds(lane, b.n) == @finds(bits, lane, b.n) }
+  } by {
+    hit_bit(self, bits, anchors, lane, b.n)
   }
 
   anchors
 }
 
+// The 64 bits that begin this far into the low word.
+inline fn joined_words(low: u64, high: u64, shift: Int) -> u64 {
+  require 0 <= shift < 64
+  claim every k in 0..64 {
+    has_bit(result, k)
+      == if k + shift < 64 { has_bit(low, k + shift) } else { has_bit(high, k + shift - 64) }
+  }
+
+  (low >> shift) | (high <<% 1 <<% (63 - shift))
+}
+
 inline fn any_hit<w, h, usual>(probes: Probes<usual>, bits: Bits<w, h, 4>) -> Anchors<w, h> {
+  claim every shape in 0..2 {
+    every a: AnyInt {
+      has_anchor(result, shape, a.n) == finds(probes, bits, shape, a.n)
+    }
+  }
+
   var anchors = Anchors<w, h>.empty()
-  probes.each(probe => anchors = anchors.union(probe.hits(bits)))
+  probes.each((_i, probe) => {
+    invariant has_hits(anchors, probes, _i, bits)
+
+    prove probe == probes.at(_i)
+    proof next_hits(anchors, probes, _i, bits, probe.hits(bits))
+    anchors = anchors.union(probe.hits(bits))
+  })
+
+  proof all_hits(anchors, probes, bits)
+
   anchors
 }
 
 inline fn as_posts<w, h>(posts: Cells<w, h>) -> Posts<w, h> {
+  claim every lane in 0..4 {
+    every b: AnyInt { result.holds(lane, b.n) == posts.holds(lane, b.n) }
+  }
+
   Posts<w, h>.from_words((i, lane) => if lane < 2 { posts.words[i][lane % 2] } else { 0 })
 }
 
@@ -139,17 +281,60 @@ pub inline fn Stencil.covering_both(
   first: Edges<w, h>,
   second: Edges<w, h>,
 ) -> Anchors<w, h> {
+  claim every shape in 0..2 {
+    every segments: List<Segment> {
+      every a: AnyInt {
+        if @stands_for(shape, segments) {
+          has_anchor(result, shape, a.n)
+            == (covers(first, segments, a.n) and covers(second, segments, a.n))
+        }
+      }
+    }
+  }
+
   var on_first = Anchors<w, h>.empty(), on_second = Anchors<w, h>.empty()
-  @edges.each(probe => {
+  @edges.each((_i, probe) => {
+    invariant has_hits(on_first, @edges, _i, first) and has_hits(on_second, @edges, _i, second)
+
+    prove probe == @edges.at(_i)
+    proof {
+      next_hits(on_first, @edges, _i, first, probe.hits(first))
+      next_hits(on_second, @edges, _i, second, probe.hits(second))
+    }
+
     on_first = on_first.union(probe.hits(first))
     on_second = on_second.union(probe.hits(second))
   })
+
+  proof {
+    all_hits(on_first, @edges, first)
+    all_hits(on_second, @edges, second)
+  }
 
   on_first.within(on_second)
 }
 
 // The anchors where the shape fits, lies only on open edges and fills none of the joints.
 pub inline fn Stencil.clear_of(self, open: Edges<w, h>, joints: Cells<w, h>) -> Anchors<w, h> {
+  claim every shape in 0..2 {
+    every a: AnyInt {
+      if has_anchor(result, shape, a.n) { @fits_at(shape, a.n) }
+    }
+  }
+
+  claim every shape in 0..2 {
+    every segments: List<Segment> {
+      every a: AnyInt {
+        if @stands_for(shape, segments) {
+          has_anchor(result, shape, a.n)
+            == (@fits_at(shape, a.n)
+              and not covers(open.complement(), segments, a.n)
+              and not fills(joints, segments, a.n))
+        }
+      }
+    }
+  }
+
   @fits.without(any_hit(@edges, open.complement())).without(any_hit(@joints, as_posts(joints)))
 }
 
@@ -157,7 +342,7 @@ pub inline fn Stencil.clear_of(self, open: Edges<w, h>, joints: Cells<w, h>) -> 
 pub inline fn Stencil.touching_twice(self, posts: Cells<w, h>) -> Anchors<w, h> {
   padded = as_posts(posts)
   var once = Anchors<w, h>.empty(), twice = Anchors<w, h>.empty()
-  @posts.each(probe => {
+  @posts.each((_, probe) => {
     hits = probe.hits(padded)
     twice = twice.union(once.within(hits))
     once = once.union(hits)

@@ -112,3 +112,11 @@ pub proof fn toggling_apart<w, h, lanes>(bits: Bits<w, h, lanes>, other: Bits<w,
 
   same_bits(bits.toggled(other), bits.union(other))
 }
+
+pub proof fn wraps_around<w, h, lanes>(bits: Bits<w, h, lanes>, lane: Int, bit: Int, offset: Int) {
+  claim bits.holds(lane, bit + wrapped<w, h>(offset)) == bits.holds(lane, bit + offset)
+
+  prove (bit + wrapped<w, h>(offset)).floor_mod(64) == (bit + offset).floor_mod(64)
+  prove (bit + wrapped<w, h>(offset)).floor_div(64).floor_mod(bits.words.size)
+    == (bit + offset).floor_div(64).floor_mod(bits.words.size)
+}
