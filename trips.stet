@@ -41,6 +41,14 @@ pub spec fn Graph.joins(self, a: Node, b: Node) -> Bool {
   a.is_odd != b.is_odd and if a.is_odd { @links(b.bit, a.bit) } else { @links(a.bit, b.bit) }
 }
 
+pub spec fn Graph.is_same(self, other: Graph) -> Bool {
+  @rise == other.rise
+    and (every b: AnyInt { @west.has(b.n) == other.west.has(b.n) })
+    and (every b: AnyInt { @east.has(b.n) == other.east.has(b.n) })
+    and (every b: AnyInt { @north.has(b.n) == other.north.has(b.n) })
+    and (every b: AnyInt { @south.has(b.n) == other.south.has(b.n) })
+}
+
 // Whether an odd cell is one step from any of these even ones, and the other way around.
 pub spec fn Graph.is_beside_even(self, cells: Ring, odd: Int) -> Bool {
   opaque

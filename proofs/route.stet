@@ -93,13 +93,8 @@ proof fn seen_toggled<w, h>(a: Bits<w, h, 2>, b: Bits<w, h, 2>) {
 }
 
 spec fn shows_both_ways<w, h>(maze: Maze<w, h, 2>, graph: Graph) -> Bool {
-  upright = maze.graph(0)
   flipped = maze.graph(1)
-  graph.rise == above_right<w>()
-    and (every b: AnyInt { upright.west.has(b.n) == graph.west.has(b.n) })
-    and (every b: AnyInt { upright.east.has(b.n) == graph.east.has(b.n) })
-    and (every b: AnyInt { upright.north.has(b.n) == graph.north.has(b.n) })
-    and (every b: AnyInt { upright.south.has(b.n) == graph.south.has(b.n) })
+  maze.graph(0).is_same(graph)
     and (every b: AnyInt { flipped.west.has(b.n) == graph.east.has(-1 - b.n) })
     and (every b: AnyInt { flipped.east.has(b.n) == graph.west.has(-1 - b.n) })
     and (every b: AnyInt { flipped.north.has(b.n) == graph.south.has(-1 - b.n) })
