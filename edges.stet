@@ -48,6 +48,21 @@ pub spec fn bit_of<w>(number: Int, side: Side) -> Int {
     + if side is :left and number.floor_mod(2) == 0 { above_right<w>() } else { 0 }
 }
 
+// The side and the cell that an arm and a bit stand for.
+pub spec fn side_of(arm: Int) -> Side {
+  if arm == west or arm == east { :top } else { :left }
+}
+
+pub spec fn owner<w>(arm: Int, bit: Int) -> Int {
+  opaque
+
+  claim if 0 <= arm < 4 {
+    arm_of(result, side_of(arm)) == arm and bit_of<w>(result, side_of(arm)) == bit
+  }
+
+  if arm == north { 2 * (bit - above_right<w>()) } else { 2 * bit + Int(arm != west) }
+}
+
 // Whether the set has the edge along one side of a cell.
 pub spec fn has_edge<w, h>(edges: Edges<w, h>, number: Int, side: Side) -> Bool {
   opaque

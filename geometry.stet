@@ -1,8 +1,10 @@
 // Where cells and walls are, in the words that the claims use. None of this is compiled.
-import ./bits { Bits, Cells, number_count, stride }
-import ./edges { Edges, has_edge }
+part proofs/geometry
+
+import ./bits { Bits, Cells, number_count, stride, wrapped, wraps_around }
+import ./edges { Edges, arm_of, bit_of, has_edge, owner, side_of }
 import ./rings { AnyInt }
-import ./setup { Post, Segment, Side, is_joint }
+import ./setup { Post, Segment, Shape, Side, is_joint }
 
 pub spec fn number<w>(x: Int, y: Int) -> Int { stride<w>() * y + x }
 

@@ -11,6 +11,9 @@ pub type Side = top | left
 // The form of a wall, such as a line or an L. Each way of turning it is a separate shape.
 pub type Shape { pub readonly segments: List<Segment> }
   claim @segments.size > 0
+  claim every j in 0..@segments.size {
+    every i in 0..j { @segments[i] != @segments[j] }
+  }
 
 // One of the setup's shapes, moved right by x and down by y.
 pub data Wall { shape: Int, x: Int, y: Int }
@@ -70,6 +73,14 @@ internal spec fn is_post(segments: [Segment], post: Post) -> Bool {
 internal spec fn is_joint(segments: [Segment], post: Post) -> Bool {
   opaque
   segments.count(segment => segment.touches(post)) >= 2
+}
+
+internal proof fn joint_has_two(segments: [Segment], post: Post) {
+  claim is_joint(segments, post) == any j in 0..segments.size {
+    any i in 0..j { segments[i].touches(post) and segments[j].touches(post) }
+  }
+
+  if segments.size > 0 { joint_has_two(segments[..segments.size - 1], post) }
 }
 
 internal fn Segment.ends(self) -> [Post; 2] {

@@ -3,14 +3,16 @@
 
 pub module
 
-part survey, proofs/race
+part rules, survey, proofs/race
 
 import cpu/simd512
-import ./bits { Cells, number_count, only }
+import ./bits { Cells, number_count }
 import ./delays { Delays }
-import ./edges { Edges, edge_at, edges_among, is_walled, posts_on }
+import ./edges { Edges, edge_at, edges_among, has_edge, is_walled, posts_on }
 import ./floods { lanes }
-import ./geometry
+import ./geometry { fits, has_number, is_cell, number, overlap, x_of, y_of }
+import ./journeys { Floor, Journey }
+import ./rings { AnyInt }
 import ./groups { Groups }
 import ./layout { Layout, cell_at }
 import ./lists { push_snugly }
@@ -46,49 +48,11 @@ pub type Race<w, h> {
 }
   // Every runner always has a route, and its stored distance is exact.
   claim has_shortest_routes(@routes, @open, @layout.goals)
+  // No edge is open that leads off the board or into a hole, and every runner is on a cell.
+  claim is_on_board(@open, @routes, @layout.cells)
   // That goes for every position that undo could go back to.
   claim @state().is_sound(@layout)
   claim @layout.has_right_tables()
-
-// The runner's way to its goals, through these open edges.
-spec fn Race.trip(self, runner: Int, open: Edges<w, h>) -> Trip {
-  require 0 <= runner < @routes.size
-
-  trip_of(open, @routes[runner].start, @layout.goals[runner])
-}
-
-// Whether the wall that has this index fits, and neither overlaps nor crosses another.
-spec fn Race.is_clear(self, index: Int) -> Bool {
-  0 <= index < number_count<w, h>() * @layout.shapes.size
-    and not @layout.edges[index].is_blank()
-    and @layout.edges[index].without(@open).is_blank()
-    and @layout.joints[index].within(@joints).is_blank()
-}
-
-// The runner's way to its goals, if that wall were built.
-spec fn Race.trip_past(self, index: Int, runner: Int) -> Trip {
-  require 0 <= index < @layout.edges.size, 0 <= runner < @routes.size
-
-  @trip(runner, @open.without(@layout.edges[index]))
-}
-
-spec fn Race.allows_index(self, index: Int) -> Bool {
-  @is_clear(index) and every runner in 0..@routes.size { @trip_past(index, runner).has_route() }
-}
-
-// The rule for walls: it fits, crosses no other and leaves every runner a route.
-spec fn Race.allows(self, wall: Wall) -> Bool {
-  0 <= wall.x < w and 0 <= wall.y < h and @allows_index(index_of<w, h>(wall))
-}
-
-spec fn index_of<w, h>(wall: Wall) -> Int {
-  number_count<w, h>() * wall.shape + geometry.number<w>(wall.x, wall.y)
-}
-
-// Whether undo would turn this race into that one.
-spec fn Race.is_one_turn_after(self, earlier: Race<w, h>) -> Bool {
-  identical(@layout, earlier.layout) and @state().undone(@layout) == earlier.state()
-}
 
 // What undo needs: the index of the wall, and how many runners had their routes replaced. A move
 // has the layout's `no_wall`, so that both kinds of turn are taken back without a branch.
@@ -126,47 +90,77 @@ SetupError is Shown {
 // Starts a race with no walls.
 pub fn Race.new(game: Setup) -> Race<w, h> fails SetupError {
   require w > 0, h > 0
+  claim if succeeds { result.begins(game) }
 
   var holes = Cells<w, h>.empty()
-  for hole in game.holes {
-    holes =
-      holes.union(only<w, h>(layout.number_at<w, h>(hole.x, hole.y) else fail :off_board(hole)))
+  for done, hole in game.holes {
+    invariant every y in 0..h {
+      every x in 0..w {
+        has_number(holes, number<w>(x, y))
+          == any i in 0..done { game.holes[i].x == x and game.holes[i].y == y }
+      }
+    }
+
+    layout.add_number(edit holes, layout.number_at<w, h>(hole.x, hole.y) else fail :off_board(hole))
   }
 
   var board = Layout<w, h>.new(holes, game.shapes)
   var goals = List<Cells<w, h>>()
   var routes = List<Routes<w, h>>()
-  for number, runner in game.runners {
-    invariant routes.size == number and goals.size == number
-    invariant every r in 0..number {
+  for done, runner in game.runners {
+    invariant routes.size == done and goals.size == done
+    invariant every r in 0..done {
+      is_set_up(game.runners[r], board.cells, routes[r].start, goals[r])
+    }
+
+    invariant every r in 0..done {
       is_shortest(routes[r], board.passages, TwoWays<w, h>.of(goals[r]))
     }
 
     at = board.number_of(runner.start) else fail :off_board(runner.start)
-    var cells = Cells<w, h>.empty()
-    for goal in runner.goals {
-      cells = cells.union(only<w, h>(board.number_of(goal) else fail :off_board(goal)))
-    }
+    cells = set_of(board, runner.goals)
 
     found = find_routes(board.passages, u32(at), TwoWays<w, h>.of(cells))
-    routes.push(found else fail :no_route(number))
+    routes.push(found else fail :no_route(done))
     goals.push(cells)
   }
 
   board.set_goals(goals)
-  Race {
+  proof starts_on_board(board.passages, routes, board.cells)
+  race = Race {
     groups: Groups<w, h>.new(board.borders(), board.stencils),
     open: board.passages,
     layout: Frozen.of(board),
     joints: Cells<w, h>.empty(),
     routes,
   }
+
+  proof race_begins(race, game, goals)
+  race
+}
+
+fn set_of<w, h>(board: Layout<w, h>, cells: [Cell]) -> Cells<w, h> fails SetupError {
+  claim if succeeds { has_exactly(result, cells) }
+
+  var set = Cells<w, h>.empty()
+  for done, cell in cells {
+    invariant every y in 0..h {
+      every x in 0..w {
+        has_number(set, number<w>(x, y)) == any i in 0..done { cells[i].x == x and cells[i].y == y }
+      }
+    }
+
+    layout.add_number(edit set, board.number_of(cell) else fail :off_board(cell))
+  }
+
+  set
 }
 
 pub fn Race.runner_count(self) -> Size { @routes.size }
 
 pub fn Race.position(self, runner: Int) -> Cell {
   require w > 0, 0 <= runner < @runner_count()
+  claim result.x == @journey(runner).x and result.y == @journey(runner).y
 
   cell_at<w>(@routes[runner].start)
 }
@@ -174,13 +168,22 @@ pub fn Race.position(self, runner: Int) -> Cell {
 // The number of steps from the runner to its nearest goal, ignoring other runners.
 pub fn Race.distance(self, runner: Int) -> Int {
   require 0 <= runner < @runner_count()
-  claim @trip(runner, @open).takes(result)
+  claim @journey(runner).takes(result) by { journey_is_trip(self, runner) }
 
   @routes[runner].length
 }
 
 // Whether two cells are neighbors with no wall between them. Runners aren't obstacles.
 pub fn Race.can_step(self, from: Cell, to: Cell) -> Bool {
+  claim result
+    == ((from.x == to.x
+        and (from.y - to.y).abs() == 1
+        and @floor().is_open(to.x, max(from.y, to.y), :top))
+      or (from.y == to.y
+        and (from.x - to.x).abs() == 1
+        and @floor().is_open(max(from.x, to.x), to.y, :left)))
+
+  proof floor_is_on(@open, @layout.cells)
   start = @layout.number_of(from) else return false
   end = @layout.number_of(to) else return false
   (arm, bit) = match ((from.x - to.x).abs(), (from.y - to.y).abs()) {
@@ -189,6 +192,7 @@ pub fn Race.can_step(self, from: Cell, to: Cell) -> Bool {
     else => return false
   }
 
+  proof bits.wraps_around(@open, arm, 0, edges.bit_of<w>(max(start, end), edges.side_of(arm)))
   @open.has(arm, bit)
 }
 
@@ -197,13 +201,10 @@ pub simd fn Race.place(edit self, wall: Wall) fails Refusal {
   require w > 0, h > 0
   claim succeeds == (old self).allows(wall)
   claim if fails { identical(self, old self) } else { @is_one_turn_after(old self) }
-  claim if succeeds {
-    @open == (old @open).without(@layout.edges[index_of<w, h>(wall)])
-      and @joints == (old @joints).union(@layout.joints[index_of<w, h>(wall)])
-      and every r in 0..@routes.size { @routes[r].start == (old @routes)[r].start }
-  }
+  claim if succeeds { @is_with_wall(old self, wall) }
 
   simd512.enable()
+  proof rule_is_in_tables(self, wall)
   index = @layout.index_of(wall) else fail :does_not_fit
   edges = @layout.edges[index]
   if not edges.without(@open).is_empty() { fail :overlaps }
@@ -239,10 +240,13 @@ pub simd fn Race.place(edit self, wall: Wall) fails Refusal {
 
   @groups.add_wall(posts_on(edges), @layout.stencils)
   push_snugly(edit @history, turn)
+  proof stays_on_board(before.open, edges, before.routes, @routes, @layout.cells)
   prove @state().undone(@layout) == before.state()
   prove every r in 0..@routes.size { before.trip_past(index, r).has_route() } by {
     route.has_a_route(@routes[r], @open, @layout.goals[r])
   }
+
+  proof wall_is_built(before, self, wall)
 }
 
 // Puts a runner on any cell that has a route to its goals. Otherwise it fails, and changes nothing.
@@ -250,8 +254,8 @@ pub simd fn Race.place(edit self, wall: Wall) fails Refusal {
 pub simd fn Race.move_runner(edit self, runner: Int, to: Cell) fails Refusal {
   require w > 0, h > 0, 0 <= runner < @runner_count()
   claim succeeds
-    == (geometry.is_cell(@layout.cells, to.x, to.y)
-      and trip_of(old @open, geometry.number<w>(to.x, to.y), @layout.goals[runner]).has_route())
+    == (is_cell(@layout.cells, to.x, to.y)
+      and Journey { ..(old self).journey(runner), x: to.x, y: to.y }.has_route())
   claim if fails { identical(self, old self) } else { @position(runner) == to }
   claim if succeeds { @is_one_turn_after(old self) }
   claim @open == old @open and @joints == old @joints
@@ -259,6 +263,7 @@ pub simd fn Race.move_runner(edit self, runner: Int, to: Cell) fails Refusal {
 
   simd512.enable()
   start = @layout.number_of(to) else fail :not_a_cell
+  proof move_is_trip(self, runner, to.x, to.y)
   routes = find_routes(@open, u32(start), @layout.goals[runner]) else fail :traps(runner)
   spec before = self
   replace_routes(edit @routes, edit @replaced, runner, routes)

@@ -81,7 +81,7 @@ spec fn State.is_sound(self, layout: Layout<w, h>) -> Bool {
 }
 
 spec fn State.is_right(self, layout: Layout<w, h>) -> Bool {
-  has_shortest_routes(@routes, @open, layout.goals)
+  has_shortest_routes(@routes, @open, layout.goals) and is_on_board(@open, @routes, layout.cells)
 }
 
 spec fn has_shortest_routes<w, h>(
@@ -90,4 +90,407 @@ spec fn has_shortest_routes<w, h>(
   goals: [TwoWays<w, h>],
 ) -> Bool {
   routes.size == goals.size and every r in 0..routes.size { is_shortest(routes[r], open, goals[r]) }
+}
+
+spec fn is_on_board<w, h>(open: Edges<w, h>, routes: [Routes<w, h>], cells: Cells<w, h>) -> Bool {
+  are_on_board(open, cells) and every r in 0..routes.size { is_a_cell(cells, routes[r].start) }
+}
+
+spec fn are_on_board<w, h>(open: Edges<w, h>, cells: Cells<w, h>) -> Bool {
+  opaque
+  every n: AnyInt {
+    every side: Side {
+      if has_edge(open, n.n, side) {
+        geometry.is_passage(cells, x_of<w, h>(n.n), y_of<w, h>(n.n), side)
+      }
+    }
+  }
+}
+
+spec fn is_a_cell<w, h>(cells: Cells<w, h>, n: Int) -> Bool {
+  n == number<w>(x_of<w, h>(n), y_of<w, h>(n)) and is_cell(cells, x_of<w, h>(n), y_of<w, h>(n))
+}
+
+// The runner's way to its goals, through these open edges.
+spec fn Race.trip(self, runner: Int, open: Edges<w, h>) -> Trip {
+  require 0 <= runner < @routes.size
+
+  trip_of(open, @routes[runner].start, @layout.goals[runner])
+}
+
+// Whether the wall that has this index fits, and neither overlaps nor crosses another.
+spec fn Race.is_clear(self, index: Int) -> Bool {
+  0 <= index < number_count<w, h>() * @layout.shapes.size
+    and not @layout.edges[index].is_blank()
+    and @layout.edges[index].without(@open).is_blank()
+    and @layout.joints[index].within(@joints).is_blank()
+}
+
+// The runner's way to its goals, if that wall were built.
+spec fn Race.trip_past(self, index: Int, runner: Int) -> Trip {
+  require 0 <= index < @layout.edges.size, 0 <= runner < @routes.size
+
+  @trip(runner, @open.without(@layout.edges[index]))
+}
+
+spec fn Race.allows_index(self, index: Int) -> Bool {
+  @is_clear(index) and every runner in 0..@routes.size { @trip_past(index, runner).has_route() }
+}
+
+// The rule for walls, in terms of the tables.
+spec fn Race.tables_allow(self, wall: Wall) -> Bool {
+  0 <= wall.x < w and 0 <= wall.y < h and @allows_index(index_of<w, h>(wall))
+}
+
+spec fn index_of<w, h>(wall: Wall) -> Int {
+  number_count<w, h>() * wall.shape + number<w>(wall.x, wall.y)
+}
+
+proof fn floor_is_on<w, h>(open: Edges<w, h>, cells: Cells<w, h>) {
+  spec floor = Floor { open }
+
+  require are_on_board(open, cells)
+
+  claim floor.is_on(cells) and floor.is_shown_by(open)
+
+  unfold are_on_board(open, cells)
+  prove every x: AnyInt {
+    every y: AnyInt {
+      every side: Side {
+        if floor.is_open(x.n, y.n, side) { geometry.is_passage(cells, x.n, y.n, side) }
+      }
+    }
+  } by {
+    geometry.place_of<w, h>(x.n, y.n)
+    prove has_edge(open, number<w>(x.n, y.n), side)
+  }
+
+  prove every n: AnyInt {
+    every side: Side {
+      has_edge(open, n.n, side) == floor.is_open(x_of<w, h>(n.n), y_of<w, h>(n.n), side)
+    }
+  } by {
+    geometry.edges_repeat(open, n.n, number<w>(x_of<w, h>(n.n), y_of<w, h>(n.n)), side)
+  }
+}
+
+proof fn journey_is_trip<w, h>(race: Race<w, h>, runner: Int) {
+  require 0 <= runner < race.routes.size
+  claim race.journey(runner).is_on(race.layout.cells)
+  claim race.journey(runner).takes(race.routes[runner].length) and race.journey(runner).has_route()
+
+  floor_is_on(race.open, race.layout.cells)
+  journeys.is_a_trip(race.journey(runner), race.layout.cells, race.open)
+  route.has_a_route(race.routes[runner], race.open, race.layout.goals[runner])
+}
+
+proof fn move_is_trip<w, h>(race: Race<w, h>, runner: Int, x: Int, y: Int) {
+  spec journey = Journey { ..race.journey(runner), x, y }
+
+  require 0 <= runner < race.routes.size, is_cell(race.layout.cells, x, y)
+
+  claim journey.has_route()
+    == trip_of(race.open, number<w>(x, y), race.layout.goals[runner]).has_route()
+  claim is_a_cell(race.layout.cells, number<w>(x, y))
+
+  geometry.place_of<w, h>(x, y)
+  floor_is_on(race.open, race.layout.cells)
+  journeys.is_a_trip(journey, race.layout.cells, race.open)
+}
+
+spec fn Race.has_place_for(self, wall: Wall) -> Bool {
+  0 <= wall.shape < @layout.shapes.size and 0 <= wall.x < w and 0 <= wall.y < h
+}
+
+// What the tables have for a wall.
+proof fn tables_have<w, h>(race: Race<w, h>, wall: Wall) {
+  spec index = index_of<w, h>(wall)
+  spec segments = race.segments(wall)
+  spec anchor = number<w>(wall.x, wall.y)
+
+  require race.has_place_for(wall)
+
+  claim 0 <= index < number_count<w, h>() * race.layout.shapes.size
+  claim index / number_count<w, h>() == wall.shape and index % number_count<w, h>() == anchor
+  claim fits(race.layout.cells, segments, wall.x, wall.y) == not race.layout.edges[index].is_blank()
+  claim if fits(race.layout.cells, segments, wall.x, wall.y) {
+    geometry.are_edges_of(race.layout.edges[index], segments, anchor)
+      and geometry.are_joints_of(race.layout.joints[index], segments, anchor)
+  }
+
+  geometry.place_of<w, h>(wall.x, wall.y)
+  prove index / number_count<w, h>() == wall.shape and index % number_count<w, h>() == anchor
+  prove layout.takes_up(
+    race.layout.cells,
+    race.layout.shapes,
+    index,
+    race.layout.edges[index],
+    race.layout.joints[index],
+  )
+  unfold layout.takes_up(
+    race.layout.cells,
+    race.layout.shapes,
+    index,
+    race.layout.edges[index],
+    race.layout.joints[index],
+  )
+  if fits(race.layout.cells, segments, wall.x, wall.y) {
+    unfold geometry.are_edges_of(race.layout.edges[index], segments, anchor)
+    prove has_edge(
+      race.layout.edges[index],
+      anchor + number<w>(segments[0].x, segments[0].y),
+      segments[0].side,
+    )
+  }
+}
+
+proof fn room_is_in_tables<w, h>(race: Race<w, h>, wall: Wall) {
+  spec index = index_of<w, h>(wall)
+  spec segments = race.segments(wall)
+  spec anchor = number<w>(wall.x, wall.y)
+
+  require race.has_place_for(wall)
+
+  claim race.has_room_for(wall) == race.is_clear(index)
+  claim race.has_room_for(wall)
+    == (fits(race.layout.cells, segments, wall.x, wall.y)
+      and not geometry.covers(race.open.complement(), segments, anchor)
+      and not geometry.fills(race.joints, segments, anchor))
+
+  tables_have(race, wall)
+  if fits(race.layout.cells, segments, wall.x, wall.y) {
+    unfold fits(race.layout.cells, segments, wall.x, wall.y)
+    geometry.edges_meet(race.layout.edges[index], segments, anchor, race.open.complement())
+    geometry.joints_meet(race.layout.joints[index], segments, anchor, race.joints)
+    prove race.layout.edges[index].without(race.open).is_blank()
+      == not overlap(race.layout.edges[index], race.open.complement())
+    prove race.layout.joints[index].within(race.joints).is_blank()
+      == not overlap(race.layout.joints[index], race.joints)
+    prove every s in segments {
+      race.floor().is_open(wall.x + s.x, wall.y + s.y, s.side)
+        == not has_edge(race.open.complement(), anchor + number<w>(s.x, s.y), s.side)
+    }
+
+    prove geometry.covers(race.open.complement(), segments, anchor)
+      == not every s in segments { race.floor().is_open(wall.x + s.x, wall.y + s.y, s.side) }
+    prove geometry.fills(race.joints, segments, anchor) == not every p: setup.Post {
+      if setup.is_joint(segments, p) { not race.is_filled(wall.x + p.x, wall.y + p.y) }
+    }
+  }
+}
+
+proof fn floor_with_wall<w, h>(race: Race<w, h>, wall: Wall) {
+  spec edges = race.layout.edges[index_of<w, h>(wall)]
+  spec floor = race.floor_with(wall)
+
+  require race.has_place_for(wall), fits(race.layout.cells, race.segments(wall), wall.x, wall.y)
+
+  claim floor.is_on(race.layout.cells) and floor.is_shown_by(race.open.without(edges))
+
+  tables_have(race, wall)
+  floor_is_on(race.open, race.layout.cells)
+  unfold race.floor().is_shown_by(race.open)
+  prove every x: AnyInt {
+    every y: AnyInt {
+      every side: Side {
+        floor.is_open(x.n, y.n, side)
+          == (race.floor().is_open(x.n, y.n, side) and not floor.is_under_wall(x.n, y.n, side))
+      }
+    }
+  }
+
+  prove every n: AnyInt {
+    every side: Side {
+      has_edge(race.open.without(edges), n.n, side)
+        == floor.is_open(x_of<w, h>(n.n), y_of<w, h>(n.n), side)
+    }
+  } by {
+    geometry.edges_on_the_grid(
+      edges,
+      race.layout.cells,
+      race.segments(wall),
+      wall.x,
+      wall.y,
+      n.n,
+      side,
+    )
+    prove has_edge(race.open.without(edges), n.n, side)
+      == (has_edge(race.open, n.n, side) and not has_edge(edges, n.n, side))
+  }
+}
+
+proof fn journey_with_wall<w, h>(race: Race<w, h>, wall: Wall, runner: Int) {
+  require race.has_place_for(wall),
+    fits(race.layout.cells, race.segments(wall), wall.x, wall.y),
+    0 <= runner < race.routes.size
+  claim race.journey_with(wall, runner).is_on(race.layout.cells)
+  claim race.journey_with(wall, runner).agrees_with(race.trip_past(index_of<w, h>(wall), runner))
+
+  floor_with_wall(race, wall)
+  journeys.is_a_trip(
+    race.journey_with(wall, runner),
+    race.layout.cells,
+    race.open.without(race.layout.edges[index_of<w, h>(wall)]),
+  )
+}
+
+proof fn rule_is_in_tables<w, h>(race: Race<w, h>, wall: Wall) {
+  claim race.allows(wall) == race.tables_allow(wall)
+
+  unfold race.allows(wall)
+  if race.has_place_for(wall) {
+    room_is_in_tables(race, wall)
+    if race.has_room_for(wall) {
+      prove every r in 0..race.routes.size {
+        race.journey_with(wall, r).has_route()
+          == race.trip_past(index_of<w, h>(wall), r).has_route()
+      } by {
+        journey_with_wall(race, wall, r)
+      }
+    }
+  } else {
+    prove not race.has_room_for(wall)
+    prove not race.tables_allow(wall)
+  }
+}
+
+proof fn stays_on_board<w, h>(
+  open: Edges<w, h>,
+  wall: Edges<w, h>,
+  before: [Routes<w, h>],
+  routes: [Routes<w, h>],
+  cells: Cells<w, h>,
+) {
+  require is_on_board(open, before, cells),
+    routes.size == before.size,
+    every r in 0..routes.size { routes[r].start == before[r].start }
+  claim is_on_board(open.without(wall), routes, cells)
+
+  prove every n: AnyInt {
+    every side: Side {
+      if has_edge(open.without(wall), n.n, side) { has_edge(open, n.n, side) }
+    }
+  }
+}
+
+proof fn wall_is_built<w, h>(before: Race<w, h>, after: Race<w, h>, wall: Wall) {
+  spec index = index_of<w, h>(wall)
+
+  require before.has_place_for(wall), not before.layout.edges[index].is_blank()
+  require after.open == before.open.without(before.layout.edges[index]),
+    after.joints == before.joints.union(before.layout.joints[index])
+  require after.routes.size == before.routes.size,
+    every r in 0..after.routes.size { after.routes[r].start == before.routes[r].start }
+
+  claim after.is_with_wall(before, wall)
+
+  tables_have(before, wall)
+  floor_with_wall(before, wall)
+  unfold before.floor_with(wall).is_shown_by(after.open)
+  prove every x in 0..w {
+    every y in 0..h {
+      every side: Side {
+        after.floor().is_open(x, y, side) == before.floor_with(wall).is_open(x, y, side)
+      }
+    }
+  } by {
+    geometry.place_of<w, h>(x, y)
+    prove after.floor().is_open(x, y, side) == has_edge(after.open, number<w>(x, y), side)
+  }
+
+  prove every x in 0..w {
+    every y in 0..h {
+      after.is_filled(x, y)
+        == (before.is_filled(x, y) or any p: setup.Post {
+          setup.is_joint(before.segments(wall), p) and wall.x + p.x == x and wall.y + p.y == y
+        })
+    }
+  } by {
+    geometry.joints_on_the_grid(
+      before.layout.joints[index],
+      before.layout.cells,
+      before.layout.shapes[wall.shape],
+      wall.x,
+      wall.y,
+      x,
+      y,
+    )
+    prove after.is_filled(x, y)
+      == (before.is_filled(x, y) or has_number(before.layout.joints[index], number<w>(x, y)))
+  }
+}
+
+spec fn has_exactly<w, h>(set: Cells<w, h>, cells: [Cell]) -> Bool {
+  every y in 0..h {
+    every x in 0..w { has_number(set, number<w>(x, y)) == is_listed(cells, x, y) }
+  }
+}
+
+spec fn is_set_up<w, h>(
+  runner: Runner,
+  cells: Cells<w, h>,
+  start: Int,
+  goals: Cells<w, h>,
+) -> Bool {
+  opaque
+
+  claim if result { is_a_cell(cells, start) }
+
+  is_a_cell(cells, start)
+    and x_of<w, h>(start) == runner.start.x
+    and y_of<w, h>(start) == runner.start.y
+    and has_exactly(goals, runner.goals)
+}
+
+proof fn starts_on_board<w, h>(passages: Edges<w, h>, routes: [Routes<w, h>], cells: Cells<w, h>) {
+  require geometry.are_passages(passages, cells),
+    every r in 0..routes.size { is_a_cell(cells, routes[r].start) }
+  claim is_on_board(passages, routes, cells)
+}
+
+proof fn race_begins<w, h>(race: Race<w, h>, game: Setup, goals: [Cells<w, h>]) {
+  require race.layout.shapes == game.shapes,
+    race.history.size == 0,
+    race.routes.size == game.runners.size,
+    goals.size == race.routes.size
+  require race.open == race.layout.passages, race.joints.is_blank()
+  require every x in 0..w {
+    every y in 0..h {
+      is_cell(race.layout.cells, x, y) == not is_listed(game.holes, x, y)
+    }
+  }
+
+  require every r in 0..goals.size {
+    is_set_up(game.runners[r], race.layout.cells, race.routes[r].start, goals[r])
+      and trips.are_same(race.layout.goals[r].nodes(), bits.nodes_of(goals[r]))
+  }
+
+  claim race.begins(game)
+
+  unfold geometry.are_passages(race.open, race.layout.cells)
+  prove every x in 0..w {
+    every y in 0..h { not race.is_filled(x, y) }
+  }
+
+  prove every x in 0..w {
+    every y in 0..h {
+      every side: Side {
+        race.floor().is_open(x, y, side) == geometry.is_passage(race.layout.cells, x, y, side)
+      }
+    }
+  } by {
+    geometry.place_of<w, h>(x, y)
+    prove race.floor().is_open(x, y, side) == has_edge(race.open, number<w>(x, y), side)
+  }
+
+  prove every r in 0..goals.size {
+    every x in 0..w {
+      every y in 0..h {
+        race.journey(r).is_goal(x, y) == is_listed(game.runners[r].goals, x, y)
+      }
+    }
+  } by {
+    unfold is_set_up(game.runners[r], race.layout.cells, race.routes[r].start, goals[r])
+    prove race.journey(r).is_goal(x, y) == has_number(goals[r], number<w>(x, y))
+  }
 }

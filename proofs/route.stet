@@ -153,3 +153,13 @@ pub proof fn has_a_route<w, h>(routes: Routes<w, h>, open: Edges<w, h>, goals: T
   claim trip_of(open, routes.start, goals).takes(routes.length)
     and trip_of(open, routes.start, goals).has_route()
 }
+
+pub proof fn goals_repeat<w, h>(goals: TwoWays<w, h>, n: Int) {
+  spec first = n.floor_mod(bits.number_count<w, h>())
+  claim goals.nodes().has(node_at(n)) == goals.nodes().has(node_at(first))
+
+  prove node_at(first)
+    == trips.Node { is_odd: node_at(n).is_odd, bit: bits.wrapped<w, h>(n.floor_div(2)) }
+  bits.wraps_around(goals.even, 0, 0, n.floor_div(2))
+  bits.wraps_around(goals.odd, 0, 0, n.floor_div(2))
+}

@@ -17,6 +17,12 @@ pub proof fn odd_neighbors(graph: Graph, cells: Ring, even: Int) {
       or (graph.north.has(even + graph.rise) and cells.has(even - 1)))
 }
 
+pub proof fn comes_from(trip: Trip, last: Node, node: Node, steps: Int) {
+  claim if trip.graph.joins(last, node) and trip.reaches(last, steps - 1) {
+    trip.reaches(node, steps)
+  }
+}
+
 pub proof fn reaches_later(trip: Trip, node: Node, steps: Int, more: Int) {
   require trip.reaches(node, steps), steps <= more
   decreases more - steps

@@ -1,0 +1,113 @@
+// The rules of the game, as the claims on Race state them. None of this is compiled.
+part of walls
+
+spec fn Race.floor(self) -> Floor<w, h> { Floor { open: @open } }
+
+spec fn Race.journey(self, runner: Int) -> Journey<w, h> {
+  require 0 <= runner < @routes.size
+
+  start = Int(@routes[runner].start)
+  Journey {
+    floor: @floor(),
+    x: x_of<w, h>(start),
+    y: y_of<w, h>(start),
+    goals: @layout.goals[runner],
+  }
+}
+
+spec fn Race.segments(self, wall: Wall) -> [Segment] {
+  if @layout.shapes.get(wall.shape) is some(shape) { shape.segments } else { [] }
+}
+
+// The floor and a runner's journey, if the wall were built.
+spec fn Race.floor_with(self, wall: Wall) -> Floor<w, h> {
+  Floor { open: @open, wall: @segments(wall), x: wall.x, y: wall.y }
+}
+
+spec fn Race.journey_with(self, wall: Wall, runner: Int) -> Journey<w, h> {
+  require 0 <= runner < @routes.size
+
+  Journey { ..@journey(runner), floor: @floor_with(wall) }
+}
+
+// Whether a wall runs through, or bends at, the top left corner of (x, y).
+spec fn Race.is_filled(self, x: Int, y: Int) -> Bool { has_number(@joints, number<w>(x, y)) }
+
+// Whether the wall fits, overlaps no other and crosses no other.
+spec fn Race.has_room_for(self, wall: Wall) -> Bool {
+  segments = @segments(wall)
+  0 <= wall.shape < @layout.shapes.size
+    and fits(@layout.cells, segments, wall.x, wall.y)
+    and (every s in segments { @floor().is_open(wall.x + s.x, wall.y + s.y, s.side) })
+    and every p: setup.Post {
+      if setup.is_joint(segments, p) { not @is_filled(wall.x + p.x, wall.y + p.y) }
+    }
+}
+
+// The rule for walls.
+spec fn Race.allows(self, wall: Wall) -> Bool {
+  opaque
+  @has_room_for(wall)
+    and every runner in 0..@routes.size { @journey_with(wall, runner).has_route() }
+}
+
+// Whether this is the earlier race with the wall built, and with nobody moved.
+spec fn Race.is_with_wall(self, earlier: Race<w, h>, wall: Wall) -> Bool {
+  opaque
+  @routes.size == earlier.routes.size
+    and (every r in 0..@routes.size { @routes[r].start == earlier.routes[r].start })
+    and (every x in 0..w {
+      every y in 0..h {
+        every side: Side {
+          @floor().is_open(x, y, side) == earlier.floor_with(wall).is_open(x, y, side)
+        }
+      }
+    })
+    and every x in 0..w {
+      every y in 0..h {
+        @is_filled(x, y)
+          == (earlier.is_filled(x, y) or any p: setup.Post {
+            setup.is_joint(earlier.segments(wall), p) and wall.x + p.x == x and wall.y + p.y == y
+          })
+      }
+    }
+}
+
+// Whether this is the start of the game that the setup describes.
+spec fn Race.begins(self, game: Setup) -> Bool {
+  opaque
+  @layout.shapes == game.shapes
+    and @history.size == 0
+    and @routes.size == game.runners.size
+    and (every x in 0..w {
+      every y in 0..h {
+        is_cell(@layout.cells, x, y) == not is_listed(game.holes, x, y) and not @is_filled(x, y)
+      }
+    })
+    and (every x in 0..w {
+      every y in 0..h {
+        every side: Side {
+          @floor().is_open(x, y, side) == geometry.is_passage(@layout.cells, x, y, side)
+        }
+      }
+    })
+    and every r in 0..@routes.size {
+      journey = @journey(r)
+      journey.x == game.runners[r].start.x
+        and journey.y == game.runners[r].start.y
+        and every x in 0..w {
+          every y in 0..h {
+            journey.is_goal(x, y) == is_listed(game.runners[r].goals, x, y)
+          }
+        }
+    }
+}
+
+spec fn is_listed(cells: [Cell], x: Int, y: Int) -> Bool {
+  any cell in cells { cell.x == x and cell.y == y }
+}
+
+// Whether undo would turn this race into that one.
+spec fn Race.is_one_turn_after(self, earlier: Race<w, h>) -> Bool {
+  identical(@layout, earlier.layout) and @state().undone(@layout) == earlier.state()
+}
