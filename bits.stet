@@ -74,6 +74,14 @@ pub inline fn Bits.empty() -> Bits<w, h, lanes> {
 
 // One bit in each lane.
 pub inline fn Bits.single(bit_in: fn(Int) -> u64) -> Bits<w, h, lanes> {
+  claim every lane in 0..lanes {
+    every b: AnyInt {
+      if bit_in(lane) < 64 * result.words.size {
+        result.holds(lane, b.n) == (wrapped<w, h>(b.n) == bit_in(lane))
+      }
+    }
+  }
+
   Bits<w, h, lanes>.from_words((i, lane) => {
     bit = bit_in(lane)
     is_here = number_count<w, h>() == 128 or bit / 64 == u64(i)

@@ -8,8 +8,9 @@ import ./geometry {
 import ./rings { AnyInt }
 import ./route { TwoWays }
 import ./setup { Cell, Post, Segment, Shape, Side, Wall, joints_of }
-import ./stencil { Fitted, Stencil }
+import ./stencil { Anchors, Fitted, Stencil, has_anchor }
 import ./trials { SquadCells, squad_size }
+import ./trips { are_same }
 
 pub data Layout<w, h> {
   // This includes numbers that are outside the board's rectangle.
@@ -98,6 +99,34 @@ pub inline fn wall_index<w, h>(shape: Int, anchor: Int) -> Int {
   number_count<w, h>() * shape + anchor
 }
 
+pub spec fn stencil_of<w, h>(index: Int) -> Int { index.floor_div(2 * number_count<w, h>()) }
+
+// Whether a stencil's anchors have the wall that has this index.
+pub spec fn has_wall<w, h>(anchors: Anchors<w, h>, stencil: Int, index: Int) -> Bool {
+  opaque
+
+  claim if result { index >= 0 and stencil_of<w, h>(index) == stencil }
+
+  index >= 0
+    and stencil_of<w, h>(index) == stencil
+    and has_anchor(anchors, index / number_count<w, h>() % 2, index % number_count<w, h>())
+}
+
+pub proof fn wall_is_in_word<w, h>(anchors: Anchors<w, h>, stencil: Int, index: Int) {
+  spec anchor = index % number_count<w, h>()
+  spec lane = 2 * (index / number_count<w, h>() % 2) + anchor % 2
+  claim has_wall(anchors, stencil, index)
+    == (index >= 0
+      and stencil_of<w, h>(index) == stencil
+      and has_bit(anchors.words[anchor / 128][lane], anchor % 128 / 2))
+
+  if index >= 0 {
+    prove anchor.floor_div(2).floor_div(64).floor_mod(anchors.words.size) == anchor / 128
+      and anchor.floor_div(2).floor_mod(64) == anchor % 128 / 2
+    unfold anchors.holds(lane, anchor.floor_div(2))
+  }
+}
+
 // The holes have to be inside the board's rectangle.
 pub fn Layout.new(holes: Cells<w, h>, shapes: [Shape]) -> Layout<w, h> {
   claim result.shapes == shapes
@@ -168,10 +197,10 @@ fn passages_of<w, h>(cells: Cells<w, h>) -> Edges<w, h> {
 fn stencils_of<w, h>(cells: Cells<w, h>, shapes: [Shape]) -> List<Stencil<w, h>> {
   claim are_stencils(result, cells, shapes)
 
-  List.filled_by((shapes.size + 1) / 2, i => stencil_of(cells, shapes, 2 * i))
+  List.filled_by((shapes.size + 1) / 2, i => stencil_for(cells, shapes, 2 * i))
 }
 
-fn stencil_of<w, h>(cells: Cells<w, h>, shapes: [Shape], first: Size) -> Stencil<w, h> {
+fn stencil_for<w, h>(cells: Cells<w, h>, shapes: [Shape], first: Size) -> Stencil<w, h> {
   claim every side in 0..2 { is_half(result, side, cells, shapes, first + side) }
 
   Stencil<w, h>.of([fitted(cells, shapes, first), fitted(cells, shapes, first + 1)])
@@ -198,19 +227,38 @@ fn fitted<w, h>(cells: Cells<w, h>, shapes: [Shape], number: Size) -> Fitted<w, 
   Fitted { segments: shape.segments, fits }
 }
 
+pub spec fn Layout.has_right_squads(self) -> Bool {
+  @squad_goals.size == max(1, (@goals.size + squad_size - 1) / squad_size)
+    and every r in 0..@goals.size {
+      are_same(@squad_goals[r / squad_size].nodes(r % squad_size), @goals[r].nodes())
+    }
+}
+
 pub fn Layout.set_goals(edit self, goals: [Cells<w, h>]) {
   claim @goals.size == goals.size
     and every r in 0..goals.size { @goals[r] == TwoWays<w, h>.of(goals[r]) }
+  claim @has_right_squads()
   claim identical(self, Layout { ..old self, goals: @goals, squad_goals: @squad_goals })
 
   @goals = goals.map(cells => TwoWays<w, h>.of(cells))
-  @squad_goals = List.filled_by(max(1, goals.size.ceil_div(squad_size)), squad => {
-    members = goals[squad_size * squad..]
-    SquadCells<w, h> { even: side_by_side(members, 0), odd: side_by_side(members, 1) }
-  })
+  @squad_goals =
+    List.filled_by(max(1, goals.size.ceil_div(squad_size)), squad => squad_of(goals, squad))
+}
+
+fn squad_of<w, h>(goals: [Cells<w, h>], squad: Size) -> SquadCells<w, h> {
+  claim every m in 0..min(squad_size, goals.size - squad_size * squad) {
+    are_same(result.nodes(m), bits.nodes_of(goals[squad_size * squad + m]))
+  }
+
+  members = goals[squad_size * squad..]
+  SquadCells<w, h> { even: side_by_side(members, 0), odd: side_by_side(members, 1) }
 }
 
 fn side_by_side<w, h>(members: [Cells<w, h>], color: Int) -> Bits<w, h, squad_size> {
+  claim every m in 0..min(squad_size, members.size) {
+    every b: AnyInt { result.holds(m, b.n) == members[m].holds(color, b.n) }
+  }
+
   Bits<w, h, squad_size>.from_words((i, lane) => if lane < members.size {
     members[lane].words[i][color]
   } else {

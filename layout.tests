@@ -1,5 +1,4 @@
 import ./bits { only }
-import ./stencil { Anchors }
 
 const straight = [Shape.horizontal(2), Shape.vertical(2)]
 

@@ -51,6 +51,36 @@ spec fn Race.allows(self, wall: Wall) -> Bool {
     and every runner in 0..@routes.size { @journey_with(wall, runner).has_route() }
 }
 
+spec fn Race.has_legal_walls(self, set: WallSet<w, h>) -> Bool {
+  set.is_whole() and every wall: Wall { set.holds(wall) == @allows(wall) }
+}
+
+// Whether the survey has the legal walls, exactly what each adds to every runner's distance, and
+// those that add something.
+spec fn Race.is_surveyed_by(self, survey: Survey<w, h>) -> Bool {
+  opaque
+  @has_legal_walls(survey.legal)
+    and survey.runner_count == @routes.size
+    and (every wall: Wall {
+      every r in 0..@routes.size {
+        if survey.legal.holds(wall) {
+          survey.steps_added(wall, r) >= 0
+            and @journey_with(wall, r).takes(@routes[r].length + survey.steps_added(wall, r))
+        }
+      }
+    })
+    and survey.delaying.is_whole()
+    and every wall: Wall {
+      survey.delaying.holds(wall)
+        == (survey.legal.holds(wall)
+          and any r in 0..@routes.size { survey.steps_added(wall, r) != 0 })
+    }
+}
+
+spec fn Survey.steps_added(self, wall: Wall, runner: Int) -> Int {
+  @delays.entry(runner, index_of<w, h>(wall))
+}
+
 // Whether this is the earlier race with the wall built, and with nobody moved.
 spec fn Race.is_with_wall(self, earlier: Race<w, h>, wall: Wall) -> Bool {
   opaque

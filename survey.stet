@@ -24,6 +24,10 @@ pub fn Survey.new() -> Survey<w, h> {
 // How many steps the wall would add to the runner's distance, or none if the wall isn't legal.
 pub inline fn Survey.delay(self, wall: Wall, runner: Int) -> Int? {
   require 0 <= runner < @runner_count
+  claim if @legal.is_whole() { (result is not none) == @legal.holds(wall) }
+  claim if result is some(steps) and @steps_added(wall, runner) >= 0 {
+    steps == @steps_added(wall, runner)
+  }
 
   @delays.get(runner, try @legal.index_of(wall))
 }
@@ -42,20 +46,18 @@ pub simd fn Race.legal_walls_into(self, edit legal: WallSet<w, h>) {
   closing = @groups.closing(@layout.stencils.size)
   var trials = Trials.new()
   for squad in 0..@layout.squad_goals.size {
-    for number, stencil in @layout.stencils {
-      clear = stencil.clear_of(@open, @joints)
+    invariant trials.size == 0
+
+    for number in 0..@layout.stencils.size {
+      invariant @is_ready(trials, squad)
+
+      clear = @clear_walls(number)
       if squad == 0 { legal.set_pair(number, clear) }
 
       // Only a wall that closes a loop can trap a runner.
       doubtful = clear.within(closing[number])
       if doubtful.is_empty() { continue }
-      @queue<usual_traps>(
-        edit trials,
-        squad,
-        number,
-        doubtful,
-        (edit full) => @remove_traps(squad, edit full, edit legal),
-      )
+      @queue_traps(edit trials, squad, number, doubtful, edit legal)
     }
 
     if not trials.is_empty() { @remove_traps(squad, edit trials, edit legal) }
@@ -66,28 +68,136 @@ pub simd fn Race.legal_walls_into(self, edit legal: WallSet<w, h>) {
 const usual_traps = 3
 const usual_delays = 6
 
-// Queues each doubtful wall for the runners whose two routes it cuts. A wall that misses a route
-// leaves the runner that route, and so can't delay or trap it.
-inline fn Race.queue<w, h, usual>(
+// A stencil's walls that fit, and neither overlap nor cross another.
+inline fn Race.clear_walls(self, stencil: Size) -> Anchors<w, h> {
+  claim @are_clear(result, stencil)
+
+  clear = @layout.stencils[stencil].clear_of(@open, @joints)
+  prove every i: AnyInt {
+    has_wall(clear, stencil, i.n) == (stencil_of<w, h>(i.n) == stencil and @is_clear(i.n))
+  } by {
+    unfold has_wall(clear, stencil, i.n)
+    if stencil_of<w, h>(i.n) == stencil {
+      stencil_has(self, i.n)
+      if i.n < number_count<w, h>() * @layout.shapes.size and not @layout.edges[i.n].is_blank() {
+        clear_wall_is(self, i.n)
+      }
+    }
+  }
+
+  clear
+}
+
+// Those of the walls that cut both of a runner's routes. A wall that misses a route leaves the
+// runner that route, and so can't delay or trap it.
+inline fn Race.cutting(self, walls: Anchors<w, h>, stencil: Size, runner: Size) -> Anchors<w, h> {
+  proved require @are_some_clear(walls, stencil)
+  claim every i: AnyInt {
+    if has_wall(result, stencil, i.n) { @is_worth_trying(i.n, runner) }
+  }
+
+  claim every i: AnyInt {
+    if has_wall(walls, stencil, i.n) {
+      has_wall(result, stencil, i.n) or @is_outcome(i.n, runner, 0)
+    }
+  }
+
+  routes = @routes[runner]
+  (first, second) = (edges_among(routes.first), edges_among(routes.second))
+  cutting = walls.within(@layout.stencils[stencil].covering_both(first, second))
+  prove every i: AnyInt {
+    if has_wall(cutting, stencil, i.n) { has_wall(walls, stencil, i.n) }
+  }
+
+  prove every i: AnyInt {
+    if has_wall(walls, stencil, i.n) {
+      if has_wall(cutting, stencil, i.n) { routes.length > 0 } else { @is_outcome(i.n, runner, 0) }
+    }
+  } by {
+    unfold has_wall(walls, stencil, i.n)
+    unfold has_wall(cutting, stencil, i.n)
+    stencil_has(self, i.n)
+    uncut_is_no_delay(self, i.n, runner, first, second)
+  }
+
+  cutting
+}
+
+inline fn Race.member_count(self, squad: Size) -> Int {
+  min(squad_size, @routes.size - squad_size * squad)
+}
+
+// Queues each doubtful wall for the squad's runners that it might trap.
+inline fn Race.queue_traps(
   self,
   edit trials: Trials,
-  squad: Int,
+  squad: Size,
   stencil: Size,
   doubtful: Anchors<w, h>,
-  run: fn(edit Trials),
+  edit legal: WallSet<w, h>,
 ) {
-  for member, routes in @routes[squad_size * squad..].first_items(squad_size) {
-    trials.set_member(member, routes.start, routes.length)
-    cutting =
-      @layout.stencils[stencil].covering_both(edges_among(routes.first), edges_among(routes.second))
-    trials.add<w, h, usual>(stencil, doubtful.within(cutting), member, run)
+  proved require @is_ready(trials, squad) and @are_some_clear(doubtful, stencil)
+  claim @is_ready(trials, squad)
+
+  for member in 0..@member_count(squad) {
+    invariant @is_ready(trials, squad)
+
+    runner = squad_size * squad + member
+    trials.set_member(member, @routes[runner].start, @routes[runner].length)
+    var walls = @cutting(doubtful, stencil, runner)
+    while not trials.add<w, h, usual_traps>(stencil, edit walls, member) {
+      invariant @is_ready(trials, squad)
+        and trials.has_member(member, @routes[runner].start, @routes[runner].length)
+      invariant every i: AnyInt {
+        if has_wall(walls, stencil, i.n) { @is_worth_trying(i.n, runner) }
+      }
+
+      @remove_traps(squad, edit trials, edit legal)
+    }
   }
 }
 
-simd fn Race.remove_traps(self, squad: Int, edit trials: Trials, edit legal: WallSet<w, h>) {
+// Floods for as many of the queue's trials as there are lanes.
+inline fn Race.run(self, trials: Trials, squad: Size, at: Size) -> Outcomes {
+  proved require @is_ready(trials, squad) and trials.is_padded() and at < trials.size
+  claim every lane in 0..lanes {
+    result.is_for(lane, trials.wall_at(at + lane), trials.member_at(at + lane))
+  }
+
+  claim every lane in 0..lanes {
+    @is_clear(result.walls[lane])
+      and @is_outcome(
+        result.walls[lane],
+        squad_size * squad + result.members[lane],
+        result.delays[lane],
+      )
+  }
+
+  outcomes = trials.run(at, @open, @layout.edges, @layout.squad_goals[squad])
+  prove every lane in 0..lanes {
+    @is_clear(outcomes.walls[lane])
+      and @is_outcome(
+        outcomes.walls[lane],
+        squad_size * squad + outcomes.members[lane],
+        outcomes.delays[lane],
+      )
+  } by {
+    trial_is_right(self, trials, squad, at + lane, outcomes.delays[lane])
+  }
+
+  outcomes
+}
+
+simd fn Race.remove_traps(self, squad: Size, edit trials: Trials, edit legal: WallSet<w, h>) {
+  proved require @is_ready(trials, squad)
+  claim trials.size == 0 and trials.has_members_of(old trials)
+
   simd512.enable()
+  trials.pad()
+  prove @is_ready(trials, squad)
   edit words = legal.words[..]
-  trials.run(@open, @layout.edges, @layout.squad_goals[squad], outcomes => {
+  for at in 0..trials.size by lanes {
+    outcomes = @run(trials, squad, at)
     var places = [0; lanes], kept = [u64(0); lanes]
     for lane in 0..lanes {
       places[lane] = outcomes.walls[lane] >> 6
@@ -96,11 +206,15 @@ simd fn Race.remove_traps(self, squad: Int, edit trials: Trials, edit legal: Wal
     }
 
     for lane in 0..lanes { words[places[lane]] &= kept[lane] }
-  })
+  }
+
+  trials.clear()
 }
 
 // Every legal wall, and how much it would delay each runner.
 pub fn Race.survey(self) -> Survey<w, h> {
+  claim @is_surveyed_by(result)
+
   var found = Survey<w, h>.new()
   @survey_into(edit found)
   found
@@ -108,43 +222,183 @@ pub fn Race.survey(self) -> Survey<w, h> {
 
 // Does what survey does, but reuses a survey's memory. A search can keep one for each depth.
 pub simd fn Race.survey_into(self, edit found: Survey<w, h>) {
+  claim @is_surveyed_by(found)
+
   simd512.enable()
   found.reset(@layout.shapes.size, @runner_count())
   var trials = Trials.new()
   for squad in 0..@layout.squad_goals.size {
-    for number, stencil in @layout.stencils {
-      clear = stencil.clear_of(@open, @joints)
+    invariant @fits_survey(found) and trials.size == 0
+    invariant @is_right_or_blank(found.delays) and @has_settled(found.delays, squad_size * squad)
+    invariant squad == 0 or @has_clear_walls(found.legal, @layout.stencils.size)
+
+    for number in 0..@layout.stencils.size {
+      invariant @fits_survey(found) and @is_ready(trials, squad)
+      invariant @is_right_or_blank(found.delays) and @has_settled(found.delays, squad_size * squad)
+      invariant @has_clear_walls(found.legal, number)
+      invariant every i: AnyInt {
+        every m in 0..@member_count(squad) {
+          if @is_clear(i.n) and stencil_of<w, h>(i.n) < number {
+            @will_settle(found.delays, trials, squad, i.n, m)
+          }
+        }
+      }
+
+      clear = @clear_walls(number)
+      proof unfold @are_clear(clear, number)
       found.legal.set_pair(number, clear)
-      @queue<usual_delays>(
-        edit trials,
-        squad,
-        number,
-        clear,
-        (edit full) => @record_delays(squad, edit full, edit found.delays),
-      )
+      @queue_delays(edit trials, squad, number, clear, edit found.delays)
     }
 
     if not trials.is_empty() { @record_delays(squad, edit trials, edit found.delays) }
   }
 
-  for i, edit legal in found.legal.words {
-    (trapping, hindering) = found.delays.summary(64 * i)
-    legal &= ~trapping
-    found.delaying.words[i] = legal & hindering
+  spec clear = found.legal
+  prove every i: AnyInt { clear.has_index(i.n) == @is_clear(i.n) }
+  found.sum_up()
+  proof survey_by_index(self, found)
+}
+
+// Takes the walls that trap someone out of the clear ones, and finds those that delay someone.
+inline fn Survey.sum_up(edit self) {
+  proved require @delaying.words.size == @legal.words.size
+  claim @legal.words.size == old @legal.words.size and @delaying.words.size == @legal.words.size
+  claim @delays == old @delays and @runner_count == old @runner_count
+  claim every i: AnyInt { is_summed_up(self, old @legal, i.n) }
+
+  for i in 0..@legal.words.size {
+    invariant @legal.words.size == old @legal.words.size
+      and @delaying.words.size == @legal.words.size
+    invariant every j in i..@legal.words.size { @legal.words[j] == (old @legal).words[j] }
+    invariant every j in 0..i {
+      sums_up(@delays, j, (old @legal).words[j], @legal.words[j], @delaying.words[j])
+    }
+
+    (trapping, hindering) = @delays.summary(64 * i)
+    legal = @legal.words[i] & ~trapping
+    prove sums_up(@delays, i, @legal.words[i], legal, legal & hindering)
+    @legal.words[i] = legal
+    @delaying.words[i] = legal & hindering
+  }
+
+  prove every i: AnyInt { is_summed_up(self, old @legal, i.n) } by {
+    if 0 <= i.n < 64 * @legal.words.size {
+      j = i.n / 64
+      unfold sums_up(@delays, j, (old @legal).words[j], @legal.words[j], @delaying.words[j])
+      prove 64 * j + i.n % 64 == i.n
+      prove @legal.has_index(i.n) == has_bit(@legal.words[j], i.n % 64)
+        and @delaying.has_index(i.n) == has_bit(@delaying.words[j], i.n % 64)
+        and (old @legal).has_index(i.n) == has_bit((old @legal).words[j], i.n % 64)
+    }
   }
 }
 
-simd fn Race.record_delays(self, squad: Int, edit trials: Trials, edit delays: Delays<w, h>) {
+// Queues each clear wall for the squad's runners that it might delay.
+inline fn Race.queue_delays(
+  self,
+  edit trials: Trials,
+  squad: Size,
+  stencil: Size,
+  clear: Anchors<w, h>,
+  edit delays: Delays<w, h>,
+) {
+  proved require @is_ready(trials, squad)
+    and @are_some_clear(clear, stencil)
+    and @is_sized(delays)
+    and @is_right_or_blank(delays)
+  claim @is_ready(trials, squad) and @is_sized(delays) and @improves(old delays, delays)
+  claim every i: AnyInt {
+    every m in 0..@member_count(squad) {
+      if (old trials).has(i.n, m) or has_wall(clear, stencil, i.n) {
+        @will_settle(delays, trials, squad, i.n, m)
+      }
+    }
+  }
+
+  for member in 0..@member_count(squad) {
+    invariant @is_ready(trials, squad) and @is_sized(delays) and @improves(old delays, delays)
+    invariant every i: AnyInt {
+      every m in 0..squad_size {
+        if (old trials).has(i.n, m) or (m < member and has_wall(clear, stencil, i.n)) {
+          @will_settle(delays, trials, squad, i.n, m)
+        }
+      }
+    }
+
+    runner = squad_size * squad + member
+    trials.set_member(member, @routes[runner].start, @routes[runner].length)
+    var walls = @cutting(clear, stencil, runner)
+    while not trials.add<w, h, usual_delays>(stencil, edit walls, member) {
+      invariant @is_ready(trials, squad)
+        and trials.has_member(member, @routes[runner].start, @routes[runner].length)
+      invariant @is_sized(delays) and @improves(old delays, delays)
+      invariant every i: AnyInt {
+        if has_wall(walls, stencil, i.n) { @is_worth_trying(i.n, runner) }
+      }
+
+      invariant every i: AnyInt {
+        every m in 0..squad_size {
+          if (old trials).has(i.n, m) or (m <= member and has_wall(clear, stencil, i.n)) {
+            @will_settle(delays, trials, squad, i.n, m)
+              or (m == member and has_wall(walls, stencil, i.n))
+          }
+        }
+      }
+
+      @record_delays(squad, edit trials, edit delays)
+    }
+  }
+}
+
+simd fn Race.record_delays(self, squad: Size, edit trials: Trials, edit delays: Delays<w, h>) {
+  proved require @is_ready(trials, squad) and @is_sized(delays)
+  claim trials.size == 0 and trials.has_members_of(old trials)
+  claim @is_sized(delays) and @improves(old delays, delays)
+  claim every i: AnyInt {
+    every m in 0..squad_size {
+      if (old trials).has(i.n, m) { @is_settled(delays, i.n, squad_size * squad + m) }
+    }
+  }
+
   simd512.enable()
-  trials.run(
-    @open,
-    @layout.edges,
-    @layout.squad_goals[squad],
-    outcomes => delays.record(squad, outcomes),
-  )
+  trials.pad()
+  prove @is_ready(trials, squad)
+  var at: Size = 0
+  while at < trials.size {
+    invariant @is_sized(delays) and @improves(old delays, delays)
+    invariant every k in 0..at {
+      @is_settled(delays, trials.wall_at(k), squad_size * squad + trials.member_at(k))
+    }
+
+    outcomes = @run(trials, squad, at)
+    spec before = delays
+    prove every lane in 0..lanes {
+      outcomes.delays[lane] < w * h and squad_size * squad + outcomes.members[lane] < @routes.size
+    }
+
+    delays.record(squad, outcomes)
+    proof outcomes_are_settled(self, before, delays, squad, outcomes)
+    prove every k in at..at + lanes {
+      @is_settled(delays, trials.wall_at(k), squad_size * squad + trials.member_at(k))
+    } by {
+      prove outcomes.is_for(k - at, trials.wall_at(k), trials.member_at(k))
+    }
+
+    at += lanes
+  }
+
+  proof trials_are_in_order(trials)
+  trials.clear()
 }
 
 inline fn Survey.reset(edit self, shape_count: Size, runner_count: Size) {
+  claim @runner_count == runner_count
+    and @delaying.words.size == @legal.words.size
+    and 64 * @legal.words.size == number_count<w, h>() * shape_count
+  claim every r: AnyInt {
+    every i: AnyInt { @delays.entry(r.n, i.n) == 0 }
+  }
+
   @legal.resize(shape_count)
   @delaying.resize(shape_count)
   @runner_count = runner_count

@@ -1,6 +1,7 @@
 // A set of walls, with a bit for each wall index.
 import ./bits { number_count, stride }
-import ./layout { number_at, wall_index }
+import ./layout { has_wall, number_at, stencil_of, wall_index }
+import ./rings { AnyInt }
 import ./setup { Wall }
 import ./stencil { Anchors }
 
@@ -8,14 +9,42 @@ pub type WallSet<w, h> { internal words: List<u64> }
 
 pub WallSet is Equal
 
+internal spec fn has_index_in(words: [u64], index: Int) -> Bool {
+  opaque
+
+  claim if result { 0 <= index < 64 * words.size }
+
+  0 <= index < 64 * words.size and has_bit(words[index / 64], index % 64)
+}
+
+internal spec fn WallSet.has_index(self, index: Int) -> Bool { has_index_in(@words, index) }
+
+internal spec fn index_of<w, h>(wall: Wall) -> Int {
+  number_count<w, h>() * wall.shape + stride<w>() * wall.y + wall.x
+}
+
+pub spec fn WallSet.holds(self, wall: Wall) -> Bool {
+  0 <= wall.x < w and 0 <= wall.y < h and @has_index(index_of<w, h>(wall))
+}
+
+// Whether it has all of the words for each shape.
+internal spec fn WallSet.is_whole(self) -> Bool { (64 * @words.size) % number_count<w, h>() == 0 }
+
 pub fn WallSet.new() -> WallSet<w, h> { WallSet { words: [] } }
 
 pub fn WallSet.count(self) -> Int { @words.sum(word => word.count_ones()) }
 
-pub inline fn WallSet.has(self, wall: Wall) -> Bool { @index_of(wall) is not none }
+pub inline fn WallSet.has(self, wall: Wall) -> Bool {
+  claim if @is_whole() { result == @holds(wall) }
+
+  @index_of(wall) is not none
+}
 
 // The wall's index, or none if it isn't in the set.
 internal inline fn WallSet.index_of(self, wall: Wall) -> Int? {
+  claim if @is_whole() { (result is not none) == @holds(wall) }
+  claim if result is some(index) { index == index_of<w, h>(wall) }
+
   anchor = try number_at<w, h>(wall.x, wall.y)
   if not 0 <= wall.shape < @words.size / words_per_shape<w, h>() { return none }
   index = wall_index<w, h>(wall.shape, anchor)
@@ -35,9 +64,34 @@ internal inline fn WallSet.resize(edit self, shape_count: Size) {
 
 // Sets the walls of a stencil's two shapes, or of its only one.
 internal inline fn WallSet.set_pair(edit self, stencil: Size, anchors: Anchors<w, h>) {
+  claim @words.size == old @words.size
+  claim if @is_whole() {
+    every i: AnyInt {
+      @has_index(i.n)
+        == if stencil_of<w, h>(i.n) == stencil {
+          i.n < 64 * @words.size and has_wall(anchors, stencil, i.n)
+        } else {
+          (old self).has_index(i.n)
+        }
+    }
+  }
+
   size = words_per_shape<w, h>()
+  spec before = @words
   edit words = @words[2 * stencil * size..]
   for i in 0..anchors.words.size {
+    invariant words.size == before.size - 2 * stencil * size
+    invariant if before.size % size == 0 {
+      every k in 0..words.size {
+        words[k]
+          == if k < 2 * size and k % size < 2 * i {
+            merged_word(anchors, k)
+          } else {
+            before[2 * stencil * size + k]
+          }
+      }
+    }
+
     merged = interleaved(anchors.words[i])
     words[2 * i] = merged[0]
     words[2 * i + 1] = merged[1]
@@ -46,10 +100,73 @@ internal inline fn WallSet.set_pair(edit self, stencil: Size, anchors: Anchors<w
       words[size + 2 * i + 1] = merged[3]
     }
   }
+
+  prove every i: AnyInt {
+    if @is_whole() {
+      @has_index(i.n)
+        == if stencil_of<w, h>(i.n) == stencil {
+          i.n < 64 * @words.size and has_wall(anchors, stencil, i.n)
+        } else {
+          has_index_in(before, i.n)
+        }
+    }
+  } by {
+    pair_is_set(before, @words, stencil, anchors, i.n)
+  }
+}
+
+// Word k of a stencil's two shapes.
+spec fn merged_word<w, h>(anchors: Anchors<w, h>, k: Int) -> u64 {
+  require 0 <= k < 2 * words_per_shape<w, h>()
+
+  size = words_per_shape<w, h>()
+
+  interleaved(anchors.words[k % size / 2])[2 * (k / size) + k % 2]
+}
+
+proof fn pair_is_set<w, h>(
+  before: [u64],
+  words: [u64],
+  stencil: Int,
+  anchors: Anchors<w, h>,
+  index: Int,
+) {
+  spec size = words_per_shape<w, h>()
+  spec first = 2 * stencil * size
+
+  require stencil >= 0, words.size == before.size
+  require every k in 0..words.size {
+    words[k]
+      == if first <= k < first + 2 * size { merged_word(anchors, k - first) } else { before[k] }
+  }
+
+  claim has_index_in(words, index)
+    == if stencil_of<w, h>(index) == stencil {
+      index < 64 * words.size and has_wall(anchors, stencil, index)
+    } else {
+      has_index_in(before, index)
+    }
+
+  layout.wall_is_in_word(anchors, stencil, index)
+  if stencil_of<w, h>(index) == stencil and index < 64 * words.size {
+    k = index / 64 - first
+    anchor = index % number_count<w, h>()
+    prove 0 <= k < 2 * size
+      and k % size / 2 == anchor / 128
+      and k / size == index / number_count<w, h>() % 2
+    prove index % 64 % 2 == anchor % 2 and 32 * (k % 2) + index % 64 / 2 == anchor % 128 / 2
+    prove words[index / 64] == merged_word(anchors, k)
+  }
 }
 
 // Takes bits from lanes 0 and 1 in turn, to fill those two lanes, and does the same for 2 and 3.
 inline fn interleaved(colors: [u64; 4]) -> [u64; 4] {
+  claim every lane in 0..4 {
+    every k in 0..64 {
+      has_bit(result[lane], k) == has_bit(colors[lane / 2 * 2 + k % 2], 32 * (lane % 2) + k / 2)
+    }
+  }
+
   var words = [u64(0); 4]
   for lane in 0..4 {
     own = colors[lane]

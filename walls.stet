@@ -3,25 +3,25 @@
 
 pub module
 
-part rules, survey, proofs/race
+part rules, survey, proofs/race, proofs/survey
 
 import cpu/simd512
 import ./bits { Cells, number_count }
 import ./delays { Delays }
-import ./edges { Edges, edge_at, edges_among, has_edge, is_walled, posts_on }
+import ./edges { Edges, cuts, edge_at, edges_among, has_edge, is_among, is_walled, posts_on }
 import ./floods { lanes }
 import ./geometry { fits, has_number, is_cell, number, overlap, x_of, y_of }
 import ./journeys { Floor, Journey }
 import ./rings { AnyInt }
 import ./groups { Groups }
-import ./layout { Layout, cell_at }
+import ./layout { Layout, cell_at, has_wall, stencil_of }
 import ./lists { push_snugly }
 import ./route { Routes, TwoWays, find_routes, is_shortest, trip_of }
 import ./setup
 import ./stencil { Anchors }
-import ./trials { Trials, squad_size }
+import ./trials { Outcomes, Trials, squad_size, trials_are_in_order }
 import ./trips { Trip }
-import ./wall_set
+import ./wall_set { index_of }
 
 pub type Cell = setup.Cell
 pub type Runner = setup.Runner
@@ -52,7 +52,8 @@ pub type Race<w, h> {
   claim is_on_board(@open, @routes, @layout.cells)
   // That goes for every position that undo could go back to.
   claim @state().is_sound(@layout)
-  claim @layout.has_right_tables()
+  claim @layout.has_right_tables() and @layout.has_right_squads()
+  claim layout.are_stencils(@layout.stencils, @layout.cells, @layout.shapes)
 
 // What undo needs: the index of the wall, and how many runners had their routes replaced. A move
 // has the layout's `no_wall`, so that both kinds of turn are taken back without a branch.

@@ -120,6 +120,12 @@ spec fn Race.trip(self, runner: Int, open: Edges<w, h>) -> Trip {
 
 // Whether the wall that has this index fits, and neither overlaps nor crosses another.
 spec fn Race.is_clear(self, index: Int) -> Bool {
+  opaque
+
+  claim if result {
+    0 <= index < number_count<w, h>() * @layout.shapes.size and not @layout.edges[index].is_blank()
+  }
+
   0 <= index < number_count<w, h>() * @layout.shapes.size
     and not @layout.edges[index].is_blank()
     and @layout.edges[index].without(@open).is_blank()
@@ -140,10 +146,6 @@ spec fn Race.allows_index(self, index: Int) -> Bool {
 // The rule for walls, in terms of the tables.
 spec fn Race.tables_allow(self, wall: Wall) -> Bool {
   0 <= wall.x < w and 0 <= wall.y < h and @allows_index(index_of<w, h>(wall))
-}
-
-spec fn index_of<w, h>(wall: Wall) -> Int {
-  number_count<w, h>() * wall.shape + number<w>(wall.x, wall.y)
 }
 
 proof fn floor_is_on<w, h>(open: Edges<w, h>, cells: Cells<w, h>) {
