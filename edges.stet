@@ -10,6 +10,7 @@
 //       even cell  |  odd cell, whose number the post has
 //                south
 import ./bits { Bits, Cells, number_count, stride, wrapped }
+import ./geometry
 import ./rings { AnyInt }
 import ./setup { Side }
 import ./trips { Graph, even_neighbors, odd_neighbors }
@@ -134,6 +135,15 @@ pub inline fn edges_among<w, h>(cells: Cells<w, h>) -> Edges<w, h> {
 
 // The posts at the ends of the edges.
 pub inline fn posts_on<w, h>(edges: Edges<w, h>) -> Cells<w, h> {
+  claim every n: AnyInt {
+    every side: Side {
+      if has_edge(edges, n.n, side) {
+        geometry.has_number(result, n.n)
+          and geometry.has_number(result, geometry.far_end<w>(n.n, side))
+      }
+    }
+  }
+
   // An arm's far end is the even post to the west, the east, the north or the south.
   far_ends = edges.turned_each([0, 1, -above_right<w>(), above_left<w>()])
   ends = Edges<w, h>.from_words((i, lane) => if lane % 2 == 0 {
@@ -142,7 +152,80 @@ pub inline fn posts_on<w, h>(edges: Edges<w, h>) -> Cells<w, h> {
     edges.words[i][lane] | edges.words[i][lane ^ 1]
   })
 
-  Cells<w, h>.from_words((i, lane) => ends.words[i][lane] | ends.words[i][lane + 2])
+  posts = Cells<w, h>.from_words((i, lane) => ends.words[i][lane] | ends.words[i][lane + 2])
+  prove every b: AnyInt {
+    every arm in 0..4 {
+      ends.holds(arm, b.n)
+        == if arm % 2 == 0 {
+          far_ends.holds(arm, b.n) or far_ends.holds(arm + 1, b.n)
+        } else {
+          edges.holds(arm, b.n) or edges.holds(arm - 1, b.n)
+        }
+    }
+  } by {
+    cases arm
+  }
+
+  prove every b: AnyInt {
+    every lane in 0..2 {
+      posts.holds(lane, b.n) == (ends.holds(lane, b.n) or ends.holds(lane + 2, b.n))
+    }
+  }
+
+  prove every arm in 0..4 {
+    every b: AnyInt {
+      if edges.holds(arm, b.n) {
+        posts.holds(1, b.n) and posts.holds(0, b.n + reach_of<w>(arm))
+      }
+    }
+  } by {
+    cases arm
+  }
+
+  prove every n: AnyInt {
+    every side: Side {
+      if has_edge(edges, n.n, side) {
+        geometry.has_number(posts, n.n)
+          and geometry.has_number(posts, geometry.far_end<w>(n.n, side))
+      }
+    }
+  } by {
+    has_both_ends(posts, n.n, side, arm_of(n.n, side), bit_of<w>(n.n, side))
+  }
+
+  posts
+}
+
+// How far an arm's even post is from its odd one, in bits.
+spec fn reach_of<w>(arm: Int) -> Int {
+  if arm == west {
+    0
+  } else if arm == east {
+    1
+  } else if arm == north {
+    -above_right<w>()
+  } else {
+    above_left<w>()
+  }
+}
+
+proof fn has_both_ends<w, h>(posts: Cells<w, h>, n: Int, side: Side, arm: Int, bit: Int) {
+  spec far = geometry.far_end<w>(n, side)
+
+  require arm == arm_of(n, side),
+    bit == bit_of<w>(n, side),
+    posts.holds(1, bit),
+    posts.holds(0, bit + reach_of<w>(arm))
+
+  claim geometry.has_number(posts, n) and geometry.has_number(posts, far)
+
+  if n.floor_mod(2) == 1 {
+    prove far.floor_mod(2) == 0 and far.floor_div(2) == bit + reach_of<w>(arm)
+  } else {
+    prove far.floor_mod(2) == 1
+      and far.floor_div(2) == bit
+      and n.floor_div(2) == bit + reach_of<w>(arm)
+  }
 }
 
 // The edges that are open to the flood in each lane.

@@ -4,7 +4,7 @@ part proofs/geometry
 import ./bits { Bits, Cells, number_count, stride, wrapped, wraps_around }
 import ./edges { Edges, arm_of, bit_of, has_edge, owner, side_of }
 import ./rings { AnyInt }
-import ./setup { Post, Segment, Shape, Side, is_joint }
+import ./setup { Post, Segment, Shape, Side, is_joint, is_post }
 
 pub spec fn number<w>(x: Int, y: Int) -> Int { stride<w>() * y + x }
 
@@ -90,4 +90,55 @@ pub spec fn has_post<w, h>(posts: Cells<w, h>, anchor: Int, post: Post) -> Bool 
 pub spec fn fills<w, h>(posts: Cells<w, h>, segments: [Segment], anchor: Int) -> Bool {
   opaque
   any p: Post { is_joint(segments, p) and has_post(posts, anchor, p) }
+}
+
+// Whether two different posts of a wall are among these.
+pub spec fn touches_twice<w, h>(posts: Cells<w, h>, segments: [Segment], anchor: Int) -> Bool {
+  opaque
+  any p: Post {
+    any q: Post {
+      p != q
+        and is_post(segments, p)
+        and is_post(segments, q)
+        and has_post(posts, anchor, p)
+        and has_post(posts, anchor, q)
+    }
+  }
+}
+
+// Whether there's a cell on either side of this side of (x, y).
+pub spec fn is_beside_a_cell<w, h>(cells: Cells<w, h>, x: Int, y: Int, side: Side) -> Bool {
+  is_cell(cells, x, y)
+    or if side is :top { is_cell(cells, x, y - 1) } else { is_cell(cells, x - 1, y) }
+}
+
+// A side of a cell begins at the post that has the cell's number, and ends at this one.
+pub spec fn far_end<w>(n: Int, side: Side) -> Int {
+  n + if side is :top { 1 } else { stride<w>() }
+}
+
+// Whether one of the sets of posts has both ends of a side.
+pub spec fn is_tied<w, h>(sets: [Cells<w, h>], n: Int, side: Side) -> Bool {
+  opaque
+  any set in sets { has_number(set, n) and has_number(set, far_end<w>(n, side)) }
+}
+
+pub spec fn share_a_post<w, h>(a: Cells<w, h>, b: Cells<w, h>) -> Bool {
+  any n: AnyInt { has_number(a, n.n) and has_number(b, n.n) }
+}
+
+pub spec fn is_subset<w, h>(a: Cells<w, h>, b: Cells<w, h>) -> Bool {
+  every n: AnyInt {
+    if has_number(a, n.n) { has_number(b, n.n) }
+  }
+}
+
+// Whether a set that shares a post with an earlier one has all of that one.
+pub spec fn are_nested<w, h>(sets: [Cells<w, h>]) -> Bool {
+  opaque
+  every j in 0..sets.size {
+    every i in 0..j {
+      if share_a_post(sets[i], sets[j]) { is_subset(sets[i], sets[j]) }
+    }
+  }
 }

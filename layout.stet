@@ -268,22 +268,79 @@ fn side_by_side<w, h>(members: [Cells<w, h>], color: Int) -> Bits<w, h, squad_si
 
 // The posts of the rim, and then those of each hole.
 pub fn Layout.borders(self) -> List<Cells<w, h>> {
+  require w > 0, h > 0
+  claim result.size > 0 and has_outline(result[0], 0, 0, w, h)
+  claim every y in 0..h {
+    every x in 0..w {
+      is_cell(@cells, x, y) or any border in result { has_outline(border, x, y, 1, 1) }
+    }
+  }
+
   var borders = List.filled(1, outline<w, h>(0, 0, w, h))
-  each_place<w, h>((x, y, _) => {
-    if @number_of(Cell { x, y }) is none { borders.push(outline<w, h>(x, y, 1, 1)) }
-  })
+  for y in 0..h {
+    invariant borders.size > 0 and has_outline(borders[0], 0, 0, w, h)
+    invariant every row in 0..y {
+      every x in 0..w {
+        is_cell(@cells, x, row) or any border in borders { has_outline(border, x, row, 1, 1) }
+      }
+    }
+
+    for x in 0..w {
+      invariant borders.size > 0 and has_outline(borders[0], 0, 0, w, h)
+      invariant every row in 0..y + 1 {
+        every k in 0..w {
+          (row == y and k >= x)
+            or is_cell(@cells, k, row)
+            or any border in borders { has_outline(border, k, row, 1, 1) }
+        }
+      }
+
+      if @number_of(Cell { x, y }) is none { borders.push(outline<w, h>(x, y, 1, 1)) }
+    }
+  }
 
   borders
 }
 
+pub spec fn has_outline<w, h>(
+  posts: Cells<w, h>,
+  left: Int,
+  top: Int,
+  width: Int,
+  height: Int,
+) -> Bool {
+  opaque
+  every y in top..top + height + 1 {
+    every x in left..left + width + 1 {
+      (left < x < left + width and top < y < top + height)
+        or has_number(posts, geometry.number<w>(x, y))
+    }
+  }
+}
+
 // The posts around a rectangle. Those past the last cell's number wrap around, onto the rim.
-fn outline<w, h>(left: Int, top: Int, width: Int, height: Int) -> Cells<w, h> {
+fn outline<w, h>(left: Size, top: Size, width: Size, height: Size) -> Cells<w, h> {
+  claim has_outline(result, left, top, width, height)
+
+  (right, bottom) = (left + width, top + height)
   var posts = Cells<w, h>.empty()
-  for y in 0..=height {
-    for x in 0..=width {
-      if 0 < x < width and 0 < y < height { continue }
-      number = (stride<w>() * (top + y) + left + x) % number_count<w, h>()
-      posts.add(number % 2, number / 2)
+  for y in top..bottom + 1 {
+    invariant every row in top..y {
+      every x in left..right + 1 {
+        (left < x < right and top < row < bottom) or has_number(posts, geometry.number<w>(x, row))
+      }
+    }
+
+    for x in left..right + 1 {
+      invariant every row in top..y + 1 {
+        every k in left..right + 1 {
+          (row == y and k >= x)
+            or (left < k < right and top < row < bottom)
+            or has_number(posts, geometry.number<w>(k, row))
+        }
+      }
+
+      if not (left < x < right and top < y < bottom) { add_number(edit posts, stride<w>() * y + x) }
     }
   }
 
@@ -292,12 +349,6 @@ fn outline<w, h>(left: Int, top: Int, width: Int, height: Int) -> Cells<w, h> {
 
 // An index past all the others, whose wall takes up nothing.
 pub inline fn Layout.no_wall(self) -> Int { wall_index<w, h>(@shapes.size, 0) }
-
-inline fn each_place<w, h>(visit: fn(Int, Int, Int)) {
-  for y in 0..h {
-    for x in 0..w { visit(x, y, stride<w>() * y + x) }
-  }
-}
 
 // The cell's number, or none if it's off the board or a hole.
 pub inline fn Layout.number_of(self, cell: Cell) -> Int? { number_among(@cells, cell.x, cell.y) }

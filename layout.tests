@@ -8,6 +8,12 @@ fn board<w, h>(shapes: [Shape], holes: [(Int, Int)] = []) -> Layout<w, h> {
   Layout<w, h>.new(missing, shapes)
 }
 
+fn each_place<w, h>(visit: fn(Int, Int, Int)) {
+  for y in 0..h {
+    for x in 0..w { visit(x, y, stride<w>() * y + x) }
+  }
+}
+
 // Where the first two shapes' anchors are, as (x, y).
 fn places<w, h>(anchors: Anchors<w, h>) -> List<List<(Int, Int)>> {
   [0, 1].map(shape => {

@@ -109,15 +109,61 @@ internal fn joints_of(segments: [Segment]) -> List<Post> {
   posts_of(segments).filter(post => segments.count(segment => segment.ends().has(post)) >= 2)
 }
 
+// Whether each end of each segment meets another segment.
+internal spec fn is_closed(segments: [Segment]) -> Bool {
+  opaque
+  every s in segments {
+    every post: Post {
+      if s.touches(post) {
+        any t in segments { t != s and t.touches(post) }
+      }
+    }
+  }
+}
+
+// Whether some of the segments make a loop.
+internal spec fn encloses(segments: [Segment]) -> Bool {
+  opaque
+  any part: List<Segment> {
+    part.size > 0 and is_closed(part) and every s in part { segments.has(s) }
+  }
+}
+
 // Whether the segments enclose anything. Trimming loose ends, over and over, leaves only loops.
 internal fn has_loop(segments: [Segment]) -> Bool {
+  claim result or not encloses(segments)
+
   var rest = copy segments
   loop {
     decreases rest.size
+    invariant every part: List<Segment> {
+      if is_closed(part) and every s in part { segments.has(s) } {
+        every s in part { rest.has(s) }
+      }
+    }
 
     joints = joints_of(rest)
     trimmed = rest.filter(segment => segment.ends().all(post => joints.has(post)))
+    prove every part: List<Segment> {
+      if is_closed(part) and every s in part { rest.has(s) } {
+        every s in part { trimmed.has(s) }
+      }
+    } by {
+      loops_have_joints(part, rest)
+    }
+
     if trimmed.size == rest.size { return not rest.is_empty() }
     rest = trimmed
+  }
+}
+
+proof fn loops_have_joints(part: [Segment], all: [Segment]) {
+  require is_closed(part), every s in part { all.has(s) }
+  claim every s in part {
+    every post: Post {
+      if s.touches(post) { is_joint(all, post) }
+    }
+  } by {
+    joint_has_two(all, post)
   }
 }

@@ -7,9 +7,9 @@ part proofs/stencil
 
 import ./bits { Bits, Cells, Lane, number_count, stride, wrapped, wraps_around }
 import ./edges { Edges, arm_of, bit_of, edge_at, has_edge }
-import ./geometry { covers, fills, has_number, has_post, number }
+import ./geometry { covers, fills, has_number, has_post, number, touches_twice }
 import ./rings { AnyInt }
-import ./setup { Post, Segment, has_loop, is_joint, joints_of, posts_of }
+import ./setup { Post, Segment, encloses, has_loop, is_joint, is_post, joints_of, posts_of }
 
 // A set of anchors for each of two shapes. Lanes 0 and 1 have the first shape's even and odd ones.
 pub type Anchors<w, h> = Bits<w, h, 4>
@@ -38,7 +38,8 @@ pub spec fn Stencil.fits_at(self, shape: Int, anchor: Int) -> Bool {
   has_anchor(@fits, shape, anchor)
 }
 
-// Whether the probes for one of the two shapes ask about exactly these segments and their joints.
+// Whether the probes for one of the two shapes ask about exactly these segments, their joints
+// and their posts.
 pub spec fn Stencil.stands_for(self, shape: Int, segments: [Segment]) -> Bool {
   opaque
   (every edges: Edges<w, h> {
@@ -51,6 +52,13 @@ pub spec fn Stencil.stands_for(self, shape: Int, segments: [Segment]) -> Bool {
         finds(@joints, as_posts(posts), shape, a.n) == fills(posts, segments, a.n)
       }
     })
+    and (every posts: Cells<w, h> {
+      every a: AnyInt {
+        if touches_twice(posts, segments, a.n) { finds_two(@posts, posts, shape, a.n) }
+      }
+    })
+    and (not encloses(segments)
+      or every a: AnyInt { has_anchor(@enclosing, shape, a.n) == @fits_at(shape, a.n) })
 }
 
 // Most shapes have no more parts than `usual`, and those need no loop.
@@ -108,6 +116,7 @@ pub fn Stencil.of(shapes: [Fitted<w, h>; 2]) -> Stencil<w, h> {
 
   loops = parts.map(segments => has_loop(segments))
   joints = parts.map(segments => joints_of(segments))
+  posts = parts.map(segments => posts_of(segments))
   stencil = Stencil {
     fits,
     enclosing: Anchors<w, h>.from_words((i, lane) => if loops[lane / 2] {
@@ -117,13 +126,19 @@ pub fn Stencil.of(shapes: [Fitted<w, h>; 2]) -> Stencil<w, h> {
     }),
     edges: edge_probes<w, h>(parts),
     joints: post_probes<w, h, 1>(joints),
-    posts: post_probes<w, h, 3>(parts.map(segments => posts_of(segments))),
+    posts: post_probes<w, h, 3>(posts),
   }
 
   prove every shape in 0..2 {
     parts[shape].size == 0 or stencil.stands_for(shape, parts[shape])
   } by {
-    all_probes_find(stencil, shape, parts[shape], joints[shape])
+    prove not loops[shape] or every color in 0..2 {
+      every b: AnyInt {
+        stencil.enclosing.holds(2 * shape + color, b.n) == fits.holds(2 * shape + color, b.n)
+      }
+    }
+
+    all_probes_find(stencil, shape, parts[shape], joints[shape], posts[shape])
   }
 
   stencil
@@ -340,13 +355,37 @@ pub inline fn Stencil.clear_of(self, open: Edges<w, h>, joints: Cells<w, h>) -> 
 
 // The anchors where two or more of the shape's posts would be among these.
 pub inline fn Stencil.touching_twice(self, posts: Cells<w, h>) -> Anchors<w, h> {
+  claim every shape in 0..2 {
+    every segments: List<Segment> {
+      every a: AnyInt {
+        if @stands_for(shape, segments) and touches_twice(posts, segments, a.n) {
+          has_anchor(result, shape, a.n)
+        }
+      }
+    }
+  }
+
   padded = as_posts(posts)
   var once = Anchors<w, h>.empty(), twice = Anchors<w, h>.empty()
-  @posts.each((_, probe) => {
+  @posts.each((_i, probe) => {
+    invariant has_hits(once, @posts, _i, padded) and has_second_hits(twice, @posts, _i, padded)
+
     hits = probe.hits(padded)
+    prove probe == @posts.at(_i)
+    proof {
+      next_hits(once, @posts, _i, padded, hits)
+      next_second_hits(once, twice, @posts, _i, padded, hits)
+    }
+
     twice = twice.union(once.within(hits))
     once = once.union(hits)
   })
+
+  prove every shape in 0..2 {
+    every a: AnyInt {
+      if finds_two(@posts, posts, shape, a.n) { has_anchor(twice, shape, a.n) }
+    }
+  }
 
   twice
 }

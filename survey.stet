@@ -34,6 +34,8 @@ pub inline fn Survey.delay(self, wall: Wall, runner: Int) -> Int? {
 
 // Every wall that fits, crosses no other and leaves every runner a route.
 pub fn Race.legal_walls(self) -> WallSet<w, h> {
+  claim @has_legal_walls(result)
+
   var legal = WallSet<w, h>.new()
   @legal_walls_into(edit legal)
   legal
@@ -41,27 +43,79 @@ pub fn Race.legal_walls(self) -> WallSet<w, h> {
 
 // Does what legal_walls does, but reuses a set's memory. A search can keep one for each depth.
 pub simd fn Race.legal_walls_into(self, edit legal: WallSet<w, h>) {
+  claim @has_legal_walls(legal)
+
   simd512.enable()
   legal.resize(@layout.shapes.size)
   closing = @groups.closing(@layout.stencils.size)
   var trials = Trials.new()
   for squad in 0..@layout.squad_goals.size {
-    invariant trials.size == 0
+    invariant @fits_set(legal) and trials.size == 0 and @has_caught(legal, squad_size * squad)
+    invariant squad == 0 or @has_candidates(legal, @layout.stencils.size)
 
     for number in 0..@layout.stencils.size {
-      invariant @is_ready(trials, squad)
+      invariant @fits_set(legal)
+        and @is_ready(trials, squad)
+        and @has_caught(legal, squad_size * squad)
+      invariant @has_candidates(legal, if squad == 0 { number } else { @layout.stencils.size })
+      invariant every i: AnyInt {
+        every m in 0..squad_size {
+          if stencil_of<w, h>(i.n) < number { @will_catch(legal, trials, squad, i.n, m) }
+        }
+      }
 
       clear = @clear_walls(number)
+      proof unfold @are_clear(clear, number)
       if squad == 0 { legal.set_pair(number, clear) }
-
-      // Only a wall that closes a loop can trap a runner.
-      doubtful = clear.within(closing[number])
+      prove @has_candidates(legal, if squad == 0 { number + 1 } else { @layout.stencils.size })
+      doubtful = @closing_loops(clear, number, closing[number])
       if doubtful.is_empty() { continue }
       @queue_traps(edit trials, squad, number, doubtful, edit legal)
     }
 
     if not trials.is_empty() { @remove_traps(squad, edit trials, edit legal) }
   }
+
+  proof legal_by_index(self, legal)
+}
+
+// Only a wall that closes a loop can trap a runner.
+inline fn Race.closing_loops(
+  self,
+  walls: Anchors<w, h>,
+  stencil: Size,
+  mask: Anchors<w, h>,
+) -> Anchors<w, h> {
+  proved require @are_some_clear(walls, stencil) and stencil < @layout.stencils.size
+  proved require groups.is_mask(mask, @layout.stencils[stencil], @groups.groups)
+  claim @are_some_clear(result, stencil)
+  claim every i: AnyInt {
+    every r: AnyInt {
+      if has_wall(walls, stencil, i.n) and @traps(i.n, r.n) {
+        has_wall(result, stencil, i.n) and not result.is_blank()
+      }
+    }
+  }
+
+  closing = walls.within(mask)
+  prove every i: AnyInt {
+    has_wall(closing, stencil, i.n)
+      == (has_wall(walls, stencil, i.n) and has_wall(mask, stencil, i.n))
+  }
+
+  prove every i: AnyInt {
+    if has_wall(closing, stencil, i.n) { not closing.is_blank() }
+  }
+
+  prove every i: AnyInt {
+    every r: AnyInt {
+      if has_wall(walls, stencil, i.n) and not has_wall(mask, stencil, i.n) { not @traps(i.n, r.n) }
+    }
+  } by {
+    unmasked_is_no_trap(self, mask, i.n, r.n)
+  }
+
+  closing
 }
 
 // How many trials of each kind a word of anchors seldom exceeds.
@@ -137,19 +191,49 @@ inline fn Race.queue_traps(
   edit legal: WallSet<w, h>,
 ) {
   proved require @is_ready(trials, squad) and @are_some_clear(doubtful, stencil)
-  claim @is_ready(trials, squad)
+  claim @is_ready(trials, squad) and @only_loses_traps(old legal.words, legal.words)
+  claim every i: AnyInt {
+    every m in 0..squad_size {
+      if (old trials).has(i.n, m) or has_wall(doubtful, stencil, i.n) {
+        @will_catch(legal, trials, squad, i.n, m)
+      }
+    }
+  }
 
   for member in 0..@member_count(squad) {
-    invariant @is_ready(trials, squad)
+    invariant @is_ready(trials, squad) and @only_loses_traps(old legal.words, legal.words)
+    invariant every i: AnyInt {
+      every m in 0..squad_size {
+        if (old trials).has(i.n, m) or (m < member and has_wall(doubtful, stencil, i.n)) {
+          @will_catch(legal, trials, squad, i.n, m)
+        }
+      }
+    }
 
     runner = squad_size * squad + member
     trials.set_member(member, @routes[runner].start, @routes[runner].length)
     var walls = @cutting(doubtful, stencil, runner)
+    prove every i: AnyInt {
+      if @is_outcome(i.n, runner, 0) { not @traps(i.n, runner) }
+    } by {
+      outcome_is(self, i.n, runner, 0)
+    }
+
     while not trials.add<w, h, usual_traps>(stencil, edit walls, member) {
       invariant @is_ready(trials, squad)
         and trials.has_member(member, @routes[runner].start, @routes[runner].length)
+      invariant @only_loses_traps(old legal.words, legal.words)
       invariant every i: AnyInt {
         if has_wall(walls, stencil, i.n) { @is_worth_trying(i.n, runner) }
+      }
+
+      invariant every i: AnyInt {
+        every m in 0..squad_size {
+          if (old trials).has(i.n, m) or (m <= member and has_wall(doubtful, stencil, i.n)) {
+            @will_catch(legal, trials, squad, i.n, m)
+              or (m == member and has_wall(walls, stencil, i.n))
+          }
+        }
       }
 
       @remove_traps(squad, edit trials, edit legal)
@@ -190,25 +274,76 @@ inline fn Race.run(self, trials: Trials, squad: Size, at: Size) -> Outcomes {
 
 simd fn Race.remove_traps(self, squad: Size, edit trials: Trials, edit legal: WallSet<w, h>) {
   proved require @is_ready(trials, squad)
-  claim trials.size == 0 and trials.has_members_of(old trials)
+  claim trials.size == 0
+    and trials.has_members_of(old trials)
+    and @only_loses_traps(old legal.words, legal.words)
+  claim every i: AnyInt {
+    every m in 0..squad_size {
+      if (old trials).has(i.n, m) { not @is_missed(legal.words, i.n, squad_size * squad + m) }
+    }
+  }
 
   simd512.enable()
   trials.pad()
   prove @is_ready(trials, squad)
   edit words = legal.words[..]
-  for at in 0..trials.size by lanes {
-    outcomes = @run(trials, squad, at)
-    var places = [0; lanes], kept = [u64(0); lanes]
-    for lane in 0..lanes {
-      places[lane] = outcomes.walls[lane] >> 6
-      bit = u64(1) << (outcomes.walls[lane] & 63)
-      kept[lane] = ~(if outcomes.delays[lane] < 0 { bit } else { 0 })
+  var at: Size = 0
+  while at < trials.size {
+    invariant @only_loses_traps(old legal.words, words)
+    invariant every k in 0..at {
+      not @is_missed(words, trials.wall_at(k), squad_size * squad + trials.member_at(k))
     }
 
-    for lane in 0..lanes { words[places[lane]] &= kept[lane] }
+    outcomes = @run(trials, squad, at)
+    spec before = words
+    take_out_traps(edit words, outcomes)
+    proof traps_are_removed(self, before, words, squad, outcomes)
+    prove every k in at..at + lanes {
+      not @is_missed(words, trials.wall_at(k), squad_size * squad + trials.member_at(k))
+    } by {
+      prove outcomes.is_for(k - at, trials.wall_at(k), trials.member_at(k))
+    }
+
+    at += lanes
   }
 
+  proof trials_are_in_order(trials)
   trials.clear()
+}
+
+inline fn take_out_traps(edit words: [u64], outcomes: Outcomes) {
+  claim every i: AnyInt {
+    has_index_in(words, i.n)
+      == (has_index_in(old words, i.n) and not is_trap_among(outcomes, lanes, i.n))
+  }
+
+  var places = [0; lanes], kept = [u64(0); lanes]
+  for lane in 0..lanes {
+    invariant every k in 0..lane {
+      places[k] == outcomes.walls[k] / 64
+        and is_kept_mask(kept[k], outcomes.walls[k], outcomes.delays[k] < 0)
+    }
+
+    places[lane] = outcomes.walls[lane] >> 6
+    bit = u64(1) << (outcomes.walls[lane] & 63)
+    kept[lane] = ~(if outcomes.delays[lane] < 0 { bit } else { 0 })
+  }
+
+  for lane in 0..lanes {
+    invariant words.size == old words.size
+    invariant every i: AnyInt {
+      has_index_in(words, i.n)
+        == (has_index_in(old words, i.n) and not is_trap_among(outcomes, lane, i.n))
+    }
+
+    spec before = words
+    words[places[lane]] &= kept[lane]
+    prove every i: AnyInt {
+      has_index_in(words, i.n)
+        == (has_index_in(before, i.n)
+          and not (i.n == outcomes.walls[lane] and outcomes.delays[lane] < 0))
+    }
+  }
 }
 
 // Every legal wall, and how much it would delay each runner.

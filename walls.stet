@@ -12,6 +12,7 @@ import ./edges { Edges, cuts, edge_at, edges_among, has_edge, is_among, is_walle
 import ./floods { lanes }
 import ./geometry { fits, has_number, is_cell, number, overlap, x_of, y_of }
 import ./journeys { Floor, Journey }
+import ./proofs/loops
 import ./rings { AnyInt }
 import ./groups { Groups }
 import ./layout { Layout, cell_at, has_wall, stencil_of }
@@ -21,7 +22,7 @@ import ./setup
 import ./stencil { Anchors }
 import ./trials { Outcomes, Trials, squad_size, trials_are_in_order }
 import ./trips { Trip }
-import ./wall_set { index_of }
+import ./wall_set { has_index_in, index_of }
 
 pub type Cell = setup.Cell
 pub type Runner = setup.Runner
@@ -50,6 +51,7 @@ pub type Race<w, h> {
   claim has_shortest_routes(@routes, @open, @layout.goals)
   // No edge is open that leads off the board or into a hole, and every runner is on a cell.
   claim is_on_board(@open, @routes, @layout.cells)
+  claim are_groups(@groups.groups, @groups.masks, @open, @layout)
   // That goes for every position that undo could go back to.
   claim @state().is_sound(@layout)
   claim @layout.has_right_tables() and @layout.has_right_squads()
@@ -128,8 +130,11 @@ pub fn Race.new(game: Setup) -> Race<w, h> fails SetupError {
 
   board.set_goals(goals)
   proof starts_on_board(board.passages, routes, board.cells)
+  borders = board.borders()
+  groups = Groups<w, h>.new(borders, board.stencils)
+  proof borders_are_closed(groups.groups, borders, board.cells, board.passages)
   race = Race {
-    groups: Groups<w, h>.new(board.borders(), board.stencils),
+    groups,
     open: board.passages,
     layout: Frozen.of(board),
     joints: Cells<w, h>.empty(),
@@ -241,6 +246,14 @@ pub simd fn Race.place(edit self, wall: Wall) fails Refusal {
 
   @groups.add_wall(posts_on(edges), @layout.stencils)
   push_snugly(edit @history, turn)
+  prove @groups.groups == before.groups.groups + [@groups.groups[before.groups.groups.size]]
+  proof wall_is_in_a_group(
+    before.groups.groups,
+    @groups.groups[before.groups.groups.size],
+    @layout.cells,
+    before.open,
+    edges,
+  )
   proof stays_on_board(before.open, edges, before.routes, @routes, @layout.cells)
   prove @state().undone(@layout) == before.state()
   prove every r in 0..@routes.size { before.trip_past(index, r).has_route() } by {

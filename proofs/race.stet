@@ -81,7 +81,9 @@ spec fn State.is_sound(self, layout: Layout<w, h>) -> Bool {
 }
 
 spec fn State.is_right(self, layout: Layout<w, h>) -> Bool {
-  has_shortest_routes(@routes, @open, layout.goals) and is_on_board(@open, @routes, layout.cells)
+  has_shortest_routes(@routes, @open, layout.goals)
+    and is_on_board(@open, @routes, layout.cells)
+    and are_groups(@groups, @masks, @open, layout)
 }
 
 spec fn has_shortest_routes<w, h>(
@@ -90,6 +92,19 @@ spec fn has_shortest_routes<w, h>(
   goals: [TwoWays<w, h>],
 ) -> Bool {
   routes.size == goals.size and every r in 0..routes.size { is_shortest(routes[r], open, goals[r]) }
+}
+
+// Whether every wall, hole and part of the rim is in a group, and the masks have every wall that
+// would close a loop.
+spec fn are_groups<w, h>(
+  sets: [Cells<w, h>],
+  masks: [Anchors<w, h>],
+  open: Edges<w, h>,
+  layout: Layout<w, h>,
+) -> Bool {
+  geometry.are_nested(sets)
+    and loops.has_closed_sides(sets, layout.cells, Floor { open })
+    and groups.end_with_masks(masks, layout.stencils, sets)
 }
 
 spec fn is_on_board<w, h>(open: Edges<w, h>, routes: [Routes<w, h>], cells: Cells<w, h>) -> Bool {
@@ -494,5 +509,149 @@ proof fn race_begins<w, h>(race: Race<w, h>, game: Setup, goals: [Cells<w, h>]) 
   } by {
     unfold is_set_up(game.runners[r], race.layout.cells, race.routes[r].start, goals[r])
     prove race.journey(r).is_goal(x, y) == has_number(goals[r], number<w>(x, y))
+  }
+}
+
+proof fn borders_are_closed<w, h>(
+  sets: [Cells<w, h>],
+  borders: [Cells<w, h>],
+  cells: Cells<w, h>,
+  passages: Edges<w, h>,
+) {
+  spec floor = Floor { open: passages }
+
+  require geometry.are_passages(passages, cells),
+    borders.size > 0,
+    layout.has_outline(borders[0], 0, 0, w, h)
+  require every y in 0..h {
+    every x in 0..w {
+      is_cell(cells, x, y) or any border in borders { layout.has_outline(border, x, y, 1, 1) }
+    }
+  }
+
+  require every border in borders {
+    any set in sets { geometry.is_subset(border, set) }
+  }
+
+  claim loops.has_closed_sides(sets, cells, floor)
+
+  prove every x in 0..w + 1 {
+    every y in 0..h + 1 {
+      every side: Side {
+        if geometry.is_beside_a_cell(cells, x, y, side) and not floor.is_open(x, y, side) {
+          geometry.is_tied(sets, number<w>(x, y), side)
+        }
+      }
+    }
+  } by {
+    prove not geometry.is_passage(cells, x, y, side) by {
+      if geometry.is_passage(cells, x, y, side) {
+        geometry.place_of<w, h>(x, y)
+        prove has_edge(passages, number<w>(x, y), side)
+      }
+    }
+
+    is_on_a_border(borders, cells, x, y, side)
+    unfold geometry.is_tied(borders, number<w>(x, y), side)
+  }
+}
+
+proof fn is_on_a_border<w, h>(
+  borders: [Cells<w, h>],
+  cells: Cells<w, h>,
+  x: Int,
+  y: Int,
+  side: Side,
+) {
+  require borders.size > 0, layout.has_outline(borders[0], 0, 0, w, h)
+  require every row in 0..h {
+    every k in 0..w {
+      is_cell(cells, k, row) or any border in borders { layout.has_outline(border, k, row, 1, 1) }
+    }
+  }
+
+  require geometry.is_beside_a_cell(cells, x, y, side), not geometry.is_passage(cells, x, y, side)
+  claim geometry.is_tied(borders, number<w>(x, y), side)
+
+  missing_x = if is_cell(cells, x, y) and side is :left { x - 1 } else { x }
+  missing_y = if is_cell(cells, x, y) and side is :top { y - 1 } else { y }
+  if 0 <= missing_x < w and 0 <= missing_y < h {
+    prove not is_cell(cells, missing_x, missing_y)
+    prove every border in borders {
+      if layout.has_outline(border, missing_x, missing_y, 1, 1) {
+        geometry.is_tied(borders, number<w>(x, y), side)
+      }
+    } by {
+      outline_has(border, missing_x, missing_y, 1, 1, x, y, side)
+    }
+  } else {
+    outline_has(borders[0], 0, 0, w, h, x, y, side)
+  }
+}
+
+proof fn outline_has<w, h>(
+  posts: Cells<w, h>,
+  left: Int,
+  top: Int,
+  width: Int,
+  height: Int,
+  x: Int,
+  y: Int,
+  side: Side,
+) {
+  require layout.has_outline(posts, left, top, width, height), width > 0, height > 0
+  require if side is :top {
+    left <= x < left + width and (y == top or y == top + height)
+  } else {
+    top <= y < top + height and (x == left or x == left + width)
+  }
+
+  claim has_number(posts, number<w>(x, y))
+    and has_number(posts, geometry.far_end<w>(number<w>(x, y), side))
+
+  unfold layout.has_outline(posts, left, top, width, height)
+  if side is :top {
+    prove has_number(posts, number<w>(x + 1, y))
+  } else {
+    prove has_number(posts, number<w>(x, y + 1))
+  }
+}
+
+proof fn wall_is_in_a_group<w, h>(
+  sets: [Cells<w, h>],
+  group: Cells<w, h>,
+  cells: Cells<w, h>,
+  open: Edges<w, h>,
+  wall: Edges<w, h>,
+) {
+  spec floor = Floor { open: open.without(wall) }
+
+  require loops.has_closed_sides(sets, cells, Floor { open })
+  require every n: AnyInt {
+    every side: Side {
+      if has_edge(wall, n.n, side) {
+        has_number(group, n.n) and has_number(group, geometry.far_end<w>(n.n, side))
+      }
+    }
+  }
+
+  claim loops.has_closed_sides(sets + [group], cells, floor)
+
+  unfold loops.has_closed_sides(sets, cells, Floor { open })
+  prove every x in 0..w + 1 {
+    every y in 0..h + 1 {
+      every side: Side {
+        if geometry.is_beside_a_cell(cells, x, y, side) and not floor.is_open(x, y, side) {
+          geometry.is_tied(sets + [group], number<w>(x, y), side)
+        }
+      }
+    }
+  } by {
+    prove (sets + [group])[sets.size] == group
+    if Floor { open }.is_open(x, y, side) {
+      prove has_edge(wall, number<w>(x, y), side)
+    } else {
+      prove geometry.is_tied(sets, number<w>(x, y), side)
+    }
   }
 }

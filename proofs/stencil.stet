@@ -76,6 +76,105 @@ proof fn all_hits<w, h, usual>(anchors: Anchors<w, h>, probes: Probes<usual>, bi
   }
 }
 
+// Whether two of the first few probes each find a bit.
+spec fn finds_twice<w, h, usual>(
+  probes: Probes<usual>,
+  count: Int,
+  bits: Bits<w, h, 4>,
+  lane: Int,
+  bit: Int,
+) -> Bool {
+  any j in 0..min(count, probes.size()) {
+    probes.at(j).finds(bits, lane, bit) and finds_within(probes, j, bits, lane, bit)
+  }
+}
+
+spec fn has_second_hits<w, h, usual>(
+  anchors: Anchors<w, h>,
+  probes: Probes<usual>,
+  count: Int,
+  bits: Bits<w, h, 4>,
+) -> Bool {
+  opaque
+  every lane in 0..4 {
+    every b: AnyInt {
+      if finds_twice(probes, count, bits, lane, b.n) { anchors.holds(lane, b.n) }
+    }
+  }
+}
+
+proof fn next_second_hits<w, h, usual>(
+  once: Anchors<w, h>,
+  twice: Anchors<w, h>,
+  probes: Probes<usual>,
+  i: Int,
+  bits: Bits<w, h, 4>,
+  hits: Anchors<w, h>,
+) {
+  require 0 <= i < probes.size(),
+    has_hits(once, probes, i, bits),
+    has_second_hits(twice, probes, i, bits)
+  require every lane in 0..4 {
+    every b: AnyInt { hits.holds(lane, b.n) == probes.at(i).finds(bits, lane, b.n) }
+  }
+
+  claim has_second_hits(twice.union(once.within(hits)), probes, i + 1, bits)
+}
+
+spec fn finds_two<w, h>(probes: Probes<3>, posts: Cells<w, h>, shape: Int, anchor: Int) -> Bool {
+  opaque
+  finds_twice(
+    probes,
+    probes.size(),
+    as_posts(posts),
+    2 * shape + anchor.floor_mod(2),
+    anchor.floor_div(2),
+  )
+}
+
+proof fn post_probes_find<w, h>(
+  probes: Probes<3>,
+  shape: Int,
+  segments: [Segment],
+  posts: [Post],
+  cells: Cells<w, h>,
+  anchor: Int,
+) {
+  require are_post_probes<w, h, 3>(probes, shape, posts),
+    every post: Post { posts.has(post) == is_post(segments, post) }
+  claim if touches_twice(cells, segments, anchor) { finds_two(probes, cells, shape, anchor) }
+
+  lane = 2 * shape + anchor.floor_mod(2)
+  prove every i in 0..posts.size {
+    probes.at(i).finds(as_posts(cells), lane, anchor.floor_div(2))
+      == has_post(cells, anchor, posts[i])
+  } by {
+    post_probe_finds(probes.at(i), shape, posts, i, cells, anchor)
+  }
+
+  if touches_twice(cells, segments, anchor) {
+    prove any j in 0..posts.size {
+      any i in 0..j {
+        has_post(cells, anchor, posts[i]) and has_post(cells, anchor, posts[j])
+      }
+    }
+  }
+}
+
+pub proof fn encloses_wherever_it_fits<w, h>(stencil: Stencil<w, h>) {
+  claim every shape in 0..2 {
+    every segments: List<Segment> {
+      every a: AnyInt {
+        if stencil.stands_for(shape, segments)
+            and stencil.fits_at(shape, a.n)
+            and encloses(segments) {
+          has_anchor(stencil.enclosing, shape, a.n)
+        }
+      }
+    }
+  }
+}
+
 spec fn is_hit_word<w, h>(probe: Probe, bits: Bits<w, h, 4>, lane: Int, i: Int, word: u64) -> Bool {
   opaque
   every k in 0..64 { has_bit(word, k) == probe.finds(bits, lane, 64 * i + k) }
@@ -267,11 +366,26 @@ proof fn all_probes_find<w, h>(
   shape: Int,
   segments: [Segment],
   joints: [Post],
+  ends: [Post],
 ) {
+  require are_post_probes<w, h, 3>(stencil.posts, shape, ends),
+    every post: Post { ends.has(post) == is_post(segments, post) }
+  require not encloses(segments) or every a: AnyInt {
+    has_anchor(stencil.enclosing, shape, a.n) == stencil.fits_at(shape, a.n)
+  }
+
   require are_edge_probes<w, h>(stencil.edges, shape, segments),
     are_post_probes<w, h, 1>(stencil.joints, shape, joints)
   require every post: Post { joints.has(post) == is_joint(segments, post) }
   claim stencil.stands_for(shape, segments)
+
+  prove every posts: Cells<w, h> {
+    every a: AnyInt {
+      if touches_twice(posts, segments, a.n) { finds_two(stencil.posts, posts, shape, a.n) }
+    }
+  } by {
+    post_probes_find(stencil.posts, shape, segments, ends, posts, a.n)
+  }
 
   prove every edges: Edges<w, h> {
     every a: AnyInt {

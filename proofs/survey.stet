@@ -4,6 +4,9 @@ part of walls
 // What building a wall does to a runner: it adds this many steps, or traps it if that's negative.
 spec fn Race.is_outcome(self, index: Int, runner: Int, delay: Int) -> Bool {
   opaque
+
+  claim if result { 0 <= runner < @routes.size }
+
   0 <= index < @layout.edges.size
     and 0 <= runner < @routes.size
     and if delay < 0 {
@@ -434,4 +437,124 @@ proof fn survey_by_index<w, h>(race: Race<w, h>, found: Survey<w, h>) {
     tables_have(race, wall)
     journey_with_wall(race, wall, r)
   }
+}
+
+// A clear wall that isn't in its stencil's mask closes no loop, and so traps nobody.
+proof fn unmasked_is_no_trap<w, h>(race: Race<w, h>, mask: Anchors<w, h>, index: Int, runner: Int) {
+  spec stencil = stencil_of<w, h>(index)
+
+  require race.is_clear(index),
+    groups.is_mask(mask, race.layout.stencils[stencil], race.groups.groups),
+    not has_wall(mask, stencil, index)
+
+  claim not race.traps(index, runner)
+
+  wall = wall_at<w, h>(index)
+  index_is_a_wall(race, index)
+  tables_have(race, wall)
+  stencil_has(race, index)
+  unfold has_wall(mask, stencil, index)
+  unfold groups.is_mask(mask, race.layout.stencils[stencil], race.groups.groups)
+  if 0 <= runner < race.routes.size {
+    journey_is_trip(race, runner)
+    journey_with_wall(race, wall, runner)
+    loops.no_loop_traps_nobody(
+      race.journey_with(wall, runner),
+      race.layout.cells,
+      race.groups.groups,
+    )
+  }
+}
+
+// Whether the set has only lost walls, and each of those traps someone.
+spec fn Race.only_loses_traps(self, before: [u64], after: [u64]) -> Bool {
+  after.size == before.size and every i: AnyInt {
+    if has_index_in(after, i.n) {
+      has_index_in(before, i.n)
+    } else {
+      not has_index_in(before, i.n) or @is_a_trap(i.n)
+    }
+  }
+}
+
+spec fn Race.is_a_trap(self, index: Int) -> Bool {
+  any runner in 0..@routes.size { @traps(index, runner) }
+}
+
+// Whether the set has the first few stencils' clear walls, apart from some that trap someone.
+spec fn Race.has_candidates(self, set: WallSet<w, h>, stencil_count: Int) -> Bool {
+  every i: AnyInt {
+    if stencil_of<w, h>(i.n) < stencil_count {
+      if set.has_index(i.n) { @is_clear(i.n) } else { not @is_clear(i.n) or @is_a_trap(i.n) }
+    }
+  }
+}
+
+spec fn Race.is_missed(self, words: [u64], index: Int, runner: Int) -> Bool {
+  has_index_in(words, index) and @traps(index, runner)
+}
+
+spec fn Race.will_catch(
+  self,
+  set: WallSet<w, h>,
+  trials: Trials,
+  squad: Int,
+  index: Int,
+  member: Int,
+) -> Bool {
+  not @is_missed(set.words, index, squad_size * squad + member) or trials.has(index, member)
+}
+
+spec fn Race.has_caught(self, set: WallSet<w, h>, runner_count: Int) -> Bool {
+  every i: AnyInt {
+    every r in 0..runner_count { not @is_missed(set.words, i.n, r) }
+  }
+}
+
+proof fn traps_are_removed<w, h>(
+  race: Race<w, h>,
+  before: [u64],
+  after: [u64],
+  squad: Int,
+  outcomes: Outcomes,
+) {
+  require after.size == before.size
+  require every lane in 0..lanes {
+    race.is_outcome(
+      outcomes.walls[lane],
+      squad_size * squad + outcomes.members[lane],
+      outcomes.delays[lane],
+    )
+  }
+
+  require every i: AnyInt {
+    has_index_in(after, i.n)
+      == (has_index_in(before, i.n) and not is_trap_among(outcomes, lanes, i.n))
+  }
+
+  claim race.only_loses_traps(before, after)
+  claim every lane in 0..lanes {
+    not race.is_missed(after, outcomes.walls[lane], squad_size * squad + outcomes.members[lane])
+  }
+
+  prove every lane in 0..lanes {
+    race.traps(outcomes.walls[lane], squad_size * squad + outcomes.members[lane])
+      == (outcomes.delays[lane] < 0)
+  } by {
+    outcome_is(
+      race,
+      outcomes.walls[lane],
+      squad_size * squad + outcomes.members[lane],
+      outcomes.delays[lane],
+    )
+  }
+}
+
+spec fn is_trap_among(outcomes: Outcomes, count: Int, index: Int) -> Bool {
+  any lane in 0..min(count, lanes) { outcomes.walls[lane] == index and outcomes.delays[lane] < 0 }
+}
+
+// Whether the mask clears just this wall's bit if it's a trap, and otherwise clears none.
+spec fn is_kept_mask(kept: u64, wall: Int, is_trap: Bool) -> Bool {
+  every k in 0..64 { has_bit(kept, k) == not (is_trap and k == wall % 64) }
 }
