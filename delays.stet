@@ -71,7 +71,7 @@ pub inline fn Delays.get(self, runner: Size, wall: Size) -> Int {
   if has_long_delays<w, h>() { Int(@long_delays[at]) } else { Int(@marks[at]) }
 }
 
-pub inline fn Delays.record(edit self, squad: Size, outcomes: Outcomes) {
+internal inline fn Delays.record(edit self, squad: Size, outcomes: Outcomes) {
   proved require every lane in 0..lanes {
     outcomes.walls[lane] < @row_size
       and squad_size * squad + outcomes.members[lane] < @runner_count
@@ -162,7 +162,7 @@ pub spec fn is_recorded<w, h>(
 }
 
 // Which of the 64 walls from this index trap a runner, and which trap or delay one.
-pub inline fn Delays.summary(self, first_wall: Size) -> (u64, u64) {
+internal inline fn Delays.summary(self, first_wall: Size) -> (u64, u64) {
   proved require first_wall + 64 <= @row_size
   claim every k in 0..64 {
     has_bit(result.0, k) == any r in 0..@runner_count { @entry(r, first_wall + k) < 0 }

@@ -276,7 +276,7 @@ pub spec fn Trials.is_padded(self) -> Bool {
 pub inline fn Trials.clear(edit self) { @size = 0 }
 
 // Floods for as many trials as there are lanes, from this far along the queue.
-pub inline fn Trials.run<w, h>(
+internal inline fn Trials.run<w, h>(
   self,
   at: Size,
   open: Edges<w, h>,

@@ -5,13 +5,13 @@
 // times. Part of the fence is the new wall, and if that part has no loop, it has a loose end. Take
 // the group of walls at that end. The wall touches it only there, and no other closed side leaves
 // it. So the fence leaves the group just once, which can't be.
-import /bits { Cells }
-import /geometry {
+import ../bits { Cells }
+import ../geometry {
   are_nested, fits, has_number, is_cell, is_passage, is_tied, number, touches_twice,
 }
-import /journeys { Floor, Journey, stays_on_cells }
-import /rings { AnyInt }
-import /setup { Post, Segment, Side, encloses, is_closed, is_post }
+import ../journeys { Floor, Journey, stays_on_cells }
+import ../rings { AnyInt }
+import ../setup { Post, Segment, Side, encloses, is_closed, is_post }
 
 // Whether every closed side of a cell has both of its ends in one group.
 pub spec fn has_closed_sides<w, h>(

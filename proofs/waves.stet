@@ -1,6 +1,6 @@
 // Why a flood with stripes, and a walk back through them, find a shortest route (route.stet).
-import /rings { AnyInt, Ring }
-import /trips {
+import ../rings { AnyInt, Ring }
+import ../trips {
   Node, Nodes, Trip, chain_leads, depths, even_node, far, has_nearer, is_cut_off, odd_node,
   step_from_even, step_from_odd, takes_the_least_depth,
 }
