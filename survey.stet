@@ -219,25 +219,49 @@ inline fn Race.queue_traps(
       outcome_is(self, i.n, runner, 0)
     }
 
-    while not trials.add<w, h, usual_traps>(stencil, edit walls, member) {
-      invariant @is_ready(trials, squad)
-        and trials.has_member(member, @routes[runner].start, @routes[runner].length)
-      invariant @only_loses_traps(old legal.words, legal.words)
-      invariant every i: AnyInt {
-        if has_wall(walls, stencil, i.n) { @is_worth_trying(i.n, runner) }
-      }
+    if not trials.add<w, h, usual_traps>(stencil, edit walls, member) {
+      @overflow_traps(edit trials, squad, stencil, member, walls, edit legal)
+    }
+  }
+}
 
-      invariant every i: AnyInt {
-        every m in 0..squad_size {
-          if (old trials).has(i.n, m) or (m <= member and has_wall(doubtful, stencil, i.n)) {
-            @will_catch(legal, trials, squad, i.n, m)
-              or (m == member and has_wall(walls, stencil, i.n))
-          }
+// Runs a full queue, as often as it takes to add the rest of the walls. This is rare, so it goes a
+// trial at a time. A second copy of the unrolled way would cost its caller its AVX-512 version.
+simd fn Race.overflow_traps(
+  self,
+  edit trials: Trials,
+  squad: Size,
+  stencil: Size,
+  member: Member,
+  rest: Anchors<w, h>,
+  edit legal: WallSet<w, h>,
+) {
+  proved require @is_ready_for(trials, squad, member, rest, stencil)
+  claim @is_ready(trials, squad) and @only_loses_traps(old legal.words, legal.words)
+  claim every i: AnyInt {
+    every m in 0..squad_size {
+      if (old trials).has(i.n, m) or (m == member and has_wall(rest, stencil, i.n)) {
+        @will_catch(legal, trials, squad, i.n, m)
+      }
+    }
+  }
+
+  simd512.enable()
+  var walls = copy rest
+  loop {
+    invariant @is_ready_for(trials, squad, member, walls, stencil)
+      and @only_loses_traps(old legal.words, legal.words)
+    invariant every i: AnyInt {
+      every m in 0..squad_size {
+        if (old trials).has(i.n, m) or (m == member and has_wall(rest, stencil, i.n)) {
+          @will_catch(legal, trials, squad, i.n, m)
+            or (m == member and has_wall(walls, stencil, i.n))
         }
       }
-
-      @remove_traps(squad, edit trials, edit legal)
     }
+
+    @remove_traps(squad, edit trials, edit legal)
+    if trials.add<w, h, 0>(stencil, edit walls, member) { return }
   }
 }
 
@@ -463,25 +487,49 @@ inline fn Race.queue_delays(
     runner = squad_size * squad + member
     trials.set_member(member, @routes[runner].start, @routes[runner].length)
     var walls = @cutting(clear, stencil, runner)
-    while not trials.add<w, h, usual_delays>(stencil, edit walls, member) {
-      invariant @is_ready(trials, squad)
-        and trials.has_member(member, @routes[runner].start, @routes[runner].length)
-      invariant @is_sized(delays) and @improves(old delays, delays)
-      invariant every i: AnyInt {
-        if has_wall(walls, stencil, i.n) { @is_worth_trying(i.n, runner) }
-      }
+    if not trials.add<w, h, usual_delays>(stencil, edit walls, member) {
+      @overflow_delays(edit trials, squad, stencil, member, walls, edit delays)
+    }
+  }
+}
 
-      invariant every i: AnyInt {
-        every m in 0..squad_size {
-          if (old trials).has(i.n, m) or (m <= member and has_wall(clear, stencil, i.n)) {
-            @will_settle(delays, trials, squad, i.n, m)
-              or (m == member and has_wall(walls, stencil, i.n))
-          }
+// Runs a full queue, as often as it takes to add the rest of the walls.
+simd fn Race.overflow_delays(
+  self,
+  edit trials: Trials,
+  squad: Size,
+  stencil: Size,
+  member: Member,
+  rest: Anchors<w, h>,
+  edit delays: Delays<w, h>,
+) {
+  proved require @is_ready_for(trials, squad, member, rest, stencil) and @is_sized(delays)
+  claim @is_ready(trials, squad) and @is_sized(delays) and @improves(old delays, delays)
+  claim every i: AnyInt {
+    every m in 0..squad_size {
+      if (old trials).has(i.n, m) or (m == member and has_wall(rest, stencil, i.n)) {
+        @will_settle(delays, trials, squad, i.n, m)
+      }
+    }
+  }
+
+  simd512.enable()
+  var walls = copy rest
+  loop {
+    invariant @is_ready_for(trials, squad, member, walls, stencil)
+      and @is_sized(delays)
+      and @improves(old delays, delays)
+    invariant every i: AnyInt {
+      every m in 0..squad_size {
+        if (old trials).has(i.n, m) or (m == member and has_wall(rest, stencil, i.n)) {
+          @will_settle(delays, trials, squad, i.n, m)
+            or (m == member and has_wall(walls, stencil, i.n))
         }
       }
-
-      @record_delays(squad, edit trials, edit delays)
     }
+
+    @record_delays(squad, edit trials, edit delays)
+    if trials.add<w, h, 0>(stencil, edit walls, member) { return }
   }
 }
 

@@ -20,7 +20,7 @@ import ./lists { push_snugly }
 import ./route { Routes, TwoWays, find_routes, is_shortest, trip_of }
 import ./setup
 import ./stencil { Anchors }
-import ./trials { Outcomes, Trials, squad_size, trials_are_in_order }
+import ./trials { Member, Outcomes, Trials, squad_size, trials_are_in_order }
 import ./trips { Trip }
 import ./wall_set { has_index_in, index_of }
 

@@ -112,6 +112,24 @@ spec fn Race.is_ready(self, trials: Trials, squad: Int) -> Bool {
   }
 }
 
+// Whether it would still be ready with these walls added for one member.
+spec fn Race.is_ready_for(
+  self,
+  trials: Trials,
+  squad: Int,
+  member: Int,
+  walls: Anchors<w, h>,
+  stencil: Int,
+) -> Bool {
+  runner = squad_size * squad + member
+  @is_ready(trials, squad)
+    and 0 <= runner < @routes.size
+    and trials.has_member(member, @routes[runner].start, @routes[runner].length)
+    and every i: AnyInt {
+      if has_wall(walls, stencil, i.n) { @is_worth_trying(i.n, runner) }
+    }
+}
+
 // Whether these are the stencil's clear walls.
 spec fn Race.are_clear(self, anchors: Anchors<w, h>, stencil: Int) -> Bool {
   opaque
