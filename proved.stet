@@ -1,7 +1,82 @@
 // Laws about several calls, each as a function that makes them. Users can't import this file.
-import ./walls { Cell, Race, Wall }
+import ./rings { AnyInt }
+import ./wall_set { index_of }
+import ./walls { Cell, Race, Setup, Wall, WallSet }
 
 pub type Turn = build(Wall) | move(Int, Cell)
+
+// A wall is accepted exactly if it was offered, and each runner is then as much further from home
+// as the survey said. This uses only what a caller can see.
+pub fn foresee_then_place<w, h>(edit race: Race<w, h>, wall: Wall, runner: Int) -> Bool {
+  require w > 0, h > 0, 0 <= runner < race.runner_count()
+  claim result
+
+  is_offered = race.legal_walls().has(wall)
+  survey = race.survey()
+  delay = survey.delay(wall, runner)
+  distance = race.distance(runner)
+  if survey.legal.has(wall) != is_offered { return false }
+  spec before = race
+  race.place(wall) catch _ {
+    return not is_offered and delay is none and not survey.delaying.has(wall)
+  }
+
+  proof walls.delay_comes_true(before, race, wall, runner, delay else 0)
+  is_offered
+    and delay == race.distance(runner) - distance
+    and (delay == 0 or survey.delaying.has(wall))
+}
+
+// A loop over a set visits each of its walls once, and no others.
+pub fn listed<w, h>(set: WallSet<w, h>) -> List<Wall> {
+  require w > 0, h > 0
+  claim if set.is_tidy() {
+    every wall: Wall { result.has(wall) == set.holds(wall) }
+  }
+
+  claim every j in 0..result.size {
+    every i in 0..j { index_of<w, h>(result[i]) < index_of<w, h>(result[j]) }
+  }
+
+  var all = List<Wall>()
+  for wall in set.walls() {
+    invariant every seen in all {
+      wall_set.is_on_grid<w, h>(seen) and set.has_index(index_of<w, h>(seen))
+    }
+
+    invariant every i: AnyInt {
+      set.has_index(i.n) == (_rest.has_left(i.n) or any seen in all { index_of<w, h>(seen) == i.n })
+    }
+
+    invariant every seen in all {
+      every i: AnyInt {
+        if _rest.has_left(i.n) { index_of<w, h>(seen) < i.n }
+      }
+    }
+
+    invariant every j in 0..all.size {
+      every i in 0..j { index_of<w, h>(all[i]) < index_of<w, h>(all[j]) }
+    }
+
+    all.push(wall)
+  }
+
+  prove every seen in all {
+    if set.is_tidy() { set.holds(seen) }
+  } by {
+    wall_set.index_is_unique<w, h>(seen, seen)
+  }
+
+  prove every wall: Wall {
+    every seen in all {
+      if set.holds(wall) and index_of<w, h>(seen) == index_of<w, h>(wall) { seen == wall }
+    }
+  } by {
+    wall_set.index_is_unique<w, h>(seen, wall)
+  }
+
+  all
+}
 
 // A search leaves the race exactly as it found it, however deep it goes and whatever is refused.
 pub fn search<w, h>(edit race: Race<w, h>, turns: [Turn]) {
@@ -23,8 +98,21 @@ pub fn search<w, h>(edit race: Race<w, h>, turns: [Turn]) {
   }
 }
 
-// A law is proved for the sizes that something calls it with. These have one word and two.
-pub fn on_two_boards(edit small: Race<9, 9>, edit large: Race<11, 14>, turns: [Turn]) {
-  search(edit small, turns)
-  search(edit large, turns)
+// Claims are proved for the sizes that something calls them with. tests/soak.stet has ten more.
+pub fn on_each_board(game: Setup, turns: [Turn], wall: Wall) {
+  try_all<1, 1>(game, turns, wall)
+  try_all<8, 8>(game, turns, wall)
+  try_all<9, 9>(game, turns, wall)
+  try_all<2, 64>(game, turns, wall)
+  try_all<13, 13>(game, turns, wall)
+}
+
+fn try_all<w, h>(game: Setup, turns: [Turn], wall: Wall) {
+  var race = Race<w, h>.new(game)
+  search(edit race, turns)
+  _ = listed(race.legal_walls())
+  if race.runner_count() > 0 {
+    _ = race.can_step(race.position(0), Cell { x: wall.x, y: wall.y })
+    _ = foresee_then_place(edit race, wall, 0)
+  }
 }

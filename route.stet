@@ -143,6 +143,7 @@ pub inline fn find_routes<w, h>(
   }
 
   var passes: u32 = 0
+  proof is_seen(flood.odd_stripes)
   prove every lane in 0..2 { flood.wave(lane).is_after(trip, 0) } by {
     waves.first_wave(trip, flood.wave(lane))
   }

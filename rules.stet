@@ -52,7 +52,7 @@ spec fn Race.allows(self, wall: Wall) -> Bool {
 }
 
 spec fn Race.has_legal_walls(self, set: WallSet<w, h>) -> Bool {
-  set.is_whole() and every wall: Wall { set.holds(wall) == @allows(wall) }
+  set.is_tidy() and every wall: Wall { set.holds(wall) == @allows(wall) }
 }
 
 // Whether the survey has the legal walls, exactly what each adds to every runner's distance, and
@@ -69,7 +69,7 @@ spec fn Race.is_surveyed_by(self, survey: Survey<w, h>) -> Bool {
         }
       }
     })
-    and survey.delaying.is_whole()
+    and survey.delaying.is_tidy()
     and every wall: Wall {
       survey.delaying.holds(wall)
         == (survey.legal.holds(wall)
@@ -111,7 +111,7 @@ spec fn Race.begins(self, game: Setup) -> Bool {
     and @routes.size == game.runners.size
     and (every x in 0..w {
       every y in 0..h {
-        is_cell(@layout.cells, x, y) == not is_listed(game.holes, x, y) and not @is_filled(x, y)
+        not @is_filled(x, y) and is_cell(@layout.cells, x, y) != is_listed(game.holes, x, y)
       }
     })
     and (every x in 0..w {

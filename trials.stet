@@ -364,6 +364,7 @@ inline fn Trials.lane_arms<w, h>(
   wall_edges: [Edges<w, h>],
   arm: Int,
 ) -> Bits<w, h, lanes> {
+  require 0 <= arm < 4
   proved require @is_padded() and at < @size
   claim every lane in 0..lanes {
     every b: AnyInt {
@@ -377,11 +378,6 @@ inline fn Trials.lane_arms<w, h>(
   // Taking these indexes from `walls` would have to move each one out of a vector.
   built =
     Bits<w, h, lanes>.from_words((i, lane) => wall_edges[@waiting[at + lane] >> 2].words[i][arm])
-  all = Bits<w, h, lanes>.from_words((i, _) => open.words[i][arm])
-  prove every lane in 0..lanes {
-    every b: AnyInt { all.holds(lane, b.n) == open.holds(arm, b.n) }
-  }
-
   prove every lane in 0..lanes { @waiting[at + lane] >> 2 == @wall_at(at + lane) }
   prove every lane in 0..lanes {
     every b: AnyInt {
@@ -391,7 +387,18 @@ inline fn Trials.lane_arms<w, h>(
     }
   }
 
-  all.without(built)
+  left = Bits<w, h, lanes>.from_words((i, lane) => open.words[i][arm] & ~built.words[i][lane])
+  prove every lane in 0..lanes {
+    every b: AnyInt {
+      left.holds(lane, b.n) == (open.holds(arm, b.n) and not built.holds(lane, b.n))
+    }
+  } by {
+    unfold left.holds(lane, b.n)
+    unfold open.holds(arm, b.n)
+    unfold built.holds(lane, b.n)
+  }
+
+  left
 }
 
 inline fn Trials.lane_starts<w, h>(self, members: [Member; lanes]) -> LaneCells<w, h, lanes> {

@@ -1,5 +1,6 @@
 // A set of walls, with a bit for each wall index.
 import ./bits { number_count, stride }
+import ./geometry
 import ./layout { has_wall, number_at, stencil_of, wall_index }
 import ./rings { AnyInt }
 import ./setup { Wall }
@@ -29,6 +30,15 @@ pub spec fn WallSet.holds(self, wall: Wall) -> Bool {
 
 // Whether it has all of the words for each shape.
 internal spec fn WallSet.is_whole(self) -> Bool { (64 * @words.size) % number_count<w, h>() == 0 }
+
+// Whether each of its bits is for a wall that's on the board.
+pub spec fn WallSet.is_tidy(self) -> Bool {
+  @is_whole() and every i: AnyInt {
+    if @has_index(i.n) {
+      geometry.x_of<w, h>(i.n) < w and geometry.y_of<w, h>(i.n) < h
+    }
+  }
+}
 
 pub fn WallSet.new() -> WallSet<w, h> { WallSet { words: [] } }
 
@@ -199,6 +209,7 @@ inline fn swapped(words: [u64; 4], mask: u64, distance: Int) -> [u64; 4] {
 // The walls by shape, then by y and then by x, for use in a `for`. It doesn't allocate.
 pub fn WallSet.walls(self) -> WallIterator<w, h> {
   require w > 0, h > 0
+  claim every i: AnyInt { result.has_left(i.n) == @has_index(i.n) }
 
   WallIterator { words: @words, cells: cells_by_word<w, h>[0] }
 }
@@ -211,26 +222,95 @@ pub type WallIterator<w, h> {
   cells: read WordCells,
   rest: u64 = 0,
 } where w > 0 and h > 0
+  claim @words_taken <= @words.size
+  claim @rest == 0
+    or (@words_taken > 0
+      and @shape == (@words_taken - 1) / words_per_shape<w, h>()
+      and are_cells_of<w>(@cells, (@words_taken - 1) % words_per_shape<w, h>()))
+
+// Whether the wall that has this index is still to come.
+internal spec fn WallIterator.has_left(self, index: Int) -> Bool {
+  if index >= 64 * @words_taken {
+    has_index_in(@words, index)
+  } else {
+    has_bit(@rest, index - 64 * (@words_taken - 1))
+  }
+}
+
+// Whether the wall is what its index stands for. Another could have that index by being off the
+// grid.
+internal spec fn is_on_grid<w, h>(wall: Wall) -> Bool {
+  0 <= wall.x < stride<w>() and 0 <= wall.y and stride<w>() * wall.y + wall.x < number_count<w, h>()
+}
+
+// Whether the iterator has just given the first wall that it had left, and has all the others
+// still.
+internal spec fn WallIterator.has_given(self, before: WallIterator<w, h>, wall: Wall) -> Bool {
+  index = index_of<w, h>(wall)
+  is_on_grid<w, h>(wall)
+    and before.has_left(index)
+    and (every i: AnyInt {
+      if before.has_left(i.n) { i.n >= index }
+    })
+    and every i: AnyInt { @has_left(i.n) == (before.has_left(i.n) and i.n != index) }
+}
 
 // The x and y of each bit in a word. Looking them up is quicker than dividing.
 type WordCells = [[u32; 2]; 64]
 
-const cells_by_word<w, h>: List<WordCells> = List.filled_by(words_per_shape<w, h>(), word => {
+spec fn are_cells_of<w>(cells: WordCells, word: Int) -> Bool {
+  opaque
+
+  every bit in 0..64 {
+    cells[bit][0] == (64 * word + bit) % stride<w>()
+      and cells[bit][1] == (64 * word + bit) / stride<w>()
+  }
+}
+
+const cells_by_word<w, h>: List<WordCells> = cell_table<w, h>()
+
+fn cell_table<w, h>() -> List<WordCells> {
+  claim result.size == words_per_shape<w, h>()
+    and every word in 0..result.size { are_cells_of<w>(result[word], word) }
+
+  List.filled_by(words_per_shape<w, h>(), word => cells_of<w>(word))
+}
+
+fn cells_of<w>(word: Size) -> WordCells {
+  claim are_cells_of<w>(result, word)
+
   var cells = [[u32(0); 2]; 64]
   for bit in 0..64 {
     cells[bit] = [u32((64 * word + bit) % stride<w>()), u32((64 * word + bit) / stride<w>())]
   }
 
   cells
-})
+}
+
+proof fn table_is_right<w, h>(word: Int) {
+  require 0 <= word < words_per_shape<w, h>()
+  claim are_cells_of<w>(cells_by_word<w, h>[word], word)
+
+  prove cells_by_word<w, h> == cell_table<w, h>()
+}
 
 pub WallIterator<w, h> is Iterator {
   inline fn next(edit self) -> Wall? {
+    claim if result is some(wall) {
+      @has_given(old self, wall)
+    } else {
+      every i: AnyInt { not (old self).has_left(i.n) }
+    }
+
     // Returning early gives the caller's loop one taken branch for each wall, and not two.
     if @rest != 0 { return @take_wall() }
     while @rest == 0 {
+      invariant @words == old @words
+        and every i: AnyInt { @has_left(i.n) == (old self).has_left(i.n) }
+
       @rest = try @words.get(@words_taken)
       @shape = @words_taken / words_per_shape<w, h>()
+      proof table_is_right<w, h>(@words_taken % words_per_shape<w, h>())
       @cells = cells_by_word<w, h>[@words_taken % words_per_shape<w, h>()]
       @words_taken += 1
     }
@@ -240,7 +320,36 @@ pub WallIterator<w, h> is Iterator {
 }
 
 inline fn WallIterator.take_wall(edit self) -> Wall {
+  proved require @rest != 0
+  claim @has_given(old self, result)
+
+  proof {
+    lowest_bit_goes(@rest)
+    unfold are_cells_of<w>(@cells, (@words_taken - 1) % words_per_shape<w, h>())
+  }
+
   cell = @cells[@rest.trailing_zeros()]
   @rest &= @rest - 1
   Wall { shape: @shape, x: cell[0], y: cell[1] }
+}
+
+proof fn lowest_bit_goes(word: u64) {
+  spec lowest = word.trailing_zeros()
+
+  require word != 0
+
+  claim lowest < 64 and has_bit(word, lowest) and every k in 0..lowest { not has_bit(word, k) }
+  claim every k in 0..64 {
+    has_bit(word & (word -% 1), k) == (has_bit(word, k) and k != lowest)
+  }
+}
+
+internal proof fn index_is_unique<w, h>(a: Wall, b: Wall) {
+  require is_on_grid<w, h>(a), is_on_grid<w, h>(b)
+  claim geometry.x_of<w, h>(index_of<w, h>(a)) == a.x
+    and geometry.y_of<w, h>(index_of<w, h>(a)) == a.y
+  claim if index_of<w, h>(a) == index_of<w, h>(b) { a == b }
+
+  prove index_of<w, h>(a).floor_mod(number_count<w, h>()) == stride<w>() * a.y + a.x
+  prove index_of<w, h>(b).floor_mod(number_count<w, h>()) == stride<w>() * b.y + b.x
 }

@@ -264,3 +264,34 @@ proof fn each_step_adds_a_cell<w, h>(
     }
   }
 }
+
+// Journeys that have the same open sides have the same distance.
+pub proof fn one_distance<w, h>(a: Journey<w, h>, b: Journey<w, h>, a_steps: Int, b_steps: Int) {
+  require are_alike(a, b), a.takes(a_steps), b.takes(b_steps)
+  claim a_steps == b_steps
+
+  if a_steps < b_steps { still_reaches(a, b, a_steps, b_steps - 1) }
+  if b_steps < a_steps { still_reaches(b, a, b_steps, a_steps - 1) }
+}
+
+pub spec fn are_alike<w, h>(a: Journey<w, h>, b: Journey<w, h>) -> Bool {
+  a.x == b.x and a.y == b.y and a.goals == b.goals and every x: AnyInt {
+    every y: AnyInt {
+      every side: Side {
+        a.floor.is_open(x.n, y.n, side) == b.floor.is_open(x.n, y.n, side)
+      }
+    }
+  }
+}
+
+proof fn still_reaches<w, h>(a: Journey<w, h>, b: Journey<w, h>, steps: Int, more: Int) {
+  require are_alike(a, b), steps <= more
+  decreases more
+  claim every x: AnyInt {
+    every y: AnyInt {
+      if a.reaches(x.n, y.n, steps) { b.reaches(x.n, y.n, more) }
+    }
+  }
+
+  if more > 0 { still_reaches(a, b, min(steps, more - 1), more - 1) }
+}

@@ -655,3 +655,34 @@ proof fn wall_is_in_a_group<w, h>(
     }
   }
 }
+
+internal proof fn delay_comes_true<w, h>(
+  before: Race<w, h>,
+  after: Race<w, h>,
+  wall: Wall,
+  runner: Int,
+  delay: Int,
+) {
+  require 0 <= runner < before.routes.size,
+    after.is_with_wall(before, wall),
+    identical(after.layout, before.layout)
+  require before.journey_with(wall, runner).takes(before.routes[runner].length + delay)
+  claim after.routes[runner].length == before.routes[runner].length + delay
+
+  unfold after.is_with_wall(before, wall)
+  journey_is_trip(after, runner)
+  prove every x: AnyInt {
+    every y: AnyInt {
+      every side: Side {
+        after.floor().is_open(x.n, y.n, side) == before.floor_with(wall).is_open(x.n, y.n, side)
+      }
+    }
+  }
+
+  journeys.one_distance(
+    after.journey(runner),
+    before.journey_with(wall, runner),
+    after.routes[runner].length,
+    before.routes[runner].length + delay,
+  )
+}

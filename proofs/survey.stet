@@ -403,6 +403,12 @@ proof fn legal_by_index<w, h>(race: Race<w, h>, legal: WallSet<w, h>) {
 
   claim race.has_legal_walls(legal)
 
+  prove every i: AnyInt {
+    if race.is_clear(i.n) { x_of<w, h>(i.n) < w and y_of<w, h>(i.n) < h }
+  } by {
+    index_is_a_wall(race, i.n)
+  }
+
   prove every wall: Wall { legal.holds(wall) == race.allows(wall) } by {
     rule_is_in_tables(race, wall)
     index = index_of<w, h>(wall)
