@@ -33,15 +33,22 @@ spec fn Race.journey_with(self, wall: Wall, runner: Int) -> Journey<w, h> {
 // Whether a wall runs through, or bends at, the top left corner of (x, y).
 spec fn Race.is_filled(self, x: Int, y: Int) -> Bool { has_number(@joints, number<w>(x, y)) }
 
-// Whether the wall fits, overlaps no other and crosses no other.
+spec fn Race.is_fit(self, wall: Wall) -> Bool {
+  0 <= wall.shape < @layout.shapes.size and fits(@layout.cells, @segments(wall), wall.x, wall.y)
+}
+
+spec fn Race.overlaps_none(self, wall: Wall) -> Bool {
+  every s in @segments(wall) { @floor().is_open(wall.x + s.x, wall.y + s.y, s.side) }
+}
+
+spec fn Race.crosses_none(self, wall: Wall) -> Bool {
+  every p: setup.Post {
+    if setup.is_joint(@segments(wall), p) { not @is_filled(wall.x + p.x, wall.y + p.y) }
+  }
+}
+
 spec fn Race.has_room_for(self, wall: Wall) -> Bool {
-  segments = @segments(wall)
-  0 <= wall.shape < @layout.shapes.size
-    and fits(@layout.cells, segments, wall.x, wall.y)
-    and (every s in segments { @floor().is_open(wall.x + s.x, wall.y + s.y, s.side) })
-    and every p: setup.Post {
-      if setup.is_joint(segments, p) { not @is_filled(wall.x + p.x, wall.y + p.y) }
-    }
+  @is_fit(wall) and @overlaps_none(wall) and @crosses_none(wall)
 }
 
 // The rule for walls.
@@ -49,6 +56,19 @@ spec fn Race.allows(self, wall: Wall) -> Bool {
   opaque
   @has_room_for(wall)
     and every runner in 0..@routes.size { @journey_with(wall, runner).has_route() }
+}
+
+// Whether this is a true reason to refuse the wall.
+spec fn Race.refuses(self, wall: Wall, reason: Refusal) -> Bool {
+  opaque
+  match reason {
+    :does_not_fit => not @is_fit(wall)
+    :overlaps => @is_fit(wall) and not @overlaps_none(wall)
+    :crosses => @is_fit(wall) and not @crosses_none(wall)
+    :traps(r) =>
+      0 <= r < @routes.size and @has_room_for(wall) and not @journey_with(wall, r).has_route()
+    :not_a_cell => false
+  }
 }
 
 spec fn Race.has_legal_walls(self, set: WallSet<w, h>) -> Bool {
@@ -131,6 +151,41 @@ spec fn Race.begins(self, game: Setup) -> Bool {
           }
         }
     }
+}
+
+// Whether this is a true reason to refuse the setup.
+spec fn is_fault_of<w, h>(game: Setup, fault: SetupError) -> Bool {
+  opaque
+  match fault {
+    :off_board(cell) => (game.holes.has(cell) and not (0 <= cell.x < w and 0 <= cell.y < h))
+      or (not is_square<w, h>(game, cell.x, cell.y)
+        and any runner in game.runners { runner.start == cell or runner.goals.has(cell) })
+    :no_route(r) => 0 <= r < game.runners.size and any journey: Journey<w, h> {
+      is_journey_of(game, game.runners[r], journey) and not journey.has_route()
+    }
+  }
+}
+
+// Whether this is the runner's journey before any wall is built.
+spec fn is_journey_of<w, h>(game: Setup, runner: Runner, journey: Journey<w, h>) -> Bool {
+  opaque
+  journey.x == runner.start.x
+    and journey.y == runner.start.y
+    and (every x in 0..w {
+      every y in 0..h { journey.is_goal(x, y) == is_listed(runner.goals, x, y) }
+    })
+    and every x in 0..w {
+      every y in 0..h {
+        journey.floor.is_open(x, y, :top)
+            == (is_square<w, h>(game, x, y) and is_square<w, h>(game, x, y - 1))
+          and journey.floor.is_open(x, y, :left)
+            == (is_square<w, h>(game, x, y) and is_square<w, h>(game, x - 1, y))
+      }
+    }
+}
+
+spec fn is_square<w, h>(game: Setup, x: Int, y: Int) -> Bool {
+  0 <= x < w and 0 <= y < h and not is_listed(game.holes, x, y)
 }
 
 spec fn is_listed(cells: [Cell], x: Int, y: Int) -> Bool {

@@ -51,8 +51,9 @@ pub type Race<w, h> {
   claim has_shortest_routes(@routes, @open, @layout.goals)
   // No edge is open that leads off the board or into a hole, and every runner is on a cell.
   claim is_on_board(@open, @routes, @layout.cells)
+  // Walls that touch are in one group, along with the rim or the holes that they touch.
   claim are_groups(@groups.groups, @groups.masks, @open, @layout)
-  // That goes for every position that undo could go back to.
+  // The same goes for every position that undo could go back to.
   claim @state().is_sound(@layout)
   claim @layout.has_right_tables() and @layout.has_right_squads()
   claim layout.are_stencils(@layout.stencils, @layout.cells, @layout.shapes)
@@ -94,6 +95,7 @@ SetupError is Shown {
 pub fn Race.new(game: Setup) -> Race<w, h> fails SetupError {
   require w > 0, h > 0
   claim if succeeds { result.begins(game) }
+  claim if fails fault { is_fault_of<w, h>(game, fault) }
 
   var holes = Cells<w, h>.empty()
   for done, hole in game.holes {
@@ -108,6 +110,7 @@ pub fn Race.new(game: Setup) -> Race<w, h> fails SetupError {
   }
 
   var board = Layout<w, h>.new(holes, game.shapes)
+  prove has_cells_of(game, board.cells)
   var goals = List<Cells<w, h>>()
   var routes = List<Routes<w, h>>()
   for done, runner in game.runners {
@@ -122,7 +125,7 @@ pub fn Race.new(game: Setup) -> Race<w, h> fails SetupError {
 
     at = board.number_of(runner.start) else fail :off_board(runner.start)
     cells = set_of(board, runner.goals)
-
+    proof first_trip(game, done, board.cells, board.passages, at, cells, TwoWays<w, h>.of(cells))
     found = find_routes(board.passages, u32(at), TwoWays<w, h>.of(cells))
     routes.push(found else fail :no_route(done))
     goals.push(cells)
@@ -147,6 +150,9 @@ pub fn Race.new(game: Setup) -> Race<w, h> fails SetupError {
 
 fn set_of<w, h>(board: Layout<w, h>, cells: [Cell]) -> Cells<w, h> fails SetupError {
   claim if succeeds { has_exactly(result, cells) }
+  claim if fails fault {
+    fault is :off_board(cell) and cells.has(cell) and not is_cell(board.cells, cell.x, cell.y)
+  }
 
   var set = Cells<w, h>.empty()
   for done, cell in cells {
@@ -206,11 +212,13 @@ pub fn Race.can_step(self, from: Cell, to: Cell) -> Bool {
 pub simd fn Race.place(edit self, wall: Wall) fails Refusal {
   require w > 0, h > 0
   claim succeeds == (old self).allows(wall)
+  claim if fails reason { (old self).refuses(wall, reason) }
   claim if fails { identical(self, old self) } else { @is_one_turn_after(old self) }
   claim if succeeds { @is_with_wall(old self, wall) }
 
   simd512.enable()
   proof rule_is_in_tables(self, wall)
+  proof reasons_are_in_tables(self, wall)
   index = @layout.index_of(wall) else fail :does_not_fit
   edges = @layout.edges[index]
   if not edges.without(@open).is_empty() { fail :overlaps }
@@ -270,6 +278,11 @@ pub simd fn Race.move_runner(edit self, runner: Int, to: Cell) fails Refusal {
   claim succeeds
     == (is_cell(@layout.cells, to.x, to.y)
       and Journey { ..(old self).journey(runner), x: to.x, y: to.y }.has_route())
+  claim if fails reason {
+    reason
+      == if is_cell(@layout.cells, to.x, to.y) { Refusal.traps(runner) } else { Refusal.not_a_cell }
+  }
+
   claim if fails { identical(self, old self) } else { @position(runner) == to }
   claim if succeeds { @is_one_turn_after(old self) }
   claim @open == old @open and @joints == old @joints

@@ -269,6 +269,11 @@ proof fn room_is_in_tables<w, h>(race: Race<w, h>, wall: Wall) {
   require race.has_place_for(wall)
 
   claim race.has_room_for(wall) == race.is_clear(index)
+  claim if race.is_fit(wall) {
+    race.overlaps_none(wall) == race.layout.edges[index].without(race.open).is_blank()
+      and race.crosses_none(wall) == race.layout.joints[index].within(race.joints).is_blank()
+  }
+
   claim race.has_room_for(wall)
     == (fits(race.layout.cells, segments, wall.x, wall.y)
       and not geometry.covers(race.open.complement(), segments, anchor)
@@ -371,6 +376,32 @@ proof fn rule_is_in_tables<w, h>(race: Race<w, h>, wall: Wall) {
   }
 }
 
+proof fn reasons_are_in_tables<w, h>(race: Race<w, h>, wall: Wall) {
+  spec index = index_of<w, h>(wall)
+
+  claim if race.has_place_for(wall) and not race.layout.edges[index].is_blank() {
+    race.refuses(wall, :overlaps) != race.layout.edges[index].without(race.open).is_blank()
+      and race.refuses(wall, :crosses) != race.layout.joints[index].within(race.joints).is_blank()
+  } else {
+    race.refuses(wall, :does_not_fit)
+  }
+
+  claim every r in 0..race.routes.size {
+    if race.has_place_for(wall)
+        and race.is_clear(index)
+        and not race.trip_past(index, r).has_route() {
+      race.refuses(wall, :traps(r))
+    }
+  } by {
+    if race.has_place_for(wall) and race.has_room_for(wall) { journey_with_wall(race, wall, r) }
+  }
+
+  if race.has_place_for(wall) {
+    tables_have(race, wall)
+    room_is_in_tables(race, wall)
+  }
+}
+
 proof fn stays_on_board<w, h>(
   open: Edges<w, h>,
   wall: Edges<w, h>,
@@ -463,6 +494,54 @@ proof fn starts_on_board<w, h>(passages: Edges<w, h>, routes: [Routes<w, h>], ce
   require geometry.are_passages(passages, cells),
     every r in 0..routes.size { is_a_cell(cells, routes[r].start) }
   claim is_on_board(passages, routes, cells)
+}
+
+spec fn has_cells_of<w, h>(game: Setup, cells: Cells<w, h>) -> Bool {
+  every x in 0..w {
+    every y in 0..h { is_cell(cells, x, y) == not is_listed(game.holes, x, y) }
+  }
+}
+
+proof fn first_trip<w, h>(
+  game: Setup,
+  r: Int,
+  cells: Cells<w, h>,
+  passages: Edges<w, h>,
+  start: Int,
+  set: Cells<w, h>,
+  goals: TwoWays<w, h>,
+) {
+  require 0 <= r < game.runners.size,
+    has_cells_of(game, cells),
+    geometry.are_passages(passages, cells)
+  require is_cell(cells, game.runners[r].start.x, game.runners[r].start.y),
+    start == number<w>(game.runners[r].start.x, game.runners[r].start.y)
+  require has_exactly(set, game.runners[r].goals), trips.are_same(goals.nodes(), bits.nodes_of(set))
+  claim trip_of(passages, start, goals).has_route() or is_fault_of<w, h>(game, :no_route(r))
+
+  runner = game.runners[r]
+  journey = Journey { floor: Floor { open: passages }, x: runner.start.x, y: runner.start.y, goals }
+  unfold geometry.are_passages(passages, cells)
+  floor_is_on(passages, cells)
+  journeys.is_a_trip(journey, cells, passages)
+  prove every x in 0..w {
+    every y in 0..h {
+      every side: Side {
+        journey.floor.is_open(x, y, side) == geometry.is_passage(cells, x, y, side)
+      }
+    }
+  } by {
+    geometry.place_of<w, h>(x, y)
+    prove journey.floor.is_open(x, y, side) == has_edge(passages, number<w>(x, y), side)
+  }
+
+  prove every x in 0..w {
+    every y in 0..h { journey.is_goal(x, y) == is_listed(runner.goals, x, y) }
+  } by {
+    prove journey.is_goal(x, y) == has_number(set, number<w>(x, y))
+  }
+
+  prove is_journey_of(game, runner, journey)
 }
 
 proof fn race_begins<w, h>(race: Race<w, h>, game: Setup, goals: [Cells<w, h>]) {
