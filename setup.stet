@@ -1,4 +1,5 @@
 // How a game describes its board, its wall shapes and its runners.
+part proofs/setup
 
 // A square of the board. (0, 0) is at the top left, x grows to the right and y grows downward.
 pub data Cell { x: Int, y: Int }
@@ -75,14 +76,6 @@ internal spec fn is_joint(segments: [Segment], post: Post) -> Bool {
   segments.count(segment => segment.touches(post)) >= 2
 }
 
-internal proof fn joint_has_two(segments: [Segment], post: Post) {
-  claim is_joint(segments, post) == any j in 0..segments.size {
-    any i in 0..j { segments[i].touches(post) and segments[j].touches(post) }
-  }
-
-  if segments.size > 0 { joint_has_two(segments[..segments.size - 1], post) }
-}
-
 internal fn Segment.ends(self) -> [Post; 2] {
   claim every post: Post { result.has(post) == @touches(post) }
 
@@ -154,16 +147,5 @@ internal fn has_loop(segments: [Segment]) -> Bool {
 
     if trimmed.size == rest.size { return not rest.is_empty() }
     rest = trimmed
-  }
-}
-
-proof fn loops_have_joints(part: [Segment], all: [Segment]) {
-  require is_closed(part), every s in part { all.has(s) }
-  claim every s in part {
-    every post: Post {
-      if s.touches(post) { is_joint(all, post) }
-    }
-  } by {
-    joint_has_two(all, post)
   }
 }
