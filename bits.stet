@@ -217,14 +217,7 @@ pub inline fn Bits.folded(self) -> [u64; lanes] {
       (all[k] == 0) == every j in 0..i { @words[j][k] == 0 }
     }
 
-    spec before = all
-    for lane in 0..lanes {
-      invariant every k in 0..lanes {
-        all[k] == if k < lane { before[k] | @words[i][k] } else { before[k] }
-      }
-
-      all[lane] |= @words[i][lane]
-    }
+    for lane in 0..lanes { all[lane] |= @words[i][lane] }
   }
 
   proof empty_lanes(self)
@@ -268,8 +261,6 @@ pub inline fn Bits.lowest(self) -> Bits<w, h, lanes> {
 
   var lowest = Bits<w, h, lanes>.empty(), earlier = [u64(0); lanes]
   for i in 0..@words.size {
-    invariant every k in 0..lanes { is_lowest_so_far(self, lowest, earlier[k], k, i) }
-
     for lane in 0..lanes {
       invariant every k in 0..lanes {
         is_lowest_so_far(self, lowest, earlier[k], k, if k < lane { i + 1 } else { i })

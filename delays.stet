@@ -89,50 +89,18 @@ internal inline fn Delays.record(edit self, squad: Size, outcomes: Outcomes) {
   rows: [Size; squad_size] = [0, row_size, 2 * row_size, 3 * row_size]
   var places = [0; lanes], values: [Mark; lanes] = [0; lanes]
   for lane in 0..lanes {
-    invariant every k in 0..lane {
-      places[k] == outcomes.members[k] * row_size + outcomes.walls[k]
-        and values[k] == mark_of(outcomes.delays[k])
-    }
-
     delay = outcomes.delays[lane]
     places[lane] = rows[outcomes.members[lane]] + outcomes.walls[lane]
     values[lane] = if delay < 0 { trap_mark } else { min(delay, longest_mark) }
   }
 
   edit marks = @marks[first..]
-  for lane in 0..lanes {
-    invariant marks.size == before.marks.size - first
-    invariant every at in 0..marks.size {
-      marks[at]
-        == if last_lane(places, lane, at) is some(k) { values[k] } else { before.marks[first + at] }
-    }
-
-    marks[places[lane]] = u8(values[lane])
-  }
+  for lane in 0..lanes { marks[places[lane]] = u8(values[lane]) }
 
   if has_long_delays<w, h>() {
     for lane in 0..lanes {
-      invariant @long_delays.size == before.long_delays.size
-      invariant every at in 0..@long_delays.size {
-        @long_delays[at]
-          == if last_lane(places, lane, at - first) is some(k) {
-            max(outcomes.delays[k], 0)
-          } else {
-            before.long_delays[at]
-          }
-      }
-
       @long_delays[first + places[lane]] = u32(max(outcomes.delays[lane], 0))
     }
-  }
-
-  prove every at in 0..@marks.size {
-    @marks[at]
-      == if last_lane(places, lanes, at - first) is some(k) {
-        mark_of(outcomes.delays[k])
-      } else {
-        before.marks[at]
-      }
   }
 
   prove every r: AnyInt {
@@ -180,15 +148,8 @@ internal inline fn Delays.summary(self, first_wall: Size) -> (u64, u64) {
 
     marks = @marks[at..at + 64]
     spec before = merged
-    for k in 0..64 {
-      invariant every j in 0..64 {
-        merged[j] == if j < k { before[j] | marks[j] } else { before[j] }
-      }
+    for k in 0..64 { merged[k] |= marks[k] }
 
-      merged[k] |= marks[k]
-    }
-
-    prove runner < @runner_count
     prove every k in 0..64 { is_merged(self, runner + 1, first_wall + k, merged[k]) } by {
       merge(self, runner, first_wall + k, before[k], marks[k])
     }

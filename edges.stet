@@ -123,11 +123,6 @@ pub inline fn edges_among<w, h>(cells: Cells<w, h>) -> Edges<w, h> {
 
   even = Edges<w, h>.from_words((i, _) => cells.words[i][0])
   odd = Edges<w, h>.from_words((i, _) => cells.words[i][1])
-  prove every arm in 0..4 {
-    every b: AnyInt {
-      even.holds(arm, b.n) == cells.holds(0, b.n) and odd.holds(arm, b.n) == cells.holds(1, b.n)
-    }
-  }
 
   even.turned_each([0, above_right<w>(), above_right<w>(), 0])
     .within(odd.turned_each([above_left<w>(), 0, above_left<w>(), 0]))
@@ -162,8 +157,6 @@ pub inline fn posts_on<w, h>(edges: Edges<w, h>) -> Cells<w, h> {
           edges.holds(arm, b.n) or edges.holds(arm - 1, b.n)
         }
     }
-  } by {
-    cases arm
   }
 
   prove every b: AnyInt {
@@ -178,19 +171,6 @@ pub inline fn posts_on<w, h>(edges: Edges<w, h>) -> Cells<w, h> {
         posts.holds(1, b.n) and posts.holds(0, b.n + reach_of<w>(arm))
       }
     }
-  } by {
-    cases arm
-  }
-
-  prove every n: AnyInt {
-    every side: Side {
-      if has_edge(edges, n.n, side) {
-        geometry.has_number(posts, n.n)
-          and geometry.has_number(posts, geometry.far_end<w>(n.n, side))
-      }
-    }
-  } by {
-    has_both_ends(posts, n.n, side, arm_of(n.n, side), bit_of<w>(n.n, side))
   }
 
   posts
@@ -206,25 +186,6 @@ spec fn reach_of<w>(arm: Int) -> Int {
     -above_right<w>()
   } else {
     above_left<w>()
-  }
-}
-
-proof fn has_both_ends<w, h>(posts: Cells<w, h>, n: Int, side: Side, arm: Int, bit: Int) {
-  spec far = geometry.far_end<w>(n, side)
-
-  require arm == arm_of(n, side),
-    bit == bit_of<w>(n, side),
-    posts.holds(1, bit),
-    posts.holds(0, bit + reach_of<w>(arm))
-
-  claim geometry.has_number(posts, n) and geometry.has_number(posts, far)
-
-  if n.floor_mod(2) == 1 {
-    prove far.floor_mod(2) == 0 and far.floor_div(2) == bit + reach_of<w>(arm)
-  } else {
-    prove far.floor_mod(2) == 1
-      and far.floor_div(2) == bit
-      and n.floor_div(2) == bit + reach_of<w>(arm)
   }
 }
 

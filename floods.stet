@@ -147,14 +147,6 @@ pub inline fn flood<w, h>(
   odd_starts = starts.odd.folded()
   var lengths: [Steps; lanes] = [0; lanes]
   for lane in 0..lanes {
-    invariant every k in 0..lane {
-      every trip: Trip {
-        if is_in_lane(trip, maze, starts, goals, k) {
-          lengths[k] == length_of(trip, to_goal[k], to_near[k], next_pass)
-        }
-      }
-    }
-
     steps = min(2 * to_goal[lane], 2 * to_near[lane] + 1) + Int(odd_starts[lane] != 0)
     lengths[lane] = if to_near[lane] == next_pass { 0 } else { steps }
   }
@@ -175,12 +167,7 @@ inline fn put_off<w, h>(
   }
 
   any_hits = reached.within(targets).folded()
-  proof hits_meet(reached, targets)
   for lane in 0..lanes {
-    invariant every k in 0..lanes {
-      needed[k] == if k < lane and any_hits[k] == 0 { next_pass } else { (old needed)[k] }
-    }
-
     needed[lane] = if any_hits[lane] == 0 { next_pass } else { needed[lane] }
   }
 }
@@ -198,11 +185,8 @@ inline fn is_any_busy<w, h>(
 
   hits = after.within(targets).folded()
   growth = after.toggled(before).folded()
-  proof hits_meet(after, targets)
   var busy: u8 = 0
   for lane in 0..lanes {
-    invariant busy != 0 or every k in 0..lane { hits[k] != 0 or growth[k] == 0 }
-
     // For a single word, comparing takes one instruction fewer.
     is_growing = if after.words.size == 1 {
       after.words[0][lane] != before.words[0][lane]

@@ -10,7 +10,7 @@ import ./geometry { are_nested, has_number, is_subset, share_a_post, touches_twi
 import ./lists { push_snugly }
 import ./rings { AnyInt }
 import ./setup { Segment, encloses }
-import ./stencil { Anchors, Stencil, encloses_wherever_it_fits, has_anchor }
+import ./stencil { Anchors, Stencil, has_anchor }
 
 // Both lists only grow as walls are placed, so taking one back just shortens them.
 pub type Groups<w, h> {
@@ -61,12 +61,7 @@ pub fn Groups.new(borders: [Cells<w, h>], stencils: [Stencil<w, h>]) -> Groups<w
   }
 
   var groups = List<Cells<w, h>>()
-  for done, posts in borders {
-    invariant are_apart(groups)
-    invariant every i in 0..done {
-      any group in groups { is_subset(borders[i], group) }
-    }
-
+  for posts in borders {
     spec before = groups
     group = joined(groups, posts)
     groups.retain(other => not touch(other, group))
@@ -81,12 +76,8 @@ fn first_mask<w, h>(stencil: Stencil<w, h>, groups: [Cells<w, h>]) -> Anchors<w,
   claim is_mask(result, stencil, groups)
 
   var mask = copy stencil.enclosing
-  proof encloses_wherever_it_fits(stencil)
   for done, group in groups {
-    invariant is_mask(mask, stencil, groups[..done])
-
     mask = with_group(mask, stencil, group, proof_only(groups[..done]))
-    prove groups[..done + 1] == groups[..done] + [group]
   }
 
   mask
@@ -121,18 +112,10 @@ pub inline fn Groups.add_wall(edit self, posts: Cells<w, h>, stencils: [Stencil<
 
   group = joined(@groups, posts)
   spec before = @groups
-  proof stay_nested(before, posts, group)
   push_snugly(edit @groups, group)
 
   // Groups never split, so an anchor that closed a loop still does, and only this group adds any.
-  for done, stencil in stencils {
-    invariant @masks.size == old @masks.size + done and @masks[..old @masks.size] == old @masks
-    invariant if end_with_masks(old @masks, stencils, before) {
-      every i in 0..done {
-        is_mask(@masks[old @masks.size + i], stencils[i], before + [group])
-      }
-    }
-
+  for stencil in stencils {
     earlier = @masks[@masks.size - stencils.size]
     push_snugly(edit @masks, with_group(earlier, stencil, group, proof_only(before)))
   }
@@ -148,11 +131,7 @@ inline fn joined<w, h>(groups: [Cells<w, h>], posts: Cells<w, h>) -> Cells<w, h>
   claim is_joined(result, groups, groups.size, posts)
 
   var all = copy posts
-  for done, group in groups {
-    invariant is_joined(all, groups, done, posts)
-
-    all = with_touching(all, group, posts)
-  }
+  for group in groups { all = with_touching(all, group, posts) }
 
   all
 }

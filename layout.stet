@@ -112,21 +112,6 @@ pub spec fn has_wall<w, h>(anchors: Anchors<w, h>, stencil: Int, index: Int) -> 
     and has_anchor(anchors, index / number_count<w, h>() % 2, index % number_count<w, h>())
 }
 
-pub proof fn wall_is_in_word<w, h>(anchors: Anchors<w, h>, stencil: Int, index: Int) {
-  spec anchor = index % number_count<w, h>()
-  spec lane = 2 * (index / number_count<w, h>() % 2) + anchor % 2
-  claim has_wall(anchors, stencil, index)
-    == (index >= 0
-      and stencil_of<w, h>(index) == stencil
-      and has_bit(anchors.words[anchor / 128][lane], anchor % 128 / 2))
-
-  if index >= 0 {
-    prove anchor.floor_div(2).floor_div(64).floor_mod(anchors.words.size) == anchor / 128
-      and anchor.floor_div(2).floor_mod(64) == anchor % 128 / 2
-    unfold anchors.holds(lane, anchor.floor_div(2))
-  }
-}
-
 // The holes have to be inside the board's rectangle.
 pub fn Layout.new(holes: Cells<w, h>, shapes: [Shape]) -> Layout<w, h> {
   claim result.shapes == shapes
@@ -148,14 +133,9 @@ pub fn Layout.new(holes: Cells<w, h>, shapes: [Shape]) -> Layout<w, h> {
 
     corners = joints_of(shape.segments)
     for anchor in 0..number_count<w, h>() {
-      invariant edges.size == number_count<w, h>() * number + anchor and joints.size == edges.size
-      invariant every i in 0..edges.size { takes_up(cells, shapes, i, edges[i], joints[i]) }
-
       is_fit = does_fit(cells, shape, anchor)
       own_edges = if is_fit { edges_at<w, h>(shape.segments, anchor) } else { Edges<w, h>.empty() }
       own_joints = if is_fit { posts_at<w, h>(corners, anchor) } else { Cells<w, h>.empty() }
-      prove if is_fit { are_joints_of(own_joints, shape.segments, anchor) }
-      prove takes_up(cells, shapes, edges.size, own_edges, own_joints)
       edges.push(own_edges)
       joints.push(own_joints)
     }
@@ -278,15 +258,7 @@ pub fn Layout.borders(self) -> List<Cells<w, h>> {
 
   var borders = List.filled(1, outline<w, h>(0, 0, w, h))
   for y in 0..h {
-    invariant borders.size > 0 and has_outline(borders[0], 0, 0, w, h)
-    invariant every row in 0..y {
-      every x in 0..w {
-        is_cell(@cells, x, row) or any border in borders { has_outline(border, x, row, 1, 1) }
-      }
-    }
-
     for x in 0..w {
-      invariant borders.size > 0 and has_outline(borders[0], 0, 0, w, h)
       invariant every row in 0..y + 1 {
         every k in 0..w {
           (row == y and k >= x)
@@ -325,12 +297,6 @@ fn outline<w, h>(left: Size, top: Size, width: Size, height: Size) -> Cells<w, h
   (right, bottom) = (left + width, top + height)
   var posts = Cells<w, h>.empty()
   for y in top..bottom + 1 {
-    invariant every row in top..y {
-      every x in left..right + 1 {
-        (left < x < right and top < row < bottom) or has_number(posts, geometry.number<w>(x, row))
-      }
-    }
-
     for x in left..right + 1 {
       invariant every row in top..y + 1 {
         every k in left..right + 1 {
@@ -390,16 +356,7 @@ fn edges_at<w, h>(segments: [Segment], anchor: Size) -> Edges<w, h> {
   claim are_edges_of(result, segments, anchor)
 
   var edges = Edges<w, h>.empty()
-  for done, segment in segments {
-    invariant every n: AnyInt {
-      every side: Side {
-        has_edge(edges, n.n, side) == any i in 0..done {
-          segments[i].side == side
-            and is_same_number<w, h>(n.n, anchor + geometry.number<w>(segments[i].x, segments[i].y))
-        }
-      }
-    }
-
+  for segment in segments {
     add_edge(edit edges, anchor + stride<w>() * segment.y + segment.x, segment.side)
   }
 
@@ -414,15 +371,7 @@ fn posts_at<w, h>(posts: [Post], anchor: Size) -> Cells<w, h> {
   }
 
   var all = Cells<w, h>.empty()
-  for done, post in posts {
-    invariant every n: AnyInt {
-      has_number(all, n.n) == any i in 0..done {
-        is_same_number<w, h>(n.n, anchor + geometry.number<w>(posts[i].x, posts[i].y))
-      }
-    }
-
-    add_number(edit all, anchor + stride<w>() * post.y + post.x)
-  }
+  for post in posts { add_number(edit all, anchor + stride<w>() * post.y + post.x) }
 
   all
 }

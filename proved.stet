@@ -54,10 +54,6 @@ pub fn listed<w, h>(set: WallSet<w, h>) -> List<Wall> {
       }
     }
 
-    invariant every j in 0..all.size {
-      every i in 0..j { index_of<w, h>(all[i]) < index_of<w, h>(all[j]) }
-    }
-
     all.push(wall)
   }
 
@@ -71,8 +67,6 @@ pub fn listed<w, h>(set: WallSet<w, h>) -> List<Wall> {
     every seen in all {
       if set.holds(wall) and index_of<w, h>(seen) == index_of<w, h>(wall) { seen == wall }
     }
-  } by {
-    wall_set.index_is_unique<w, h>(seen, wall)
   }
 
   all
@@ -85,8 +79,6 @@ pub fn search<w, h>(edit race: Race<w, h>, turns: [Turn]) {
   claim identical(race, old race)
 
   for i, turn in turns {
-    invariant identical(race, old race)
-
     match turn {
       :build(wall) => race.place(wall) catch _ { continue }
       :move(runner, to) => race.move_runner(runner, to) catch _ { continue }

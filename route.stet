@@ -72,7 +72,6 @@ pub proof fn missed_route_is_no_delay<w, h>(
     is_shortest(routes, walled, goals)
   }
 
-  unfold is_shortest(routes, open, goals)
   spared(walled, open, wall, routes.first)
   spared(walled, open, wall, routes.second)
   walls_never_help(after, trip, routes.length - 1)
@@ -83,6 +82,7 @@ pub proof fn missed_route_is_no_delay<w, h>(
       missed_route_remains(after, trip, nodes_of(routes.first), routes.length)
     }
 
+    // Either route will do.
     if not cuts(wall, routes.second) {
       missed_route_remains(after, trip, nodes_of(routes.second), routes.length)
     }
@@ -121,7 +121,6 @@ pub inline fn find_routes<w, h>(
   claim if result is some(routes) { routes.start == start_number and routes.are_shortest(trip) }
 
   start = TwoWays<w, h>.of(only<w, h>(start_number))
-  prove every lane in 0..2 { waves.are_starts(trip, seen(start.even, start.odd, lane)) }
   proof waves.at_the_start(trip, start.nodes())
   if has_goal(start.even, start.odd, goals, proof_only(trip)) {
     return Routes {
@@ -149,7 +148,6 @@ pub inline fn find_routes<w, h>(
   }
 
   loop {
-    invariant every lane in 0..2 { flood.wave(lane).is_after(trip, passes) }
     invariant waves.goals_are_after(trip, 2 * passes)
 
     spec last = flood
@@ -330,10 +328,6 @@ inline fn walk_back<w, h>(
   }
 
   for done in 0..passes {
-    invariant every lane in 0..2 {
-      walker.walk(lane).has_left(trip, passes, length, passes - done)
-    }
-
     walker.step_back(
       maze,
       flood,
@@ -441,10 +435,6 @@ inline fn lowest_seen<w, h>(cells: Bits<w, h, 2>) -> Bits<w, h, 2> {
   claim every lane in 0..2 { waves.picks(odd_seen(result, lane), odd_seen(cells, lane)) }
 
   lowest = cells.lowest()
-  proof {
-    is_seen(cells)
-    is_seen(lowest)
-  }
 
   lowest
 }

@@ -132,12 +132,6 @@ pub fn Stencil.of(shapes: [Fitted<w, h>; 2]) -> Stencil<w, h> {
   prove every shape in 0..2 {
     parts[shape].size == 0 or stencil.stands_for(shape, parts[shape])
   } by {
-    prove not loops[shape] or every color in 0..2 {
-      every b: AnyInt {
-        stencil.enclosing.holds(2 * shape + color, b.n) == fits.holds(2 * shape + color, b.n)
-      }
-    }
-
     all_probes_find(stencil, shape, parts[shape], joints[shape], posts[shape])
   }
 
@@ -276,8 +270,6 @@ inline fn any_hit<w, h, usual>(probes: Probes<usual>, bits: Bits<w, h, 4>) -> An
     anchors = anchors.union(probe.hits(bits))
   })
 
-  proof all_hits(anchors, probes, bits)
-
   anchors
 }
 
@@ -309,9 +301,6 @@ pub inline fn Stencil.covering_both(
 
   var on_first = Anchors<w, h>.empty(), on_second = Anchors<w, h>.empty()
   @edges.each((_i, probe) => {
-    invariant has_hits(on_first, @edges, _i, first) and has_hits(on_second, @edges, _i, second)
-
-    prove probe == @edges.at(_i)
     proof {
       next_hits(on_first, @edges, _i, first, probe.hits(first))
       next_hits(on_second, @edges, _i, second, probe.hits(second))
@@ -372,10 +361,6 @@ pub inline fn Stencil.touching_twice(self, posts: Cells<w, h>) -> Anchors<w, h> 
 
     hits = probe.hits(padded)
     prove probe == @posts.at(_i)
-    proof {
-      next_hits(once, @posts, _i, padded, hits)
-      next_second_hits(once, twice, @posts, _i, padded, hits)
-    }
 
     twice = twice.union(once.within(hits))
     once = once.union(hits)

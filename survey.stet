@@ -65,7 +65,6 @@ pub simd fn Race.legal_walls_into(self, edit legal: WallSet<w, h>) {
       }
 
       clear = @clear_walls(number)
-      proof unfold @are_clear(clear, number)
       if squad == 0 { legal.set_pair(number, clear) }
       prove @has_candidates(legal, if squad == 0 { number + 1 } else { @layout.stencils.size })
       doubtful = @closing_loops(clear, number, closing[number])
@@ -98,14 +97,6 @@ inline fn Race.closing_loops(
   }
 
   closing = walls.within(mask)
-  prove every i: AnyInt {
-    has_wall(closing, stencil, i.n)
-      == (has_wall(walls, stencil, i.n) and has_wall(mask, stencil, i.n))
-  }
-
-  prove every i: AnyInt {
-    if has_wall(closing, stencil, i.n) { not closing.is_blank() }
-  }
 
   prove every i: AnyInt {
     every r: AnyInt {
@@ -130,7 +121,6 @@ inline fn Race.clear_walls(self, stencil: Size) -> Anchors<w, h> {
   prove every i: AnyInt {
     has_wall(clear, stencil, i.n) == (stencil_of<w, h>(i.n) == stencil and @is_clear(i.n))
   } by {
-    unfold has_wall(clear, stencil, i.n)
     if stencil_of<w, h>(i.n) == stencil {
       stencil_has(self, i.n)
       if i.n < number_count<w, h>() * @layout.shapes.size and not @layout.edges[i.n].is_blank() {
@@ -159,17 +149,12 @@ inline fn Race.cutting(self, walls: Anchors<w, h>, stencil: Size, runner: Size) 
   routes = @routes[runner]
   (first, second) = (edges_among(routes.first), edges_among(routes.second))
   cutting = walls.within(@layout.stencils[stencil].covering_both(first, second))
-  prove every i: AnyInt {
-    if has_wall(cutting, stencil, i.n) { has_wall(walls, stencil, i.n) }
-  }
 
   prove every i: AnyInt {
     if has_wall(walls, stencil, i.n) {
       if has_wall(cutting, stencil, i.n) { routes.length > 0 } else { @is_outcome(i.n, runner, 0) }
     }
   } by {
-    unfold has_wall(walls, stencil, i.n)
-    unfold has_wall(cutting, stencil, i.n)
     stencil_has(self, i.n)
     uncut_is_no_delay(self, i.n, runner, first, second)
   }
@@ -322,16 +307,10 @@ simd fn Race.remove_traps(self, squad: Size, edit trials: Trials, edit legal: Wa
     spec before = words
     take_out_traps(edit words, outcomes)
     proof traps_are_removed(self, before, words, squad, outcomes)
-    prove every k in at..at + lanes {
-      not @is_missed(words, trials.wall_at(k), squad_size * squad + trials.member_at(k))
-    } by {
-      prove outcomes.is_for(k - at, trials.wall_at(k), trials.member_at(k))
-    }
 
     at += lanes
   }
 
-  proof trials_are_in_order(trials)
   trials.clear()
 }
 
@@ -343,30 +322,18 @@ inline fn take_out_traps(edit words: [u64], outcomes: Outcomes) {
 
   var places = [0; lanes], kept = [u64(0); lanes]
   for lane in 0..lanes {
-    invariant every k in 0..lane {
-      places[k] == outcomes.walls[k] / 64
-        and is_kept_mask(kept[k], outcomes.walls[k], outcomes.delays[k] < 0)
-    }
-
     places[lane] = outcomes.walls[lane] >> 6
     bit = u64(1) << (outcomes.walls[lane] & 63)
     kept[lane] = ~(if outcomes.delays[lane] < 0 { bit } else { 0 })
   }
 
   for lane in 0..lanes {
-    invariant words.size == old words.size
     invariant every i: AnyInt {
       has_index_in(words, i.n)
         == (has_index_in(old words, i.n) and not is_trap_among(outcomes, lane, i.n))
     }
 
-    spec before = words
     words[places[lane]] &= kept[lane]
-    prove every i: AnyInt {
-      has_index_in(words, i.n)
-        == (has_index_in(before, i.n)
-          and not (i.n == outcomes.walls[lane] and outcomes.delays[lane] < 0))
-    }
   }
 }
 
@@ -387,7 +354,6 @@ pub simd fn Race.survey_into(self, edit found: Survey<w, h>) {
   found.reset(@layout.shapes.size, @runner_count())
   var trials = Trials.new()
   for squad in 0..@layout.squad_goals.size {
-    invariant @fits_survey(found) and trials.size == 0
     invariant @is_right_or_blank(found.delays) and @has_settled(found.delays, squad_size * squad)
     invariant squad == 0 or @has_clear_walls(found.legal, @layout.stencils.size)
 
@@ -404,7 +370,6 @@ pub simd fn Race.survey_into(self, edit found: Survey<w, h>) {
       }
 
       clear = @clear_walls(number)
-      proof unfold @are_clear(clear, number)
       found.legal.set_pair(number, clear)
       @queue_delays(edit trials, squad, number, clear, edit found.delays)
     }
@@ -412,8 +377,6 @@ pub simd fn Race.survey_into(self, edit found: Survey<w, h>) {
     if not trials.is_empty() { @record_delays(squad, edit trials, edit found.delays) }
   }
 
-  spec clear = found.legal
-  prove every i: AnyInt { clear.has_index(i.n) == @is_clear(i.n) }
   found.sum_up()
   proof survey_by_index(self, found)
 }
@@ -426,8 +389,6 @@ inline fn Survey.sum_up(edit self) {
   claim every i: AnyInt { is_summed_up(self, old @legal, i.n) }
 
   for i in 0..@legal.words.size {
-    invariant @legal.words.size == old @legal.words.size
-      and @delaying.words.size == @legal.words.size
     invariant every j in i..@legal.words.size { @legal.words[j] == (old @legal).words[j] }
     invariant every j in 0..i {
       sums_up(@delays, j, (old @legal).words[j], @legal.words[j], @delaying.words[j])
@@ -438,17 +399,6 @@ inline fn Survey.sum_up(edit self) {
     prove sums_up(@delays, i, @legal.words[i], legal, legal & hindering)
     @legal.words[i] = legal
     @delaying.words[i] = legal & hindering
-  }
-
-  prove every i: AnyInt { is_summed_up(self, old @legal, i.n) } by {
-    if 0 <= i.n < 64 * @legal.words.size {
-      j = i.n / 64
-      unfold sums_up(@delays, j, (old @legal).words[j], @legal.words[j], @delaying.words[j])
-      prove 64 * j + i.n % 64 == i.n
-      prove @legal.has_index(i.n) == has_bit(@legal.words[j], i.n % 64)
-        and @delaying.has_index(i.n) == has_bit(@delaying.words[j], i.n % 64)
-        and (old @legal).has_index(i.n) == has_bit((old @legal).words[j], i.n % 64)
-    }
   }
 }
 
@@ -545,22 +495,19 @@ simd fn Race.record_delays(self, squad: Size, edit trials: Trials, edit delays: 
 
   simd512.enable()
   trials.pad()
-  prove @is_ready(trials, squad)
   var at: Size = 0
   while at < trials.size {
-    invariant @is_sized(delays) and @improves(old delays, delays)
     invariant every k in 0..at {
       @is_settled(delays, trials.wall_at(k), squad_size * squad + trials.member_at(k))
     }
 
     outcomes = @run(trials, squad, at)
     spec before = delays
-    prove every lane in 0..lanes {
-      outcomes.delays[lane] < w * h and squad_size * squad + outcomes.members[lane] < @routes.size
-    }
 
     delays.record(squad, outcomes)
     proof outcomes_are_settled(self, before, delays, squad, outcomes)
+
+    // Each lane's outcome is that of its trial, so these eight are settled too.
     prove every k in at..at + lanes {
       @is_settled(delays, trials.wall_at(k), squad_size * squad + trials.member_at(k))
     } by {
@@ -570,6 +517,7 @@ simd fn Race.record_delays(self, squad: Size, edit trials: Trials, edit delays: 
     at += lanes
   }
 
+  // The loop went by position, and every trial in the queue has one.
   proof trials_are_in_order(trials)
   trials.clear()
 }

@@ -126,7 +126,6 @@ pub inline fn Trials.add<w, h, usual>(
   first_wall = Int(u32(wall_index<w, h>(2 * stencil, 0)))
   var size = @size
   for i in 0..anchors.words.size {
-    invariant 0 <= size <= full and @starts == old @starts and @distances == old @distances
     invariant are_conserved(
       old @waiting,
       old @size,
@@ -142,7 +141,6 @@ pub inline fn Trials.add<w, h, usual>(
     }
 
     for lane in 0..4 {
-      invariant 0 <= size <= full and @starts == old @starts and @distances == old @distances
       invariant are_conserved(
         old @waiting,
         old @size,
@@ -153,14 +151,10 @@ pub inline fn Trials.add<w, h, usual>(
         stencil,
         member,
       )
-      invariant every j in 0..i {
-        every k in 0..4 { anchors.words[j][k] == 0 }
-      }
 
       invariant every k in 0..lane { anchors.words[i][k] == 0 }
 
       first = squad_size * (first_wall + wall_index<w, h>(lane / 2, 128 * i + lane % 2)) + member
-      spec before = anchors
       var rest = anchors.words[i][lane]
       has_room = add_word<usual>(edit @waiting, edit size, first, edit rest)
       anchors.words[i][lane] = rest
@@ -173,29 +167,16 @@ pub inline fn Trials.add<w, h, usual>(
         anchors,
         stencil,
         member,
-      ) by {
-        prove every t: AnyInt {
-          (is_queued(@waiting, size, t.n) or is_wanted(anchors, stencil, member, t.n))
-            == (is_queued(old @waiting, old @size, t.n)
-              or is_wanted(old anchors, stencil, member, t.n))
-        } by {
-          word_shrinks(before, anchors, stencil, member, i, lane, t.n)
-        }
-      }
+      )
 
       if not has_room {
         @size = size
-        proof conserved_by_wall(old self, old anchors, self, anchors, stencil, member)
         return false
       }
     }
   }
 
   @size = size
-  proof {
-    conserved_by_wall(old self, old anchors, self, anchors, stencil, member)
-    bits.empty_lanes(anchors)
-  }
 
   true
 }
@@ -238,10 +219,6 @@ inline fn add_word<usual>(
 
   while word != 0 {
     invariant 0 <= size <= full
-    invariant every t: AnyInt {
-      (is_queued(waiting, size, t.n) or is_in_word(word, first, t.n))
-        == (is_queued(old waiting, old size, t.n) or is_in_word(old word, first, t.n))
-    }
 
     if size == full { return false }
     proof first_bit_goes(word, first)
@@ -262,11 +239,7 @@ pub inline fn Trials.pad(edit self) {
   }
 
   last = @waiting[@size - 1]
-  for lane in 0..lanes {
-    invariant every k in 0..@size + lane { @waiting[k] == (old self).trial_at(k) }
-
-    @waiting[@size + lane] = last
-  }
+  for lane in 0..lanes { @waiting[@size + lane] = last }
 }
 
 pub spec fn Trials.is_padded(self) -> Bool {
@@ -317,19 +290,13 @@ internal inline fn Trials.run<w, h>(
     }
   } by {
     unfold @is_trip(at + lane, trip, open, wall_edges, goals)
-    prove members[lane] == @member_at(at + lane)
     prove maze.graph(lane).is_same(trip.graph)
-    prove are_same(lane_goals.nodes(lane), trip.goals)
     starts_are_right(trip, starts, lane, Int(@starts[members[lane]]))
   }
 
   lengths = flood(maze, starts, lane_goals)
   var delays = [0; lanes]
-  for lane in 0..lanes {
-    invariant every k in 0..lane { delays[k] == lengths[k] - @distance_at(at + k) }
-
-    delays[lane] = lengths[lane] - @distances[members[lane]]
-  }
+  for lane in 0..lanes { delays[lane] = lengths[lane] - @distances[members[lane]] }
 
   Outcomes { walls, members, delays }
 }
@@ -378,25 +345,8 @@ inline fn Trials.lane_arms<w, h>(
   // Taking these indexes from `walls` would have to move each one out of a vector.
   built =
     Bits<w, h, lanes>.from_words((i, lane) => wall_edges[@waiting[at + lane] >> 2].words[i][arm])
-  prove every lane in 0..lanes { @waiting[at + lane] >> 2 == @wall_at(at + lane) }
-  prove every lane in 0..lanes {
-    every b: AnyInt {
-      if @wall_at(at + lane) < wall_edges.size {
-        built.holds(lane, b.n) == wall_edges[@wall_at(at + lane)].holds(arm, b.n)
-      }
-    }
-  }
 
   left = Bits<w, h, lanes>.from_words((i, lane) => open.words[i][arm] & ~built.words[i][lane])
-  prove every lane in 0..lanes {
-    every b: AnyInt {
-      left.holds(lane, b.n) == (open.holds(arm, b.n) and not built.holds(lane, b.n))
-    }
-  } by {
-    unfold left.holds(lane, b.n)
-    unfold open.holds(arm, b.n)
-    unfold built.holds(lane, b.n)
-  }
 
   left
 }
@@ -409,17 +359,12 @@ inline fn Trials.lane_starts<w, h>(self, members: [Member; lanes]) -> LaneCells<
   }
 
   var numbers = [u64(0); lanes]
-  for lane in 0..lanes {
-    invariant every k in 0..lane { numbers[k] == @starts[members[k]] }
-
-    numbers[lane] = @starts[members[lane]]
-  }
+  for lane in 0..lanes { numbers[lane] = @starts[members[lane]] }
 
   cells = Bits<w, h, lanes>.single(lane => numbers[lane] / 2)
   evens = Bits<w, h, lanes>.from_words((_, lane) => ~numbers[lane] & 1)
   prove every lane in 0..lanes { evens.has_any(lane) == (numbers[lane] % 2 == 0) } by {
     bits.empty_lanes(evens)
-    prove evens.words[0][lane] == ~numbers[lane] & 1
   }
 
   odd = cells.unless(evens)

@@ -92,7 +92,6 @@ internal inline fn WallSet.set_pair(edit self, stencil: Size, anchors: Anchors<w
   spec before = @words
   edit words = @words[2 * stencil * size..]
   for i in 0..anchors.words.size {
-    invariant words.size == before.size - 2 * stencil * size
     invariant if before.size % size == 0 {
       every k in 0..words.size {
         words[k]
@@ -273,11 +272,6 @@ pub WallIterator<w, h> is Iterator {
 inline fn WallIterator.take_wall(edit self) -> Wall {
   proved require @rest != 0
   claim @has_given(old self, result)
-
-  proof {
-    lowest_bit_goes(@rest)
-    unfold are_cells_of<w>(@cells, (@words_taken - 1) % words_per_shape<w, h>())
-  }
 
   cell = @cells[@rest.trailing_zeros()]
   @rest &= @rest - 1

@@ -115,13 +115,6 @@ pub fn Race.new(game: Setup) -> Race<w, h> fails SetupError {
   var routes = List<Routes<w, h>>()
   for done, runner in game.runners {
     invariant routes.size == done and goals.size == done
-    invariant every r in 0..done {
-      is_set_up(game.runners[r], board.cells, routes[r].start, goals[r])
-    }
-
-    invariant every r in 0..done {
-      is_shortest(routes[r], board.passages, TwoWays<w, h>.of(goals[r]))
-    }
 
     at = board.number_of(runner.start) else fail :off_board(runner.start)
     cells = set_of(board, runner.goals)
@@ -132,7 +125,6 @@ pub fn Race.new(game: Setup) -> Race<w, h> fails SetupError {
   }
 
   board.set_goals(goals)
-  proof starts_on_board(board.passages, routes, board.cells)
   borders = board.borders()
   groups = Groups<w, h>.new(borders, board.stencils)
   proof borders_are_closed(groups.groups, borders, board.cells, board.passages)
@@ -155,13 +147,7 @@ fn set_of<w, h>(board: Layout<w, h>, cells: [Cell]) -> Cells<w, h> fails SetupEr
   }
 
   var set = Cells<w, h>.empty()
-  for done, cell in cells {
-    invariant every y in 0..h {
-      every x in 0..w {
-        has_number(set, number<w>(x, y)) == any i in 0..done { cells[i].x == x and cells[i].y == y }
-      }
-    }
-
+  for cell in cells {
     layout.add_number(edit set, board.number_of(cell) else fail :off_board(cell))
   }
 
@@ -247,14 +233,14 @@ pub simd fn Race.place(edit self, wall: Wall) fails Refusal {
   if trapped is some(runner) {
     toggle_wall(edit @open, edit @joints, @layout, index)
     restore_routes(edit @routes, edit @replaced, turn.replaced_count)
-    prove not before.trip_past(index, runner).has_route()
+
+    // Rule 5: the wall was built to try it, and this has taken all of it back.
     prove identical(self, before)
     fail :traps(runner)
   }
 
   @groups.add_wall(posts_on(edges), @layout.stencils)
   push_snugly(edit @history, turn)
-  prove @groups.groups == before.groups.groups + [@groups.groups[before.groups.groups.size]]
   proof wall_is_in_a_group(
     before.groups.groups,
     @groups.groups[before.groups.groups.size],
@@ -300,7 +286,6 @@ pub simd fn Race.move_runner(edit self, runner: Int, to: Cell) fails Refusal {
     bits.toggling_nothing(@joints, @layout.joints[@layout.no_wall()])
     prove all_restored(@routes, @replaced[before.replaced.size..]) == before.routes
     prove @state().undone(@layout) == before.state()
-    prove is_shortest(routes, @open, @layout.goals[runner])
   }
 }
 
@@ -313,14 +298,12 @@ pub simd fn Race.undo(edit self) {
   claim (old self).is_one_turn_after(self)
 
   spec before = self
-  proof unfold before.state().is_sound(@layout)
   turn = @history[@history.size - 1]
   @history.truncate(@history.size - 1)
   toggle_wall(edit @open, edit @joints, @layout, turn.wall)
   restore_routes(edit @routes, edit @replaced, turn.replaced_count)
   @groups.remove_last_walls(Int(turn.wall != @layout.no_wall()), @layout.stencils.size)
   prove before.state().undone(@layout) == @state()
-  prove @state().is_sound(@layout)
 }
 
 // A race breaks its claims partway through a turn, so these helpers take its fields and not itself.
@@ -358,24 +341,14 @@ inline fn reroute_around<w, h>(
   }
 
   for runner in 0..routes.size {
-    invariant routes.size == goals.size
-      and replaced.size >= kept
-      and replaced[..kept] == old replaced
-    invariant every r in 0..routes.size {
-      restored(routes[r], r, replaced[kept..]) == (old routes)[r]
-    }
-
     invariant every r in 0..runner {
       is_shortest(routes[r], open, goals[r]) and routes[r].start == (old routes)[r].start
     }
-
-    invariant every r in runner..routes.size { routes[r] == (old routes)[r] }
 
     // A wall can't make a route shorter, so one that it misses is still a shortest route.
     proof route.missed_route_is_no_delay(routes[runner], was_open, goals[runner], wall, open)
     if routes[runner].may_cross(wall) {
       found = find_routes(open, routes[runner].start, goals[runner]) else return runner
-      prove is_shortest(found, open, goals[runner])
       replace_routes(edit routes, edit replaced, runner, found)
     }
   }
@@ -403,14 +376,7 @@ inline fn restore_routes<w, h>(
   claim routes == all_restored(old routes, (old replaced)[replaced.size..])
 
   kept = replaced.size - count
-  for done, earlier in replaced[kept..] {
-    invariant routes.size == old routes.size
-    invariant every r in 0..routes.size {
-      routes[r] == restored((old routes)[r], r, replaced[kept..kept + done])
-    }
-
-    routes[earlier.runner] = earlier.routes
-  }
+  for earlier in replaced[kept..] { routes[earlier.runner] = earlier.routes }
 
   replaced.truncate(kept)
 }

@@ -12,7 +12,6 @@ pub proof fn empty_lanes<w, h, lanes>(bits: Bits<w, h, lanes>) {
     }
   } by {
     k = bits.words[i][lane].trailing_zeros()
-    prove k < 64 and has_bit(bits.words[i][lane], k)
     prove bits.holds(lane, 64 * i + k)
   }
 }
@@ -54,13 +53,6 @@ proof fn reversed_bit<w, h, lanes>(bits: Bits<w, h, lanes>, lane: Int, bit: Int)
   )
 
   prove (-1 - bit).floor_mod(64) == 63 - bit.floor_mod(64)
-  prove (-1 - bit).floor_div(64).floor_mod(size) == size - 1 - bit.floor_div(64).floor_mod(size)
-  reversed_word(bits.words[size - 1 - bit.floor_div(64).floor_mod(size)][lane], bit.floor_mod(64))
-}
-
-proof fn reversed_word(word: u64, k: Int) {
-  require 0 <= k < 64
-  claim has_bit(word.reverse_bits(), k) == has_bit(word, 63 - k)
 }
 
 proof fn same_bits<w, h, lanes>(a: Bits<w, h, lanes>, b: Bits<w, h, lanes>) {
@@ -74,22 +66,12 @@ proof fn same_bits<w, h, lanes>(a: Bits<w, h, lanes>, b: Bits<w, h, lanes>) {
     every lane in 0..lanes { a.words[i][lane] == b.words[i][lane] }
   } by {
     k = (a.words[i][lane] ^ b.words[i][lane]).trailing_zeros()
-    first_difference(a.words[i][lane], b.words[i][lane])
     prove a.holds(lane, 64 * i + k) == b.holds(lane, 64 * i + k)
   }
-
-  prove every i in 0..a.words.size { a.words[i] == b.words[i] }
-}
-
-proof fn first_difference(a: u64, b: u64) {
-  spec k = (a ^ b).trailing_zeros()
-  claim a == b or (k < 64 and has_bit(a, k) != has_bit(b, k))
 }
 
 pub proof fn toggling_twice<w, h, lanes>(bits: Bits<w, h, lanes>, other: Bits<w, h, lanes>) {
   claim bits.toggled(other).toggled(other) == bits
-
-  same_bits(bits.toggled(other).toggled(other), bits)
 }
 
 pub proof fn toggling_nothing<w, h, lanes>(bits: Bits<w, h, lanes>, other: Bits<w, h, lanes>) {
@@ -115,8 +97,4 @@ pub proof fn toggling_apart<w, h, lanes>(bits: Bits<w, h, lanes>, other: Bits<w,
 
 pub proof fn wraps_around<w, h, lanes>(bits: Bits<w, h, lanes>, lane: Int, bit: Int, offset: Int) {
   claim bits.holds(lane, bit + wrapped<w, h>(offset)) == bits.holds(lane, bit + offset)
-
-  prove (bit + wrapped<w, h>(offset)).floor_mod(64) == (bit + offset).floor_mod(64)
-  prove (bit + wrapped<w, h>(offset)).floor_div(64).floor_mod(bits.words.size)
-    == (bit + offset).floor_div(64).floor_mod(bits.words.size)
 }

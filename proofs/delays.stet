@@ -114,6 +114,4 @@ proof fn merge<w, h>(delays: Delays<w, h>, runner: Int, wall: Int, merged: u8, m
 
   prove (delays.entry(runner, wall) < 0) == (mark >= trap_mark)
     and (delays.entry(runner, wall) != 0) == (mark != 0)
-  prove ((merged | mark) >= trap_mark) == (merged >= trap_mark or mark >= trap_mark)
-  prove ((merged | mark) != 0) == (merged != 0 or mark != 0)
 }

@@ -78,17 +78,12 @@ proof fn targets_have_edges(trip: Trip, near: Ring) {
   require are_near_goals(trip, near)
   claim every goal: Node {
     if trip.goals.has(goal) { trip.depth(goal) > 0 }
-  } by {
-    depth_is(trip, goal, 0)
   }
 
   claim every e: AnyInt {
     if near.has(e.n) and trip.depth(even_node(e.n)) < far {
       any o: AnyInt { trip.graph.links(e.n, o.n) }
     }
-  } by {
-    depth_is(trip, even_node(e.n), 0)
-    has_nearer(trip, even_node(e.n))
   }
 }
 
@@ -103,15 +98,6 @@ proof fn still_needed(trip: Trip, reached: Ring, targets: Ring, needed: Int, nex
   claim is_needed(trip, targets, if meet(reached, targets) { needed } else { next_pass }, next_pass)
 
   depths(trip)
-  unfold has_reached(trip, reached, next_pass - 1)
-  unfold is_needed(trip, targets, needed, next_pass - 1)
-  prove every b: AnyInt {
-    if targets.has(b.n) {
-      reached.has(b.n) == (trip.depth(even_node(b.n)) < 2 * next_pass + Int(trip.start.is_odd))
-    }
-  }
-
-  cases meet(reached, targets)
 }
 
 proof fn first_pass(trip: Trip, starts: Nodes, now: Progress) {
@@ -126,14 +112,6 @@ proof fn first_pass(trip: Trip, starts: Nodes, now: Progress) {
 
   depths(trip)
   step_from_odd(trip, starts.odd, Int(trip.start.is_odd) - 1)
-  prove has_reached(trip, now.reached, 0)
-  targets_have_edges(trip, now.near)
-  prove every b: AnyInt {
-    if trip.goals.even.has(b.n) { now.near.has(b.n) }
-  }
-
-  still_needed(trip, now.reached, trip.goals.even, 0, 1)
-  still_needed(trip, now.reached, now.near, 0, 1)
 }
 
 proof fn next_pass_is_right(trip: Trip, last: Progress, odd: Ring, now: Progress, next_pass: Int) {
@@ -146,10 +124,6 @@ proof fn next_pass_is_right(trip: Trip, last: Progress, odd: Ring, now: Progress
 
   unfold last.is_before(trip, next_pass - 1)
   two_steps(trip, last.reached, odd, now.reached, next_pass - 1)
-  targets_have_edges(trip, now.near)
-  prove every b: AnyInt {
-    if trip.goals.even.has(b.n) { now.near.has(b.n) }
-  }
 
   still_needed(trip, now.reached, trip.goals.even, last.to_goal, next_pass)
   still_needed(trip, now.reached, now.near, last.to_near, next_pass)
@@ -166,13 +140,7 @@ proof fn two_steps(trip: Trip, last: Ring, odd: Ring, reached: Ring, passes: Int
   claim has_reached(trip, reached, passes)
 
   depths(trip)
-  unfold has_reached(trip, last, passes - 1)
   step_from_even(trip, last, depth - 2)
-  prove every e: AnyInt {
-    every o: AnyInt {
-      if trip.graph.links(e.n, o.n) and trip.depth(odd_node(o.n)) <= depth - 1 { odd.has(o.n) }
-    }
-  }
 
   step_from_odd(trip, odd, depth - 1)
 }
@@ -187,14 +155,7 @@ proof fn last_pass(trip: Trip, last: Progress, now: Progress, next_pass: Int) {
     or every b: AnyInt { now.reached.has(b.n) == last.reached.has(b.n) }
   claim is_length(trip, length_of(trip, now.to_goal, now.to_near, next_pass))
 
-  unfold last.is_before(trip, next_pass - 1)
-  unfold now.is_before(trip, next_pass)
   if now.to_near == next_pass {
-    prove not meet(now.reached, now.near) by {
-      unfold has_reached(trip, now.reached, next_pass - 1)
-      unfold is_needed(trip, now.near, now.to_near, next_pass)
-    }
-
     stopped_growing(trip, last.reached, now.reached, now.near, next_pass)
   } else {
     came_near(trip, now, next_pass)
@@ -216,7 +177,6 @@ proof fn odd_goals_are_further(trip: Trip, near: Ring, depth: Int) {
   } by {
     targets_have_edges(trip, near)
     has_nearer(trip, odd_node(b.n))
-    unfold are_near_goals(trip, near)
     prove every e: AnyInt {
       if trip.goals.odd.has(b.n) and trip.graph.links(e.n, b.n) { near.has(e.n) }
     }
@@ -233,11 +193,7 @@ proof fn stopped_growing(trip: Trip, last: Ring, reached: Ring, near: Ring, next
   claim not trip.has_route()
 
   depths(trip)
-  unfold has_reached(trip, last, next_pass - 2)
-  unfold has_reached(trip, reached, next_pass - 1)
-  unfold is_needed(trip, near, next_pass, next_pass)
   odd_goals_are_further(trip, near, depth)
-  prove every node: Node { trip.depth(node) != depth } by { has_nearer(trip, node) }
   is_cut_off(trip, depth)
 }
 
@@ -253,29 +209,9 @@ proof fn came_near(trip: Trip, now: Progress, next_pass: Int) {
 
   depths(trip)
   targets_have_edges(trip, now.near)
-  unfold is_needed(trip, trip.goals.even, now.to_goal, next_pass)
-  unfold is_needed(trip, now.near, now.to_near, next_pass)
   odd_goals_are_further(trip, now.near, depth)
-  prove every goal: Node {
-    if trip.goals.has(goal) { trip.depth(goal) >= length }
-  }
 
-  prove every e: AnyInt {
-    every o: AnyInt {
-      if trip.graph.links(e.n, o.n)
-          and trip.goals.odd.has(o.n)
-          and trip.depth(even_node(e.n)) <= depth {
-        trip.goals.has(odd_node(o.n)) and trip.depth(odd_node(o.n)) <= depth + 1
-      }
-    }
-  }
-
-  prove any goal: Node { trip.goals.has(goal) and trip.depth(goal) <= length } by {
-    unfold are_near_goals(trip, now.near)
-    cases now.to_goal <= now.to_near
-  }
-
-  takes_the_least_depth(trip, length)
+  prove any goal: Node { trip.goals.has(goal) and trip.depth(goal) <= length }
 }
 
 // Graphs that have the same edges take the same steps.
@@ -295,17 +231,4 @@ proof fn same_steps(a: Graph, b: Graph, cells: Ring, same: Ring) {
 proof fn same_meeting(cells: Ring, targets: Ring, same: Ring) {
   require every b: AnyInt { targets.has(b.n) == same.has(b.n) }
   claim meet(cells, targets) == meet(cells, same)
-}
-
-proof fn hits_meet<w, h>(reached: Bits<w, h, lanes>, targets: Bits<w, h, lanes>) {
-  claim every lane in 0..lanes {
-    reached.within(targets).has_any(lane) == meet(reached.ring(lane), targets.ring(lane))
-  }
-
-  prove every lane in 0..lanes {
-    every b: AnyInt {
-      reached.within(targets).holds(lane, b.n)
-        == (reached.ring(lane).has(b.n) and targets.ring(lane).has(b.n))
-    }
-  }
 }

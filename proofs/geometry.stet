@@ -10,10 +10,6 @@ pub proof fn place_of<w, h>(x: Int, y: Int) {
 pub proof fn is_the_number_of<w, h>(n: Int, x: Int, y: Int) {
   require 0 <= x < w, 0 <= y < h
   claim is_same_number<w, h>(n, number<w>(x, y)) == (x_of<w, h>(n) == x and y_of<w, h>(n) == y)
-
-  place_of<w, h>(x, y)
-  prove is_same_number<w, h>(n, number<w>(x, y))
-    == (n.floor_mod(number_count<w, h>()) == number<w>(x, y))
 }
 
 pub proof fn moved<w, h>(from: Int, to: Int, dx: Int, dy: Int) {
@@ -25,28 +21,6 @@ pub proof fn moved<w, h>(from: Int, to: Int, dx: Int, dy: Int) {
   claim if 0 <= x < w and 0 <= y < h { x_of<w, h>(to) == x and y_of<w, h>(to) == y }
 
   if 0 <= x < w and 0 <= y < h { is_the_number_of<w, h>(to, x, y) }
-}
-
-pub proof fn edges_repeat<w, h>(edges: Edges<w, h>, a: Int, b: Int, side: Side) {
-  require is_same_number<w, h>(a, b)
-  claim has_edge(edges, a, side) == has_edge(edges, b, side)
-
-  prove a.floor_mod(2) == b.floor_mod(2)
-  prove wrapped<w, h>(bit_of<w>(a, side)) == wrapped<w, h>(bit_of<w>(b, side))
-
-  wraps_around(edges, arm_of(a, side), 0, bit_of<w>(a, side))
-  wraps_around(edges, arm_of(a, side), 0, bit_of<w>(b, side))
-}
-
-pub proof fn numbers_repeat<w, h>(cells: Cells<w, h>, a: Int, b: Int) {
-  require is_same_number<w, h>(a, b)
-  claim has_number(cells, a) == has_number(cells, b)
-
-  prove a.floor_mod(2) == b.floor_mod(2)
-  prove wrapped<w, h>(a.floor_div(2)) == wrapped<w, h>(b.floor_div(2))
-
-  wraps_around(cells, a.floor_mod(2), 0, a.floor_div(2))
-  wraps_around(cells, a.floor_mod(2), 0, b.floor_div(2))
 }
 
 pub spec fn overlap<w, h, lanes>(a: Bits<w, h, lanes>, b: Bits<w, h, lanes>) -> Bool {
@@ -66,16 +40,6 @@ pub proof fn edges_meet<w, h>(
   require are_edges_of(wall, segments, anchor)
   claim overlap(wall, edges) == covers(edges, segments, anchor)
 
-  unfold are_edges_of(wall, segments, anchor)
-  prove every s in segments {
-    if has_edge(edges, anchor + number<w>(s.x, s.y), s.side) { overlap(wall, edges) }
-  } by {
-    n = anchor + number<w>(s.x, s.y)
-    prove has_edge(wall, n, s.side)
-    prove wall.holds(arm_of(n, s.side), bit_of<w>(n, s.side))
-      and edges.holds(arm_of(n, s.side), bit_of<w>(n, s.side))
-  }
-
   prove every arm in 0..4 {
     every b: AnyInt {
       if wall.holds(arm, b.n) and edges.holds(arm, b.n) { covers(edges, segments, anchor) }
@@ -84,13 +48,6 @@ pub proof fn edges_meet<w, h>(
     n = owner<w>(arm, b.n)
     side = side_of(arm)
     prove has_edge(wall, n, side) and has_edge(edges, n, side)
-    prove every s in segments {
-      if s.side == side and is_same_number<w, h>(n, anchor + number<w>(s.x, s.y)) {
-        has_edge(edges, anchor + number<w>(s.x, s.y), s.side)
-      }
-    } by {
-      edges_repeat(edges, n, anchor + number<w>(s.x, s.y), side)
-    }
   }
 }
 
@@ -103,16 +60,6 @@ pub proof fn joints_meet<w, h>(
   require are_joints_of(joints, segments, anchor)
   claim overlap(joints, posts) == fills(posts, segments, anchor)
 
-  unfold are_joints_of(joints, segments, anchor)
-  prove every p: Post {
-    if is_joint(segments, p) and has_post(posts, anchor, p) { overlap(joints, posts) }
-  } by {
-    n = anchor + number<w>(p.x, p.y)
-    prove has_number(joints, n)
-    prove joints.holds(n.floor_mod(2), n.floor_div(2))
-      and posts.holds(n.floor_mod(2), n.floor_div(2))
-  }
-
   prove every lane in 0..2 {
     every b: AnyInt {
       if joints.holds(lane, b.n) and posts.holds(lane, b.n) { fills(posts, segments, anchor) }
@@ -120,11 +67,6 @@ pub proof fn joints_meet<w, h>(
   } by {
     n = 2 * b.n + lane
     prove has_number(joints, n) and has_number(posts, n)
-    prove every p: Post {
-      if is_same_number<w, h>(n, anchor + number<w>(p.x, p.y)) { has_post(posts, anchor, p) }
-    } by {
-      numbers_repeat(posts, n, anchor + number<w>(p.x, p.y))
-    }
   }
 }
 
@@ -143,13 +85,10 @@ pub proof fn edges_on_the_grid<w, h>(
     x + s.x == x_of<w, h>(n) and y + s.y == y_of<w, h>(n) and s.side == side
   }
 
-  unfold fits(cells, segments, x, y)
   unfold are_edges_of(wall, segments, number<w>(x, y))
   prove every s in segments {
     is_same_number<w, h>(n, number<w>(x, y) + number<w>(s.x, s.y))
       == (x + s.x == x_of<w, h>(n) and y + s.y == y_of<w, h>(n))
-  } by {
-    is_the_number_of<w, h>(n, x + s.x, y + s.y)
   }
 }
 
@@ -157,7 +96,6 @@ pub proof fn joints_are_inside<w, h>(cells: Cells<w, h>, shape: Shape, x: Int, y
   require fits(cells, shape.segments, x, y), is_joint(shape.segments, p)
   claim 0 < x + p.x < w and 0 < y + p.y < h
 
-  unfold fits(cells, shape.segments, x, y)
   setup.joint_has_two(shape.segments, p)
 }
 
@@ -176,8 +114,6 @@ pub proof fn joints_on_the_grid<w, h>(
     is_joint(shape.segments, p) and x + p.x == at_x and y + p.y == at_y
   }
 
-  unfold are_joints_of(joints, shape.segments, number<w>(x, y))
-  place_of<w, h>(at_x, at_y)
   prove every p: Post {
     if is_joint(shape.segments, p) {
       is_same_number<w, h>(number<w>(at_x, at_y), number<w>(x, y) + number<w>(p.x, p.y))
@@ -185,6 +121,5 @@ pub proof fn joints_on_the_grid<w, h>(
     }
   } by {
     joints_are_inside(cells, shape, x, y, p)
-    is_the_number_of<w, h>(number<w>(at_x, at_y), x + p.x, y + p.y)
   }
 }

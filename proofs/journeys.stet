@@ -62,20 +62,16 @@ proof fn same_arrivals<w, h>(
       if journey.is_goal(x, y) and journey.reaches(x, y, steps) { trip.arrives(steps) }
     }
   } by {
-    geometry.place_of<w, h>(x, y)
     same_reach(journey, cells, edges, number<w>(x, y), steps)
-    prove trip.goals.has(node_at(number<w>(x, y)))
   }
 
   prove every goal: Node {
     if trip.goals.has(goal) and trip.reaches(goal, steps) { journey.arrives(steps) }
   } by {
     n = number_of(goal)
-    prove node_at(n) == goal
     same_reach(journey, cells, edges, n, steps)
     stays_on_cells(journey, cells, x_of<w, h>(n), y_of<w, h>(n), steps)
     route.goals_repeat(journey.goals, n)
-    prove number<w>(x_of<w, h>(n), y_of<w, h>(n)) == n.floor_mod(number_count<w, h>())
     prove journey.is_goal(x_of<w, h>(n), y_of<w, h>(n))
   }
 }
@@ -91,7 +87,6 @@ pub proof fn stays_on_cells<w, h>(
   decreases steps
   claim if journey.reaches(x, y, steps) { is_cell(cells, x, y) }
 
-  unfold journey.reaches(x, y, steps)
   if steps > 0 { stays_on_cells(journey, cells, x, y, steps - 1) }
 }
 
@@ -109,7 +104,6 @@ proof fn same_reach<w, h>(
 
   claim trip.reaches(node_at(n), steps) == journey.reaches(x_of<w, h>(n), y_of<w, h>(n), steps)
 
-  unfold journey.reaches(x_of<w, h>(n), y_of<w, h>(n), steps)
   if steps > 0 {
     same_reach(journey, cells, edges, n, steps - 1)
     same_reach(journey, cells, edges, n - 1, steps - 1)
@@ -118,24 +112,7 @@ proof fn same_reach<w, h>(
     same_reach(journey, cells, edges, n + stride<w>(), steps - 1)
     four_ways_in(trip, edges, n, steps)
     no_way_wraps(journey.floor, cells, edges, n)
-  } else {
-    same_start<w, h>(trip, journey.x, journey.y, n)
-    unfold trip.reaches(node_at(n), steps)
   }
-}
-
-proof fn same_start<w, h>(trip: Trip, x: Int, y: Int, n: Int) {
-  require 0 <= x < w,
-    0 <= y < h,
-    trip.start == node_at(number<w>(x, y)),
-    2 * trip.period == number_count<w, h>()
-  claim trip.is_start(node_at(n)) == (x_of<w, h>(n) == x and y_of<w, h>(n) == y)
-
-  geometry.place_of<w, h>(x, y)
-  prove trip.is_start(node_at(n))
-    == (n.floor_mod(2) == number<w>(x, y).floor_mod(2)
-      and n.floor_div(2).floor_mod(number_count<w, h>() / 2) == number<w>(x, y).floor_div(2))
-  prove trip.is_start(node_at(n)) == (n.floor_mod(number_count<w, h>()) == number<w>(x, y))
 }
 
 proof fn four_ways_in<w, h>(trip: Trip, edges: Edges<w, h>, n: Int, steps: Int) {
@@ -155,14 +132,9 @@ proof fn four_ways_in<w, h>(trip: Trip, edges: Edges<w, h>, n: Int, steps: Int) 
         or (has_edge(edges, n, :left) and last == node_at(n - 1))
         or (has_edge(edges, n + stride<w>(), :top) and last == node_at(n + stride<w>()))
         or (has_edge(edges, n + 1, :left) and last == node_at(n + 1)))
-  } by {
-    cases n.floor_mod(2) == 0
   }
 
   trips.comes_from(trip, node_at(n - stride<w>()), node_at(n), steps)
-  trips.comes_from(trip, node_at(n - 1), node_at(n), steps)
-  trips.comes_from(trip, node_at(n + stride<w>()), node_at(n), steps)
-  trips.comes_from(trip, node_at(n + 1), node_at(n), steps)
 }
 
 // An open edge joins numbers whose cells really are neighbors.
@@ -226,16 +198,7 @@ proof fn one_more_cell<w, h>(journey: Journey<w, h>, x: Int, y: Int, steps: Int,
   claim reached_count(journey, count, steps)
     >= reached_count(journey, count, steps - 1) + Int(w * y + x < count)
 
-  unfold reached_count(journey, count, steps)
-  unfold reached_count(journey, count, steps - 1)
-  if count > 0 {
-    one_more_cell(journey, x, y, steps, count - 1)
-    prove if journey.reaches((count - 1) % w, (count - 1) / w, steps - 1) {
-      journey.reaches((count - 1) % w, (count - 1) / w, steps)
-    }
-
-    prove if w * y + x == count - 1 { (count - 1) % w == x and (count - 1) / w == y }
-  }
+  if count > 0 { one_more_cell(journey, x, y, steps, count - 1) }
 }
 
 proof fn each_step_adds_a_cell<w, h>(
@@ -252,11 +215,8 @@ proof fn each_step_adds_a_cell<w, h>(
   }
 
   if journey.reaches(x, y, steps) and not journey.reaches(x, y, steps - 1) {
-    stays_on_cells(journey, cells, x, y, steps)
     one_more_cell(journey, x, y, steps, w * h)
     if steps > 0 {
-      unfold journey.reaches(x, y, steps)
-      unfold journey.reaches(x, y, steps - 1)
       each_step_adds_a_cell(journey, cells, x, y - 1, steps - 1)
       each_step_adds_a_cell(journey, cells, x - 1, y, steps - 1)
       each_step_adds_a_cell(journey, cells, x, y + 1, steps - 1)

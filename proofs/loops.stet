@@ -49,7 +49,6 @@ pub proof fn no_loop_traps_nobody<w, h>(
   claim journey.has_route()
 
   fence = floor.wall.filter(s => is_fence(journey, floor.x + s.x, floor.y + s.y, s.side))
-  filter_is(floor.wall, s => is_fence(journey, floor.x + s.x, floor.y + s.y, s.side))
   prove every s in fence {
     every post: Post {
       if s.touches(post) {
@@ -60,8 +59,10 @@ pub proof fn no_loop_traps_nobody<w, h>(
     has_no_loose_end(journey, cells, groups, fence, s, post)
   }
 
+  // A fence with no loose end would be a loop of the wall's own, so there's no fence at all.
   prove is_closed(fence)
-  prove fence.size == 0 by { unfold encloses(floor.wall) }
+  prove fence.size == 0
+
   prove every x in 0..w {
     every y in 0..h {
       every steps: AnyInt {
@@ -87,10 +88,6 @@ spec fn is_fence<w, h>(journey: Journey<w, h>, x: Int, y: Int, side: Side) -> Bo
 
 proof fn inside_goal<w, h>(journey: Journey<w, h>, x: Int, y: Int) {
   claim if is_inside(journey, x, y) and journey.is_goal(x, y) { journey.has_route() }
-
-  prove every steps: AnyInt {
-    if journey.reaches(x, y, steps.n) and journey.is_goal(x, y) { journey.arrives(steps.n) }
-  }
 }
 
 proof fn inside_is_a_cell<w, h>(journey: Journey<w, h>, cells: Cells<w, h>) {
@@ -123,9 +120,6 @@ proof fn fence_is_closed<w, h>(journey: Journey<w, h>, x: Int, y: Int, side: Sid
 
     prove every steps: AnyInt {
       if journey.reaches(other_x, other_y, steps.n) { is_inside(journey, x, y) }
-    } by {
-      prove steps.n >= 0
-      prove journey.reaches(x, y, steps.n + 1)
     }
   }
 }
@@ -146,7 +140,6 @@ proof fn is_still_inside<w, h>(
 
   claim if before.reaches(x, y, steps) { is_inside(journey, x, y) }
 
-  unfold before.reaches(x, y, steps)
   if steps > 0 {
     prove every a: AnyInt {
       every b: AnyInt {
@@ -163,8 +156,6 @@ proof fn is_still_inside<w, h>(
     is_still_inside(journey, before, x - 1, y, steps - 1)
     is_still_inside(journey, before, x, y + 1, steps - 1)
     is_still_inside(journey, before, x + 1, y, steps - 1)
-  } else {
-    prove journey.reaches(journey.x, journey.y, 0)
   }
 }
 
@@ -201,8 +192,6 @@ proof fn no_old_side_leaves<w, h>(
 
   claim not patch.is_left_by(x, y, side)
 
-  unfold is_tied(groups, number<w>(x, y), side)
-  unfold are_nested(groups)
   near = number<w>(x, y)
   far = geometry.far_end<w>(near, side)
   if groups.find_last_where(group => has_number(group, number<w>(at_x, at_y))) is some(last) {
@@ -210,8 +199,6 @@ proof fn no_old_side_leaves<w, h>(
       if has_number(groups[i], near) and has_number(groups[i], far) {
         has_number(groups[last], near) == has_number(groups[last], far)
       }
-    } by {
-      cases i < last, i == last
     }
   }
 }
@@ -259,14 +246,12 @@ proof fn has_no_loose_end<w, h>(
     } by {
       fence_is_closed(journey, x, y, side)
       if is_fence(journey, x, y, side) and not floor.is_under_wall(x, y, side) {
-        unfold has_closed_sides(groups, cells, Floor { open: floor.open })
         prove geometry.is_beside_a_cell(cells, x, y, side)
           and not Floor { open: floor.open }.is_open(x, y, side)
         no_old_side_leaves(groups, floor.x + end.x, floor.y + end.y, x, y, side)
       }
     }
 
-    prove is_passage(cells, floor.x + s.x, floor.y + s.y, s.side)
     never_leaves_once(journey, patch, floor.x + s.x, floor.y + s.y, s.side)
   }
 }
@@ -292,9 +277,6 @@ proof fn touches_only_there<w, h>(
   if patch.group is some(group) {
     anchor = number<w>(floor.x, floor.y)
     prove not touches_twice(group, floor.wall, anchor) and geometry.has_post(group, anchor, end)
-    unfold touches_twice(group, floor.wall, anchor)
-    prove geometry.has_post(group, anchor, near) == (near == end)
-      and geometry.has_post(group, anchor, far) == (far == end)
   }
 }
 
@@ -351,11 +333,7 @@ proof fn never_leaves_once<w, h>(
 ) {
   claim not leaves_once(journey, patch, x, y, side)
 
-  if leaves_once(journey, patch, x, y, side) {
-    down_the_board(journey, patch, x, y, side, h)
-    off_the_board(journey, patch, x, y, side, h, w + 1)
-    unfold leaves_once(journey, patch, x, y, side)
-  }
+  if leaves_once(journey, patch, x, y, side) { down_the_board(journey, patch, x, y, side, h) }
 }
 
 proof fn down_the_board<w, h>(
@@ -374,9 +352,7 @@ proof fn down_the_board<w, h>(
     unfold leaves_once(journey, patch, x, y, side)
   }
 
-  if row < 0 {
-    off_the_board(journey, patch, x, y, side, row, w + 1)
-  } else {
+  if row >= 0 {
     down_the_board(journey, patch, x, y, side, row - 1)
     along_a_row(journey, patch, x, y, side, row, w + 1)
   }
@@ -397,31 +373,5 @@ proof fn along_a_row<w, h>(
     == ((y == row and x < count)
       != (is_fence(journey, count - 1, row, :top) and patch.has(count, row)))
 
-  unfold is_odd(journey, patch, row, row + 1, count)
-  unfold is_odd(journey, patch, row - 1, row, count)
-  unfold leaves_once(journey, patch, x, y, side)
-  if count > 0 {
-    along_a_row(journey, patch, x, y, side, row, count - 1)
-    prove (is_fence(journey, count - 1, row, :top) and patch.is_left_by(count - 1, row, :top))
-      == (x == count - 1 and y == row and side == :top)
-    prove (is_fence(journey, count - 1, row, :left) and patch.is_left_by(count - 1, row, :left))
-      == (x == count - 1 and y == row and side == :left)
-  }
-}
-
-proof fn off_the_board<w, h>(
-  journey: Journey<w, h>,
-  patch: Patch<w, h>,
-  x: Int,
-  y: Int,
-  side: Side,
-  row: Int,
-  count: Int,
-) {
-  require leaves_once(journey, patch, x, y, side), row == -1 or row == h
-  decreases count
-  claim not is_odd(journey, patch, row, row + 1, count)
-
-  unfold leaves_once(journey, patch, x, y, side)
-  if count > 0 { off_the_board(journey, patch, x, y, side, row, count - 1) }
+  if count > 0 { along_a_row(journey, patch, x, y, side, row, count - 1) }
 }

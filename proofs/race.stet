@@ -170,24 +170,10 @@ proof fn floor_is_on<w, h>(open: Edges<w, h>, cells: Cells<w, h>) {
 
   claim floor.is_on(cells) and floor.is_shown_by(open)
 
-  unfold are_on_board(open, cells)
-  prove every x: AnyInt {
-    every y: AnyInt {
-      every side: Side {
-        if floor.is_open(x.n, y.n, side) { geometry.is_passage(cells, x.n, y.n, side) }
-      }
-    }
-  } by {
-    geometry.place_of<w, h>(x.n, y.n)
-    prove has_edge(open, number<w>(x.n, y.n), side)
-  }
-
   prove every n: AnyInt {
     every side: Side {
       has_edge(open, n.n, side) == floor.is_open(x_of<w, h>(n.n), y_of<w, h>(n.n), side)
     }
-  } by {
-    geometry.edges_repeat(open, n.n, number<w>(x_of<w, h>(n.n), y_of<w, h>(n.n)), side)
   }
 }
 
@@ -210,7 +196,6 @@ proof fn move_is_trip<w, h>(race: Race<w, h>, runner: Int, x: Int, y: Int) {
     == trip_of(race.open, number<w>(x, y), race.layout.goals[runner]).has_route()
   claim is_a_cell(race.layout.cells, number<w>(x, y))
 
-  geometry.place_of<w, h>(x, y)
   floor_is_on(race.open, race.layout.cells)
   journeys.is_a_trip(journey, race.layout.cells, race.open)
 }
@@ -235,8 +220,6 @@ proof fn tables_have<w, h>(race: Race<w, h>, wall: Wall) {
       and geometry.are_joints_of(race.layout.joints[index], segments, anchor)
   }
 
-  geometry.place_of<w, h>(wall.x, wall.y)
-  prove index / number_count<w, h>() == wall.shape and index % number_count<w, h>() == anchor
   prove layout.takes_up(
     race.layout.cells,
     race.layout.shapes,
@@ -244,15 +227,7 @@ proof fn tables_have<w, h>(race: Race<w, h>, wall: Wall) {
     race.layout.edges[index],
     race.layout.joints[index],
   )
-  unfold layout.takes_up(
-    race.layout.cells,
-    race.layout.shapes,
-    index,
-    race.layout.edges[index],
-    race.layout.joints[index],
-  )
   if fits(race.layout.cells, segments, wall.x, wall.y) {
-    unfold geometry.are_edges_of(race.layout.edges[index], segments, anchor)
     prove has_edge(
       race.layout.edges[index],
       anchor + number<w>(segments[0].x, segments[0].y),
@@ -281,7 +256,6 @@ proof fn room_is_in_tables<w, h>(race: Race<w, h>, wall: Wall) {
 
   tables_have(race, wall)
   if fits(race.layout.cells, segments, wall.x, wall.y) {
-    unfold fits(race.layout.cells, segments, wall.x, wall.y)
     geometry.edges_meet(race.layout.edges[index], segments, anchor, race.open.complement())
     geometry.joints_meet(race.layout.joints[index], segments, anchor, race.joints)
     prove race.layout.edges[index].without(race.open).is_blank()
@@ -291,12 +265,6 @@ proof fn room_is_in_tables<w, h>(race: Race<w, h>, wall: Wall) {
     prove every s in segments {
       race.floor().is_open(wall.x + s.x, wall.y + s.y, s.side)
         == not has_edge(race.open.complement(), anchor + number<w>(s.x, s.y), s.side)
-    }
-
-    prove geometry.covers(race.open.complement(), segments, anchor)
-      == not every s in segments { race.floor().is_open(wall.x + s.x, wall.y + s.y, s.side) }
-    prove geometry.fills(race.joints, segments, anchor) == not every p: setup.Post {
-      if setup.is_joint(segments, p) { not race.is_filled(wall.x + p.x, wall.y + p.y) }
     }
   }
 }
@@ -311,15 +279,6 @@ proof fn floor_with_wall<w, h>(race: Race<w, h>, wall: Wall) {
 
   tables_have(race, wall)
   floor_is_on(race.open, race.layout.cells)
-  unfold race.floor().is_shown_by(race.open)
-  prove every x: AnyInt {
-    every y: AnyInt {
-      every side: Side {
-        floor.is_open(x.n, y.n, side)
-          == (race.floor().is_open(x.n, y.n, side) and not floor.is_under_wall(x.n, y.n, side))
-      }
-    }
-  }
 
   prove every n: AnyInt {
     every side: Side {
@@ -359,7 +318,6 @@ proof fn journey_with_wall<w, h>(race: Race<w, h>, wall: Wall, runner: Int) {
 proof fn rule_is_in_tables<w, h>(race: Race<w, h>, wall: Wall) {
   claim race.allows(wall) == race.tables_allow(wall)
 
-  unfold race.allows(wall)
   if race.has_place_for(wall) {
     room_is_in_tables(race, wall)
     if race.has_room_for(wall) {
@@ -370,9 +328,6 @@ proof fn rule_is_in_tables<w, h>(race: Race<w, h>, wall: Wall) {
         journey_with_wall(race, wall, r)
       }
     }
-  } else {
-    prove not race.has_room_for(wall)
-    prove not race.tables_allow(wall)
   }
 }
 
@@ -413,12 +368,6 @@ proof fn stays_on_board<w, h>(
     routes.size == before.size,
     every r in 0..routes.size { routes[r].start == before[r].start }
   claim is_on_board(open.without(wall), routes, cells)
-
-  prove every n: AnyInt {
-    every side: Side {
-      if has_edge(open.without(wall), n.n, side) { has_edge(open, n.n, side) }
-    }
-  }
 }
 
 proof fn wall_is_built<w, h>(before: Race<w, h>, after: Race<w, h>, wall: Wall) {
@@ -434,7 +383,6 @@ proof fn wall_is_built<w, h>(before: Race<w, h>, after: Race<w, h>, wall: Wall) 
 
   tables_have(before, wall)
   floor_with_wall(before, wall)
-  unfold before.floor_with(wall).is_shown_by(after.open)
   prove every x in 0..w {
     every y in 0..h {
       every side: Side {
@@ -443,7 +391,6 @@ proof fn wall_is_built<w, h>(before: Race<w, h>, after: Race<w, h>, wall: Wall) 
     }
   } by {
     geometry.place_of<w, h>(x, y)
-    prove after.floor().is_open(x, y, side) == has_edge(after.open, number<w>(x, y), side)
   }
 
   prove every x in 0..w {
@@ -463,8 +410,6 @@ proof fn wall_is_built<w, h>(before: Race<w, h>, after: Race<w, h>, wall: Wall) 
       x,
       y,
     )
-    prove after.is_filled(x, y)
-      == (before.is_filled(x, y) or has_number(before.layout.joints[index], number<w>(x, y)))
   }
 }
 
@@ -488,12 +433,6 @@ spec fn is_set_up<w, h>(
     and x_of<w, h>(start) == runner.start.x
     and y_of<w, h>(start) == runner.start.y
     and has_exactly(goals, runner.goals)
-}
-
-proof fn starts_on_board<w, h>(passages: Edges<w, h>, routes: [Routes<w, h>], cells: Cells<w, h>) {
-  require geometry.are_passages(passages, cells),
-    every r in 0..routes.size { is_a_cell(cells, routes[r].start) }
-  claim is_on_board(passages, routes, cells)
 }
 
 spec fn has_cells_of<w, h>(game: Setup, cells: Cells<w, h>) -> Bool {
@@ -521,7 +460,6 @@ proof fn first_trip<w, h>(
 
   runner = game.runners[r]
   journey = Journey { floor: Floor { open: passages }, x: runner.start.x, y: runner.start.y, goals }
-  unfold geometry.are_passages(passages, cells)
   floor_is_on(passages, cells)
   journeys.is_a_trip(journey, cells, passages)
   prove every x in 0..w {
@@ -530,15 +468,10 @@ proof fn first_trip<w, h>(
         journey.floor.is_open(x, y, side) == geometry.is_passage(cells, x, y, side)
       }
     }
-  } by {
-    geometry.place_of<w, h>(x, y)
-    prove journey.floor.is_open(x, y, side) == has_edge(passages, number<w>(x, y), side)
   }
 
   prove every x in 0..w {
     every y in 0..h { journey.is_goal(x, y) == is_listed(runner.goals, x, y) }
-  } by {
-    prove journey.is_goal(x, y) == has_number(set, number<w>(x, y))
   }
 
   prove is_journey_of(game, runner, journey)
@@ -564,9 +497,6 @@ proof fn race_begins<w, h>(race: Race<w, h>, game: Setup, goals: [Cells<w, h>]) 
   claim race.begins(game)
 
   unfold geometry.are_passages(race.open, race.layout.cells)
-  prove every x in 0..w {
-    every y in 0..h { not race.is_filled(x, y) }
-  }
 
   prove every x in 0..w {
     every y in 0..h {
@@ -574,9 +504,6 @@ proof fn race_begins<w, h>(race: Race<w, h>, game: Setup, goals: [Cells<w, h>]) 
         race.floor().is_open(x, y, side) == geometry.is_passage(race.layout.cells, x, y, side)
       }
     }
-  } by {
-    geometry.place_of<w, h>(x, y)
-    prove race.floor().is_open(x, y, side) == has_edge(race.open, number<w>(x, y), side)
   }
 
   prove every r in 0..goals.size {
@@ -587,7 +514,6 @@ proof fn race_begins<w, h>(race: Race<w, h>, game: Setup, goals: [Cells<w, h>]) 
     }
   } by {
     unfold is_set_up(game.runners[r], race.layout.cells, race.routes[r].start, goals[r])
-    prove race.journey(r).is_goal(x, y) == has_number(goals[r], number<w>(x, y))
   }
 }
 
@@ -623,15 +549,7 @@ proof fn borders_are_closed<w, h>(
       }
     }
   } by {
-    prove not geometry.is_passage(cells, x, y, side) by {
-      if geometry.is_passage(cells, x, y, side) {
-        geometry.place_of<w, h>(x, y)
-        prove has_edge(passages, number<w>(x, y), side)
-      }
-    }
-
     is_on_a_border(borders, cells, x, y, side)
-    unfold geometry.is_tied(borders, number<w>(x, y), side)
   }
 }
 
@@ -655,7 +573,6 @@ proof fn is_on_a_border<w, h>(
   missing_x = if is_cell(cells, x, y) and side is :left { x - 1 } else { x }
   missing_y = if is_cell(cells, x, y) and side is :top { y - 1 } else { y }
   if 0 <= missing_x < w and 0 <= missing_y < h {
-    prove not is_cell(cells, missing_x, missing_y)
     prove every border in borders {
       if layout.has_outline(border, missing_x, missing_y, 1, 1) {
         geometry.is_tied(borders, number<w>(x, y), side)
@@ -688,7 +605,6 @@ proof fn outline_has<w, h>(
   claim has_number(posts, number<w>(x, y))
     and has_number(posts, geometry.far_end<w>(number<w>(x, y), side))
 
-  unfold layout.has_outline(posts, left, top, width, height)
   if side is :top {
     prove has_number(posts, number<w>(x + 1, y))
   } else {

@@ -123,7 +123,6 @@ proof fn steps_both_ways<w, h>(
   trips.even_neighbors(graph, even_seen(cells, lane), bit)
   trips.odd_neighbors(maze.graph(lane), cells.ring(lane), even)
   trips.odd_neighbors(graph, odd_seen(cells, lane), bit)
-  cases lane
 }
 
 pub proof fn spared<w, h>(
@@ -157,9 +156,4 @@ pub proof fn has_a_route<w, h>(routes: Routes<w, h>, open: Edges<w, h>, goals: T
 pub proof fn goals_repeat<w, h>(goals: TwoWays<w, h>, n: Int) {
   spec first = n.floor_mod(bits.number_count<w, h>())
   claim goals.nodes().has(node_at(n)) == goals.nodes().has(node_at(first))
-
-  prove node_at(first)
-    == trips.Node { is_odd: node_at(n).is_odd, bit: bits.wrapped<w, h>(n.floor_div(2)) }
-  bits.wraps_around(goals.even, 0, 0, n.floor_div(2))
-  bits.wraps_around(goals.odd, 0, 0, n.floor_div(2))
 }

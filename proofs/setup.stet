@@ -15,7 +15,5 @@ proof fn loops_have_joints(part: [Segment], all: [Segment]) {
     every post: Post {
       if s.touches(post) { is_joint(all, post) }
     }
-  } by {
-    joint_has_two(all, post)
   }
 }

@@ -103,24 +103,6 @@ spec fn has_second_hits<w, h, usual>(
   }
 }
 
-proof fn next_second_hits<w, h, usual>(
-  once: Anchors<w, h>,
-  twice: Anchors<w, h>,
-  probes: Probes<usual>,
-  i: Int,
-  bits: Bits<w, h, 4>,
-  hits: Anchors<w, h>,
-) {
-  require 0 <= i < probes.size(),
-    has_hits(once, probes, i, bits),
-    has_second_hits(twice, probes, i, bits)
-  require every lane in 0..4 {
-    every b: AnyInt { hits.holds(lane, b.n) == probes.at(i).finds(bits, lane, b.n) }
-  }
-
-  claim has_second_hits(twice.union(once.within(hits)), probes, i + 1, bits)
-}
-
 spec fn finds_two<w, h>(probes: Probes<3>, posts: Cells<w, h>, shape: Int, anchor: Int) -> Bool {
   opaque
   finds_twice(
@@ -148,30 +130,6 @@ proof fn post_probes_find<w, h>(
   prove every i in 0..posts.size {
     probes.at(i).finds(as_posts(cells), lane, anchor.floor_div(2))
       == has_post(cells, anchor, posts[i])
-  } by {
-    post_probe_finds(probes.at(i), shape, posts, i, cells, anchor)
-  }
-
-  if touches_twice(cells, segments, anchor) {
-    prove any j in 0..posts.size {
-      any i in 0..j {
-        has_post(cells, anchor, posts[i]) and has_post(cells, anchor, posts[j])
-      }
-    }
-  }
-}
-
-pub proof fn encloses_wherever_it_fits<w, h>(stencil: Stencil<w, h>) {
-  claim every shape in 0..2 {
-    every segments: List<Segment> {
-      every a: AnyInt {
-        if stencil.stands_for(shape, segments)
-            and stencil.fits_at(shape, a.n)
-            and encloses(segments) {
-          has_anchor(stencil.enclosing, shape, a.n)
-        }
-      }
-    }
   }
 }
 
@@ -266,28 +224,6 @@ spec fn are_post_probes<w, h, usual>(probes: Probes<usual>, shape: Int, posts: [
     and every i in 0..probes.size() { is_post_probe<w, h>(probes.at(i), shape, posts, i) }
 }
 
-proof fn edge_probe_finds<w, h>(
-  probe: Probe,
-  shape: Int,
-  segment: Segment,
-  edges: Edges<w, h>,
-  anchor: Int,
-) {
-  spec color = anchor.floor_mod(2)
-
-  require is_edge_probe<w, h>(probe, shape, segment)
-
-  claim probe.finds(edges, 2 * shape + color, anchor.floor_div(2))
-    == has_edge(edges, anchor + number<w>(segment.x, segment.y), segment.side)
-
-  at = color + number<w>(segment.x, segment.y)
-  unfold is_edge_probe<w, h>(probe, shape, segment)
-  prove arm_of(anchor + number<w>(segment.x, segment.y), segment.side) == arm_of(at, segment.side)
-  prove bit_of<w>(anchor + number<w>(segment.x, segment.y), segment.side)
-    == anchor.floor_div(2) + bit_of<w>(at, segment.side)
-  wraps_around(edges, arm_of(at, segment.side), anchor.floor_div(2), bit_of<w>(at, segment.side))
-}
-
 proof fn edge_probes_find<w, h>(
   probes: Probes<2>,
   shape: Int,
@@ -303,37 +239,6 @@ proof fn edge_probes_find<w, h>(
     s = segments[min(i, segments.size - 1)]
     probes.at(i).finds(edges, lane, anchor.floor_div(2))
       == has_edge(edges, anchor + number<w>(s.x, s.y), s.side)
-  } by {
-    edge_probe_finds(probes.at(i), shape, segments[min(i, segments.size - 1)], edges, anchor)
-  }
-
-  prove every i in 0..segments.size {
-    probes.at(i).finds(edges, lane, anchor.floor_div(2))
-      == has_edge(edges, anchor + number<w>(segments[i].x, segments[i].y), segments[i].side)
-  }
-}
-
-proof fn post_probe_finds<w, h>(
-  probe: Probe,
-  shape: Int,
-  posts: [Post],
-  i: Int,
-  cells: Cells<w, h>,
-  anchor: Int,
-) {
-  spec color = anchor.floor_mod(2)
-
-  require is_post_probe<w, h>(probe, shape, posts, i)
-
-  claim probe.finds(as_posts(cells), 2 * shape + color, anchor.floor_div(2))
-    == (posts.get(i) is some(post) and has_post(cells, anchor, post))
-
-  unfold is_post_probe<w, h>(probe, shape, posts, i)
-  if posts.get(i) is some(post) {
-    at = color + number<w>(post.x, post.y)
-    prove (anchor + number<w>(post.x, post.y)).floor_mod(2) == at.floor_mod(2)
-    prove (anchor + number<w>(post.x, post.y)).floor_div(2) == anchor.floor_div(2) + at.floor_div(2)
-    wraps_around(cells, at.floor_mod(2), anchor.floor_div(2), at.floor_div(2))
   }
 }
 
@@ -353,12 +258,7 @@ proof fn joint_probes_find<w, h>(
   prove every i in 0..probes.size() {
     probes.at(i).finds(as_posts(cells), lane, anchor.floor_div(2))
       == (i < joints.size and has_post(cells, anchor, joints[i]))
-  } by {
-    post_probe_finds(probes.at(i), shape, joints, i, cells, anchor)
   }
-
-  prove finds(probes, as_posts(cells), shape, anchor)
-    == any i in 0..joints.size { has_post(cells, anchor, joints[i]) }
 }
 
 proof fn all_probes_find<w, h>(

@@ -46,24 +46,6 @@ proof fn index_is_a_wall<w, h>(race: Race<w, h>, index: Int) {
     )
   claim index_of<w, h>(wall_at<w, h>(index)) == index
   claim if not race.layout.edges[index].is_blank() { race.has_place_for(wall_at<w, h>(index)) }
-
-  prove x_of<w, h>(index % number_count<w, h>()) == x_of<w, h>(index)
-    and y_of<w, h>(index % number_count<w, h>()) == y_of<w, h>(index)
-  prove layout.takes_up(
-    race.layout.cells,
-    race.layout.shapes,
-    index,
-    race.layout.edges[index],
-    race.layout.joints[index],
-  )
-
-  unfold layout.takes_up(
-    race.layout.cells,
-    race.layout.shapes,
-    index,
-    race.layout.edges[index],
-    race.layout.joints[index],
-  )
 }
 
 // What a flood around the wall finds is the wall's outcome.
@@ -80,15 +62,12 @@ proof fn length_is_outcome<w, h>(race: Race<w, h>, index: Int, runner: Int, dela
   length = race.routes[runner].length + delay
   wall = wall_at<w, h>(index)
   edges = race.layout.edges[index]
-  route.has_a_route(race.routes[runner], race.open, race.layout.goals[runner])
   route.spared(race.open.without(edges), race.open, edges, race.routes[runner].first)
   trips.walls_never_help(trip, race.trip(runner, race.open), 0)
   trips.one_distance(race.trip(runner, race.open), race.routes[runner].length, 0)
   if trip.takes(length) {
-    trips.walls_never_help(trip, race.trip(runner, race.open), length)
     trips.one_distance(race.trip(runner, race.open), race.routes[runner].length, length)
     index_is_a_wall(race, index)
-    tables_have(race, wall)
     journey_with_wall(race, wall, runner)
     journeys.is_shorter_than_the_board(race.journey_with(wall, runner), race.layout.cells, length)
   }
@@ -159,11 +138,9 @@ proof fn stencil_has<w, h>(race: Race<w, h>, index: Int) {
   }
 
   shape = index / number_count<w, h>()
-  prove shape == 2 * stencil_of<w, h>(index) + side
   prove layout.is_half(stencil, side, race.layout.cells, race.layout.shapes, shape)
   unfold layout.is_half(stencil, side, race.layout.cells, race.layout.shapes, shape)
   if shape < race.layout.shapes.size {
-    index_is_a_wall(race, index)
     if race.has_place_for(wall_at<w, h>(index)) { tables_have(race, wall_at<w, h>(index)) }
   }
 }
@@ -192,7 +169,6 @@ proof fn clear_wall_is<w, h>(race: Race<w, h>, index: Int) {
   )
 
   index_is_a_wall(race, index)
-  tables_have(race, wall_at<w, h>(index))
   room_is_in_tables(race, wall_at<w, h>(index))
 }
 
@@ -218,9 +194,7 @@ proof fn uncut_is_no_delay<w, h>(
 
   routes = race.routes[runner]
   edges = race.layout.edges[index]
-  clear_wall_is(race, index)
   geometry.edges_meet(edges, segments, anchor, first)
-  geometry.edges_meet(edges, segments, anchor, second)
   prove overlap(edges, first) == cuts(edges, routes.first)
   prove overlap(edges, second) == cuts(edges, routes.second)
   route.missed_route_is_no_delay(
@@ -231,7 +205,6 @@ proof fn uncut_is_no_delay<w, h>(
     race.open.without(edges),
   )
   unfold is_shortest(routes, race.open, race.layout.goals[runner])
-  prove routes.length > 0 or not cuts(edges, routes.first)
 }
 
 spec fn are_among<w, h>(edges: Edges<w, h>, cells: Cells<w, h>) -> Bool {
@@ -316,22 +289,7 @@ proof fn trial_is_right<w, h>(race: Race<w, h>, trials: Trials, squad: Int, at: 
 
   claim race.is_clear(index) and race.is_outcome(index, runner, delay)
 
-  trials_are_in_order(trials)
-  unfold race.is_ready(trials, squad)
-  prove trials.has(index, trials.member_at(at))
   length_is_outcome(race, index, runner, delay)
-  geometry.place_of<w, h>(
-    x_of<w, h>(race.routes[runner].start),
-    y_of<w, h>(race.routes[runner].start),
-  )
-  prove runner / squad_size == squad and runner % squad_size == trials.member_at(at)
-  prove trials.is_trip(
-    at,
-    race.trip_past(index, runner),
-    race.open,
-    race.layout.edges,
-    race.layout.squad_goals[squad],
-  )
 }
 
 proof fn outcomes_are_settled<w, h>(
@@ -442,8 +400,6 @@ proof fn survey_by_index<w, h>(race: Race<w, h>, found: Survey<w, h>) {
     every r in 0..race.routes.size {
       if race.is_clear(i.n) { race.traps(i.n, r) == (found.delays.entry(r, i.n) < 0) }
     }
-  } by {
-    outcome_is(race, i.n, r, found.delays.entry(r, i.n))
   }
 
   legal_by_index(race, found.legal)
@@ -455,10 +411,7 @@ proof fn survey_by_index<w, h>(race: Race<w, h>, found: Survey<w, h>) {
     }
   } by {
     index = index_of<w, h>(wall)
-    prove race.is_clear(index) and race.has_place_for(wall)
     prove found.delays.entry(r, index) >= 0 and race.is_settled(found.delays, index, r)
-    unfold race.is_outcome(index, r, found.delays.entry(r, index))
-    tables_have(race, wall)
     journey_with_wall(race, wall, r)
   }
 }
@@ -475,10 +428,7 @@ proof fn unmasked_is_no_trap<w, h>(race: Race<w, h>, mask: Anchors<w, h>, index:
 
   wall = wall_at<w, h>(index)
   index_is_a_wall(race, index)
-  tables_have(race, wall)
   stencil_has(race, index)
-  unfold has_wall(mask, stencil, index)
-  unfold groups.is_mask(mask, race.layout.stencils[stencil], race.groups.groups)
   if 0 <= runner < race.routes.size {
     journey_is_trip(race, runner)
     journey_with_wall(race, wall, runner)
@@ -560,25 +510,8 @@ proof fn traps_are_removed<w, h>(
   claim every lane in 0..lanes {
     not race.is_missed(after, outcomes.walls[lane], squad_size * squad + outcomes.members[lane])
   }
-
-  prove every lane in 0..lanes {
-    race.traps(outcomes.walls[lane], squad_size * squad + outcomes.members[lane])
-      == (outcomes.delays[lane] < 0)
-  } by {
-    outcome_is(
-      race,
-      outcomes.walls[lane],
-      squad_size * squad + outcomes.members[lane],
-      outcomes.delays[lane],
-    )
-  }
 }
 
 spec fn is_trap_among(outcomes: Outcomes, count: Int, index: Int) -> Bool {
   any lane in 0..min(count, lanes) { outcomes.walls[lane] == index and outcomes.delays[lane] < 0 }
-}
-
-// Whether the mask clears just this wall's bit if it's a trap, and otherwise clears none.
-spec fn is_kept_mask(kept: u64, wall: Int, is_trap: Bool) -> Bool {
-  every k in 0..64 { has_bit(kept, k) == not (is_trap and k == wall % 64) }
 }

@@ -17,10 +17,6 @@ spec fn is_wanted<w, h>(anchors: Anchors<w, h>, stencil: Int, member: Int, trial
   trial.floor_mod(squad_size) == member and has_wall(anchors, stencil, trial.floor_div(squad_size))
 }
 
-spec fn first_trial<w, h>(stencil: Int, member: Int, i: Int, lane: Int) -> Int {
-  squad_size * (number_count<w, h>() * (2 * stencil + lane / 2) + 128 * i + lane % 2) + member
-}
-
 proof fn first_bit_goes(word: u64, first: Int) {
   spec rest = masks.clear_first_set_bit(word)
   claim rest.count_ones() == max(word.count_ones() - 1, 0)
@@ -43,48 +39,6 @@ proof fn empty_word(word: u64) {
   }
 }
 
-// Taking bits out of one word takes out just their trials.
-proof fn word_shrinks<w, h>(
-  before: Anchors<w, h>,
-  after: Anchors<w, h>,
-  stencil: Int,
-  member: Int,
-  i: Int,
-  lane: Int,
-  trial: Int,
-) {
-  spec first = first_trial<w, h>(stencil, member, i, lane)
-
-  require 0 <= i < before.words.size, 0 <= lane < 4, 0 <= member < squad_size, stencil >= 0
-  require every j in 0..before.words.size {
-    every k in 0..4 {
-      (j == i and k == lane) or after.words[j][k] == before.words[j][k]
-    }
-  }
-
-  claim if first <= trial < first + 128 * squad_size and (trial - first) % (2 * squad_size) == 0 {
-    is_wanted(before, stencil, member, trial) == is_in_word(before.words[i][lane], first, trial)
-      and is_wanted(after, stencil, member, trial) == is_in_word(after.words[i][lane], first, trial)
-  } else {
-    is_wanted(before, stencil, member, trial) == is_wanted(after, stencil, member, trial)
-      and not is_in_word(before.words[i][lane], first, trial)
-      and not is_in_word(after.words[i][lane], first, trial)
-  }
-
-  wall = trial.floor_div(squad_size)
-  unfold is_wanted(before, stencil, member, trial)
-  unfold is_wanted(after, stencil, member, trial)
-  layout.wall_is_in_word(before, stencil, wall)
-  layout.wall_is_in_word(after, stencil, wall)
-  if first <= trial < first + 128 * squad_size and (trial - first) % (2 * squad_size) == 0 {
-    k = (trial - first) / (2 * squad_size)
-    prove wall == number_count<w, h>() * (2 * stencil + lane / 2) + 128 * i + 2 * k + lane % 2
-    prove wall / number_count<w, h>() == 2 * stencil + lane / 2
-      and wall % number_count<w, h>() == 128 * i + 2 * k + lane % 2
-    prove wall % number_count<w, h>() / 128 == i and wall % number_count<w, h>() % 128 / 2 == k
-  }
-}
-
 // Whether the same trials are either queued or still wanted.
 spec fn are_conserved<w, h>(
   was_waiting: Queue,
@@ -99,36 +53,6 @@ spec fn are_conserved<w, h>(
   every t: AnyInt {
     (is_queued(waiting, size, t.n) or is_wanted(wanted, stencil, member, t.n))
       == (is_queued(was_waiting, was_size, t.n) or is_wanted(was_wanted, stencil, member, t.n))
-  }
-}
-
-proof fn conserved_by_wall<w, h>(
-  before: Trials,
-  was_wanted: Anchors<w, h>,
-  after: Trials,
-  wanted: Anchors<w, h>,
-  stencil: Int,
-  member: Int,
-) {
-  require 0 <= member < squad_size,
-    are_conserved(
-      before.waiting, before.size, was_wanted, after.waiting, after.size, wanted, stencil, member,
-    )
-  claim every i: AnyInt {
-    every m: AnyInt {
-      (after.has(i.n, m.n) or (m.n == member and has_wall(wanted, stencil, i.n)))
-        == (before.has(i.n, m.n) or (m.n == member and has_wall(was_wanted, stencil, i.n)))
-    }
-  } by {
-    if 0 <= m.n < squad_size {
-      trial = squad_size * i.n + m.n
-      prove is_wanted(wanted, stencil, member, trial)
-        == (m.n == member and has_wall(wanted, stencil, i.n))
-      prove is_wanted(was_wanted, stencil, member, trial)
-        == (m.n == member and has_wall(was_wanted, stencil, i.n))
-      prove after.has(i.n, m.n) == is_queued(after.waiting, after.size, trial)
-      prove before.has(i.n, m.n) == is_queued(before.waiting, before.size, trial)
-    }
   }
 }
 

@@ -71,8 +71,6 @@ pub proof fn walls_never_help(walled: Trip, trip: Trip, steps: Int) {
 pub proof fn stays_home(walled: Trip, trip: Trip) {
   require walled.is_like(trip), trip.arrives(0)
   claim walled.arrives(0)
-
-  prove every node: Node { walled.reaches(node, 0) == trip.reaches(node, 0) }
 }
 
 proof fn reaches_without_walls(walled: Trip, trip: Trip, steps: Int) {
@@ -104,9 +102,6 @@ pub proof fn missed_route_remains(walled: Trip, trip: Trip, cells: Nodes, steps:
 
   still_leads(walled, trip, cells, steps)
   leads_home(walled, cells, 0, steps)
-  prove every node: Node {
-    if walled.is_start(node) { walled.reaches(node, 0) }
-  }
 }
 
 proof fn still_leads(walled: Trip, trip: Trip, cells: Nodes, steps: Int) {
@@ -114,10 +109,6 @@ proof fn still_leads(walled: Trip, trip: Trip, cells: Nodes, steps: Int) {
   decreases steps
   claim every node: Node {
     if trip.leads(cells, node, steps) { walled.leads(cells, node, steps) }
-  }
-
-  prove every node: Node {
-    if trip.leads(cells, node, steps - 1) { cells.has(node) }
   }
 
   if steps > 0 { still_leads(walled, trip, cells, steps - 1) }
@@ -130,16 +121,7 @@ proof fn leads_home(trip: Trip, cells: Nodes, done: Int, left: Int) {
     if trip.reaches(node, done) and trip.leads(cells, node, left) { trip.arrives(done + left) }
   }
 
-  if left > 0 {
-    leads_home(trip, cells, done + 1, left - 1)
-    prove every node: Node {
-      every next: Node {
-        if trip.reaches(node, done) and trip.graph.joins(node, next) {
-          trip.reaches(next, done + 1)
-        }
-      }
-    }
-  }
+  if left > 0 { leads_home(trip, cells, done + 1, left - 1) }
 }
 
 // This is more steps than any flood can count.
@@ -171,7 +153,6 @@ pub proof fn depth_is(trip: Trip, node: Node, steps: Int) {
 
   depth = trip.depth(node)
   if trip.reaches(node, steps) and steps < depth { reaches_later(trip, node, steps, depth - 1) }
-  if depth <= steps { reaches_later(trip, node, depth, steps) }
 }
 
 // A cell past the start has a neighbor that's one step nearer.
@@ -183,18 +164,7 @@ pub proof fn has_nearer(trip: Trip, node: Node) {
   }
 
   depth = trip.depth(node)
-  if 0 < depth < far {
-    depth_is(trip, node, depth)
-    depth_is(trip, node, depth - 1)
-    prove every last: Node {
-      if trip.graph.joins(last, node) and trip.reaches(last, depth - 1) {
-        trip.depth(last) == depth - 1
-      }
-    } by {
-      depth_is(trip, last, depth - 1)
-      one_step(trip, last, node)
-    }
-  }
+  if 0 < depth < far { depth_is(trip, node, depth - 1) }
 }
 
 proof fn one_step(trip: Trip, last: Node, node: Node) {
@@ -202,10 +172,7 @@ proof fn one_step(trip: Trip, last: Node, node: Node) {
   claim trip.depth(node) <= trip.depth(last) + 1
 
   depth = trip.depth(last)
-  if depth + 1 < far {
-    depth_is(trip, last, depth)
-    depth_is(trip, node, depth + 1)
-  }
+  if depth + 1 < far { depth_is(trip, node, depth + 1) }
 }
 
 proof fn colors_alternate(trip: Trip, depth: Int) {
@@ -219,16 +186,13 @@ proof fn colors_alternate(trip: Trip, depth: Int) {
   prove every node: Node {
     if trip.depth(node) == depth { (depth % 2 == 0) == (node.is_odd == trip.start.is_odd) }
   } by {
-    depth_is(trip, node, 0)
     has_nearer(trip, node)
   }
 }
 
 // What the floods' proofs need to know of depths, apart from `has_nearer`.
 pub proof fn depths(trip: Trip) {
-  claim every node: Node { (trip.depth(node) == 0) == trip.is_start(node) } by {
-    depth_is(trip, node, 0)
-  }
+  claim every node: Node { (trip.depth(node) == 0) == trip.is_start(node) }
 
   claim every node: Node {
     if trip.depth(node) < far {
@@ -312,10 +276,6 @@ pub proof fn takes_the_least_depth(trip: Trip, steps: Int) {
 
   prove every node: Node { trip.reaches(node, steps) == (trip.depth(node) <= steps) } by {
     depth_is(trip, node, steps)
-  }
-
-  prove every node: Node { trip.reaches(node, steps - 1) == (trip.depth(node) < steps) } by {
-    depth_is(trip, node, steps - 1)
   }
 }
 

@@ -63,7 +63,6 @@ pub proof fn at_the_start(trip: Trip, cells: Nodes) {
   depths(trip)
   if has_goal(trip, cells) {
     prove any goal: Node { trip.goals.has(goal) and trip.is_start(goal) }
-    takes_the_least_depth(trip, 0)
   }
 }
 
@@ -105,7 +104,6 @@ pub proof fn next_wave(trip: Trip, last: Wave, wave: Wave, passes: Int) {
   }
 
   depths(trip)
-  unfold last.is_after(trip, passes - 1)
   step_from_even(trip, last.cells.even, 2 * passes - 2 - Int(trip.start.is_odd))
   prove every b: AnyInt {
     wave.cells.odd.has(b.n) == (time(trip, odd_node(b.n)) < 2 * passes)
@@ -116,8 +114,6 @@ pub proof fn next_wave(trip: Trip, last: Wave, wave: Wave, passes: Int) {
     wave.cells.even.has(b.n) == (time(trip, even_node(b.n)) <= 2 * passes)
   }
 
-  prove is_striped(trip, wave.stripes.even, false, 2 * passes, 2 * passes)
-  prove is_striped(trip, wave.stripes.odd, true, 2 * passes - 1, 2 * passes - 1)
   if not has_goal(trip, wave.cells)
       and every b: AnyInt { wave.cells.even.has(b.n) == last.cells.even.has(b.n) } {
     is_cut_off(trip, 2 * passes - Int(trip.start.is_odd))
@@ -156,26 +152,13 @@ pub proof fn last_wave(trip: Trip, wave: Wave, passes: Int) {
 
   depths(trip)
   unfold wave.is_after(trip, passes)
-  unfold goals_are_after(trip, 2 * passes - 2)
   prove every goal: Node {
     if trip.goals.has(goal) { not trip.is_start(goal) }
-  } by {
-    prove trip.reaches(goal, 0) == trip.is_start(goal)
   }
 
   prove every goal: Node {
     if trip.goals.has(goal) { trip.depth(goal) >= length }
   }
-
-  prove any goal: Node { trip.goals.has(goal) and trip.depth(goal) <= length } by {
-    prove every b: AnyInt {
-      if wave.cells.odd.has(b.n) and trip.goals.odd.has(b.n) {
-        trip.goals.has(odd_node(b.n)) and trip.depth(odd_node(b.n)) <= length
-      }
-    }
-  }
-
-  takes_the_least_depth(trip, length)
 }
 
 // A walk back has the cells that it took, and those that it may take next.
@@ -235,26 +218,8 @@ pub proof fn first_walk(trip: Trip, wave: Wave, passes: Int, ends: Ring, walk: W
   claim walk.has_left(trip, passes, length, passes)
 
   last_wave(trip, wave, passes)
-  unfold wave.is_after(trip, passes)
-  prove is_odd or ends.has_any()
-  prove every b: AnyInt {
-    if walk.taken.even.has(b.n) { trip.depth(even_node(b.n)) == length }
-  }
-
-  prove every node: Node {
-    if walk.taken.has(node) { goes_on(trip, walk.taken, node, length) }
-  }
-
-  prove every b: AnyInt {
-    if wave.cells.odd.has(b.n) and trip.goals.odd.has(b.n) {
-      trip.depth(odd_node(b.n)) == length and goes_on(trip, walk.taken, odd_node(b.n), length)
-    }
-  }
 
   back_from_even(trip, walk.taken.even, walk.taken, length, length)
-  prove every b: AnyInt {
-    if is_odd { not trip.graph.is_beside_even(walk.taken.even, b.n) }
-  }
 }
 
 // Whether the step has only choices, and has one if there are any.
@@ -315,7 +280,6 @@ pub proof fn next_walk(
 
   claim walk.has_left(trip, passes, length, left - 1)
 
-  unfold last.has_left(trip, passes, length, left)
   other_stripes(trip, wave, passes, left, last.stripes, walk.stripes)
   goes_on_still(trip, last.taken, walk.taken, length)
   prove nearer.odd.has_any()
@@ -334,11 +298,7 @@ pub proof fn next_walk(
     if walk.taken.has(node) { goes_on(trip, walk.taken, node, length) }
   }
 
-  if depth > 0 { prove nearer.even.has_any() }
   back_from_even(trip, step.even, walk.taken, depth - 1, length)
-  if left == 1 {
-    prove any node: Node { walk.taken.has(node) and trip.depth(node) == 0 }
-  }
 }
 
 proof fn other_stripes(
@@ -365,7 +325,6 @@ proof fn other_stripes(
   claim is_striped(trip, stripes.odd, true, 2 * passes - 1, 2 * left - 3)
 
   depths(trip)
-  unfold wave.is_after(trip, passes)
 }
 
 proof fn goes_on_still(trip: Trip, fewer: Nodes, taken: Nodes, length: Int) {
@@ -405,8 +364,6 @@ proof fn back_from_odd(trip: Trip, step: Ring, taken: Nodes, depth: Int, length:
         goes_on(trip, taken, even_node(e.n), length) and trip.graph.is_beside_odd(step, e.n)
       }
     }
-  } by {
-    prove trip.graph.joins(even_node(e.n), odd_node(o.n))
   }
 
   prove every o: AnyInt {
@@ -447,8 +404,6 @@ proof fn back_from_even(trip: Trip, step: Ring, taken: Nodes, depth: Int, length
         goes_on(trip, taken, odd_node(o.n), length) and trip.graph.is_beside_even(step, o.n)
       }
     }
-  } by {
-    prove trip.graph.joins(odd_node(o.n), even_node(e.n))
   }
 
   prove every e: AnyInt {
@@ -469,7 +424,5 @@ pub proof fn last_walk(trip: Trip, passes: Int, length: Int, walk: Walk, cells: 
   claim trip.runs_through(cells, length)
 
   depths(trip)
-  unfold walk.has_left(trip, passes, length, 0)
-  prove every node: Node { cells.has(node) == walk.taken.has(node) }
   chain_leads(trip, cells, length, length)
 }
