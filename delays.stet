@@ -89,18 +89,51 @@ internal inline fn Delays.record(edit self, squad: Size, outcomes: Outcomes) {
   rows: [Size; squad_size] = [0, row_size, 2 * row_size, 3 * row_size]
   var places = [0; lanes], values: [Mark; lanes] = [0; lanes]
   for lane in 0..lanes {
+    invariant every k in 0..lane {
+      places[k] == outcomes.members[k] * row_size + outcomes.walls[k]
+        and values[k] == mark_of(outcomes.delays[k])
+    }
+
     delay = outcomes.delays[lane]
     places[lane] = rows[outcomes.members[lane]] + outcomes.walls[lane]
     values[lane] = if delay < 0 { trap_mark } else { min(delay, longest_mark) }
   }
 
+  // Padding repeats a trial, so lanes can share a place. The last one to write it wins.
   edit marks = @marks[first..]
-  for lane in 0..lanes { marks[places[lane]] = u8(values[lane]) }
+  for lane in 0..lanes {
+    invariant marks.size == before.marks.size - first
+    invariant every at in 0..marks.size {
+      marks[at]
+        == if last_lane(places, lane, at) is some(k) { values[k] } else { before.marks[first + at] }
+    }
+
+    marks[places[lane]] = u8(values[lane])
+  }
 
   if has_long_delays<w, h>() {
     for lane in 0..lanes {
+      invariant @long_delays.size == before.long_delays.size
+      invariant every at in 0..@long_delays.size {
+        @long_delays[at]
+          == if last_lane(places, lane, at - first) is some(k) {
+            max(outcomes.delays[k], 0)
+          } else {
+            before.long_delays[at]
+          }
+      }
+
       @long_delays[first + places[lane]] = u32(max(outcomes.delays[lane], 0))
     }
+  }
+
+  prove every at in 0..@marks.size {
+    @marks[at]
+      == if last_lane(places, lanes, at - first) is some(k) {
+        mark_of(outcomes.delays[k])
+      } else {
+        before.marks[at]
+      }
   }
 
   prove every r: AnyInt {

@@ -90,13 +90,24 @@ pub fn search<w, h>(edit race: Race<w, h>, turns: [Turn]) {
   }
 }
 
-// Claims are proved for the sizes that something calls them with. tests/soak.stet has ten more.
+// Claims are proved for the sizes that something calls them with.
 pub fn on_each_board(game: Setup, turns: [Turn], wall: Wall) {
   try_all<1, 1>(game, turns, wall)
+  try_all<5, 4>(game, turns, wall)
+  try_all<7, 7>(game, turns, wall)
   try_all<8, 8>(game, turns, wall)
   try_all<9, 9>(game, turns, wall)
-  try_all<2, 64>(game, turns, wall)
+  try_all<11, 11>(game, turns, wall)
+  try_all<11, 14>(game, turns, wall)
   try_all<13, 13>(game, turns, wall)
+  try_all<17, 17>(game, turns, wall)
+  try_all<19, 19>(game, turns, wall)
+  try_all<64, 64>(game, turns, wall)
+  try_all<1, 128>(game, turns, wall)
+  try_all<2, 64>(game, turns, wall)
+  try_all<67, 3>(game, turns, wall)
+  try_all<127, 2>(game, turns, wall)
+  try_all<131, 3>(game, turns, wall)
 }
 
 fn try_all<w, h>(game: Setup, turns: [Turn], wall: Wall) {

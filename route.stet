@@ -93,7 +93,18 @@ pub inline fn TwoWays.of(cells: Cells<w, h>) -> TwoWays<w, h> {
   claim are_same(result.nodes(), nodes_of(cells))
 
   flipped = upside_down(cells)
-  TwoWays { even: pair(cells, flipped, 0), odd: pair(cells, flipped, 1) }
+  (even, odd) = (pair(cells, flipped, 0), pair(cells, flipped, 1))
+
+  // Turning the board over twice puts each cell back.
+  prove every b: AnyInt {
+    even.holds(1, -1 - above_right<w>() - b.n) == even.holds(0, b.n)
+  }
+
+  prove every b: AnyInt {
+    odd.holds(1, -1 - above_left<w>() - b.n) == odd.holds(0, b.n)
+  }
+
+  TwoWays { even, odd }
 }
 
 // Reversing the bits takes each post to its place on the turned board, and a cell's bottom right
