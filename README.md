@@ -95,15 +95,45 @@ each shape, which is 6 KB at 9 by 9, 55 KB at 19 by 19 and 7 MB at 64 by 64. Cop
 them. A Quoridor race also keeps about 80 bytes for each turn that can be taken back.
 
 ## What's proved and what's tested
-One thing is proved, for each size of board that this project builds: a refused move changes nothing,
-and an accepted one puts the runner on its cell. Which moves are refused is only tested, as is the rest:
+These are proved about the real code, for any shapes, runners and holes, and after any walls, moves
+and undos:
+- **Every runner always has a route,** and `distance` is the length of its shortest.
+- **A wall is offered, and accepted, exactly when it's legal.** Placing it builds that wall alone,
+  and moves nobody. A loop over a set visits each of its walls once.
+- **Delays are exact.** After `place`, each runner's distance has grown by what the survey said, and
+  `delaying` has just the legal walls that delay someone. It doesn't matter what a reused set or
+  survey held.
+- **Undo restores the whole race,** however deep a search goes.
+- **A refused wall or move changes nothing,** and the reason that's given is true. A move is accepted
+  exactly when it's to a cell that has a route, and changes only that runner.
+- **A new race has the setup's cells, starts and goals, and no walls.** A setup is only refused for a
+  cell that's off the board or in a hole, or for a runner with no route. `position` and `can_step`
+  agree with the board.
+
+Both shortcuts are proved on the way: a wall that misses a stored route delays nobody (route.stet),
+and one that closes no loop traps nobody (proofs/loops.stet).
+
+The claims are on the functions of walls.stet and survey.stet, and proved.stet has those about several
+calls. Their words, such as "legal" and "route", are defined on a plain grid in rules.stet,
+journeys.stet and geometry.stet. Those read a race's bits by the code's own numbering of cells and
+edges (`stride`, `number_count`, `above_left` and `above_right`).
+
+The proofs stop here:
+- **Each size of board is proved separately.** proved.stet lists sixteen, from 1 by 1 to 64 by 64 and
+  131 by 3, and has 9 by 9 and 11 by 11 among them. No other size is proved until you add it there and
+  `stet prove` passes.
+- **They're about calls that return.** That no call panics or runs forever is only tested. Indexes
+  and arithmetic are checked at run time where the compiler can't show that they're safe. It's a
+  panic to name a runner that doesn't exist, to undo when there's no turn, or to make an empty shape.
+- **They take a shape's segments as given.** Which ones `Shape.of`, `horizontal` and `vertical` make is
+  only tested. So are a set's `count` and `==`, and which reason is given when several are true.
+
+Tests also check the claims' words, and the compiler's vector code, from outside:
 - Legal walls, refusals, distances and delays match a plain version that tries each wall with a
   breadth-first search (tests/plain.stet). They're compared in random games with holes, odd shapes
-  and up to nine runners, and for every set of Quoridor walls on a 4 by 4 board.
-- Legal walls, moves, distances and delays also match in the optimized vector code, on boards of up
-  to 64 by 64.
-- Undo restores the whole position, and a refused wall changes nothing.
+  and up to nine runners, and for every set of Quoridor walls on a 4 by 4 board. Sets and surveys are
+  reused, as a search would reuse them.
+- They also match in optimized builds, with AVX-512 where the processor has it and without, on boards
+  of up to 64 by 64 (tests/soak.stet). That covers `delaying`, refused walls, moves and undo.
 - Quoridor has 131, 16,677 and 2,062,264 openings of one, two and three moves.
-
-Indexes and arithmetic are checked at run time where the compiler can't show that they're safe. It's
-a panic to name a runner that doesn't exist, to undo when there's no turn, or to make an empty shape.
+- A new program can add the package and run the example above (test/importer.sh).
