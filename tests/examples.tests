@@ -92,6 +92,18 @@ test "a set doesn't have walls that are off the board" {
   expect not legal.has(each(horizontal(9, 1), horizontal(-2, 2), Wall { shape: 2, x: 1, y: 1 }))
 }
 
+test "a set with no walls equals a new one" {
+  corridor = lone_runner(Cell { x: 0, y: 0 }, [Cell { x: 0, y: 1 }])
+  legal = Race<1, 2>.new(Setup { ..corridor, shapes: [Shape.horizontal(1)] }).legal_walls()
+  expect legal.count() == 0 and legal == WallSet<1, 2>.new()
+}
+
+test "a shape that fits nowhere doesn't change the set of legal walls" {
+  game = quoridor(9, 9)
+  longer = Setup { ..game, shapes: game.shapes + [Shape.horizontal(10)] }
+  expect Race<9, 9>.new(longer).legal_walls() == Race<9, 9>.new(game).legal_walls()
+}
+
 test "a race needs no runners, and no shapes" {
   expect Race<9, 9>.new(Setup { ..quoridor(9, 9), runners: [] }).legal_walls().count() == 128
   expect Race<9, 9>.new(Setup { ..quoridor(9, 9), shapes: [] }).legal_walls().walls().count() == 0
