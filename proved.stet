@@ -72,6 +72,16 @@ pub fn listed<w, h>(set: WallSet<w, h>) -> List<Wall> {
   all
 }
 
+// Two sets are equal exactly if they have the same walls, wherever each came from.
+pub fn are_equal<w, h>(a: WallSet<w, h>, b: WallSet<w, h>) -> Bool {
+  require w > 0, h > 0
+  claim if a.is_tidy() and b.is_tidy() {
+    result == every wall: Wall { a.holds(wall) == b.holds(wall) }
+  }
+
+  a == b
+}
+
 // A search leaves the race exactly as it found it, however deep it goes and whatever is refused.
 pub fn search<w, h>(edit race: Race<w, h>, turns: [Turn]) {
   require w > 0, h > 0
@@ -114,6 +124,7 @@ fn try_all<w, h>(game: Setup, turns: [Turn], wall: Wall) {
   var race = Race<w, h>.new(game)
   search(edit race, turns)
   _ = listed(race.legal_walls())
+  _ = are_equal(race.legal_walls(), WallSet<w, h>.new())
   if race.runner_count() > 0 {
     _ = race.can_step(race.position(0), Cell { x: wall.x, y: wall.y })
     _ = foresee_then_place(edit race, wall, 0)
