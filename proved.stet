@@ -79,6 +79,14 @@ pub fn are_equal<w, h>(a: WallSet<w, h>, b: WallSet<w, h>) -> Bool {
     result == every wall: Wall { a.holds(wall) == b.holds(wall) }
   }
 
+  proof {
+    if a.is_tidy() and b.is_tidy() and every wall: Wall { a.holds(wall) == b.holds(wall) } {
+      prove every i: AnyInt { a.has_index(i.n) == b.has_index(i.n) } by {
+        wall_set.walls_decide_bits(a, b, i.n)
+      }
+    }
+  }
+
   a == b
 }
 

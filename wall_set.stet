@@ -10,7 +10,23 @@ import ./stencil { Anchors }
 
 pub type WallSet<w, h> { internal words: List<u64> }
 
-pub WallSet is Equal
+// Two sets with the same walls can differ in size, since a race's has words for each of its shapes.
+pub WallSet<w, h> is Equal {
+  fn equals(self, other: WallSet<w, h>) -> Bool {
+    claim result == every i: AnyInt { @has_index(i.n) == other.has_index(i.n) }
+
+    for i in 0..max(@words.size, other.words.size) {
+      (ours, theirs) = (@words.get(i) else 0, other.words.get(i) else 0)
+      if ours != theirs {
+        spec index = 64 * i + differing_bit(ours, theirs)
+        prove @has_index(index) != other.has_index(index)
+        return false
+      }
+    }
+
+    true
+  }
+}
 
 internal spec fn has_index_in(words: [u64], index: Int) -> Bool {
   opaque

@@ -48,3 +48,30 @@ internal proof fn index_is_unique<w, h>(a: Wall, b: Wall) {
   prove index_of<w, h>(a).floor_mod(number_count<w, h>()) == stride<w>() * a.y + a.x
   prove index_of<w, h>(b).floor_mod(number_count<w, h>()) == stride<w>() * b.y + b.x
 }
+
+// Each bit of a tidy set stands for a wall.
+internal proof fn walls_decide_bits<w, h>(a: WallSet<w, h>, b: WallSet<w, h>, index: Int) {
+  require w > 0, h > 0, a.is_tidy(), b.is_tidy()
+  require every wall: Wall { a.holds(wall) == b.holds(wall) }
+  claim a.has_index(index) == b.has_index(index)
+
+  if a.has_index(index) or b.has_index(index) {
+    wall = Wall {
+      shape: index / number_count<w, h>(),
+      x: geometry.x_of<w, h>(index),
+      y: geometry.y_of<w, h>(index),
+    }
+
+    prove index_of<w, h>(wall) == index
+    prove a.holds(wall) == b.holds(wall)
+  }
+}
+
+spec fn differing_bit(a: u64, b: u64) -> Int {
+  opaque
+
+  require a != b
+  claim 0 <= result < 64 and has_bit(a, result) != has_bit(b, result)
+
+  (a ^ b).trailing_zeros()
+}
