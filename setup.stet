@@ -25,8 +25,8 @@ pub data Runner { start: Cell, goals: List<Cell> }
 // Holes are cells that are missing from the board's rectangle.
 pub data Setup { shapes: List<Shape>, runners: List<Runner>, holes: List<Cell> = [] }
 
-// Makes a shape from its segments. They are moved as far up and to the left as they can go, so
-// that it doesn't matter where the shape was drawn.
+// Makes a shape from its segments. They are moved as far up and to the left as they can go, and
+// sorted, so that it doesn't matter where the shape was drawn or in what order.
 pub fn Shape.of(segments: [Segment]) -> Shape {
   require not segments.is_empty()
 
@@ -38,7 +38,7 @@ pub fn Shape.of(segments: [Segment]) -> Shape {
     moved.push_unique(Segment { side: segment.side, x: segment.x - x, y: segment.y - y })
   }
 
-  Shape { segments: moved }
+  Shape { segments: moved.sorted_by(s => (s.y, s.x, s.side is :left)) }
 }
 
 // A straight wall that starts above the cell where it's placed, and runs to the right.
