@@ -1,0 +1,24 @@
+// Setups that are large in one way or another. Stet stops a test after a fixed number of steps, so
+// these fail if starting a race takes far more work than the setup's size calls for.
+import walls { Cell, Race, Runner, Segment, Setup, Shape, Wall }
+
+const corner = Cell { x: 0, y: 0 }
+
+// One wall that winds to and fro over a square board, and stays a cell away from the rim.
+fn winding(side: Size) -> List<Segment> {
+  var segments = List<Segment>()
+  for y in 1..side {
+    for x in 1..side - 1 { segments.push(Segment { side: :top, x, y }) }
+    if y < side - 1 {
+      segments.push(Segment { side: :left, x: if y % 2 == 1 { side - 1 } else { 1 }, y })
+    }
+  }
+
+  segments
+}
+
+test "a whole maze can be one wall" {
+  runner = Runner { start: corner, goals: [Cell { x: 63, y: 63 }] }
+  race = Race<64, 64>.new(Setup { shapes: [Shape.of(winding(64))], runners: [runner] })
+  expect race.legal_walls().walls().list() == [Wall { shape: 0, x: 1, y: 1 }]
+}
