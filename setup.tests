@@ -44,3 +44,38 @@ test "an L has a joint at its corner" {
   corner = [Segment { side: :left, x: 0, y: 0 }, Segment { side: :top, x: 0, y: 1 }]
   expect joints_of(corner) == [Post { x: 0, y: 1 }]
 }
+
+// Trims all the loose ends, over and over, until only loops are left.
+fn plainly_has_loop(segments: [Segment]) -> Bool {
+  var rest = copy segments
+  for _ in segments {
+    rest = rest.filter(s => s.ends().all(post => rest.count(t => t.ends().has(post)) >= 2))
+  }
+
+  not rest.is_empty()
+}
+
+// The claim lets has_loop say yes to anything, which would cost a search its shortcut.
+test "a shape has a loop only if trimming leaves one" (seed: u64) {
+  var rng = random.new(seed)
+  segments = Shape.of(scribble(edit rng)).segments
+  expect has_loop(segments) == plainly_has_loop(segments)
+}
+
+// Stet stops a test after a fixed number of steps, which rules out comparing all pairs of segments.
+test "a large shape takes work in proportion to its size" {
+  var rng = random.new(1), drawn = List<Segment>()
+  (width, height) = each((200_000, 1), (450, 450))
+  (tops, lefts) = each((1.0, 0.0), (0.5, 0.5), (1.0, 1.0))
+  for y in 0..height {
+    for x in 0..width {
+      if rng.chance(tops) { drawn.push(Segment { side: :top, x, y }) }
+      if rng.chance(lefts) { drawn.push(Segment { side: :left, x, y }) }
+    }
+  }
+
+  rng.shuffle(edit drawn)
+  segments = Shape.of(drawn).segments
+  expect segments.size == drawn.size and joints_of(segments).size < posts_of(segments).size
+  expect has_loop(segments) == (height > 1 and lefts > 0.0)
+}

@@ -22,3 +22,23 @@ test "a whole maze can be one wall" {
   race = Race<64, 64>.new(Setup { shapes: [Shape.of(winding(64))], runners: [runner] })
   expect race.legal_walls().walls().list() == [Wall { shape: 0, x: 1, y: 1 }]
 }
+
+type Bulk = segments | shapes | runners | goals | holes
+
+test "any of a setup's lists can be long" {
+  (start, goal, hole) = (corner, Cell { x: 2, y: 2 }, Cell { x: 2, y: 0 })
+  var setup = Setup { shapes: [Shape.horizontal(1)], runners: [Runner { start, goals: [goal] }] }
+  match each(Bulk.all) {
+    :segments => setup.shapes.push(Shape.of(winding(500)))
+    :shapes => setup.shapes.grow_by(20_000, Shape.vertical(2))
+    :runners => setup.runners.grow_by(100_000, Runner { start, goals: [goal] })
+    :goals => setup.runners[0].goals.grow_by(250_000, goal)
+    :holes => setup.holes.grow_by(250_000, hole)
+  }
+
+  var race = Race<3, 3>.new(setup)
+  wall = Wall { shape: 0, x: 0, y: 1 }
+  expect race.legal_walls().has(wall) and race.survey().delay(wall, 0) == 0
+  race.place(wall)
+  expect race.distance(0) == 4
+}
