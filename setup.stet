@@ -33,12 +33,8 @@ pub fn Shape.of(segments: [Segment]) -> Shape {
   var x = segments[0].x, y = segments[0].y
   for segment in segments { (x, y) = (min(x, segment.x), min(y, segment.y)) }
 
-  var moved = List<Segment>()
-  for segment in segments {
-    moved.push_unique(Segment { side: segment.side, x: segment.x - x, y: segment.y - y })
-  }
-
-  Shape { segments: moved.sorted_by(s => (s.y, s.x, s.side is :left)) }
+  moved = segments.map(s => Segment { side: s.side, x: s.x - x, y: s.y - y })
+  Shape { segments: Set.of(moved).keys().sorted_by(s => (s.y, s.x, s.side is :left)) }
 }
 
 // A straight wall that starts above the cell where it's placed, and runs to the right.
@@ -86,20 +82,38 @@ internal fn Segment.ends(self) -> [Post; 2] {
   }
 }
 
+// The segments that touch each post.
+fn by_post(segments: [Segment]) -> Map<Post, List<Segment>> {
+  claim every post: Post { result.has(post) == is_post(segments, post) }
+  claim every post, touching in result { touching == segments.filter(s => s.touches(post)) }
+
+  var posts = Map<Post, List<Segment>>()
+  for done, segment in segments {
+    invariant every post: Post { posts.has(post) == is_post(segments[..done], post) }
+    invariant every post, touching in posts {
+      touching == segments[..done].filter(s => s.touches(post))
+    }
+
+    for post in segment.ends() { posts.get_or_insert(post, []).push(segment) }
+  }
+
+  posts
+}
+
 // Every post that the segments touch.
 internal fn posts_of(segments: [Segment]) -> List<Post> {
   claim every post: Post { result.has(post) == is_post(segments, post) }
 
-  var posts = Set<Post>()
-  for segment in segments { posts.extend(segment.ends()) }
-  posts.keys()
+  by_post(segments).keys()
 }
 
 // The posts where two or more of the segments meet. Walls cross if they share one.
 internal fn joints_of(segments: [Segment]) -> List<Post> {
   claim every post: Post { result.has(post) == is_joint(segments, post) }
 
-  posts_of(segments).filter(post => segments.count(segment => segment.ends().has(post)) >= 2)
+  posts = by_post(segments)
+  prove every post, touching in posts { (touching.size >= 2) == is_joint(segments, post) }
+  posts.filter((_, touching) => touching.size >= 2).keys()
 }
 
 // Whether each end of each segment meets another segment.
@@ -122,30 +136,26 @@ internal spec fn encloses(segments: [Segment]) -> Bool {
   }
 }
 
-// Whether the segments enclose anything. Trimming loose ends, over and over, leaves only loops.
+// Whether the segments enclose anything. Trimming loose ends leaves only loops, and a trim can only
+// loosen another segment at one of its own ends.
 internal fn has_loop(segments: [Segment]) -> Bool {
   claim result or not encloses(segments)
+  claim terminates
 
-  var rest = copy segments
-  loop {
-    decreases rest.size
+  touching = by_post(segments)
+  var rest = Set.of(segments), waiting = touching.keys()
+  while waiting.pop() is some(post) {
+    decreases 3 * rest.size + waiting.size
     invariant every part: List<Segment> {
       if is_closed(part) and every s in part { segments.has(s) } {
         every s in part { rest.has(s) }
       }
     }
 
-    joints = joints_of(rest)
-    trimmed = rest.filter(segment => segment.ends().all(post => joints.has(post)))
-    prove every part: List<Segment> {
-      if is_closed(part) and every s in part { rest.has(s) } {
-        every s in part { trimmed.has(s) }
-      }
-    } by {
-      loops_have_joints(part, rest)
-    }
-
-    if trimmed.size == rest.size { return not rest.is_empty() }
-    rest = trimmed
+    [loose] = touching[post].filter(segment => rest.has(segment)) else continue
+    rest.swap_remove(loose)
+    waiting.extend(loose.ends())
   }
+
+  not rest.is_empty()
 }

@@ -8,12 +8,3 @@ internal proof fn joint_has_two(segments: [Segment], post: Post) {
 
   if segments.size > 0 { joint_has_two(segments[..segments.size - 1], post) }
 }
-
-proof fn loops_have_joints(part: [Segment], all: [Segment]) {
-  require is_closed(part), every s in part { all.has(s) }
-  claim every s in part {
-    every post: Post {
-      if s.touches(post) { is_joint(all, post) }
-    }
-  }
-}
