@@ -99,8 +99,8 @@ These are proved about the real code, for any shapes, runners and holes, and aft
 and undos:
 - **Every runner always has a route,** and `distance` is the length of its shortest.
 - **A wall is offered, and accepted, exactly when it's legal.** Placing it builds that wall alone,
-  and moves nobody. A loop over a set visits each of its walls once, and two sets are equal exactly
-  if they have the same walls.
+  and moves nobody. A loop over a set visits each of its walls once, `count` says how many they are,
+  and two sets are equal exactly if they have the same walls.
 - **Delays are exact.** After `place`, each runner's distance has grown by what the survey said, and
   `delaying` has just the legal walls that delay someone. It doesn't matter what a reused set or
   survey held.
@@ -127,7 +127,7 @@ The proofs stop here:
   and arithmetic are checked at run time where the compiler can't show that they're safe. It's a
   panic to name a runner that doesn't exist, to undo when there's no turn, or to make an empty shape.
 - **They take a shape's segments as given.** Which ones `Shape.of`, `horizontal` and `vertical` make is
-  only tested. So are a set's `count`, and which reason is given when several are true.
+  only tested. So is which reason is given when several are true.
 
 Tests also check the claims' words, and the compiler's vector code, from outside:
 - Legal walls, refusals, distances and delays match a plain version that tries each wall with a

@@ -27,7 +27,7 @@ pub fn foresee_then_place<w, h>(edit race: Race<w, h>, wall: Wall, runner: Int) 
     and (delay == 0 or survey.delaying.has(wall))
 }
 
-// A loop over a set visits each of its walls once, and no others.
+// A loop over a set visits each of its walls once, and no others. `count` says how many that is.
 pub fn listed<w, h>(set: WallSet<w, h>) -> List<Wall> {
   require w > 0, h > 0
   claim if set.is_tidy() {
@@ -38,8 +38,11 @@ pub fn listed<w, h>(set: WallSet<w, h>) -> List<Wall> {
     every i in 0..j { index_of<w, h>(result[i]) < index_of<w, h>(result[j]) }
   }
 
+  claim result.size == set.count()
+
   var all = List<Wall>()
   for wall in set.walls() {
+    invariant all.size + _rest.left_count() == set.count()
     invariant every seen in all {
       wall_set.is_on_grid<w, h>(seen) and set.has_index(index_of<w, h>(seen))
     }

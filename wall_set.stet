@@ -183,6 +183,7 @@ inline fn swapped(words: [u64; 4], mask: u64, distance: Int) -> [u64; 4] {
 pub fn WallSet.walls(self) -> WallIterator<w, h> {
   require w > 0, h > 0
   claim every i: AnyInt { result.has_left(i.n) == @has_index(i.n) }
+  claim result.left_count() == @count()
 
   WallIterator { words: @words, cells: cells_by_word<w, h>[0] }
 }
@@ -208,6 +209,10 @@ internal spec fn WallIterator.has_left(self, index: Int) -> Bool {
   } else {
     has_bit(@rest, index - 64 * (@words_taken - 1))
   }
+}
+
+internal spec fn WallIterator.left_count(self) -> Int {
+  @rest.count_ones() + @words[@words_taken..].sum(word => word.count_ones())
 }
 
 // Whether the wall is what its index stands for. Another could have that index by being off the
@@ -268,11 +273,14 @@ pub WallIterator<w, h> is Iterator {
       every i: AnyInt { not (old self).has_left(i.n) }
     }
 
+    claim (old self).left_count() == if result is none { 0 } else { @left_count() + 1 }
+
     // Returning early gives the caller's loop one taken branch for each wall, and not two.
     if @rest != 0 { return @take_wall() }
     while @rest == 0 {
       invariant @words == old @words
         and every i: AnyInt { @has_left(i.n) == (old self).has_left(i.n) }
+      invariant @left_count() == (old self).left_count()
 
       @rest = try @words.get(@words_taken)
       @shape = @words_taken / words_per_shape<w, h>()
@@ -287,7 +295,7 @@ pub WallIterator<w, h> is Iterator {
 
 inline fn WallIterator.take_wall(edit self) -> Wall {
   proved require @rest != 0
-  claim @has_given(old self, result)
+  claim @has_given(old self, result) and @left_count() == (old self).left_count() - 1
 
   cell = @cells[@rest.trailing_zeros()]
   @rest &= @rest - 1
