@@ -110,6 +110,7 @@ and undos:
 - **A new race has the setup's cells, starts and goals, and no walls.** A setup is only refused for a
   cell that's off the board or in a hole, or for a runner with no route. `position` and `can_step`
   agree with the board.
+- **A shape has just the segments that were asked for,** moved up and to the left as far as they go.
 
 Both shortcuts are proved on the way: a wall that misses a stored route delays nobody (route.stet),
 and one that closes no loop traps nobody (proofs/loops.stet).
@@ -126,8 +127,8 @@ The proofs stop here:
 - **They're about calls that return.** That no call panics or runs forever is only tested. Indexes
   and arithmetic are checked at run time where the compiler can't show that they're safe. It's a
   panic to name a runner that doesn't exist, to undo when there's no turn, or to make an empty shape.
-- **They take a shape's segments as given.** Which ones `Shape.of`, `horizontal` and `vertical` make is
-  only tested. So is which reason is given when several are true.
+- **Which reason is given, when several are true, is only tested.** So is that `==` on shapes ignores
+  the order in which they were drawn.
 
 Tests also check the claims' words, and the compiler's vector code, from outside:
 - Legal walls, refusals, distances and delays match a plain version that tries each wall with a

@@ -133,6 +133,9 @@ pub fn on_each_board(game: Setup, turns: [Turn], wall: Wall) {
 
 fn try_all<w, h>(game: Setup, turns: [Turn], wall: Wall) {
   var race = Race<w, h>.new(game)
+
+  // Nothing else cites this, and it has to be proved for each size.
+  proof walls.only_segments_have_to_fit(race, wall)
   search(edit race, turns)
   _ = listed(race.legal_walls())
   _ = are_equal(race.legal_walls(), WallSet<w, h>.new())

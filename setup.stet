@@ -15,6 +15,8 @@ pub type Shape { pub readonly segments: List<Segment> }
   claim every j in 0..@segments.size {
     every i in 0..j { @segments[i] != @segments[j] }
   }
+  // It's as far up and to the left as it can go.
+  claim (any s in @segments { s.x == 0 }) and any s in @segments { s.y == 0 }
 
 // One of the setup's shapes, moved right by x and down by y.
 pub data Wall { shape: Int, x: Int, y: Int }
@@ -29,17 +31,43 @@ pub data Setup { shapes: List<Shape>, runners: List<Runner>, holes: List<Cell> =
 // sorted, so that it doesn't matter where the shape was drawn or in what order.
 pub fn Shape.of(segments: [Segment]) -> Shape {
   require not segments.is_empty()
+  claim any corner: Cell { result.is_drawn_as(segments, corner) }
 
   var x = segments[0].x, y = segments[0].y
-  for segment in segments { (x, y) = (min(x, segment.x), min(y, segment.y)) }
+  for segment in segments {
+    invariant (any s in segments { s.x == x }) and any s in segments { s.y == y }
+
+    (x, y) = (min(x, segment.x), min(y, segment.y))
+  }
 
   moved = segments.map(s => Segment { side: s.side, x: s.x - x, y: s.y - y })
-  Shape { segments: Set.of(moved).keys().sorted_by(s => (s.y, s.x, s.side is :left)) }
+  sorted = Set.of(moved).keys().sorted_by(s => (s.y, s.x, s.side is :left))
+  prove every s: Segment { sorted.has(s) == moved.has(s) }
+  shape = Shape { segments: sorted }
+  prove shape.is_drawn_as(segments, Cell { x, y })
+  shape
+}
+
+// Whether the shape has just these segments, once its top left corner is put at that cell's.
+spec fn Shape.is_drawn_as(self, drawn: [Segment], corner: Cell) -> Bool {
+  (every d in drawn {
+    any s in @segments { s.lands_on(d, corner) }
+  })
+    and every s in @segments {
+      any d in drawn { s.lands_on(d, corner) }
+    }
+}
+
+spec fn Segment.lands_on(self, other: Segment, corner: Cell) -> Bool {
+  @side == other.side and corner.x + @x == other.x and corner.y + @y == other.y
 }
 
 // A straight wall that starts above the cell where it's placed, and runs to the right.
 pub fn Shape.horizontal(length: Size) -> Shape {
   require length > 0
+  claim every s: Segment {
+    result.segments.has(s) == (s.side is :top and s.x < length and s.y == 0)
+  }
 
   Shape { segments: List.filled_by(length, x => Segment { side: :top, x, y: 0 }) }
 }
@@ -47,6 +75,9 @@ pub fn Shape.horizontal(length: Size) -> Shape {
 // A straight wall that starts to the left of the cell where it's placed, and runs down.
 pub fn Shape.vertical(length: Size) -> Shape {
   require length > 0
+  claim every s: Segment {
+    result.segments.has(s) == (s.side is :left and s.x == 0 and s.y < length)
+  }
 
   Shape { segments: List.filled_by(length, y => Segment { side: :left, x: 0, y }) }
 }

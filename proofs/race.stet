@@ -204,6 +204,14 @@ spec fn Race.has_place_for(self, wall: Wall) -> Bool {
   0 <= wall.shape < @layout.shapes.size and 0 <= wall.x < w and 0 <= wall.y < h
 }
 
+// `fits` also asks that the wall's own (x, y) is on the board, but that never rules one out.
+internal proof fn only_segments_have_to_fit<w, h>(race: Race<w, h>, wall: Wall) {
+  claim race.is_fit(wall)
+    == (0 <= wall.shape < race.layout.shapes.size and every s in race.segments(wall) {
+      geometry.is_passage(race.layout.cells, wall.x + s.x, wall.y + s.y, s.side)
+    })
+}
+
 // What the tables have for a wall.
 proof fn tables_have<w, h>(race: Race<w, h>, wall: Wall) {
   spec index = index_of<w, h>(wall)
