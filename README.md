@@ -107,9 +107,9 @@ and undos:
 - **Undo restores the whole race,** however deep a search goes.
 - **A refused wall or move changes nothing,** and the reason that's given is true. A move is accepted
   exactly when it's to a cell that has a route, and changes only that runner.
-- **A new race has the setup's cells, starts and goals, and no walls.** A setup is only refused for a
-  cell that's off the board or in a hole, or for a runner with no route. `position` and `can_step`
-  agree with the board.
+- **A new race has the setup's cells, starts and goals, and no walls.** A setup is refused exactly if
+  it has a cell that's off the board, a start or a goal in a hole, or a runner with no route.
+  `position` and `can_step` agree with the board.
 - **A shape has just the segments that were asked for,** moved up and to the left as far as they go.
 
 Both shortcuts are proved on the way: a wall that misses a stored route delays nobody (route.stet),

@@ -153,6 +153,15 @@ spec fn Race.begins(self, game: Setup) -> Bool {
     }
 }
 
+// Whether each hole is inside the rectangle, and each start and goal is a cell of the board.
+spec fn has_only_cells<w, h>(game: Setup) -> Bool {
+  (every hole in game.holes { 0 <= hole.x < w and 0 <= hole.y < h })
+    and every runner in game.runners {
+      is_square<w, h>(game, runner.start.x, runner.start.y)
+        and every goal in runner.goals { is_square<w, h>(game, goal.x, goal.y) }
+    }
+}
+
 // Whether this is a true reason to refuse the setup.
 spec fn is_fault_of<w, h>(game: Setup, fault: SetupError) -> Bool {
   opaque

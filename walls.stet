@@ -95,10 +95,12 @@ SetupError is Shown {
 pub fn Race.new(game: Setup) -> Race<w, h> fails SetupError {
   require w > 0, h > 0
   claim if succeeds { result.begins(game) }
+  claim if succeeds { has_only_cells<w, h>(game) }
   claim if fails fault { is_fault_of<w, h>(game, fault) }
 
   var holes = Cells<w, h>.empty()
   for done, hole in game.holes {
+    invariant every i in 0..done { 0 <= game.holes[i].x < w and 0 <= game.holes[i].y < h }
     invariant every y in 0..h {
       every x in 0..w {
         has_number(holes, number<w>(x, y))
@@ -115,6 +117,9 @@ pub fn Race.new(game: Setup) -> Race<w, h> fails SetupError {
   var routes = List<Routes<w, h>>()
   for done, runner in game.runners {
     invariant routes.size == done and goals.size == done
+    invariant every r in 0..done {
+      every goal in game.runners[r].goals { is_cell(board.cells, goal.x, goal.y) }
+    }
 
     at = board.number_of(runner.start) else fail :off_board(runner.start)
     cells = set_of(board, runner.goals)
@@ -142,6 +147,7 @@ pub fn Race.new(game: Setup) -> Race<w, h> fails SetupError {
 
 fn set_of<w, h>(board: Layout<w, h>, cells: [Cell]) -> Cells<w, h> fails SetupError {
   claim if succeeds { has_exactly(result, cells) }
+  claim succeeds == every cell in cells { is_cell(board.cells, cell.x, cell.y) }
   claim if fails fault {
     fault is :off_board(cell) and cells.has(cell) and not is_cell(board.cells, cell.x, cell.y)
   }

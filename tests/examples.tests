@@ -28,6 +28,12 @@ test "a runner can't start in a hole, or without a route" {
   expect Race<1, 3>.new(lone_runner(start, [])) fails :no_route(0)
 }
 
+test "a goal in a hole is refused, even if the runner has another" {
+  (start, hole) = (Cell { x: 0, y: 0 }, Cell { x: 0, y: 2 })
+  setup = lone_runner(start, [Cell { x: 0, y: 1 }, hole], [hole])
+  expect Race<1, 3>.new(setup) fails :off_board(Cell { x: 0, y: 2 })
+}
+
 fn horizontal(x: Int, y: Int) -> Wall { Wall { shape: 0, x, y } }
 fn vertical(x: Int, y: Int) -> Wall { Wall { shape: 1, x, y } }
 
