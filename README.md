@@ -105,8 +105,9 @@ and undos:
   `delaying` has just the legal walls that delay someone. It doesn't matter what a reused set or
   survey held.
 - **Undo restores the whole race,** however deep a search goes.
-- **A refused wall or move changes nothing,** and the reason that's given is true. A move is accepted
-  exactly when it's to a cell that has a route, and changes only that runner.
+- **A refused wall or move changes nothing,** and the reason that's given is true. Of the runners
+  that a wall would trap, it names the first. A move is accepted exactly when it's to a cell that has
+  a route, and changes only that runner.
 - **A new race has the setup's cells, starts and goals, and no walls.** A setup is refused exactly if
   it has a cell that's off the board, a start or a goal in a hole, or a runner with no route.
   `position` and `can_step` agree with the board.
@@ -127,7 +128,7 @@ The proofs stop here:
 - **They're about calls that return.** That no call panics or runs forever is only tested. Indexes
   and arithmetic are checked at run time where the compiler can't show that they're safe. It's a
   panic to name a runner that doesn't exist, to undo when there's no turn, or to make an empty shape.
-- **Which reason is given, when several are true, is only tested.** So is that `==` on shapes ignores
+- **Which kind of reason is given, when several are true, is only tested.** So is that `==` on shapes ignores
   the order in which they were drawn.
 
 Tests also check the claims' words, and the compiler's vector code, from outside:

@@ -65,8 +65,10 @@ spec fn Race.refuses(self, wall: Wall, reason: Refusal) -> Bool {
     :does_not_fit => not @is_fit(wall)
     :overlaps => @is_fit(wall) and not @overlaps_none(wall)
     :crosses => @is_fit(wall) and not @crosses_none(wall)
-    :traps(r) =>
-      0 <= r < @routes.size and @has_room_for(wall) and not @journey_with(wall, r).has_route()
+    :traps(r) => 0 <= r < @routes.size
+      and @has_room_for(wall)
+      and not @journey_with(wall, r).has_route()
+      and every earlier in 0..r { @journey_with(wall, earlier).has_route() }
     :not_a_cell => false
   }
 }

@@ -237,6 +237,10 @@ pub simd fn Race.place(edit self, wall: Wall) fails Refusal {
   )
   turn = Turn { wall: u32(index), replaced_count: u32(@replaced.size - replaced_before) }
   if trapped is some(runner) {
+    prove every r in 0..runner { before.trip_past(index, r).has_route() } by {
+      route.has_a_route(@routes[r], @open, @layout.goals[r])
+    }
+
     toggle_wall(edit @open, edit @joints, @layout, index)
     restore_routes(edit @routes, edit @replaced, turn.replaced_count)
 
@@ -341,7 +345,9 @@ inline fn reroute_around<w, h>(
   claim all_restored(routes, replaced[kept..]) == old routes
   claim every r in 0..routes.size { routes[r].start == (old routes)[r].start }
   claim if result is some(r) {
-    0 <= r < routes.size and not trip_of(open, routes[r].start, goals[r]).has_route()
+    0 <= r < routes.size
+      and not trip_of(open, routes[r].start, goals[r]).has_route()
+      and every earlier in 0..r { is_shortest(routes[earlier], open, goals[earlier]) }
   } else {
     has_shortest_routes(routes, open, goals)
   }

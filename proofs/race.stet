@@ -352,11 +352,18 @@ proof fn reasons_are_in_tables<w, h>(race: Race<w, h>, wall: Wall) {
   claim every r in 0..race.routes.size {
     if race.has_place_for(wall)
         and race.is_clear(index)
-        and not race.trip_past(index, r).has_route() {
+        and not race.trip_past(index, r).has_route()
+        and every earlier in 0..r { race.trip_past(index, earlier).has_route() } {
       race.refuses(wall, :traps(r))
     }
   } by {
-    if race.has_place_for(wall) and race.has_room_for(wall) { journey_with_wall(race, wall, r) }
+    if race.has_place_for(wall) and race.has_room_for(wall) {
+      prove every k in 0..r + 1 {
+        race.journey_with(wall, k).has_route() == race.trip_past(index, k).has_route()
+      } by {
+        journey_with_wall(race, wall, k)
+      }
+    }
   }
 
   if race.has_place_for(wall) {
