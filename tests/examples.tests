@@ -1,4 +1,5 @@
 // Positions whose answers were worked out by hand.
+import tasks
 import walls { Cell, Race, Runner, Segment, Setup, Shape, Survey, Wall, WallSet }
 import ./games { quoridor }
 
@@ -96,6 +97,37 @@ test "the wall that would close a pocket isn't offered, until a side is taken ba
 test "a set doesn't have walls that are off the board" {
   legal = Race<9, 9>.new(quoridor(9, 9)).legal_walls()
   expect not legal.has(each(horizontal(9, 1), horizontal(-2, 2), Wall { shape: 2, x: 1, y: 1 }))
+}
+
+test "a number that's far off the board is refused, and never overflows" {
+  far = each(Int.min_value(), Int.min_value() + 4, -1, 1 << 32, (1 << 57) + 1, Int.max_value())
+  var race = pocket()
+  wall = each(horizontal(far, 4), horizontal(4, far), Wall { shape: far, x: 4, y: 4 })
+  expect not race.legal_walls().has(wall) and race.survey().delay(wall, 0) is none
+  expect race.place(wall) fails :does_not_fit
+
+  (inside, outside) = (Cell { x: 4, y: 4 }, each(Cell { x: far, y: 4 }, Cell { x: 4, y: far }))
+  expect not race.can_step(inside, outside) and not race.can_step(outside, inside)
+  expect race.move_runner(0, outside) fails :not_a_cell
+}
+
+// Copies of a race share its tables.
+test "tasks can search their own copies of a race at the same time" {
+  race = pocket()
+  survey = race.survey()
+  choices = survey.delaying.walls().list()
+  distances = tasks.map(choices, wall => {
+    var own = copy race
+    own.place(wall)
+    distance = own.distance(1)
+    own.undo()
+    expect own.survey() == survey
+    distance
+  })
+
+  for i, wall in choices {
+    expect survey.delay(wall, 1) == distances[i] - race.distance(1)
+  }
 }
 
 test "a set with no walls equals a new one" {
