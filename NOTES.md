@@ -7,6 +7,9 @@
   might want to allow.
 - **Does a runner with several goals need all of them?** No. One reachable goal is a route, and the
   distance is to the nearest.
+- **May a goal be in a hole?** No: the setup is refused, even if the runner has other goals. So a
+  game that has a hole in a goal row has to leave that cell out. The package could ignore such a goal
+  instead, but then a mistyped one would go unnoticed.
 - **How do runners move?** The spec only says that they have routes. A route takes one step at a
   time, up, down, left or right. Turns, jumps and each player's supply of walls are left to the game.
 

@@ -118,8 +118,9 @@ and one that closes no loop traps nobody (proofs/loops.stet).
 
 The claims are on the functions of walls.stet and survey.stet, and proved.stet has those about several
 calls. Their words, such as "legal" and "route", are defined on a plain grid in rules.stet,
-journeys.stet and geometry.stet. Those read a race's bits by the code's own numbering of cells and
-edges (`stride`, `number_count`, `above_left` and `above_right`).
+journeys.stet and geometry.stet, with a shape's joints in setup.stet and a set's walls in
+wall_set.stet. Those read a race's bits by the code's own numbering of cells and edges (`stride`,
+`number_count`, `above_left` and `above_right`).
 
 The proofs stop here:
 - **Each size of board is proved separately.** proved.stet lists sixteen, from 1 by 1 to 64 by 64 and
@@ -127,7 +128,8 @@ The proofs stop here:
   `stet prove` passes.
 - **They're about calls that return.** That no call panics or runs forever is only tested. Indexes
   and arithmetic are checked at run time where the compiler can't show that they're safe. It's a
-  panic to name a runner that doesn't exist, to undo when there's no turn, or to make an empty shape.
+  panic to name a runner that doesn't exist, to undo when there's no turn, to make an empty shape or a
+  segment with a negative x or y, or to start a race whose width or height is 0.
 - **Which kind of reason is given, when several are true, is only tested.** So is that `==` on shapes ignores
   the order in which they were drawn.
 
@@ -138,5 +140,7 @@ Tests also check the claims' words, and the compiler's vector code, from outside
   reused, as a search would reuse them.
 - They also match in optimized builds, with AVX-512 where the processor has it and without, on boards
   of up to 64 by 64 (tests/soak.stet). That covers `delaying`, refused walls, moves and undo.
+- A race starts within a test's limit of steps even if one of its setup's lists is very long, or one
+  shape is a whole 64 by 64 maze (tests/large.tests).
 - Quoridor has 131, 16,677 and 2,062,264 openings of one, two and three moves.
 - A new program can add the package and run the example above (test/importer.sh).
