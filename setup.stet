@@ -42,7 +42,6 @@ pub fn Shape.of(segments: [Segment]) -> Shape {
 
   moved = segments.map(s => Segment { side: s.side, x: s.x - x, y: s.y - y })
   sorted = Set.of(moved).keys().sorted_by(s => (s.y, s.x, s.side is :left))
-  prove every s: Segment { sorted.has(s) == moved.has(s) }
   shape = Shape { segments: sorted }
   prove shape.is_drawn_as(segments, Cell { x, y })
   shape

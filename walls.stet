@@ -237,9 +237,7 @@ pub simd fn Race.place(edit self, wall: Wall) fails Refusal {
   )
   turn = Turn { wall: u32(index), replaced_count: u32(@replaced.size - replaced_before) }
   if trapped is some(runner) {
-    prove every r in 0..runner { before.trip_past(index, r).has_route() } by {
-      route.has_a_route(@routes[r], @open, @layout.goals[r])
-    }
+    prove every r in 0..runner { before.trip_past(index, r).has_route() }
 
     toggle_wall(edit @open, edit @joints, @layout, index)
     restore_routes(edit @routes, edit @replaced, turn.replaced_count)
