@@ -116,9 +116,9 @@ and undos:
 Both shortcuts are proved on the way: a wall that misses a stored route delays nobody (route.stet),
 and one that closes no loop traps nobody (proofs/loops.stet).
 
-The claims are on the functions of walls.stet and survey.stet, and proved.stet has those about several
-calls. Their words, such as "legal" and "route", are defined on a plain grid in rules.stet,
-journeys.stet and geometry.stet, with a shape's joints in setup.stet and a set's walls in
+The claims are on the functions of walls.stet, survey.stet and setup.stet, and proved.stet has those
+about several calls. Their words, such as "legal" and "route", are defined on a plain grid in
+rules.stet, journeys.stet and geometry.stet, with a shape's joints in setup.stet and a set's walls in
 wall_set.stet. Those read a race's bits by the code's own numbering of cells and edges (`stride`,
 `number_count`, `above_left` and `above_right`).
 
@@ -130,8 +130,8 @@ The proofs stop here:
   and arithmetic are checked at run time where the compiler can't show that they're safe. It's a
   panic to name a runner that doesn't exist, to undo when there's no turn, to make an empty shape or a
   segment with a negative x or y, or to start a race whose width or height is 0.
-- **Which kind of reason is given, when several are true, is only tested.** So is that `==` on shapes ignores
-  the order in which they were drawn.
+- **Which kind of reason is given, when several are true, is only tested.** So is that `==` on shapes
+  ignores the order in which they were drawn.
 
 Tests also check the claims' words, and the compiler's vector code, from outside:
 - Legal walls, refusals, distances and delays match a plain version that tries each wall with a
