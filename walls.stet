@@ -3,7 +3,7 @@
 
 pub module
 
-part rules, survey, proofs/race, proofs/survey
+part positions, rules, survey, proofs/race, proofs/survey
 
 import cpu/simd512
 import ./bits { Cells, number_count }
@@ -34,7 +34,7 @@ pub type Wall = setup.Wall
 pub type WallIterator<w, h> = wall_set.WallIterator<w, h>
 pub type WallSet<w, h> = wall_set.WallSet<w, h>
 
-// A position on a board that is w cells wide and h high. Every runner always has a route.
+// A game on a board that is w cells wide and h high. Every runner always has a route.
 // Runners are numbered in the order of the setup's list. Copies share the board's tables.
 pub type Race<w, h> {
   layout: Frozen<Layout<w, h>>,
@@ -44,6 +44,8 @@ pub type Race<w, h> {
   groups: Groups<w, h>,
   // Each runner's cell, and two of its shortest routes.
   routes: List<Routes<w, h>>,
+  // The walls that stand, in the order that they were built.
+  walls: List<Wall> = [],
   history: List<Turn> = [],
   replaced: List<Replaced<w, h>> = [],
 }
@@ -248,6 +250,7 @@ pub simd fn Race.place(edit self, wall: Wall) fails Refusal {
   }
 
   @groups.add_wall(posts_on(edges), @layout.stencils)
+  push_snugly(edit @walls, wall)
   push_snugly(edit @history, turn)
   proof wall_is_in_a_group(
     before.groups.groups,
@@ -310,7 +313,9 @@ pub simd fn Race.undo(edit self) {
   @history.truncate(@history.size - 1)
   toggle_wall(edit @open, edit @joints, @layout, turn.wall)
   restore_routes(edit @routes, edit @replaced, turn.replaced_count)
-  @groups.remove_last_walls(Int(turn.wall != @layout.no_wall()), @layout.stencils.size)
+  wall_count = Int(turn.wall != @layout.no_wall())
+  @groups.remove_last_walls(wall_count, @layout.stencils.size)
+  @walls.truncate(@walls.size - wall_count)
   prove before.state().undone(@layout) == @state()
 }
 

@@ -8,6 +8,7 @@ spec data State<w, h> {
   groups: [Cells<w, h>],
   masks: [Anchors<w, h>],
   routes: [Routes<w, h>],
+  walls: [Wall],
   history: [Turn],
   replaced: [Replaced<w, h>],
 }
@@ -19,6 +20,7 @@ spec fn Race.state(self) -> State<w, h> {
     groups: @groups.groups,
     masks: @groups.masks,
     routes: @routes,
+    walls: @walls,
     history: @history,
     replaced: @replaced,
   }
@@ -58,13 +60,14 @@ spec fn State.undone(self, layout: Layout<w, h>) -> State<w, h>? {
   group_count = @groups.size - walls
   masks_count = @masks.size - walls * layout.stencils.size
   kept = @replaced.size - turn.replaced_count
-  if group_count < 0 or masks_count < 0 or kept < 0 { return none }
+  if group_count < 0 or masks_count < 0 or kept < 0 or @walls.size < walls { return none }
   State {
     open: @open.toggled(try layout.edges.get(turn.wall)),
     joints: @joints.toggled(try layout.joints.get(turn.wall)),
     groups: @groups[..group_count],
     masks: @masks[..masks_count],
     routes: all_restored(@routes, @replaced[kept..]),
+    walls: @walls[..@walls.size - walls],
     history: @history[..@history.size - 1],
     replaced: @replaced[..kept],
   }

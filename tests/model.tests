@@ -62,6 +62,7 @@ fn try_turn<w, h>(edit rng: Rng, edit race: Race<w, h>, edit model: Plain) -> Bo
 
 fn expect_same<w, h>(race: Race<w, h>, model: Plain) {
   expect race.runner_count() == model.positions.size
+  expect race.read_position() == model.read_position()
   for runner, cell in model.positions {
     expect race.position(runner) == cell
     expect race.distance(runner) == model.distance(runner)

@@ -3,7 +3,7 @@
 //
 // The board is drawn on a grid of twice its size, where the cell (x, y) is the point
 // (2x + 1, 2y + 1). A wall is the set of points that it fills between the cells.
-import walls { Cell, Refusal, Setup, Wall }
+import walls { Cell, Position, Refusal, Setup, Wall }
 
 type Point = (Int, Int)
 
@@ -14,6 +14,7 @@ pub data Plain {
   height: Int,
   setup: Setup,
   positions: List<Cell>,
+  walls: Set<Wall> = Set(),
   filled: Set<Point> = Set(),
 }
 
@@ -88,6 +89,8 @@ pub fn Plain.place(edit self, wall: Wall) fails Refusal {
     @filled.retain(point => not points.has(point))
     fail :traps(runner)
   }
+
+  @walls.add(wall)
 }
 
 pub fn Plain.move_runner(edit self, runner: Int, to: Cell) fails Refusal {
@@ -97,6 +100,19 @@ pub fn Plain.move_runner(edit self, runner: Int, to: Cell) fails Refusal {
     @positions[runner] = from
     fail :traps(runner)
   }
+}
+
+pub fn Plain.read_position(self) -> Position {
+  var walls = List<Wall>()
+  for shape in 0..@setup.shapes.size {
+    for y in 0..@height {
+      for x in 0..@width {
+        if @walls.has(Wall { shape, x, y }) { walls.push(Wall { shape, x, y }) }
+      }
+    }
+  }
+
+  Position { walls, cells: @positions }
 }
 
 fn neighbors(point: Point) -> List<Point> {
