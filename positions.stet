@@ -14,3 +14,8 @@ pub fn Race.read_position(self) -> Position {
     cells: List.filled_by(@routes.size, runner => @position(runner)),
   }
 }
+
+// A number for the position, which is the same in every race that has this size of board and this
+// setup, on any machine. Two different positions can have the same key, as rarely as two random
+// numbers are equal. Any of its bits will do for a table's index.
+pub inline fn Race.key(self) -> u64 { keys.key_of(@key_sum) }

@@ -12,6 +12,7 @@ import ./edges { Edges, cuts, edge_at, edges_among, has_edge, is_among, is_walle
 import ./floods { lanes }
 import ./geometry { fits, has_number, is_cell, number, overlap, x_of, y_of }
 import ./journeys { Floor, Journey }
+import ./keys
 import ./proofs/loops
 import ./rings { AnyInt }
 import ./groups { Groups }
@@ -46,6 +47,8 @@ pub type Race<w, h> {
   routes: List<Routes<w, h>>,
   // The walls that stand, in the order that they were built.
   walls: List<Wall> = [],
+  // The sum of the walls' and the runners' terms (keys.stet).
+  key_sum: u64,
   history: List<Turn> = [],
   replaced: List<Replaced<w, h>> = [],
 }
@@ -60,9 +63,10 @@ pub type Race<w, h> {
   claim @layout.has_right_tables() and @layout.has_right_squads()
   claim layout.are_stencils(@layout.stencils, @layout.cells, @layout.shapes)
 
-// What undo needs: the index of the wall, and how many runners had their routes replaced. A move
-// has the layout's `no_wall`, so that both kinds of turn are taken back without a branch.
-type Turn { wall: u32, replaced_count: u32 }
+// What undo needs: the index of the wall, how many runners had their routes replaced, and the key's
+// earlier sum. A move has the layout's `no_wall`, so that both kinds of turn are taken back without
+// a branch.
+type Turn { wall: u32, replaced_count: u32, key_sum: u64 }
 
 type Replaced<w, h> { runner: u32, routes: Routes<w, h> }
 
@@ -141,6 +145,7 @@ pub fn Race.new(game: Setup) -> Race<w, h> fails SetupError {
     layout: Frozen.of(board),
     joints: Cells<w, h>.empty(),
     routes,
+    key_sum: keys.sum_of<w, h>([], game.runners.map(runner => runner.start)),
   }
 
   proof race_begins(race, game, goals)
@@ -237,7 +242,12 @@ pub simd fn Race.place(edit self, wall: Wall) fails Refusal {
     edit @replaced,
     proof_only(before.open),
   )
-  turn = Turn { wall: u32(index), replaced_count: u32(@replaced.size - replaced_before) }
+  turn = Turn {
+    wall: u32(index),
+    replaced_count: u32(@replaced.size - replaced_before),
+    key_sum: @key_sum,
+  }
+
   if trapped is some(runner) {
     prove every r in 0..runner { before.trip_past(index, r).has_route() }
 
@@ -251,6 +261,7 @@ pub simd fn Race.place(edit self, wall: Wall) fails Refusal {
 
   @groups.add_wall(posts_on(edges), @layout.stencils)
   push_snugly(edit @walls, wall)
+  @key_sum = @key_sum +% keys.wall_term<w, h>(wall)
   push_snugly(edit @history, turn)
   proof wall_is_in_a_group(
     before.groups.groups,
@@ -290,8 +301,15 @@ pub simd fn Race.move_runner(edit self, runner: Int, to: Cell) fails Refusal {
   proof move_is_trip(self, runner, to.x, to.y)
   routes = find_routes(@open, u32(start), @layout.goals[runner]) else fail :traps(runner)
   spec before = self
+  from = @position(runner)
   replace_routes(edit @routes, edit @replaced, runner, routes)
-  push_snugly(edit @history, Turn { wall: u32(@layout.no_wall()), replaced_count: 1 })
+  push_snugly(edit @history, Turn {
+    wall: u32(@layout.no_wall()),
+    replaced_count: 1,
+    key_sum: @key_sum,
+  })
+
+  @key_sum = @key_sum -% keys.runner_term<w, h>(runner, from) +% keys.runner_term<w, h>(runner, to)
   proof {
     bits.toggling_nothing(@open, @layout.edges[@layout.no_wall()])
     bits.toggling_nothing(@joints, @layout.joints[@layout.no_wall()])
@@ -311,6 +329,7 @@ pub simd fn Race.undo(edit self) {
   spec before = self
   turn = @history[@history.size - 1]
   @history.truncate(@history.size - 1)
+  @key_sum = turn.key_sum
   toggle_wall(edit @open, edit @joints, @layout, turn.wall)
   restore_routes(edit @routes, edit @replaced, turn.replaced_count)
   wall_count = Int(turn.wall != @layout.no_wall())

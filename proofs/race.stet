@@ -9,6 +9,7 @@ spec data State<w, h> {
   masks: [Anchors<w, h>],
   routes: [Routes<w, h>],
   walls: [Wall],
+  key_sum: u64,
   history: [Turn],
   replaced: [Replaced<w, h>],
 }
@@ -21,6 +22,7 @@ spec fn Race.state(self) -> State<w, h> {
     masks: @groups.masks,
     routes: @routes,
     walls: @walls,
+    key_sum: @key_sum,
     history: @history,
     replaced: @replaced,
   }
@@ -68,6 +70,7 @@ spec fn State.undone(self, layout: Layout<w, h>) -> State<w, h>? {
     masks: @masks[..masks_count],
     routes: all_restored(@routes, @replaced[kept..]),
     walls: @walls[..@walls.size - walls],
+    key_sum: turn.key_sum,
     history: @history[..@history.size - 1],
     replaced: @replaced[..kept],
   }

@@ -1,0 +1,40 @@
+// The 64-bit key of a position. Each wall and each runner adds a term that looks random to a sum,
+// so a turn only has to change one term, and the order of the turns doesn't matter.
+//
+// Games keep keys in files, so nothing here may change. That's also why the terms come from a
+// piece's x and y, and not from the bitboards' numbering.
+import ./setup { Cell, Wall }
+
+pub inline fn wall_term<w, h>(wall: Wall) -> u64 {
+  term(2 *% place_of<w, h>(wall.shape, wall.x, wall.y) +% 1)
+}
+
+pub inline fn runner_term<w, h>(runner: Int, cell: Cell) -> u64 {
+  term(2 *% place_of<w, h>(runner, cell.x, cell.y) +% 2)
+}
+
+pub fn sum_of<w, h>(walls: [Wall], cells: [Cell]) -> u64 {
+  var sum: u64 = 0
+  for wall in walls { sum = sum +% wall_term<w, h>(wall) }
+  for runner, cell in cells { sum = sum +% runner_term<w, h>(runner, cell) }
+  sum
+}
+
+// A sum's low bits depend only on its terms' low bits. If two terms agreed in those, so would every
+// pair of positions that differ by them, and a table would fill unevenly.
+pub inline fn key_of(sum: u64) -> u64 { mixed(sum) }
+
+// Each piece has a different number at each cell.
+inline fn place_of<w, h>(piece: Int, x: Int, y: Int) -> u64 {
+  u64.wrap((piece *% h +% y) *% w +% x)
+}
+
+// The nth number that SplitMix64 gives from the seed 0.
+inline fn term(n: u64) -> u64 { mixed(n *% 0x9e37_79b9_7f4a_7c15) }
+
+// Every bit of the result depends on every bit of n, and no two numbers have the same result.
+inline fn mixed(n: u64) -> u64 {
+  first = (n ^ (n >> 30)) *% 0xbf58_476d_1ce4_e5b9
+  second = (first ^ (first >> 27)) *% 0x94d0_49bb_1331_11eb
+  second ^ (second >> 31)
+}
