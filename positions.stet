@@ -4,6 +4,27 @@ part of walls
 // The walls that stand, and each runner's cell in the order of the setup's runners.
 pub data Position { walls: List<Wall>, cells: List<Cell> }
 
+// Why a position was refused. If several reasons apply, it's the earliest of these cases, for the
+// first runner or wall that it applies to.
+pub type PositionError =
+  | wrong_cell_count
+  // This runner is off the board, or in a hole.
+  | not_on_a_cell(Int)
+  // The wall at this index of the list doesn't fit, or overlaps or crosses an earlier one.
+  | bad_wall(Int, Refusal)
+  | no_route(Int)
+
+PositionError is Shown {
+  fn text(self) -> Text {
+    match self {
+      :wrong_cell_count => "there isn't exactly one cell for each runner"
+      :not_on_a_cell(runner) => "runner {runner} isn't on a cell of the board"
+      :bad_wall(index, reason) => "at index {index}, {reason}"
+      :no_route(runner) => "runner {runner} has no route to a goal"
+    }
+  }
+}
+
 // The walls come by shape, then by y and then by x, so two positions that were read are equal
 // exactly if they're the same.
 pub fn Race.read_position(self) -> Position {
@@ -19,3 +40,85 @@ pub fn Race.read_position(self) -> Position {
 // setup, on any machine. Two different positions can have the same key, as rarely as two random
 // numbers are equal. Any of its bits will do for a table's index.
 pub inline fn Race.key(self) -> u64 { keys.key_of(@key_sum) }
+
+// Replaces all of the walls and moves every runner, as one turn. The walls may be in any order. If
+// the position is a bad one, this fails and changes nothing.
+pub fn Race.set_position(edit self, position: Position) fails PositionError {
+  require w > 0, h > 0
+
+  if position.cells.size != @routes.size { fail :wrong_cell_count }
+  starts = starts_of(@layout, position.cells)
+  built = build_all(@layout, position.walls)
+  routes = route_all(built.open, starts, @layout.goals)
+
+  // The groups start afresh, or walls that have gone would slow every later search.
+  groups = Groups<w, h>.new(built.posts, @layout.stencils)
+  snapshot = Snapshot {
+    open: replace(edit @open, built.open),
+    joints: replace(edit @joints, built.joints),
+    groups: replace(edit @groups, groups),
+    routes: replace(edit @routes, routes),
+    walls: replace(edit @walls, copy position.walls),
+  }
+
+  key_sum = replace(edit @key_sum, keys.sum_of<w, h>(position.walls, position.cells))
+  push_snugly(edit @snapshots, snapshot)
+  push_snugly(edit @history, Turn { wall: u32(@layout.no_wall() + 1), replaced_count: 0, key_sum })
+}
+
+// What a setting replaced.
+type Snapshot<w, h> {
+  open: Edges<w, h>,
+  joints: Cells<w, h>,
+  groups: Groups<w, h>,
+  routes: List<Routes<w, h>>,
+  walls: List<Wall>,
+}
+
+fn Race.undo_setting(edit self) {
+  turn = @history.pop() else panic("there's a turn to undo")
+  Snapshot { open, joints, groups, routes, walls } =
+    @snapshots.pop() else panic("a setting leaves a snapshot")
+  @open = open
+  @joints = joints
+  @groups = groups
+  @routes = routes
+  @walls = walls
+  @key_sum = turn.key_sum
+}
+
+// The number of each runner's cell.
+fn starts_of<w, h>(board: Layout<w, h>, cells: [Cell]) -> List<u32> fails PositionError {
+  var starts = List<u32>()
+  for runner, cell in cells {
+    starts.push(u32(board.number_of(cell) else fail :not_on_a_cell(runner)))
+  }
+
+  starts
+}
+
+// A board with some walls on it. `posts` has those of the rim, of each hole and of each wall.
+data Built<w, h> { open: Edges<w, h>, joints: Cells<w, h>, posts: List<Cells<w, h>> }
+
+// Builds the walls on an empty board, with no thought for the runners.
+fn build_all<w, h>(board: Layout<w, h>, walls: [Wall]) -> Built<w, h> fails PositionError {
+  var open = copy board.passages, joints = Cells<w, h>.empty(), posts = board.borders()
+  for done, wall in walls {
+    index = find_room(open, joints, board, wall) catch reason { fail :bad_wall(done, reason) }
+    toggle_wall(edit open, edit joints, board, index)
+    posts.push(posts_on(board.edges[index]))
+  }
+
+  Built { open, joints, posts }
+}
+
+fn route_all<w, h>(open: Edges<w, h>, starts: [u32], goals: [TwoWays<w, h>]) -> List<Routes<w, h>>
+    fails PositionError {
+  var routes = List<Routes<w, h>>()
+  routes.reserve_exact(starts.size)
+  for runner, start in starts {
+    routes.push(find_routes(open, start, goals[runner]) else fail :no_route(runner))
+  }
+
+  routes
+}

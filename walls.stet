@@ -45,12 +45,13 @@ pub type Race<w, h> {
   groups: Groups<w, h>,
   // Each runner's cell, and two of its shortest routes.
   routes: List<Routes<w, h>>,
-  // The walls that stand, in the order that they were built.
+  // The walls that stand, with the latest last.
   walls: List<Wall> = [],
   // The sum of the walls' and the runners' terms (keys.stet).
   key_sum: u64,
   history: List<Turn> = [],
   replaced: List<Replaced<w, h>> = [],
+  snapshots: List<Snapshot<w, h>> = [],
 }
   // Every runner always has a route, and its stored distance is exact.
   claim has_shortest_routes(@routes, @open, @layout.goals)
@@ -65,7 +66,7 @@ pub type Race<w, h> {
 
 // What undo needs: the index of the wall, how many runners had their routes replaced, and the key's
 // earlier sum. A move has the layout's `no_wall`, so that both kinds of turn are taken back without
-// a branch.
+// a branch. A setting has the index after that, and leaves a snapshot.
 type Turn { wall: u32, replaced_count: u32, key_sum: u64 }
 
 type Replaced<w, h> { runner: u32, routes: Routes<w, h> }
@@ -218,10 +219,8 @@ pub simd fn Race.place(edit self, wall: Wall) fails Refusal {
   simd512.enable()
   proof rule_is_in_tables(self, wall)
   proof reasons_are_in_tables(self, wall)
-  index = @layout.index_of(wall) else fail :does_not_fit
+  index = find_room(@open, @joints, @layout, wall)
   edges = @layout.edges[index]
-  if not edges.without(@open).is_empty() { fail :overlaps }
-  if @layout.joints[index].meets(@joints) { fail :crosses }
 
   spec before = self
   proof {
@@ -318,16 +317,17 @@ pub simd fn Race.move_runner(edit self, runner: Int, to: Cell) fails Refusal {
   }
 }
 
-// The number of walls and moves that can be taken back.
+// The number of walls, moves and settings that can be taken back.
 pub fn Race.turn_count(self) -> Size { @history.size }
 
-// Takes back the latest wall or move. It never floods.
+// Takes back the latest wall, move or setting. It never floods.
 pub simd fn Race.undo(edit self) {
   require @turn_count() > 0
   claim (old self).is_one_turn_after(self)
 
   spec before = self
   turn = @history[@history.size - 1]
+  if turn.wall > @layout.no_wall() { return @undo_setting() }
   @history.truncate(@history.size - 1)
   @key_sum = turn.key_sum
   toggle_wall(edit @open, edit @joints, @layout, turn.wall)
@@ -339,6 +339,19 @@ pub simd fn Race.undo(edit self) {
 }
 
 // A race breaks its claims partway through a turn, so these helpers take its fields and not itself.
+
+// The wall's index, if it fits, and neither overlaps nor crosses another.
+inline fn find_room<w, h>(
+  open: Edges<w, h>,
+  joints: Cells<w, h>,
+  layout: Layout<w, h>,
+  wall: Wall,
+) -> Int fails Refusal {
+  index = layout.index_of(wall) else fail :does_not_fit
+  if not layout.edges[index].without(open).is_empty() { fail :overlaps }
+  if layout.joints[index].meets(joints) { fail :crosses }
+  index
+}
 
 // Builds a wall that isn't there, or removes one that is.
 inline fn toggle_wall<w, h>(

@@ -12,6 +12,7 @@ spec data State<w, h> {
   key_sum: u64,
   history: [Turn],
   replaced: [Replaced<w, h>],
+  snapshots: [Snapshot<w, h>],
 }
 
 spec fn Race.state(self) -> State<w, h> {
@@ -25,6 +26,7 @@ spec fn Race.state(self) -> State<w, h> {
     key_sum: @key_sum,
     history: @history,
     replaced: @replaced,
+    snapshots: @snapshots,
   }
 }
 
@@ -58,6 +60,22 @@ spec fn State.undone(self, layout: Layout<w, h>) -> State<w, h>? {
   claim if result is some(earlier) { earlier.history.size == @history.size - 1 }
 
   turn = try @history.last()
+  if turn.wall > number_count<w, h>() * layout.shapes.size {
+    snapshot = try @snapshots.last()
+    return State {
+      open: snapshot.open,
+      joints: snapshot.joints,
+      groups: snapshot.groups.groups,
+      masks: snapshot.groups.masks,
+      routes: snapshot.routes,
+      walls: snapshot.walls,
+      key_sum: turn.key_sum,
+      history: @history[..@history.size - 1],
+      replaced: @replaced,
+      snapshots: @snapshots[..@snapshots.size - 1],
+    }
+  }
+
   walls = Int(turn.wall != number_count<w, h>() * layout.shapes.size)
   group_count = @groups.size - walls
   masks_count = @masks.size - walls * layout.stencils.size
@@ -73,6 +91,7 @@ spec fn State.undone(self, layout: Layout<w, h>) -> State<w, h>? {
     key_sum: turn.key_sum,
     history: @history[..@history.size - 1],
     replaced: @replaced[..kept],
+    snapshots: @snapshots,
   }
 }
 
