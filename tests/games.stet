@@ -1,6 +1,6 @@
 // Setups for the tests.
 import random { Rng }
-import walls { Cell, Runner, Segment, Setup, Shape }
+import walls { Cell, Position, Runner, Segment, Setup, Shape, Wall }
 
 // Quoridor's walls, with a runner in the middle of the bottom row and one in the top row.
 pub fn quoridor(width: Size, height: Size) -> Setup {
@@ -42,6 +42,37 @@ fn column(height: Size, x: Int) -> List<Cell> { List.filled_by(height, y => Cell
 
 pub fn random_cell(edit rng: Rng, width: Int, height: Int) -> Cell {
   Cell { x: rng.below(width), y: rng.below(height) }
+}
+
+// It may be just off the board.
+pub fn nearby_cell(edit rng: Rng, width: Int, height: Int) -> Cell {
+  Cell { x: rng.between(-1, width), y: rng.between(-1, height) }
+}
+
+// The position with a few walls gone, a few new ones and some runners moved. It may be a bad one,
+// in any number of ways.
+pub fn disturbed(
+  edit rng: Rng,
+  position: Position,
+  shapes: Int,
+  width: Int,
+  height: Int,
+) -> Position {
+  var walls = copy position.walls, cells = copy position.cells
+  rng.shuffle(edit walls)
+  walls.truncate(max(0, walls.size - rng.below(3)))
+  for _ in 0..rng.below(3) {
+    Cell { x, y } = random_cell(edit rng, width, height)
+    walls.insert(rng.below(walls.size + 1), Wall { shape: rng.below(shapes), x, y })
+  }
+
+  for edit cell in cells {
+    if rng.chance(0.2) { cell = nearby_cell(edit rng, width, height) }
+  }
+
+  if rng.chance(0.02) { _ = cells.pop() }
+  if rng.chance(0.02) { cells.push(random_cell(edit rng, width, height)) }
+  Position { walls, cells }
 }
 
 // Any holes, shapes, runners and goals. The holes may leave a runner with no route.

@@ -1,17 +1,12 @@
 // Compares the package with the plain version, through random games on random boards.
 import random { Rng }
-import walls { Cell, Race, Refusal, SetupError, Survey, Wall, WallSet }
-import ./games { quoridor, random_setup }
+import walls { Cell, Race, SetupError, Survey, Wall, WallSet }
+import ./games { disturbed, nearby_cell, quoridor, random_setup }
 import ./plain { Plain }
 
-fn refusal_of(turn: fn() fails Refusal) -> Refusal? {
+fn refusal_of<E>(turn: fn() fails E) -> E? {
   turn() catch refusal { return refusal }
   none
-}
-
-// It may be just off the board.
-fn nearby_cell(edit rng: Rng, width: Int, height: Int) -> Cell {
-  Cell { x: rng.between(-1, width), y: rng.between(-1, height) }
 }
 
 // A search fills the same set and survey again and again, and so do these tests.
@@ -60,6 +55,24 @@ fn try_turn<w, h>(edit rng: Rng, edit race: Race<w, h>, edit model: Plain) -> Bo
   actual is none
 }
 
+// Tries to set the same position on both, and returns whether it was accepted.
+fn try_setting<w, h>(edit rng: Rng, edit race: Race<w, h>, edit model: Plain) -> Bool {
+  before = copy race
+  position = disturbed(edit rng, race.read_position(), model.setup.shapes.size, w, h)
+  refusal = refusal_of(() => race.set_position(position))
+  expect refusal == refusal_of(() => model.set_position(position))
+  if refusal is not none { expect race == before }
+  refusal is none
+}
+
+// A new race that's set to this one's position gives the same answers.
+fn expect_no_memory<w, h>(race: Race<w, h>, start: Race<w, h>) {
+  var fresh = copy start
+  fresh.set_position(race.read_position())
+  expect fresh.read_position() == race.read_position() and fresh.key() == race.key()
+  expect fresh.legal_walls() == race.legal_walls() and fresh.survey() == race.survey()
+}
+
 fn expect_same<w, h>(race: Race<w, h>, model: Plain) {
   expect race.runner_count() == model.positions.size
   expect race.read_position() == model.read_position()
@@ -95,6 +108,7 @@ fn compare<w, h>(seed: u64) {
     return
   }
 
+  start = copy race
   var earlier = List<(Race<w, h>, Plain)>(), reused = Reused<w, h>.new()
   for _ in 0..2 * w * h {
     if rng.chance(0.05) and earlier.pop() is some((old_race, old_model)) {
@@ -106,11 +120,19 @@ fn compare<w, h>(seed: u64) {
       if try_turn(edit rng, edit race, edit model) { earlier.push(before) }
     }
 
+    if rng.below(w * h) < 3 {
+      before = (copy race, copy model)
+      if try_setting(edit rng, edit race, edit model) { earlier.push(before) }
+    }
+
     expect race.turn_count() == earlier.size
     expect_same(race, model)
 
     // The plain survey is slow, so a game has about six, however large its board is.
-    if rng.below(w * h) < 3 { expect_same_walls(race, model, edit reused) }
+    if rng.below(w * h) < 3 {
+      expect_same_walls(race, model, edit reused)
+      expect_no_memory(race, start)
+    }
 
     from = nearby_cell(edit rng, w, h)
     to = Cell { x: from.x + rng.between(-1, 1), y: from.y + rng.between(-1, 1) }

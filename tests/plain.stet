@@ -3,7 +3,7 @@
 //
 // The board is drawn on a grid of twice its size, where the cell (x, y) is the point
 // (2x + 1, 2y + 1). A wall is the set of points that it fills between the cells.
-import walls { Cell, Position, Refusal, Setup, Wall }
+import walls { Cell, Position, PositionError, Refusal, Setup, Wall }
 
 type Point = (Int, Int)
 
@@ -61,6 +61,18 @@ pub fn Plain.trapped(self) -> Int? {
 }
 
 pub fn Plain.place(edit self, wall: Wall) fails Refusal {
+  points = @points_for(wall)
+  @filled.extend(points)
+  if @trapped() is some(runner) {
+    @filled.retain(point => not points.has(point))
+    fail :traps(runner)
+  }
+
+  @walls.add(wall)
+}
+
+// The points that the wall would fill, if there's room for it.
+fn Plain.points_for(self, wall: Wall) -> List<Point> fails Refusal {
   shape = @setup.shapes.get(wall.shape) else fail :does_not_fit
   var sides = List<Point>()
   for segment in shape.segments {
@@ -82,15 +94,7 @@ pub fn Plain.place(edit self, wall: Wall) fails Refusal {
     .filter(corner => neighbors(corner).count(point => sides.has(point)) >= 2)
   if sides.any(point => @filled.has(point)) { fail :overlaps }
   if corners.any(point => @filled.has(point)) { fail :crosses }
-
-  points = sides + corners
-  @filled.extend(points)
-  if @trapped() is some(runner) {
-    @filled.retain(point => not points.has(point))
-    fail :traps(runner)
-  }
-
-  @walls.add(wall)
+  sides + corners
 }
 
 pub fn Plain.move_runner(edit self, runner: Int, to: Cell) fails Refusal {
@@ -100,6 +104,23 @@ pub fn Plain.move_runner(edit self, runner: Int, to: Cell) fails Refusal {
     @positions[runner] = from
     fail :traps(runner)
   }
+}
+
+pub fn Plain.set_position(edit self, position: Position) fails PositionError {
+  if position.cells.size != @setup.runners.size { fail :wrong_cell_count }
+  if position.cells.find_where(cell => not @has_cell(cell)) is some(runner) {
+    fail :not_on_a_cell(runner)
+  }
+
+  var next = Plain { width: @width, height: @height, setup: @setup, positions: position.cells }
+  for index, wall in position.walls {
+    points = next.points_for(wall) catch reason { fail :bad_wall(index, reason) }
+    next.filled.extend(points)
+    next.walls.add(wall)
+  }
+
+  if next.trapped() is some(runner) { fail :no_route(runner) }
+  self = next
 }
 
 pub fn Plain.read_position(self) -> Position {

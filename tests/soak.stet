@@ -2,7 +2,7 @@
 // tests run vector code a lane at a time, so only this one tries the processor's own instructions.
 import random { Rng }
 import walls { Cell, Race, Refusal, Setup, Survey, Wall, WallSet }
-import ./games { quoridor, random_setup }
+import ./games { disturbed, quoridor, random_setup }
 import ./plain { Plain }
 
 // Every game on one size of board shares these, as the positions of a search would.
@@ -12,13 +12,14 @@ type Soak<w, h> {
   // How much has been compared.
   legal_count: Int = 0,
   refusals: Map<Refusal, Int> = Map(),
+  setting_count: Int = 0,
 }
 
 fn confirm<w, h>(is_same: Bool, what: Str) {
   if not is_same { panic("{what} differ on a {w} by {h} board") }
 }
 
-fn refusal_of(turn: fn() fails Refusal) -> Refusal? {
+fn refusal_of<E>(turn: fn() fails E) -> E? {
   turn() catch refusal { return refusal }
   none
 }
@@ -45,6 +46,8 @@ fn Soak.fill_board(edit self, edit rng: Rng, setup: Setup, most_walls: Int) {
     race.place(wall)
     model.place(wall)
     if rng.chance(0.3) { move_someone(edit rng, edit race, edit model) }
+    if rng.chance(0.3) { @set_nearby(edit rng, edit race, edit model) }
+    confirm<w, h>(race.read_position() == model.read_position(), "the walls or the cells")
     for runner in 0..race.runner_count() {
       confirm<w, h>(model.distance(runner) == race.distance(runner), "the distances")
     }
@@ -101,6 +104,26 @@ fn move_someone<w, h>(edit rng: Rng, edit race: Race<w, h>, edit model: Plain) {
   confirm<w, h>(undone == before, "the positions before a move and after its refusal or undo")
 }
 
+fn Soak.set_nearby(edit self, edit rng: Rng, edit race: Race<w, h>, edit model: Plain) {
+  before = copy race
+  position = disturbed(edit rng, race.read_position(), model.setup.shapes.size, w, h)
+  refusal = refusal_of(() => race.set_position(position))
+  confirm<w, h>(
+    refusal == refusal_of(() => model.set_position(position)),
+    "the refusals of a position",
+  )
+
+  var undone = copy race
+  if refusal is none {
+    undone.undo()
+    @setting_count += 1
+  }
+
+  confirm<w, h>(undone == before, "the races before a setting and after its refusal or undo")
+  undone.set_position(before.read_position())
+  confirm<w, h>(undone.key() == before.key(), "the keys of a position that was played and set")
+}
+
 fn reported<w, h>(survey: Survey<w, h>) -> List<(Wall, List<Int>)> {
   survey.legal.walls().map(wall => {
     (
@@ -124,7 +147,10 @@ fn soak<w, h>(games: Int, most_walls: Int = Int.max_value()) -> Map<Refusal, Int
 
   legal = run.legal_count.with_commas()
   refused = run.refusals.values().sum().with_commas()
-  Console.print("{w} by {h}: {legal} legal walls, their delays and {refused} refusals agree")
+  settings = run.setting_count.with_commas()
+  Console.print(
+    "{w} by {h}: {legal} legal walls, their delays, {refused} refusals and {settings} settings agree"
+  )
   run.refusals
 }
 
