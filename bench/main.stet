@@ -38,6 +38,21 @@ fn place_and_undo(edit race: Race<9, 9>, wall: Wall) -> Int {
   lead
 }
 
+fn set_and_undo(edit race: Race<9, 9>, to: walls.Position) -> Int {
+  race.set_position(to)
+  lead = race.distance(1) - race.distance(0)
+  race.undo()
+  lead
+}
+
+// The same position, in a race that was set to many others first.
+fn after_settings(start: Race<9, 9>, earlier: [walls.Position], position: Position) -> Position {
+  var race = copy start
+  for other in earlier { race.set_position(other) }
+  race.set_position(position.race.read_position())
+  Position { ..position, race }
+}
+
 // Places, surveys and takes back every legal wall of every position, over and over.
 fn long_search(edit positions: List<Position>, steps_wanted: Int) {
   var survey = Survey<9, 9>.new(), steps = 0, delaying = 0
@@ -70,6 +85,7 @@ fn main() {
     (at, rng.choice(positions[at].legal) else panic("twenty walls can't fill the board"))
   }))
 
+  read_positions = positions.map(position => position.race.read_position())
   report = timing.run((edit bench) => {
     bench.time("legal_walls_into", indexes, i => {
       positions[i].race.legal_walls_into(edit legal)
@@ -82,9 +98,19 @@ fn main() {
     })
 
     bench.time("place and undo", turns, ((i, wall)) => place_and_undo(edit positions[i].race, wall))
+    bench.time("key", indexes, i => positions[i].race.key())
+    bench.time("read_position", indexes, i => positions[i].race.read_position())
+    bench.time("set_position and undo", indexes, i => {
+      set_and_undo(edit positions[i].race, read_positions[position_count - 1 - i])
+    })
+
     bench.time("plain survey", timing.inputs([0, 1, 2, 3]), i => positions[i].model.survey().size)
   })
 
   Console.print(report.text())
+  long_search(edit positions, 5_000_000)
+
+  Console.print("The same positions, each set after 100 others:")
+  positions = positions.map(position => after_settings(start, read_positions[..100], position))
   long_search(edit positions, 5_000_000)
 }
