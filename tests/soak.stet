@@ -161,7 +161,17 @@ fn expect_every_kind(refusals: Map<Refusal, Int>) {
   }
 }
 
+// tests/positions.tests has the same key, from a build that isn't optimized.
+fn expect_known_key() {
+  var race = Race<9, 9>.new(quoridor(9, 9))
+  race.place(Wall { shape: 1, x: 2, y: 3 })
+  race.place(Wall { shape: 0, x: 3, y: 1 })
+  race.move_runner(0, Cell { x: 4, y: 7 })
+  confirm<9, 9>(race.key() == 0xbebf_9083_7d41_3352, "this build's key and the known one")
+}
+
 fn main() {
+  expect_known_key()
   expect_every_kind(soak<5, 4>(2000))
   expect_every_kind(soak<9, 9>(100))
   expect_every_kind(soak<11, 11>(12))
