@@ -7,7 +7,7 @@ every runner, and has cheap make and unmake for a computer player's search.
 Add it to a program with `stet add DIR games/walls`, where DIR is this folder.
 
 ```stet
-import games/walls { Cell, Race, Runner, Setup, Shape, Wall }
+import games/walls { Cell, Position, Race, Runner, Setup, Shape, Wall }
 
 fn row(y: Int) -> List<Cell> { List.filled_by(9, x => Cell { x, y }) }
 
@@ -30,6 +30,20 @@ fn main() {
   Console.print("{race.distance(1)} steps to go")  // 9
   race.undo()
   Console.print("{race.distance(1)} steps to go")  // 8
+
+  // Set a position, read it, and shift its first wall.
+  race.set_position(Position {
+    walls: [Wall { shape: 1, x: 2, y: 3 }, Wall { shape: 0, x: 3, y: 1 }],
+    cells: [Cell { x: 4, y: 7 }, Cell { x: 4, y: 0 }],
+  })
+
+  key = race.key()
+  var shifted = race.read_position()
+  shifted.walls[0].x += 2
+  race.set_position(shifted) catch error { Console.print("It can't go there: {error}") }
+  Console.print("The same key: {race.key() == key}")  // false
+  race.undo()
+  Console.print("The same key: {race.key() == key}")  // true
 }
 ```
 
@@ -57,9 +71,34 @@ same grid point. Runners never block each other. Turns, jumps and wall supplies 
 | `legal_walls_into(edit set)`, `survey_into(edit survey)` | The same, reusing memory. Start with `WallSet<w, h>.new()` or `Survey<w, h>.new()`. |
 | `place(wall)` | Builds a wall, or fails with a `Refusal` that says why not. |
 | `move_runner(runner, cell)` | Puts a runner on any cell from which it has a route, or fails. |
-| `undo()` | Takes back the latest wall or move. `turn_count()` says how many there are. |
+| `undo()` | Takes back the latest wall, move or setting. `turn_count()` says how many there are. |
 | `distance(runner)`, `position(runner)` | Look up what's already known, with no search. |
 | `can_step(from, to)` | Says whether two cells are neighbors with no wall between them. |
+
+## Positions and keys
+A `Position` is plain data: the `walls` that stand, and the runners' `cells`. How it was reached is
+no part of it, and nor is whose turn it is.
+
+| Call | What it does |
+|-|-|
+| `read_position()` | Returns the position, with its walls by shape, then y, then x. So two that were read are equal exactly if they're the same. |
+| `key()` | Returns a `u64` for the position. Its low bits alone make a good table index. |
+| `set_position(position)` | Replaces every wall and moves every runner, or fails with a `PositionError` and changes nothing. The walls may be in any order. |
+
+With the same size of board and the same setup, a position has the same key in every run, build and
+processor, so you can keep an opening book. **Keys can collide,** about as often as random 64-bit
+numbers do: among a billion positions, the chance that any two share a key is about 3%. A key is no
+defense against someone who looks for a collision. Where one would matter, compare the positions
+too. Keep whose turn it is and the walls in hand beside the key, as demo/player.stet does.
+
+Setting is one turn, even if nothing differs, and one `undo` takes it all back. So a game that sets
+positions can't tell whose turn it is from `turn_count()`. Routes are judged only in the finished
+position. A bad position is refused for the first of these that applies:
+1. `wrong_cell_count`: there isn't exactly one cell for each runner.
+2. `not_on_a_cell(runner)`: the first runner that's off the board or in a hole.
+3. `bad_wall(index, refusal)`: the first wall in the list that doesn't fit, or that overlaps or
+   crosses an earlier one, with the reason that `place` would give.
+4. `no_route(runner)`: the first runner that has no route.
 
 ## Speed
 A step of a flood only reaches one color of a checkerboard, so each color has its own bitboard, and
@@ -87,12 +126,19 @@ bench/main.stet times single calls, over 2,000 Quoridor positions with 0 to 19 w
 | All legal walls | 110 ns | 170 ns |
 | All legal walls, with both runners' delays | 260 ns | 400 ns |
 | Place and undo, with new distances | 100 ns | 120 ns |
+| The key | 3 ns | 3 ns |
+| Read the position | 290 ns | 300 ns |
+| Set a position and undo | 1,200 ns | 1,300 ns |
+
+It also runs one search from positions that were played, and again from the same ones, each set after
+100 others. The two take the same time.
 
     stet build bench/search.stet -o tmp/search && tmp/search
 
 The package is meant for boards that people play on. Its tables take about 0.4 × cells² bytes for
 each shape, which is 6 KB at 9 by 9, 55 KB at 19 by 19 and 7 MB at 64 by 64. Copies of a race share
-them. A Quoridor race also keeps about 80 bytes for each turn that can be taken back.
+them. A Quoridor race also keeps about 100 bytes for each wall or move that can be taken back. For a
+setting it keeps the position that was replaced, which is about 1 KB with ten walls.
 
 ## What's proved and what's tested
 These are proved about the real code, for any shapes, runners and holes, and after any walls, moves
@@ -134,13 +180,16 @@ The proofs stop here:
   ignores the order in which they were drawn.
 
 Tests also check the claims' words, and the compiler's vector code, from outside:
-- Legal walls, refusals, distances and delays match a plain version that tries each wall with a
-  breadth-first search (tests/plain.stet). They're compared in random games with holes, odd shapes
-  and up to nine runners, and for every set of Quoridor walls on a 4 by 4 board. Sets and surveys are
-  reused, as a search would reuse them.
+- Legal walls, refusals, distances, delays and positions match a plain version that tries each wall
+  with a breadth-first search (tests/plain.stet). They're compared in random games with holes, odd
+  shapes, settings and up to nine runners, and for every set of Quoridor walls on a 4 by 4 board.
+  Sets and surveys are reused, as a search would reuse them.
 - They also match in optimized builds, with AVX-512 where the processor has it and without, on boards
-  of up to 64 by 64 (tests/soak.stet). That covers `delaying`, refused walls, moves and undo.
+  of up to 64 by 64 (tests/soak.stet). That covers `delaying`, refused walls, moves, settings
+  and undo.
 - A race starts within a test's limit of steps even if one of its setup's lists is very long, or one
-  shape is a whole 64 by 64 maze (tests/large.tests).
+  shape is a whole 64 by 64 maze (tests/large.tests). The same goes for setting a board that's full
+  of walls, and for turns after 20,000 settings.
 - Quoridor has 131, 16,677 and 2,062,264 openings of one, two and three moves.
+- The demo plays the same game with its memory as without, and tries fewer moves (test/demo.sh).
 - A new program can add the package and run the example above (test/importer.sh).
