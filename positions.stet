@@ -45,6 +45,7 @@ pub inline fn Race.key(self) -> u64 { keys.key_of(@key_sum) }
 // the position is a bad one, this fails and changes nothing.
 pub fn Race.set_position(edit self, position: Position) fails PositionError {
   require w > 0, h > 0
+  claim if fails { identical(self, old self) } else { @is_one_turn_after(old self) }
 
   if position.cells.size != @routes.size { fail :wrong_cell_count }
   starts = starts_of(@layout, position.cells)
@@ -53,6 +54,8 @@ pub fn Race.set_position(edit self, position: Position) fails PositionError {
 
   // The groups start afresh, or walls that have gone would slow every later search.
   groups = Groups<w, h>.new(built.posts, @layout.stencils)
+  proof sides_stay_closed(groups.groups, built.posts, @layout.cells, Floor { open: built.open })
+  spec before = self
   snapshot = Snapshot {
     open: replace(edit @open, built.open),
     joints: replace(edit @joints, built.joints),
@@ -64,6 +67,7 @@ pub fn Race.set_position(edit self, position: Position) fails PositionError {
   key_sum = replace(edit @key_sum, keys.sum_of<w, h>(position.walls, position.cells))
   push_snugly(edit @snapshots, snapshot)
   push_snugly(edit @history, Turn { wall: u32(@layout.no_wall() + 1), replaced_count: 0, key_sum })
+  prove @state().undone(@layout) == before.state()
 }
 
 // What a setting replaced.
@@ -76,6 +80,10 @@ type Snapshot<w, h> {
 }
 
 fn Race.undo_setting(edit self) {
+  proved require @history.last() is some(latest) and latest.wall > @layout.no_wall()
+  claim (old self).is_one_turn_after(self)
+
+  spec before = self
   turn = @history.pop() else panic("there's a turn to undo")
   Snapshot { open, joints, groups, routes, walls } =
     @snapshots.pop() else panic("a setting leaves a snapshot")
@@ -85,12 +93,17 @@ fn Race.undo_setting(edit self) {
   @routes = routes
   @walls = walls
   @key_sum = turn.key_sum
+  prove before.state().undone(@layout) == @state()
 }
 
 // The number of each runner's cell.
 fn starts_of<w, h>(board: Layout<w, h>, cells: [Cell]) -> List<u32> fails PositionError {
+  claim if succeeds { are_numbers_of(result, cells, board.cells) }
+
   var starts = List<u32>()
   for runner, cell in cells {
+    invariant are_numbers_of(starts, cells[..runner], board.cells)
+
     starts.push(u32(board.number_of(cell) else fail :not_on_a_cell(runner)))
   }
 
@@ -102,9 +115,25 @@ data Built<w, h> { open: Edges<w, h>, joints: Cells<w, h>, posts: List<Cells<w, 
 
 // Builds the walls on an empty board, with no thought for the runners.
 fn build_all<w, h>(board: Layout<w, h>, walls: [Wall]) -> Built<w, h> fails PositionError {
+  proved require board.has_right_tables()
+  claim if succeeds { are_on_board(result.open, board.cells) }
+  claim if succeeds {
+    loops.has_closed_sides(result.posts, board.cells, Floor { open: result.open })
+  }
+
   var open = copy board.passages, joints = Cells<w, h>.empty(), posts = board.borders()
+  proof borders_are_closed(posts, posts, board.cells, board.passages)
   for done, wall in walls {
+    invariant are_on_board(open, board.cells)
+    invariant loops.has_closed_sides(posts, board.cells, Floor { open })
+
     index = find_room(open, joints, board, wall) catch reason { fail :bad_wall(done, reason) }
+    proof {
+      bits.toggling_a_part(open, board.edges[index])
+      wall_is_in_a_group(posts, posts_on(board.edges[index]), board.cells, open, board.edges[index])
+      stays_on_board(open, board.edges[index], [], [], board.cells)
+    }
+
     toggle_wall(edit open, edit joints, board, index)
     posts.push(posts_on(board.edges[index]))
   }
@@ -114,9 +143,20 @@ fn build_all<w, h>(board: Layout<w, h>, walls: [Wall]) -> Built<w, h> fails Posi
 
 fn route_all<w, h>(open: Edges<w, h>, starts: [u32], goals: [TwoWays<w, h>]) -> List<Routes<w, h>>
     fails PositionError {
+  proved require starts.size == goals.size
+  claim if succeeds {
+    has_shortest_routes(result, open, goals)
+      and every r in 0..starts.size { result[r].start == starts[r] }
+  }
+
   var routes = List<Routes<w, h>>()
   routes.reserve_exact(starts.size)
   for runner, start in starts {
+    invariant routes.size == runner
+    invariant every r in 0..runner {
+      is_shortest(routes[r], open, goals[r]) and routes[r].start == starts[r]
+    }
+
     routes.push(find_routes(open, start, goals[runner]) else fail :no_route(runner))
   }
 

@@ -1,9 +1,9 @@
 // Laws about several calls, each as a function that makes them. Users can't import this file.
 import ./rings { AnyInt }
 import ./wall_set { index_of }
-import ./walls { Cell, Race, Setup, Wall, WallSet }
+import ./walls { Cell, Position, Race, Setup, Wall, WallSet }
 
-pub type Turn = build(Wall) | move(Int, Cell)
+pub type Turn = build(Wall) | move(Int, Cell) | set(Position)
 
 // A wall is accepted exactly if it was offered, and each runner is then as much further from home
 // as the survey said. This uses only what a caller can see.
@@ -103,6 +103,7 @@ pub fn search<w, h>(edit race: Race<w, h>, turns: [Turn]) {
     match turn {
       :build(wall) => race.place(wall) catch _ { continue }
       :move(runner, to) => race.move_runner(runner, to) catch _ { continue }
+      :set(position) => race.set_position(position) catch _ { continue }
     }
 
     // allow(deep-input): nothing runs this.

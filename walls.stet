@@ -3,7 +3,7 @@
 
 pub module
 
-part positions, rules, survey, proofs/race, proofs/survey
+part positions, rules, survey, proofs/positions, proofs/race, proofs/survey
 
 import cpu/simd512
 import ./bits { Cells, number_count }
