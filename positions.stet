@@ -29,7 +29,12 @@ PositionError is Shown {
 // exactly if they're the same.
 pub fn Race.read_position(self) -> Position {
   require w > 0
+  claim @is_at(result)
+  claim every j in 0..result.walls.size {
+    every i in 0..j { comes_before(result.walls[i], result.walls[j]) }
+  }
 
+  proof none_stands_twice(@layout, @walls)
   Position {
     walls: @walls.sorted_by(wall => (wall.shape, wall.y, wall.x)),
     cells: List.filled_by(@routes.size, runner => @position(runner)),
@@ -45,11 +50,21 @@ pub inline fn Race.key(self) -> u64 { keys.key_of(@key_sum) }
 // the position is a bad one, this fails and changes nothing.
 pub fn Race.set_position(edit self, position: Position) fails PositionError {
   require w > 0, h > 0
+  claim succeeds == (old self).accepts(position)
+  claim if fails error { (old self).rejects(position, error) }
+  claim if succeeds { @is_at(position) }
   claim if fails { identical(self, old self) } else { @is_one_turn_after(old self) }
 
   if position.cells.size != @routes.size { fail :wrong_cell_count }
   starts = starts_of(@layout, position.cells)
   built = build_all(@layout, position.walls)
+  prove every r in 0..starts.size {
+    has_route_in(@layout, position, r)
+      == trip_of(built.open, starts[r], @layout.goals[r]).has_route()
+  } by {
+    route_in_is_trip(built.open, @layout, position, r)
+  }
+
   routes = route_all(built.open, starts, @layout.goals)
 
   // The groups start afresh, or walls that have gone would slow every later search.
@@ -99,6 +114,9 @@ fn Race.undo_setting(edit self) {
 // The number of each runner's cell.
 fn starts_of<w, h>(board: Layout<w, h>, cells: [Cell]) -> List<u32> fails PositionError {
   claim if succeeds { are_numbers_of(result, cells, board.cells) }
+  claim if fails error {
+    error is :not_on_a_cell(r) and is_first_stray(board, cells, r)
+  }
 
   var starts = List<u32>()
   for runner, cell in cells {
@@ -116,20 +134,33 @@ data Built<w, h> { open: Edges<w, h>, joints: Cells<w, h>, posts: List<Cells<w, 
 // Builds the walls on an empty board, with no thought for the runners.
 fn build_all<w, h>(board: Layout<w, h>, walls: [Wall]) -> Built<w, h> fails PositionError {
   proved require board.has_right_tables()
-  claim if succeeds { are_on_board(result.open, board.cells) }
+  claim succeeds == can_stand(board, walls)
+  claim if fails error {
+    error is :bad_wall(i, reason) and is_first_bad_wall(board, walls, i, reason)
+  }
+
+  claim if succeeds {
+    are_built(result.open, result.joints, board, walls) and are_on_board(result.open, board.cells)
+  }
+
   claim if succeeds {
     loops.has_closed_sides(result.posts, board.cells, Floor { open: result.open })
   }
 
   var open = copy board.passages, joints = Cells<w, h>.empty(), posts = board.borders()
   proof borders_are_closed(posts, posts, board.cells, board.passages)
+  proof nothing_is_built(board, joints)
   for done, wall in walls {
-    invariant are_on_board(open, board.cells)
+    invariant are_built(open, joints, board, walls[..done]) and are_on_board(open, board.cells)
     invariant loops.has_closed_sides(posts, board.cells, Floor { open })
 
+    proof obstacle_is_in_tables(open, joints, board, walls[..done], wall)
+    proof none_has_an_obstacle(board, walls, done)
     index = find_room(open, joints, board, wall) catch reason { fail :bad_wall(done, reason) }
     proof {
+      one_more_is_built(open, joints, board, walls[..done], wall)
       bits.toggling_a_part(open, board.edges[index])
+      bits.toggling_apart(joints, board.joints[index])
       wall_is_in_a_group(posts, posts_on(board.edges[index]), board.cells, open, board.edges[index])
       stays_on_board(open, board.edges[index], [], [], board.cells)
     }
@@ -149,10 +180,22 @@ fn route_all<w, h>(open: Edges<w, h>, starts: [u32], goals: [TwoWays<w, h>]) -> 
       and every r in 0..starts.size { result[r].start == starts[r] }
   }
 
+  claim if succeeds {
+    every r in 0..starts.size { trip_of(open, starts[r], goals[r]).has_route() }
+  }
+
+  claim if fails error {
+    error is :no_route(r)
+      and 0 <= r < starts.size
+      and not trip_of(open, starts[r], goals[r]).has_route()
+      and every earlier in 0..r { trip_of(open, starts[earlier], goals[earlier]).has_route() }
+  }
+
   var routes = List<Routes<w, h>>()
   routes.reserve_exact(starts.size)
   for runner, start in starts {
     invariant routes.size == runner
+    invariant every r in 0..runner { trip_of(open, starts[r], goals[r]).has_route() }
     invariant every r in 0..runner {
       is_shortest(routes[r], open, goals[r]) and routes[r].start == starts[r]
     }

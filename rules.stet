@@ -15,8 +15,10 @@ spec fn Race.journey(self, runner: Int) -> Journey<w, h> {
   }
 }
 
-spec fn Race.segments(self, wall: Wall) -> [Segment] {
-  if @layout.shapes.get(wall.shape) is some(shape) { shape.segments } else { [] }
+spec fn Race.segments(self, wall: Wall) -> [Segment] { segments_of(@layout.shapes, wall) }
+
+spec fn segments_of(shapes: [Shape], wall: Wall) -> [Segment] {
+  if shapes.get(wall.shape) is some(shape) { shape.segments } else { [] }
 }
 
 // The floor and a runner's journey, if the wall were built.
@@ -33,8 +35,11 @@ spec fn Race.journey_with(self, wall: Wall, runner: Int) -> Journey<w, h> {
 // Whether a wall runs through, or bends at, the top left corner of (x, y).
 spec fn Race.is_filled(self, x: Int, y: Int) -> Bool { has_number(@joints, number<w>(x, y)) }
 
-spec fn Race.is_fit(self, wall: Wall) -> Bool {
-  0 <= wall.shape < @layout.shapes.size and fits(@layout.cells, @segments(wall), wall.x, wall.y)
+spec fn Race.is_fit(self, wall: Wall) -> Bool { fits_on(@layout, wall) }
+
+spec fn fits_on<w, h>(board: Layout<w, h>, wall: Wall) -> Bool {
+  0 <= wall.shape < board.shapes.size
+    and fits(board.cells, segments_of(board.shapes, wall), wall.x, wall.y)
 }
 
 spec fn Race.overlaps_none(self, wall: Wall) -> Bool {
@@ -206,4 +211,155 @@ spec fn is_listed(cells: [Cell], x: Int, y: Int) -> Bool {
 // Whether undo would turn this race into that one.
 spec fn Race.is_one_turn_after(self, earlier: Race<w, h>) -> Bool {
   identical(@layout, earlier.layout) and @state().undone(@layout) == earlier.state()
+}
+
+// The rest are the rules for positions.
+
+// Whether the wall is along this side of the cell (x, y).
+spec fn lies_on(shapes: [Shape], wall: Wall, x: Int, y: Int, side: Side) -> Bool {
+  opaque
+  any s in segments_of(shapes, wall) { wall.x + s.x == x and wall.y + s.y == y and s.side == side }
+}
+
+// Whether the wall runs through, or bends at, the top left corner of (x, y).
+spec fn fills_corner(shapes: [Shape], wall: Wall, x: Int, y: Int) -> Bool {
+  opaque
+  any p: setup.Post {
+    setup.is_joint(segments_of(shapes, wall), p) and wall.x + p.x == x and wall.y + p.y == y
+  }
+}
+
+spec fn do_overlap<w, h>(shapes: [Shape], a: Wall, b: Wall) -> Bool {
+  opaque
+  any x in 0..w {
+    any y in 0..h {
+      any side: Side {
+        lies_on(shapes, a, x, y, side) and lies_on(shapes, b, x, y, side)
+      }
+    }
+  }
+}
+
+spec fn do_cross<w, h>(shapes: [Shape], a: Wall, b: Wall) -> Bool {
+  opaque
+  any x in 0..w {
+    any y in 0..h {
+      fills_corner(shapes, a, x, y) and fills_corner(shapes, b, x, y)
+    }
+  }
+}
+
+// Why there's no room for the wall among the others, or none if there is.
+spec fn obstacle<w, h>(board: Layout<w, h>, others: [Wall], wall: Wall) -> Refusal? {
+  if not fits_on(board, wall) { return :does_not_fit }
+  if any other in others { do_overlap<w, h>(board.shapes, other, wall) } { return :overlaps }
+  if any other in others { do_cross<w, h>(board.shapes, other, wall) } { return :crosses }
+  none
+}
+
+// Whether the walls fit, and no two overlap or cross.
+spec fn can_stand<w, h>(board: Layout<w, h>, walls: [Wall]) -> Bool {
+  opaque
+  (every wall in walls { fits_on(board, wall) }) and every j in 0..walls.size {
+    every i in 0..j {
+      not do_overlap<w, h>(board.shapes, walls[i], walls[j])
+        and not do_cross<w, h>(board.shapes, walls[i], walls[j])
+    }
+  }
+}
+
+// Whether the open edges are just those between two cells that none of the walls lies on.
+spec fn are_left_open<w, h>(open: Edges<w, h>, board: Layout<w, h>, walls: [Wall]) -> Bool {
+  opaque
+  every x in 0..w {
+    every y in 0..h {
+      every side: Side {
+        Floor { open }.is_open(x, y, side)
+          == (geometry.is_passage(board.cells, x, y, side)
+            and not any wall in walls { lies_on(board.shapes, wall, x, y, side) })
+      }
+    }
+  }
+}
+
+// Whether the posts are just those that the walls fill.
+spec fn are_filled<w, h>(joints: Cells<w, h>, board: Layout<w, h>, walls: [Wall]) -> Bool {
+  opaque
+  every x in 0..w {
+    every y in 0..h {
+      has_number(joints, number<w>(x, y))
+        == any wall in walls { fills_corner(board.shapes, wall, x, y) }
+    }
+  }
+}
+
+// Whether the runner would have a route in this position.
+spec fn has_route_in<w, h>(board: Layout<w, h>, position: Position, runner: Int) -> Bool {
+  opaque
+  cell = position.cells.get(runner) else return false
+  goals = board.goals.get(runner) else return false
+  any open: Edges<w, h> {
+    are_left_open(open, board, position.walls)
+      and Journey { floor: Floor { open }, x: cell.x, y: cell.y, goals }.has_route()
+  }
+}
+
+spec fn are_cells<w, h>(board: Layout<w, h>, cells: [Cell]) -> Bool {
+  every cell in cells { is_cell(board.cells, cell.x, cell.y) }
+}
+
+// The rule for positions.
+spec fn Race.accepts(self, position: Position) -> Bool {
+  position.cells.size == @routes.size
+    and are_cells(@layout, position.cells)
+    and can_stand(@layout, position.walls)
+    and every r in 0..@routes.size { has_route_in(@layout, position, r) }
+}
+
+// Whether this is the first reason to refuse the position.
+spec fn Race.rejects(self, position: Position, error: PositionError) -> Bool {
+  is_counted = position.cells.size == @routes.size
+  match error {
+    :wrong_cell_count => not is_counted
+    :not_on_a_cell(r) => is_counted and is_first_stray(@layout, position.cells, r)
+    :bad_wall(i, reason) => is_counted
+      and are_cells(@layout, position.cells)
+      and is_first_bad_wall(@layout, position.walls, i, reason)
+    :no_route(r) => is_counted
+      and are_cells(@layout, position.cells)
+      and can_stand(@layout, position.walls)
+      and 0 <= r < @routes.size
+      and not has_route_in(@layout, position, r)
+      and every earlier in 0..r { has_route_in(@layout, position, earlier) }
+  }
+}
+
+spec fn is_first_stray<w, h>(board: Layout<w, h>, cells: [Cell], r: Int) -> Bool {
+  0 <= r < cells.size
+    and are_cells(board, cells[..r])
+    and not is_cell(board.cells, cells[r].x, cells[r].y)
+}
+
+spec fn is_first_bad_wall<w, h>(
+  board: Layout<w, h>,
+  walls: [Wall],
+  i: Int,
+  reason: Refusal,
+) -> Bool {
+  0 <= i < walls.size
+    and can_stand(board, walls[..i])
+    and obstacle(board, walls[..i], walls[i]) == reason
+}
+
+// Whether the race has just these walls, in any order, and its runners are on these cells.
+spec fn Race.is_at(self, position: Position) -> Bool {
+  is_permutation(position.walls, @walls)
+    and position.cells.size == @routes.size
+    and every r in 0..@routes.size {
+      position.cells[r].x == @journey(r).x and position.cells[r].y == @journey(r).y
+    }
+}
+
+spec fn comes_before(a: Wall, b: Wall) -> Bool {
+  a.shape < b.shape or (a.shape == b.shape and (a.y < b.y or (a.y == b.y and a.x < b.x)))
 }

@@ -59,6 +59,8 @@ pub type Race<w, h> {
   claim is_on_board(@open, @routes, @layout.cells)
   // Walls that touch are in one group, along with the rim or the holes that they touch.
   claim are_groups(@groups.groups, @groups.masks, @open, @layout)
+  // The bitboards show just the walls that stand, and those fit and neither overlap nor cross.
+  claim are_built(@open, @joints, @layout, @walls)
   // The same goes for every position that undo could go back to.
   claim @state().is_sound(@layout)
   claim @layout.has_right_tables() and @layout.has_right_squads()
@@ -101,7 +103,7 @@ SetupError is Shown {
 // Starts a race with no walls.
 pub fn Race.new(game: Setup) -> Race<w, h> fails SetupError {
   require w > 0, h > 0
-  claim if succeeds { result.begins(game) }
+  claim if succeeds { result.begins(game) and result.walls.size == 0 }
   claim if succeeds { has_only_cells<w, h>(game) }
   claim if fails fault { is_fault_of<w, h>(game, fault) }
 
@@ -140,6 +142,7 @@ pub fn Race.new(game: Setup) -> Race<w, h> fails SetupError {
   borders = board.borders()
   groups = Groups<w, h>.new(borders, board.stencils)
   proof borders_are_closed(groups.groups, borders, board.cells, board.passages)
+  proof nothing_is_built(board, Cells<w, h>.empty())
   race = Race {
     groups,
     open: board.passages,
@@ -214,7 +217,9 @@ pub simd fn Race.place(edit self, wall: Wall) fails Refusal {
   claim succeeds == (old self).allows(wall)
   claim if fails reason { (old self).refuses(wall, reason) }
   claim if fails { identical(self, old self) } else { @is_one_turn_after(old self) }
-  claim if succeeds { @is_with_wall(old self, wall) }
+  claim if succeeds {
+    @is_with_wall(old self, wall) and @walls == old @walls + [wall]
+  }
 
   simd512.enable()
   proof rule_is_in_tables(self, wall)
@@ -225,6 +230,8 @@ pub simd fn Race.place(edit self, wall: Wall) fails Refusal {
   spec before = self
   proof {
     prove index == index_of<w, h>(wall) and @is_clear(index)
+    obstacle_is_in_tables(@open, @joints, @layout, @walls, wall)
+    one_more_is_built(@open, @joints, @layout, @walls, wall)
     bits.toggling_a_part(@open, edges)
     bits.toggling_apart(@joints, @layout.joints[index])
     bits.toggling_twice(@open, edges)
@@ -292,7 +299,7 @@ pub simd fn Race.move_runner(edit self, runner: Int, to: Cell) fails Refusal {
 
   claim if fails { identical(self, old self) } else { @position(runner) == to }
   claim if succeeds { @is_one_turn_after(old self) }
-  claim @open == old @open and @joints == old @joints
+  claim @open == old @open and @joints == old @joints and @walls == old @walls
   claim every r in 0..@routes.size { r == runner or @routes[r] == (old @routes)[r] }
 
   simd512.enable()

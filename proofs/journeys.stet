@@ -234,6 +234,17 @@ pub proof fn one_distance<w, h>(a: Journey<w, h>, b: Journey<w, h>, a_steps: Int
   if b_steps < a_steps { still_reaches(b, a, b_steps, a_steps - 1) }
 }
 
+pub proof fn same_arrivals_if_alike<w, h>(a: Journey<w, h>, b: Journey<w, h>) {
+  require are_alike(a, b)
+  claim every steps: AnyInt { a.arrives(steps.n) == b.arrives(steps.n) }
+  claim a.has_route() == b.has_route()
+
+  prove every steps: AnyInt { a.arrives(steps.n) == b.arrives(steps.n) } by {
+    still_reaches(a, b, steps.n, steps.n)
+    still_reaches(b, a, steps.n, steps.n)
+  }
+}
+
 pub spec fn are_alike<w, h>(a: Journey<w, h>, b: Journey<w, h>) -> Bool {
   a.x == b.x and a.y == b.y and a.goals == b.goals and every x: AnyInt {
     every y: AnyInt {

@@ -109,6 +109,7 @@ spec fn State.is_right(self, layout: Layout<w, h>) -> Bool {
   has_shortest_routes(@routes, @open, layout.goals)
     and is_on_board(@open, @routes, layout.cells)
     and are_groups(@groups, @masks, @open, layout)
+    and are_built(@open, @joints, layout, @walls)
 }
 
 spec fn has_shortest_routes<w, h>(
@@ -225,8 +226,10 @@ proof fn move_is_trip<w, h>(race: Race<w, h>, runner: Int, x: Int, y: Int) {
   journeys.is_a_trip(journey, race.layout.cells, race.open)
 }
 
-spec fn Race.has_place_for(self, wall: Wall) -> Bool {
-  0 <= wall.shape < @layout.shapes.size and 0 <= wall.x < w and 0 <= wall.y < h
+spec fn Race.has_place_for(self, wall: Wall) -> Bool { has_place_on(@layout, wall) }
+
+spec fn has_place_on<w, h>(board: Layout<w, h>, wall: Wall) -> Bool {
+  0 <= wall.shape < board.shapes.size and 0 <= wall.x < w and 0 <= wall.y < h
 }
 
 // `fits` also asks that the wall's own (x, y) is on the board, but that never rules one out.
@@ -238,31 +241,25 @@ internal proof fn only_segments_have_to_fit<w, h>(race: Race<w, h>, wall: Wall) 
 }
 
 // What the tables have for a wall.
-proof fn tables_have<w, h>(race: Race<w, h>, wall: Wall) {
+proof fn tables_have<w, h>(board: Layout<w, h>, wall: Wall) {
   spec index = index_of<w, h>(wall)
-  spec segments = race.segments(wall)
+  spec segments = segments_of(board.shapes, wall)
   spec anchor = number<w>(wall.x, wall.y)
 
-  require race.has_place_for(wall)
+  require board.has_right_tables(), has_place_on(board, wall)
 
-  claim 0 <= index < number_count<w, h>() * race.layout.shapes.size
+  claim 0 <= index < number_count<w, h>() * board.shapes.size
   claim index / number_count<w, h>() == wall.shape and index % number_count<w, h>() == anchor
-  claim fits(race.layout.cells, segments, wall.x, wall.y) == not race.layout.edges[index].is_blank()
-  claim if fits(race.layout.cells, segments, wall.x, wall.y) {
-    geometry.are_edges_of(race.layout.edges[index], segments, anchor)
-      and geometry.are_joints_of(race.layout.joints[index], segments, anchor)
+  claim fits(board.cells, segments, wall.x, wall.y) == not board.edges[index].is_blank()
+  claim if fits(board.cells, segments, wall.x, wall.y) {
+    geometry.are_edges_of(board.edges[index], segments, anchor)
+      and geometry.are_joints_of(board.joints[index], segments, anchor)
   }
 
-  prove layout.takes_up(
-    race.layout.cells,
-    race.layout.shapes,
-    index,
-    race.layout.edges[index],
-    race.layout.joints[index],
-  )
-  if fits(race.layout.cells, segments, wall.x, wall.y) {
+  prove layout.takes_up(board.cells, board.shapes, index, board.edges[index], board.joints[index])
+  if fits(board.cells, segments, wall.x, wall.y) {
     prove has_edge(
-      race.layout.edges[index],
+      board.edges[index],
       anchor + number<w>(segments[0].x, segments[0].y),
       segments[0].side,
     )
@@ -287,7 +284,7 @@ proof fn room_is_in_tables<w, h>(race: Race<w, h>, wall: Wall) {
       and not geometry.covers(race.open.complement(), segments, anchor)
       and not geometry.fills(race.joints, segments, anchor))
 
-  tables_have(race, wall)
+  tables_have(race.layout, wall)
   if fits(race.layout.cells, segments, wall.x, wall.y) {
     geometry.edges_meet(race.layout.edges[index], segments, anchor, race.open.complement())
     geometry.joints_meet(race.layout.joints[index], segments, anchor, race.joints)
@@ -310,7 +307,7 @@ proof fn floor_with_wall<w, h>(race: Race<w, h>, wall: Wall) {
 
   claim floor.is_on(race.layout.cells) and floor.is_shown_by(race.open.without(edges))
 
-  tables_have(race, wall)
+  tables_have(race.layout, wall)
   floor_is_on(race.open, race.layout.cells)
 
   prove every n: AnyInt {
@@ -392,7 +389,7 @@ proof fn reasons_are_in_tables<w, h>(race: Race<w, h>, wall: Wall) {
   }
 
   if race.has_place_for(wall) {
-    tables_have(race, wall)
+    tables_have(race.layout, wall)
     room_is_in_tables(race, wall)
   }
 }
@@ -421,7 +418,7 @@ proof fn wall_is_built<w, h>(before: Race<w, h>, after: Race<w, h>, wall: Wall) 
 
   claim after.is_with_wall(before, wall)
 
-  tables_have(before, wall)
+  tables_have(before.layout, wall)
   floor_with_wall(before, wall)
   prove every x in 0..w {
     every y in 0..h {

@@ -141,7 +141,7 @@ proof fn stencil_has<w, h>(race: Race<w, h>, index: Int) {
   prove layout.is_half(stencil, side, race.layout.cells, race.layout.shapes, shape)
   unfold layout.is_half(stencil, side, race.layout.cells, race.layout.shapes, shape)
   if shape < race.layout.shapes.size {
-    if race.has_place_for(wall_at<w, h>(index)) { tables_have(race, wall_at<w, h>(index)) }
+    if race.has_place_for(wall_at<w, h>(index)) { tables_have(race.layout, wall_at<w, h>(index)) }
   }
 }
 
