@@ -3,6 +3,8 @@
 //
 // Games keep keys in files, so nothing here may change. That's also why the terms come from a
 // piece's x and y, and not from the bitboards' numbering.
+part proofs/keys
+
 import ./setup { Cell, Wall }
 
 pub inline fn wall_term<w, h>(wall: Wall) -> u64 {
@@ -14,9 +16,21 @@ pub inline fn runner_term<w, h>(runner: Int, cell: Cell) -> u64 {
 }
 
 pub fn sum_of<w, h>(walls: [Wall], cells: [Cell]) -> u64 {
+  claim is_sum_of<w, h>(result, walls, cells)
+
   var sum: u64 = 0
-  for wall in walls { sum = sum +% wall_term<w, h>(wall) }
-  for runner, cell in cells { sum = sum +% runner_term<w, h>(runner, cell) }
+  for done, wall in walls {
+    invariant sum == walls_total<w, h>(walls[..done]) % (1 << 64)
+
+    sum = sum +% wall_term<w, h>(wall)
+  }
+
+  for runner, cell in cells {
+    invariant sum == (walls_total<w, h>(walls) + runners_total<w, h>(cells, runner)) % (1 << 64)
+
+    sum = sum +% runner_term<w, h>(runner, cell)
+  }
+
   sum
 }
 

@@ -112,6 +112,42 @@ pub fn search<w, h>(edit race: Race<w, h>, turns: [Turn]) {
   }
 }
 
+// Races on one board that read as the same position give the same answers, whatever led each of
+// them there.
+pub fn agree<w, h>(a: Race<w, h>, b: Race<w, h>, wall: Wall, runner: Int) -> Bool {
+  require w > 0, h > 0, 0 <= runner < a.runner_count()
+  claim if a.has_board_of(b) { result }
+
+  position = a.read_position()
+  if b.read_position() != position { return true }
+  (ours, theirs) = (a.survey().delay(wall, runner), b.survey().delay(wall, runner))
+  proof {
+    if a.has_board_of(b) {
+      walls.are_twins(a, b, position)
+      walls.same_delay(a, b, position, wall, runner, ours else 0, theirs else 0)
+    }
+  }
+
+  a.key() == b.key()
+    and a.distance(runner) == b.distance(runner)
+    and a.legal_walls().has(wall) == b.legal_walls().has(wall)
+    and ours == theirs
+}
+
+// A saved game can always be loaded, by any race on that board, and then reads as it was saved.
+pub fn save_then_load<w, h>(saved: Race<w, h>, edit race: Race<w, h>) -> Bool {
+  require w > 0, h > 0
+  claim if (old race).has_board_of(saved) { result }
+
+  position = saved.read_position()
+  proof {
+    if race.has_board_of(saved) { walls.accepts_its_own(race, saved, position) }
+  }
+
+  race.set_position(position) catch _ { return false }
+  race.read_position() == position
+}
+
 // Claims are proved for the sizes that something calls them with.
 pub fn on_each_board(game: Setup, turns: [Turn], wall: Wall) {
   try_all<1, 1>(game, turns, wall)
@@ -137,11 +173,14 @@ fn try_all<w, h>(game: Setup, turns: [Turn], wall: Wall) {
 
   // Nothing else cites this, and it has to be proved for each size.
   proof walls.only_segments_have_to_fit(race, wall)
+  start = copy race
   search(edit race, turns)
+  _ = save_then_load(start, edit race)
   _ = listed(race.legal_walls())
   _ = are_equal(race.legal_walls(), WallSet<w, h>.new())
   if race.runner_count() > 0 {
     _ = race.can_step(race.position(0), Cell { x: wall.x, y: wall.y })
+    _ = agree(race, start, wall, 0)
     _ = foresee_then_place(edit race, wall, 0)
   }
 }

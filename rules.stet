@@ -363,3 +363,8 @@ spec fn Race.is_at(self, position: Position) -> Bool {
 spec fn comes_before(a: Wall, b: Wall) -> Bool {
   a.shape < b.shape or (a.shape == b.shape and (a.y < b.y or (a.y == b.y and a.x < b.x)))
 }
+
+// Whether the two races have the same board, shapes and goals. No call changes those.
+internal spec fn Race.has_board_of(self, other: Race<w, h>) -> Bool {
+  identical(@layout, other.layout)
+}

@@ -61,6 +61,8 @@ pub type Race<w, h> {
   claim are_groups(@groups.groups, @groups.masks, @open, @layout)
   // The bitboards show just the walls that stand, and those fit and neither overlap nor cross.
   claim are_built(@open, @joints, @layout, @walls)
+  // The key is that of the position.
+  claim keys.is_sum_of<w, h>(@key_sum, @walls, cells_of(@routes))
   // The same goes for every position that undo could go back to.
   claim @state().is_sound(@layout)
   claim @layout.has_right_tables() and @layout.has_right_squads()
@@ -143,6 +145,7 @@ pub fn Race.new(game: Setup) -> Race<w, h> fails SetupError {
   groups = Groups<w, h>.new(borders, board.stencils)
   proof borders_are_closed(groups.groups, borders, board.cells, board.passages)
   proof nothing_is_built(board, Cells<w, h>.empty())
+  prove cells_of(routes) == game.runners.map(runner => runner.start)
   race = Race {
     groups,
     open: board.passages,
@@ -276,6 +279,8 @@ pub simd fn Race.place(edit self, wall: Wall) fails Refusal {
     before.open,
     edges,
   )
+  prove cells_of(@routes) == cells_of(before.routes)
+  proof keys.after_a_wall<w, h>(before.key_sum, before.walls, cells_of(@routes), wall)
   proof stays_on_board(before.open, edges, before.routes, @routes, @layout.cells)
   prove @state().undone(@layout) == before.state()
   prove every r in 0..@routes.size { before.trip_past(index, r).has_route() } by {
@@ -319,6 +324,14 @@ pub simd fn Race.move_runner(edit self, runner: Int, to: Cell) fails Refusal {
   proof {
     bits.toggling_nothing(@open, @layout.edges[@layout.no_wall()])
     bits.toggling_nothing(@joints, @layout.joints[@layout.no_wall()])
+    prove cells_of(before.routes)[runner] == from and cells_of(@routes)[runner] == to
+    keys.after_a_move<w, h>(
+      before.key_sum,
+      @walls,
+      cells_of(before.routes),
+      cells_of(@routes),
+      runner,
+    )
     prove all_restored(@routes, @replaced[before.replaced.size..]) == before.routes
     prove @state().undone(@layout) == before.state()
   }

@@ -333,3 +333,151 @@ proof fn route_in_is_trip<w, h>(
     journeys.same_arrivals_if_alike(Journey { ..journey, floor: Floor { open: other } }, journey)
   }
 }
+
+spec fn cells_of<w, h>(routes: [Routes<w, h>]) -> [Cell] {
+  opaque
+
+  claim result.size == routes.size
+  claim every r in 0..routes.size {
+    result[r].x == x_of<w, h>(routes[r].start) and result[r].y == y_of<w, h>(routes[r].start)
+  }
+
+  routes.map(own => Cell { x: x_of<w, h>(own.start), y: y_of<w, h>(own.start) })
+}
+
+// Races on one board that are at one position have the same key, and the same way open to each
+// runner.
+internal proof fn are_twins<w, h>(a: Race<w, h>, b: Race<w, h>, position: Position) {
+  require a.has_board_of(b), a.is_at(position), b.is_at(position)
+  claim a.key_sum == b.key_sum
+  claim every r in 0..a.routes.size { a.routes[r].length == b.routes[r].length }
+  claim every wall: Wall { a.allows(wall) == b.allows(wall) }
+
+  prove is_permutation(a.walls, b.walls)
+  prove cells_of(a.routes) == cells_of(b.routes)
+
+  keys.in_any_order<w, h>(a.key_sum, b.key_sum, a.walls, b.walls, cells_of(a.routes))
+  same_floor(a, b)
+  prove every r in 0..a.routes.size { a.routes[r].length == b.routes[r].length } by {
+    journey_is_trip(a, r)
+    journey_is_trip(b, r)
+    journeys.one_distance(a.journey(r), b.journey(r), a.routes[r].length, b.routes[r].length)
+  }
+
+  prove every wall: Wall { a.allows(wall) == b.allows(wall) } by {
+    same_room(a, b, wall)
+    prove every r in 0..a.routes.size {
+      a.journey_with(wall, r).has_route() == b.journey_with(wall, r).has_route()
+    } by {
+      alike_with_wall(a, b, position, wall, r)
+      journeys.same_arrivals_if_alike(a.journey_with(wall, r), b.journey_with(wall, r))
+    }
+  }
+}
+
+proof fn same_floor<w, h>(a: Race<w, h>, b: Race<w, h>) {
+  require a.has_board_of(b), is_permutation(a.walls, b.walls)
+  claim every x: AnyInt {
+    every y: AnyInt {
+      every side: Side {
+        a.floor().is_open(x.n, y.n, side) == b.floor().is_open(x.n, y.n, side)
+      }
+    }
+  }
+
+  built_in_any_order(b.open, b.joints, b.layout, b.walls, a.walls)
+  floors_agree(a.open, b.open, a.layout, a.walls)
+}
+
+proof fn same_room<w, h>(a: Race<w, h>, b: Race<w, h>, wall: Wall) {
+  require a.has_board_of(b), is_permutation(a.walls, b.walls)
+  claim a.has_room_for(wall) == b.has_room_for(wall)
+
+  built_in_any_order(b.open, b.joints, b.layout, b.walls, a.walls)
+  obstacle_is_in_tables(a.open, a.joints, a.layout, a.walls, wall)
+  obstacle_is_in_tables(b.open, b.joints, b.layout, a.walls, wall)
+  if a.has_place_for(wall) {
+    room_is_in_tables(a, wall)
+    room_is_in_tables(b, wall)
+    tables_have(a.layout, wall)
+  }
+}
+
+proof fn alike_with_wall<w, h>(
+  a: Race<w, h>,
+  b: Race<w, h>,
+  position: Position,
+  wall: Wall,
+  runner: Int,
+) {
+  require a.has_board_of(b), a.is_at(position), b.is_at(position), 0 <= runner < a.routes.size
+  claim journeys.are_alike(a.journey_with(wall, runner), b.journey_with(wall, runner))
+
+  same_floor(a, b)
+  prove every x: AnyInt {
+    every y: AnyInt {
+      every side: Side {
+        a.floor_with(wall).is_open(x.n, y.n, side) == b.floor_with(wall).is_open(x.n, y.n, side)
+      }
+    }
+  } by {
+    prove a.floor().is_open(x.n, y.n, side) == b.floor().is_open(x.n, y.n, side)
+  }
+}
+
+proof fn built_in_any_order<w, h>(
+  open: Edges<w, h>,
+  joints: Cells<w, h>,
+  board: Layout<w, h>,
+  walls: [Wall],
+  others: [Wall],
+) {
+  require are_built(open, joints, board, walls), is_permutation(walls, others)
+  claim are_built(open, joints, board, others)
+
+  prove every wall: Wall { walls.has(wall) == others.has(wall) }
+  prove every a in walls {
+    every b in walls {
+      do_overlap<w, h>(board.shapes, a, b) == do_overlap<w, h>(board.shapes, b, a)
+        and do_cross<w, h>(board.shapes, a, b) == do_cross<w, h>(board.shapes, b, a)
+    }
+  }
+}
+
+internal proof fn same_delay<w, h>(
+  a: Race<w, h>,
+  b: Race<w, h>,
+  position: Position,
+  wall: Wall,
+  runner: Int,
+  ours: Int,
+  theirs: Int,
+) {
+  require a.has_board_of(b), a.is_at(position), b.is_at(position), 0 <= runner < a.routes.size
+  claim if a.journey_with(wall, runner).takes(a.routes[runner].length + ours)
+      and b.journey_with(wall, runner).takes(b.routes[runner].length + theirs) {
+    ours == theirs
+  }
+
+  are_twins(a, b, position)
+  alike_with_wall(a, b, position, wall, runner)
+  if a.journey_with(wall, runner).takes(a.routes[runner].length + ours)
+      and b.journey_with(wall, runner).takes(b.routes[runner].length + theirs) {
+    journeys.one_distance(
+      a.journey_with(wall, runner),
+      b.journey_with(wall, runner),
+      a.routes[runner].length + ours,
+      b.routes[runner].length + theirs,
+    )
+  }
+}
+
+internal proof fn accepts_its_own<w, h>(race: Race<w, h>, other: Race<w, h>, position: Position) {
+  require race.has_board_of(other), other.is_at(position)
+  claim race.accepts(position)
+
+  built_in_any_order(other.open, other.joints, other.layout, other.walls, position.walls)
+  prove every r in 0..other.routes.size { has_route_in(other.layout, position, r) } by {
+    journey_is_trip(other, r)
+  }
+}

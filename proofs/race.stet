@@ -110,6 +110,7 @@ spec fn State.is_right(self, layout: Layout<w, h>) -> Bool {
     and is_on_board(@open, @routes, layout.cells)
     and are_groups(@groups, @masks, @open, layout)
     and are_built(@open, @joints, layout, @walls)
+    and keys.is_sum_of<w, h>(@key_sum, @walls, cells_of(@routes))
 }
 
 spec fn has_shortest_routes<w, h>(
