@@ -141,8 +141,8 @@ them. A Quoridor race also keeps about 100 bytes for each wall or move that can 
 setting it keeps the position that was replaced, which is about 1 KB with ten walls.
 
 ## What's proved and what's tested
-These are proved about the real code, for any shapes, runners and holes, and after any walls, moves
-and undos:
+These are proved about the real code, for any shapes, runners and holes, and after any walls, moves,
+settings and undos:
 - **Every runner always has a route,** and `distance` is the length of its shortest.
 - **A wall is offered, and accepted, exactly when it's legal.** Placing it builds that wall alone,
   and moves nobody. A loop over a set visits each of its walls once, `count` says how many they are,
@@ -150,7 +150,15 @@ and undos:
 - **Delays are exact.** After `place`, each runner's distance has grown by what the survey said, and
   `delaying` has just the legal walls that delay someone. It doesn't matter what a reused set or
   survey held.
-- **Undo restores the whole race,** however deep a search goes.
+- **Undo restores the whole race,** with its position and its key, after a wall, a move or a setting,
+  however deep a search goes.
+- **Reading gives the walls that stand and the runners' cells,** with each wall once and in order.
+- **A position is accepted exactly when** it has a cell and a route for each runner, and its walls fit
+  and neither overlap nor cross. The race then has just those walls and cells. A refusal changes
+  nothing, and gives the first reason that applies. A position that was read is always accepted by a
+  race on the same board, and reads back the same.
+- **The key, the legal walls, the distances and the delays depend only on the position,** among races
+  that have the same tables for their board, shapes and goals. No call changes those tables.
 - **A refused wall or move changes nothing,** and the reason that's given is true. Of the runners
   that a wall would trap, it names the first. A move is accepted exactly when it's to a cell that has
   a route, and changes only that runner.
@@ -162,11 +170,11 @@ and undos:
 Both shortcuts are proved on the way: a wall that misses a stored route delays nobody (route.stet),
 and one that closes no loop traps nobody (proofs/loops.stet).
 
-The claims are on the functions of walls.stet, survey.stet and setup.stet, and proved.stet has those
-about several calls. Their words, such as "legal" and "route", are defined on a plain grid in
-rules.stet, journeys.stet and geometry.stet, with a shape's joints in setup.stet and a set's walls in
-wall_set.stet. Those read a race's bits by the code's own numbering of cells and edges (`stride`,
-`number_count`, `above_left` and `above_right`).
+The claims are on the functions of walls.stet, positions.stet, survey.stet and setup.stet, and
+proved.stet has those about several calls. Their words, such as "legal" and "route", are defined on a
+plain grid in rules.stet, journeys.stet and geometry.stet, with a shape's joints in setup.stet and a
+set's walls in wall_set.stet. Those read a race's bits by the code's own numbering of cells and edges
+(`stride`, `number_count`, `above_left` and `above_right`).
 
 The proofs stop here:
 - **Each size of board is proved separately.** proved.stet lists sixteen, from 1 by 1 to 64 by 64 and
@@ -176,8 +184,10 @@ The proofs stop here:
   and arithmetic are checked at run time where the compiler can't show that they're safe. It's a
   panic to name a runner that doesn't exist, to undo when there's no turn, to make an empty shape or a
   segment with a negative x or y, or to start a race whose width or height is 0.
-- **Which kind of reason is given, when several are true, is only tested.** So is that `==` on shapes
-  ignores the order in which they were drawn.
+- **Which kind of reason `place` or `Race.new` gives, when several are true, is only tested.** So is
+  that `==` on shapes ignores the order in which they were drawn.
+- **That different positions get different keys is only tested,** along with how evenly the low bits
+  spread, and that every build gives the same few known keys.
 
 Tests also check the claims' words, and the compiler's vector code, from outside:
 - Legal walls, refusals, distances, delays and positions match a plain version that tries each wall
