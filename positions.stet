@@ -70,7 +70,7 @@ pub fn Race.set_position(edit self, position: Position) fails PositionError {
   // The groups start afresh, or walls that have gone would slow every later search.
   groups = Groups<w, h>.new(built.posts, @layout.stencils)
   proof sides_stay_closed(groups.groups, built.posts, @layout.cells, Floor { open: built.open })
-  prove cells_of(routes) == position.cells
+  proof cells_are(routes, position.cells)
   spec before = self
   snapshot = Snapshot {
     open: replace(edit @open, built.open),

@@ -145,14 +145,15 @@ pub fn Race.new(game: Setup) -> Race<w, h> fails SetupError {
   groups = Groups<w, h>.new(borders, board.stencils)
   proof borders_are_closed(groups.groups, borders, board.cells, board.passages)
   proof nothing_is_built(board, Cells<w, h>.empty())
-  prove cells_of(routes) == game.runners.map(runner => runner.start)
+  starts = game.runners.map(runner => runner.start)
+  proof cells_are(routes, starts)
   race = Race {
     groups,
     open: board.passages,
     layout: Frozen.of(board),
     joints: Cells<w, h>.empty(),
     routes,
-    key_sum: keys.sum_of<w, h>([], game.runners.map(runner => runner.start)),
+    key_sum: keys.sum_of<w, h>([], starts),
   }
 
   proof race_begins(race, game, goals)
@@ -279,7 +280,7 @@ pub simd fn Race.place(edit self, wall: Wall) fails Refusal {
     before.open,
     edges,
   )
-  prove cells_of(@routes) == cells_of(before.routes)
+  proof cells_are(@routes, cells_of(before.routes))
   proof keys.after_a_wall<w, h>(before.key_sum, before.walls, cells_of(@routes), wall)
   proof stays_on_board(before.open, edges, before.routes, @routes, @layout.cells)
   prove @state().undone(@layout) == before.state()

@@ -240,8 +240,20 @@ pub proof fn same_arrivals_if_alike<w, h>(a: Journey<w, h>, b: Journey<w, h>) {
   claim a.has_route() == b.has_route()
 
   prove every steps: AnyInt { a.arrives(steps.n) == b.arrives(steps.n) } by {
-    still_reaches(a, b, steps.n, steps.n)
-    still_reaches(b, a, steps.n, steps.n)
+    still_arrives(a, b, steps.n)
+    still_arrives(b, a, steps.n)
+  }
+}
+
+proof fn still_arrives<w, h>(a: Journey<w, h>, b: Journey<w, h>, steps: Int) {
+  require are_alike(a, b)
+  claim if a.arrives(steps) { b.arrives(steps) }
+
+  still_reaches(a, b, steps, steps)
+  prove every x in 0..w {
+    every y in 0..h {
+      if a.is_goal(x, y) and a.reaches(x, y, steps) { b.is_goal(x, y) and b.reaches(x, y, steps) }
+    }
   }
 }
 

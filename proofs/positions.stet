@@ -345,6 +345,17 @@ spec fn cells_of<w, h>(routes: [Routes<w, h>]) -> [Cell] {
   routes.map(own => Cell { x: x_of<w, h>(own.start), y: y_of<w, h>(own.start) })
 }
 
+proof fn cells_are<w, h>(routes: [Routes<w, h>], cells: [Cell]) {
+  require routes.size == cells.size,
+    every r in 0..routes.size {
+      cells[r].x == x_of<w, h>(routes[r].start) and cells[r].y == y_of<w, h>(routes[r].start)
+    }
+
+  claim cells_of(routes) == cells
+
+  prove every r in 0..routes.size { cells_of(routes)[r] == cells[r] }
+}
+
 // Races on one board that are at one position have the same key, and the same way open to each
 // runner.
 internal proof fn are_twins<w, h>(a: Race<w, h>, b: Race<w, h>, position: Position) {
@@ -354,7 +365,9 @@ internal proof fn are_twins<w, h>(a: Race<w, h>, b: Race<w, h>, position: Positi
   claim every wall: Wall { a.allows(wall) == b.allows(wall) }
 
   prove is_permutation(a.walls, b.walls)
-  prove cells_of(a.routes) == cells_of(b.routes)
+
+  cells_are(a.routes, position.cells)
+  cells_are(b.routes, position.cells)
 
   keys.in_any_order<w, h>(a.key_sum, b.key_sum, a.walls, b.walls, cells_of(a.routes))
   same_floor(a, b)
@@ -435,11 +448,40 @@ proof fn built_in_any_order<w, h>(
   require are_built(open, joints, board, walls), is_permutation(walls, others)
   claim are_built(open, joints, board, others)
 
-  prove every wall: Wall { walls.has(wall) == others.has(wall) }
+  prove every wall in walls { others.has(wall) }
+  prove every wall in others { walls.has(wall) }
+
+  none_stands_twice(board, walls)
+  prove every j in 0..others.size {
+    every i in 0..j { others[i] != others[j] }
+  }
+
   prove every a in walls {
     every b in walls {
       do_overlap<w, h>(board.shapes, a, b) == do_overlap<w, h>(board.shapes, b, a)
         and do_cross<w, h>(board.shapes, a, b) == do_cross<w, h>(board.shapes, b, a)
+    }
+  }
+
+  prove every a in walls {
+    every b in walls {
+      a == b or not (do_overlap<w, h>(board.shapes, a, b) or do_cross<w, h>(board.shapes, a, b))
+    }
+  }
+
+  prove every x in 0..w {
+    every y in 0..h {
+      every side: Side {
+        (any wall in walls { lies_on(board.shapes, wall, x, y, side) })
+          == any wall in others { lies_on(board.shapes, wall, x, y, side) }
+      }
+    }
+  }
+
+  prove every x in 0..w {
+    every y in 0..h {
+      (any wall in walls { fills_corner(board.shapes, wall, x, y) })
+        == any wall in others { fills_corner(board.shapes, wall, x, y) }
     }
   }
 }
