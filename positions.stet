@@ -121,8 +121,6 @@ fn starts_of<w, h>(board: Layout<w, h>, cells: [Cell]) -> List<u32> fails Positi
 
   var starts = List<u32>()
   for runner, cell in cells {
-    invariant are_numbers_of(starts, cells[..runner], board.cells)
-
     starts.push(u32(board.number_of(cell) else fail :not_on_a_cell(runner)))
   }
 
@@ -152,11 +150,10 @@ fn build_all<w, h>(board: Layout<w, h>, walls: [Wall]) -> Built<w, h> fails Posi
   proof borders_are_closed(posts, posts, board.cells, board.passages)
   proof nothing_is_built(board, joints)
   for done, wall in walls {
+    // The bitboards show just the earlier walls, so they say what's in this one's way.
     invariant are_built(open, joints, board, walls[..done]) and are_on_board(open, board.cells)
-    invariant loops.has_closed_sides(posts, board.cells, Floor { open })
 
     proof obstacle_is_in_tables(open, joints, board, walls[..done], wall)
-    proof none_has_an_obstacle(board, walls, done)
     index = find_room(open, joints, board, wall) catch reason { fail :bad_wall(done, reason) }
     proof {
       one_more_is_built(open, joints, board, walls[..done], wall)
@@ -195,12 +192,6 @@ fn route_all<w, h>(open: Edges<w, h>, starts: [u32], goals: [TwoWays<w, h>]) -> 
   var routes = List<Routes<w, h>>()
   routes.reserve_exact(starts.size)
   for runner, start in starts {
-    invariant routes.size == runner
-    invariant every r in 0..runner { trip_of(open, starts[r], goals[r]).has_route() }
-    invariant every r in 0..runner {
-      is_shortest(routes[r], open, goals[r]) and routes[r].start == starts[r]
-    }
-
     routes.push(find_routes(open, start, goals[runner]) else fail :no_route(runner))
   }
 

@@ -249,6 +249,7 @@ proof fn still_arrives<w, h>(a: Journey<w, h>, b: Journey<w, h>, steps: Int) {
   require are_alike(a, b)
   claim if a.arrives(steps) { b.arrives(steps) }
 
+  // Without these steps, some sizes of board need the longer search.
   still_reaches(a, b, steps, steps)
   prove every x in 0..w {
     every y in 0..h {

@@ -42,18 +42,6 @@ spec fn are_built<w, h>(
 proof fn nothing_is_built<w, h>(board: Layout<w, h>, joints: Cells<w, h>) {
   require board.has_right_tables(), joints.is_blank()
   claim are_built(board.passages, joints, board, [])
-
-  unfold geometry.are_passages(board.passages, board.cells)
-  prove every x in 0..w {
-    every y in 0..h {
-      every side: Side {
-        Floor { open: board.passages }.is_open(x, y, side)
-          == geometry.is_passage(board.cells, x, y, side)
-      }
-    }
-  } by {
-    geometry.place_of<w, h>(x, y)
-  }
 }
 
 // What the tables say of a wall that fits, on the grid.
@@ -87,7 +75,6 @@ proof fn wall_on_the_grid<w, h>(board: Layout<w, h>, wall: Wall) {
       }
     }
   } by {
-    geometry.place_of<w, h>(x, y)
     geometry.edges_on_the_grid(
       board.edges[index],
       board.cells,
@@ -157,8 +144,6 @@ proof fn one_more_is_built<w, h>(
         == (has_number(joints, number<w>(x, y)) or fills_corner(board.shapes, wall, x, y))
     }
   }
-
-  prove (walls + [wall])[walls.size] == wall
 }
 
 proof fn obstacle_is_in_tables<w, h>(
@@ -225,12 +210,6 @@ proof fn overlap_is_in_tables<w, h>(
       lies_on(board.shapes, other, wall.x + s.x, wall.y + s.y, s.side)
     }
   }
-
-  prove every other in walls {
-    do_overlap<w, h>(board.shapes, other, wall) == any s in segments {
-      lies_on(board.shapes, other, wall.x + s.x, wall.y + s.y, s.side)
-    }
-  }
 }
 
 proof fn crossing_is_in_tables<w, h>(
@@ -273,11 +252,6 @@ proof fn crossing_is_in_tables<w, h>(
   }
 }
 
-proof fn none_has_an_obstacle<w, h>(board: Layout<w, h>, walls: [Wall], i: Int) {
-  require 0 <= i < walls.size
-  claim if can_stand(board, walls) { obstacle(board, walls[..i], walls[i]) is none }
-}
-
 // A wall overlaps itself.
 proof fn none_stands_twice<w, h>(board: Layout<w, h>, walls: [Wall]) {
   require can_stand(board, walls)
@@ -286,9 +260,7 @@ proof fn none_stands_twice<w, h>(board: Layout<w, h>, walls: [Wall]) {
   }
 
   prove every wall in walls { do_overlap<w, h>(board.shapes, wall, wall) } by {
-    prove fits_on(board, wall)
     s = board.shapes[wall.shape].segments[0]
-    prove geometry.is_passage(board.cells, wall.x + s.x, wall.y + s.y, s.side)
     prove lies_on(board.shapes, wall, wall.x + s.x, wall.y + s.y, s.side)
   }
 }
@@ -352,8 +324,6 @@ proof fn cells_are<w, h>(routes: [Routes<w, h>], cells: [Cell]) {
     }
 
   claim cells_of(routes) == cells
-
-  prove every r in 0..routes.size { cells_of(routes)[r] == cells[r] }
 }
 
 // Races on one board that are at one position have the same key, and the same way open to each
