@@ -111,7 +111,7 @@ in vector lanes (trials.stet and floods.stet).
 bench/search.stet times ten million steps of a depth-first search, from 3,000 positions out of whole
 games. A step places a wall or moves a runner, reads the distances, goes through either the legal
 walls or the delaying ones with their delays, and is taken back. These are its best rounds on one
-core of an Intel Xeon. A whole run takes about 4.2 s with AVX-512, and peaks at 8 MB.
+core of an Intel Xeon. A whole run takes about 4.2 s with AVX-512, and peaks at 9 MB.
 
 | A step on | AVX-512 | AVX2 |
 |-|-:|-:|
@@ -135,10 +135,13 @@ It also runs one search from positions that were played, and again from the same
 
     stet build bench/search.stet -o tmp/search && tmp/search
 
+Setting groups the walls and the holes afresh. On a 64 by 64 board, that takes up to 0.1 s with
+thousands that don't touch.
+
 The package is meant for boards that people play on. Its tables take about 0.4 × cells² bytes for
 each shape, which is 6 KB at 9 by 9, 55 KB at 19 by 19 and 7 MB at 64 by 64. Copies of a race share
 them. A Quoridor race also keeps about 100 bytes for each wall or move that can be taken back. For a
-setting it keeps the position that was replaced, which is about 1 KB with ten walls.
+setting it keeps the position that was replaced, which is about 650 bytes with ten walls.
 
 ## What's proved and what's tested
 These are proved about the real code, for any shapes, runners and holes, and after any walls, moves,
