@@ -1,22 +1,30 @@
 # Notes
 
 ## Open questions about the spec
-None.
+1. **A cell and a wall that are each fine now can trap the runner together.** The ticket for
+   `move_and_place` says that any such pair makes a turn, but rule 1 forbids this one, so it's
+   refused with `traps(runner)`. In Quoridor, place (0, 0, 7). Runner 0 can then move to (1, 8), and
+   the wall (1, 2, 7) is offered, but it would shut that cell in. Is refusing what the owner wants?
+2. **May a runner step out of a pocket and close it in one turn?** That wall isn't offered before
+   the move, so the ticket could mean it as a bad wall. It's accepted, since it leaves every runner
+   a route (rule 2), and a move followed by that wall is accepted too.
 
 ## Rules that must always hold
 1. No wall that is offered or accepted leaves a runner without a route to a goal.
 2. Every wall that fits, crosses no other and leaves every runner a route is offered and accepted,
    and no other wall is.
 3. A reported delay is exactly how much further that runner would have to go, ignoring other runners.
-4. Taking back a wall, a move or a setting restores the position, its key, the legal walls, the
-   distances and the delays.
-5. A wall, a move or a position that is refused changes nothing.
+4. One undo takes back one turn and nothing more, whether it's a wall, a move, a move with a wall or
+   a setting. That restores the position, its key, the legal walls, the distances and the delays.
+5. A wall, a move or a position that is refused changes nothing. If a move with a wall is refused,
+   neither half happens.
 6. Legal walls, distances, delays and the key depend only on the position, whatever walls, moves,
    settings and undos led to it.
 7. A position is accepted exactly when each runner is on a cell and has a route, and its walls fit
    and neither overlap nor cross. Reading then gives those walls and cells.
 8. Among races with the same board size and setup, the same position has the same key in every run,
    build and processor. Games keep keys in files, so no change may give a position another key.
+9. An accepted move with a wall is one turn, which moves just that runner and builds just that wall.
 
 ## Other rules
 - A wall fits if each of its segments lies between two cells, so none runs along the rim or a hole.
@@ -28,6 +36,9 @@ None.
 - Turns, jumps and supplies of walls are the game's.
 - A runner on a goal has distance 0, and no wall delays or traps it.
 - Runners may share a cell.
+- In a move with a wall, the move is judged first, and then the wall with the runner on its new
+  cell, which may be the one that it was on. A refusal has the reason of the first half that's bad.
+- A move with a wall, and its undo, cost no more than about a move, a wall and two undos.
 - A position is the walls that stand, each with its shape's number and place, and each runner's
   cell. Different walls on the same segments make different positions, and so do swapped runners.
 - Different positions share a key no more often than random numbers would, even in its low bits.
