@@ -434,7 +434,7 @@ inline fn replace_routes<w, h>(
   routes[runner] = found
 }
 
-// One turn replaces a runner's routes at most once, so the order doesn't matter.
+// This goes from the latest back, so a runner whose routes were replaced twice gets its first ones.
 inline fn restore_routes<w, h>(
   edit routes: List<Routes<w, h>>,
   edit replaced: List<Replaced<w, h>>,
@@ -444,7 +444,7 @@ inline fn restore_routes<w, h>(
   claim routes == all_restored(old routes, (old replaced)[replaced.size..])
 
   kept = replaced.size - count
-  for earlier in replaced[kept..] { routes[earlier.runner] = earlier.routes }
+  for earlier in reverse replaced[kept..] { routes[earlier.runner] = earlier.routes }
 
   replaced.truncate(kept)
 }

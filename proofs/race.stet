@@ -37,11 +37,8 @@ spec fn restored<w, h>(
   replaced: [Replaced<w, h>],
 ) -> Routes<w, h> {
   latest = replaced.last() else return routes
-  if latest.runner == runner {
-    latest.routes
-  } else {
-    restored(routes, runner, replaced[..replaced.size - 1])
-  }
+  earlier = if latest.runner == runner { latest.routes } else { routes }
+  restored(earlier, runner, replaced[..replaced.size - 1])
 }
 
 spec fn all_restored<w, h>(routes: [Routes<w, h>], replaced: [Replaced<w, h>]) -> [Routes<w, h>] {
