@@ -68,9 +68,9 @@ pub type Race<w, h> {
   claim @layout.has_right_tables() and @layout.has_right_squads()
   claim layout.are_stencils(@layout.stencils, @layout.cells, @layout.shapes)
 
-// What undo needs: the index of the wall, how many runners had their routes replaced, and the key's
-// earlier sum. A move has the layout's `no_wall`, so that both kinds of turn are taken back without
-// a branch. A setting has the index after that, and leaves a snapshot.
+// What undo needs: the index of the wall, how many times routes were replaced, and the key's
+// earlier sum. A plain move has the layout's `no_wall`, so that walls and moves are taken back
+// without a branch. A setting has the index after that, and leaves a snapshot.
 type Turn { wall: u32, replaced_count: u32, key_sum: u64 }
 
 type Replaced<w, h> { runner: u32, routes: Routes<w, h> }
@@ -338,10 +338,30 @@ pub simd fn Race.move_runner(edit self, runner: Int, to: Cell) fails Refusal {
   }
 }
 
-// The number of walls, moves and settings that can be taken back.
+// Moves a runner and then builds a wall, as one turn. If either half is refused, it fails with that
+// half's reason and changes nothing. The wall is judged with the runner on its new cell, so one
+// that was offered before the move is still refused if it would trap the runner there.
+pub fn Race.move_and_place(edit self, runner: Int, to: Cell, wall: Wall) fails Refusal {
+  require w > 0, h > 0, 0 <= runner < @runner_count()
+
+  @move_runner(runner, to)
+  @place(wall) catch reason {
+    @undo()
+    fail reason
+  }
+
+  // The two records become one, which goes back to before the move.
+  placing = @history.pop() else panic("a wall leaves a turn")
+  edit turn = @history[@history.size - 1]
+  turn.wall = placing.wall
+  turn.replaced_count += placing.replaced_count
+}
+
+// The number of turns that can be taken back. A wall, a move, a move with a wall and a setting are
+// one each.
 pub fn Race.turn_count(self) -> Size { @history.size }
 
-// Takes back the latest wall, move or setting. It never floods.
+// Takes back the latest turn. It never floods.
 pub simd fn Race.undo(edit self) {
   require @turn_count() > 0
   claim (old self).is_one_turn_after(self)
