@@ -49,6 +49,11 @@ pub fn nearby_cell(edit rng: Rng, width: Int, height: Int) -> Cell {
   Cell { x: rng.between(-1, width), y: rng.between(-1, height) }
 }
 
+// A wall that's close enough to the cell to be in a runner's way. It may not fit.
+pub fn wall_near(edit rng: Rng, cell: Cell, shapes: Int) -> Wall {
+  Wall { shape: rng.below(shapes), x: cell.x + rng.between(-1, 1), y: cell.y + rng.between(-1, 1) }
+}
+
 // The position with a few walls gone, a few new ones and some runners moved. It may be a bad one,
 // in any number of ways.
 pub fn disturbed(

@@ -42,6 +42,11 @@ test "any of a setup's lists can be long" {
   expect race.legal_walls().has(wall) and race.survey().delay(wall, 0) == 0
   race.place(wall)
   expect race.distance(0) == 4
+
+  race.move_and_place(0, Cell { x: 1, y: 1 }, Wall { shape: 0, x: 1, y: 2 })
+  expect race.distance(0) == 2
+  race.undo()
+  expect race.distance(0) == 4
 }
 
 // Every segment of a 32 by 32 board that doesn't cut the way down its first column.

@@ -1,7 +1,7 @@
 // Compares the package with the plain version, through random games on random boards.
 import random { Rng }
 import walls { Cell, Race, SetupError, Survey, Wall, WallSet }
-import ./games { disturbed, nearby_cell, quoridor, random_setup }
+import ./games { disturbed, nearby_cell, quoridor, random_setup, wall_near }
 import ./plain { Plain }
 
 fn refusal_of<E>(turn: fn() fails E) -> E? {
@@ -53,6 +53,17 @@ fn try_turn<w, h>(edit rng: Rng, edit race: Race<w, h>, edit model: Plain) -> Bo
   expect actual == expected
   if actual is not none { expect race == before }
   actual is none
+}
+
+// Tries the same move with a wall on both, and returns whether it was accepted.
+fn try_move_and_wall<w, h>(edit rng: Rng, edit race: Race<w, h>, edit model: Plain) -> Bool {
+  before = copy race
+  (runner, to) = (rng.below(model.positions.size), nearby_cell(edit rng, w, h))
+  wall = wall_near(edit rng, to, model.setup.shapes.size)
+  refusal = refusal_of(() => race.move_and_place(runner, to, wall))
+  expect refusal == refusal_of(() => model.move_and_place(runner, to, wall))
+  if refusal is not none { expect race == before }
+  refusal is none
 }
 
 // Tries to set the same position on both, and returns whether it was accepted.
@@ -118,6 +129,11 @@ fn compare<w, h>(seed: u64) {
     } else {
       before = (copy race, copy model)
       if try_turn(edit rng, edit race, edit model) { earlier.push(before) }
+    }
+
+    if rng.chance(0.15) {
+      before = (copy race, copy model)
+      if try_move_and_wall(edit rng, edit race, edit model) { earlier.push(before) }
     }
 
     if rng.below(w * h) < 3 {
@@ -201,4 +217,38 @@ test "every way to put Quoridor's walls on a small board" {
   model = Plain.new(4, 4, quoridor(4, 4))
   choices = model.survey().map(((wall, _)) => wall)
   expect compare_all(edit race, model, choices, edit reused) > 1000
+}
+
+// Tries each cell with each wall, for both runners.
+fn compare_all_pairs(edit race: Race<4, 4>, model: Plain, choices: [Wall]) {
+  before = copy race
+  for runner in 0..2 {
+    for i in 0..16 {
+      to = Cell { x: i % 4, y: i / 4 }
+      for wall in choices {
+        var next = copy model
+        refusal = refusal_of(() => next.move_and_place(runner, to, wall))
+        expect refusal_of(() => race.move_and_place(runner, to, wall)) == refusal
+        expect_same(race, next)
+        if refusal is none { race.undo() }
+        expect race == before
+      }
+    }
+  }
+}
+
+test "every move with a wall, after any one or two walls on a small board" {
+  var race = Race<4, 4>.new(quoridor(4, 4)), model = Plain.new(4, 4, quoridor(4, 4))
+  choices = model.survey().map(((wall, _)) => wall)
+  first = each(0..choices.size)
+  race.place(choices[first])
+  model.place(choices[first])
+  compare_all_pairs(edit race, model, choices)
+  for second in choices[first + 1..] {
+    var next = copy model
+    next.place(second) catch _ { continue }
+    race.place(second)
+    compare_all_pairs(edit race, next, choices)
+    race.undo()
+  }
 }

@@ -106,6 +106,13 @@ pub fn Plain.move_runner(edit self, runner: Int, to: Cell) fails Refusal {
   }
 }
 
+pub fn Plain.move_and_place(edit self, runner: Int, to: Cell, wall: Wall) fails Refusal {
+  var next = copy self
+  next.move_runner(runner, to)
+  next.place(wall)
+  self = next
+}
+
 pub fn Plain.set_position(edit self, position: Position) fails PositionError {
   if position.cells.size != @setup.runners.size { fail :wrong_cell_count }
   if position.cells.find_where(cell => not @has_cell(cell)) is some(runner) {

@@ -2,7 +2,7 @@
 // tests run vector code a lane at a time, so only this one tries the processor's own instructions.
 import random { Rng }
 import walls { Cell, Race, Refusal, Setup, Survey, Wall, WallSet }
-import ./games { disturbed, quoridor, random_setup }
+import ./games { disturbed, nearby_cell, quoridor, random_setup, wall_near }
 import ./plain { Plain }
 
 // Every game on one size of board shares these, as the positions of a search would.
@@ -13,6 +13,7 @@ type Soak<w, h> {
   legal_count: Int = 0,
   refusals: Map<Refusal, Int> = Map(),
   setting_count: Int = 0,
+  pair_count: Int = 0,
 }
 
 fn confirm<w, h>(is_same: Bool, what: Str) {
@@ -46,11 +47,16 @@ fn Soak.fill_board(edit self, edit rng: Rng, setup: Setup, most_walls: Int) {
     race.place(wall)
     model.place(wall)
     if rng.chance(0.3) { move_someone(edit rng, edit race, edit model) }
+    @compare_moves_with_walls(edit race, model)
     if rng.chance(0.3) { @set_nearby(edit rng, edit race, edit model) }
-    confirm<w, h>(race.read_position() == model.read_position(), "the walls or the cells")
-    for runner in 0..race.runner_count() {
-      confirm<w, h>(model.distance(runner) == race.distance(runner), "the distances")
-    }
+    confirm_position(race, model)
+  }
+}
+
+fn confirm_position<w, h>(race: Race<w, h>, model: Plain) {
+  confirm<w, h>(race.read_position() == model.read_position(), "the walls or the cells")
+  for runner in 0..race.runner_count() {
+    confirm<w, h>(model.distance(runner) == race.distance(runner), "the distances")
   }
 }
 
@@ -104,6 +110,29 @@ fn move_someone<w, h>(edit rng: Rng, edit race: Race<w, h>, edit model: Plain) {
   confirm<w, h>(undone == before, "the positions before a move and after its refusal or undo")
 }
 
+fn Soak.compare_moves_with_walls(edit self, edit race: Race<w, h>, model: Plain) {
+  var rng = random.new(race.key())
+  before = copy race
+  for _ in 0..20 {
+    (runner, to) = (rng.below(race.runner_count()), nearby_cell(edit rng, w, h))
+    wall = wall_near(edit rng, to, model.setup.shapes.size)
+    var next = copy model
+    refusal = refusal_of(() => race.move_and_place(runner, to, wall))
+    confirm<w, h>(
+      refusal == refusal_of(() => next.move_and_place(runner, to, wall)),
+      "the refusals of a move with a wall",
+    )
+
+    confirm_position(race, next)
+    if refusal is none {
+      race.undo()
+      @pair_count += 1
+    }
+
+    confirm<w, h>(race == before, "the races before a move with a wall and after it's gone")
+  }
+}
+
 fn Soak.set_nearby(edit self, edit rng: Rng, edit race: Race<w, h>, edit model: Plain) {
   before = copy race
   position = disturbed(edit rng, race.read_position(), model.setup.shapes.size, w, h)
@@ -148,9 +177,9 @@ fn soak<w, h>(games: Int, most_walls: Int = Int.max_value()) -> Map<Refusal, Int
   legal = run.legal_count.with_commas()
   refused = run.refusals.values().sum().with_commas()
   settings = run.setting_count.with_commas()
-  Console.print(
-    "{w} by {h}: {legal} legal walls, their delays, {refused} refusals and {settings} settings agree"
-  )
+  pairs = run.pair_count.with_commas()
+  Console.print("{w} by {h}: {legal} legal walls, their delays, {refused} refusals,")
+  Console.print("  {settings} settings and {pairs} moves with walls agree")
   run.refusals
 }
 
