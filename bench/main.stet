@@ -1,8 +1,8 @@
 // Times the package on Quoridor positions from the opening to the last wall.
 import random { Rng }
-import walls { Race, Survey, Wall, WallSet }
+import walls { Cell, Race, Survey, Wall, WallSet }
 import extra/timing
-import /tests/games { quoridor, random_cell }
+import /tests/games { neighbors, quoridor, random_cell }
 import /tests/plain { Plain }
 
 // There are too many for the processor to learn their branches.
@@ -15,7 +15,7 @@ fn random_position(edit rng: Rng, start: Race<9, 9>) -> Position {
   var race = copy start, model = Plain.new(9, 9, quoridor(9, 9))
   for runner in 0..2 {
     cell = random_cell(edit rng, 9, 5)
-    to = walls.Cell { x: cell.x, y: if runner == 0 { 8 - cell.y } else { cell.y } }
+    to = Cell { x: cell.x, y: if runner == 0 { 8 - cell.y } else { cell.y } }
     race.move_runner(runner, to)
     model.move_runner(runner, to)
   }
@@ -34,6 +34,33 @@ fn random_position(edit rng: Rng, start: Race<9, 9>) -> Position {
 fn place_and_undo(edit race: Race<9, 9>, wall: Wall) -> Int {
   race.place(wall)
   lead = race.distance(1) - race.distance(0)
+  race.undo()
+  lead
+}
+
+// A move and a wall, in the position that has this index.
+data Pair { at: Int, runner: Int, to: Cell, wall: Wall }
+
+// The runner takes a step, and the wall is legal after it.
+fn random_pair(edit rng: Rng, positions: [Position], at: Int) -> Pair {
+  var race = copy positions[at].race
+  runner = rng.below(2)
+  to = rng.choice(neighbors(race, runner)) else race.position(runner)
+  race.move_runner(runner, to)
+  legal = race.legal_walls().walls().list()
+  Pair { at, runner, to, wall: rng.choice(legal) else panic("twenty walls can't fill the board") }
+}
+
+fn as_one_turn(edit race: Race<9, 9>, pair: Pair) -> Int {
+  race.move_and_place(pair.runner, pair.to, pair.wall)
+  lead = race.distance(1) - race.distance(0)
+  race.undo()
+  lead
+}
+
+fn as_two_turns(edit race: Race<9, 9>, pair: Pair) -> Int {
+  race.move_runner(pair.runner, pair.to)
+  lead = place_and_undo(edit race, pair.wall)
   race.undo()
   lead
 }
@@ -85,6 +112,9 @@ fn main() {
     (at, rng.choice(positions[at].legal) else panic("twenty walls can't fill the board"))
   }))
 
+  pairs = timing.inputs(
+    List.filled_by(20 * position_count, i => random_pair(edit rng, positions, i / 20))
+  )
   read_positions = positions.map(position => position.race.read_position())
   report = timing.run((edit bench) => {
     bench.time("legal_walls_into", indexes, i => {
@@ -98,6 +128,16 @@ fn main() {
     })
 
     bench.time("place and undo", turns, ((i, wall)) => place_and_undo(edit positions[i].race, wall))
+    bench.time(
+      "move_and_place and undo",
+      pairs,
+      pair => as_one_turn(edit positions[pair.at].race, pair),
+    )
+    bench.time(
+      "move, place and two undos",
+      pairs,
+      pair => as_two_turns(edit positions[pair.at].race, pair),
+    )
     bench.time("key", indexes, i => positions[i].race.key())
     bench.time("read_position", indexes, i => positions[i].race.read_position())
     bench.time("set_position and undo", indexes, i => {

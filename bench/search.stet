@@ -4,7 +4,7 @@
 // too many steps for the processor to learn their branches.
 import random { Rng }
 import walls { Cell, Race, Setup, Survey, Wall, WallSet }
-import /tests/games { four_way_quoridor, quarry, quoridor }
+import /tests/games { four_way_quoridor, neighbors, quarry, quoridor }
 
 // Each search has 3 + 9 + 27 + 81 steps.
 const branching = 3
@@ -24,13 +24,6 @@ fn random_wall<w, h>(edit rng: Rng, race: Race<w, h>) -> Wall? {
   harmless = survey.legal.walls().filter(wall => not survey.delaying.has(wall))
   choices = if rng.chance(0.5) { survey.delaying.walls().list() } else { harmless }
   try rng.choice(choices)
-}
-
-fn neighbors<w, h>(race: Race<w, h>, runner: Int) -> List<Cell> {
-  from = race.position(runner)
-  [(0, -1), (0, 1), (-1, 0), (1, 0)]
-    .map(((dx, dy)) => Cell { x: from.x + dx, y: from.y + dy })
-    .filter(to => race.can_step(from, to))
 }
 
 // Takes a step toward the runner's goal.

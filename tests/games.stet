@@ -1,6 +1,6 @@
 // Setups for the tests.
 import random { Rng }
-import walls { Cell, Position, Runner, Segment, Setup, Shape, Wall }
+import walls { Cell, Position, Race, Runner, Segment, Setup, Shape, Wall }
 
 // Quoridor's walls, with a runner in the middle of the bottom row and one in the top row.
 pub fn quoridor(width: Size, height: Size) -> Setup {
@@ -39,6 +39,14 @@ pub fn quarry() -> Setup {
 fn row(width: Size, y: Int) -> List<Cell> { List.filled_by(width, x => Cell { x, y }) }
 
 fn column(height: Size, x: Int) -> List<Cell> { List.filled_by(height, y => Cell { x, y }) }
+
+// The cells that the runner can step to.
+pub fn neighbors<w, h>(race: Race<w, h>, runner: Int) -> List<Cell> {
+  from = race.position(runner)
+  [(0, -1), (0, 1), (-1, 0), (1, 0)]
+    .map(((dx, dy)) => Cell { x: from.x + dx, y: from.y + dy })
+    .filter(to => race.can_step(from, to))
+}
 
 pub fn random_cell(edit rng: Rng, width: Int, height: Int) -> Cell {
   Cell { x: rng.below(width), y: rng.below(height) }
