@@ -3,7 +3,7 @@ import ./rings { AnyInt }
 import ./wall_set { index_of }
 import ./walls { Cell, Position, Race, Setup, Wall, WallSet }
 
-pub type Turn = build(Wall) | move(Int, Cell) | set(Position)
+pub type Turn = build(Wall) | move(Int, Cell) | both(Int, Cell, Wall) | set(Position)
 
 // A wall is accepted exactly if it was offered, and each runner is then as much further from home
 // as the survey said. This uses only what a caller can see.
@@ -25,6 +25,21 @@ pub fn foresee_then_place<w, h>(edit race: Race<w, h>, wall: Wall, runner: Int) 
   is_offered
     and delay == race.distance(runner) - distance
     and (delay == 0 or survey.delaying.has(wall))
+}
+
+// A cell that the runner could move to and a wall that's offered make one turn, unless that wall
+// would trap the runner on that cell. This too uses only what a caller can see.
+pub fn look_then_do_both<w, h>(edit race: Race<w, h>, runner: Int, to: Cell, wall: Wall) -> Bool {
+  require w > 0, h > 0, 0 <= runner < race.runner_count()
+  claim result
+
+  if not race.legal_walls().has(wall) { return true }
+  race.move_runner(runner, to) catch _ { return true }
+  race.undo()
+
+  turns = race.turn_count()
+  race.move_and_place(runner, to, wall) catch reason { return reason == :traps(runner) }
+  race.turn_count() == turns + 1
 }
 
 // A loop over a set visits each of its walls once, and no others. `count` says how many that is.
@@ -103,6 +118,7 @@ pub fn search<w, h>(edit race: Race<w, h>, turns: [Turn]) {
     match turn {
       :build(wall) => race.place(wall) catch _ { continue }
       :move(runner, to) => race.move_runner(runner, to) catch _ { continue }
+      :both(runner, to, wall) => race.move_and_place(runner, to, wall) catch _ { continue }
       :set(position) => race.set_position(position) catch _ { continue }
     }
 
@@ -182,5 +198,6 @@ fn try_all<w, h>(game: Setup, turns: [Turn], wall: Wall) {
     _ = race.can_step(race.position(0), Cell { x: wall.x, y: wall.y })
     _ = agree(race, start, wall, 0)
     _ = foresee_then_place(edit race, wall, 0)
+    _ = look_then_do_both(edit race, 0, Cell { x: wall.x, y: wall.y }, wall)
   }
 }

@@ -78,6 +78,44 @@ spec fn Race.refuses(self, wall: Wall, reason: Refusal) -> Bool {
   }
 }
 
+// Whether the runner could be moved to the cell now.
+spec fn Race.allows_move(self, runner: Int, to: Cell) -> Bool {
+  require 0 <= runner < @routes.size
+
+  is_cell(@layout.cells, to.x, to.y)
+    and Journey { ..@journey(runner), x: to.x, y: to.y }.has_route()
+}
+
+// A runner's journey, if the mover were on that cell and the wall were built.
+spec fn Race.journey_after(self, mover: Int, to: Cell, wall: Wall, runner: Int) -> Journey<w, h> {
+  require 0 <= runner < @routes.size
+
+  journey = @journey_with(wall, runner)
+  if runner == mover { Journey { ..journey, x: to.x, y: to.y } } else { journey }
+}
+
+// The rule for a move with a wall.
+spec fn Race.allows_both(self, mover: Int, to: Cell, wall: Wall) -> Bool {
+  require 0 <= mover < @routes.size
+
+  @allows_move(mover, to)
+    and @has_room_for(wall)
+    and every r in 0..@routes.size { @journey_after(mover, to, wall, r).has_route() }
+}
+
+// Whether this is the reason to refuse the move, or else a true reason to refuse the wall after it.
+spec fn Race.refuses_both(self, mover: Int, to: Cell, wall: Wall, reason: Refusal) -> Bool {
+  require 0 <= mover < @routes.size
+
+  if not is_cell(@layout.cells, to.x, to.y) { return reason is :not_a_cell }
+  if not @allows_move(mover, to) { return reason == :traps(mover) }
+  :traps(r) = reason else return @refuses(wall, reason)
+  0 <= r < @routes.size
+    and @has_room_for(wall)
+    and not @journey_after(mover, to, wall, r).has_route()
+    and every earlier in 0..r { @journey_after(mover, to, wall, earlier).has_route() }
+}
+
 spec fn Race.has_legal_walls(self, set: WallSet<w, h>) -> Bool {
   set.is_tidy() and every wall: Wall { set.holds(wall) == @allows(wall) }
 }

@@ -3,7 +3,7 @@
 
 pub module
 
-part positions, rules, survey, proofs/positions, proofs/race, proofs/survey
+part positions, rules, survey, proofs/positions, proofs/race, proofs/survey, proofs/turns
 
 import cpu/simd512
 import ./bits { Cells, number_count }
@@ -225,6 +225,10 @@ pub simd fn Race.place(edit self, wall: Wall) fails Refusal {
     @is_with_wall(old self, wall) and @walls == old @walls + [wall]
   }
 
+  claim if succeeds {
+    @history.last() is some(turn) and turn.wall < @layout.no_wall()
+  }
+
   simd512.enable()
   proof rule_is_in_tables(self, wall)
   proof reasons_are_in_tables(self, wall)
@@ -306,6 +310,10 @@ pub simd fn Race.move_runner(edit self, runner: Int, to: Cell) fails Refusal {
   claim if fails { identical(self, old self) } else { @position(runner) == to }
   claim if succeeds { @is_one_turn_after(old self) }
   claim @open == old @open and @joints == old @joints and @walls == old @walls
+  claim if succeeds {
+    @history.last() is some(turn) and turn.wall == @layout.no_wall()
+  }
+
   claim every r in 0..@routes.size { r == runner or @routes[r] == (old @routes)[r] }
 
   simd512.enable()
@@ -343,18 +351,28 @@ pub simd fn Race.move_runner(edit self, runner: Int, to: Cell) fails Refusal {
 // that was offered before the move is still refused if it would trap the runner there.
 pub fn Race.move_and_place(edit self, runner: Int, to: Cell, wall: Wall) fails Refusal {
   require w > 0, h > 0, 0 <= runner < @runner_count()
+  claim succeeds == (old self).allows_both(runner, to, wall)
+  claim if fails reason { (old self).refuses_both(runner, to, wall, reason) }
+  claim if fails { identical(self, old self) } else { @is_one_turn_after(old self) }
+  claim if succeeds { @position(runner) == to and @walls == old @walls + [wall] }
+  claim every r in 0..@routes.size { r == runner or @routes[r].start == (old @routes)[r].start }
 
+  spec before = self
   @move_runner(runner, to)
+  spec moved = self
+  proof wall_is_judged_after(before, moved, runner, to, wall)
   @place(wall) catch reason {
     @undo()
     fail reason
   }
 
   // The two records become one, which goes back to before the move.
+  spec placed = self
   placing = @history.pop() else panic("a wall leaves a turn")
   edit turn = @history[@history.size - 1]
   turn.wall = placing.wall
   turn.replaced_count += placing.replaced_count
+  proof turns_are_joined(before.state(), moved.state(), placed.state(), @state(), @layout)
 }
 
 // The number of turns that can be taken back. A wall, a move, a move with a wall and a setting are
