@@ -31,6 +31,11 @@ fn main() {
   race.undo()
   Console.print("{race.distance(1)} steps to go")  // 8
 
+  // Move a runner and build a wall, as one turn.
+  race.move_and_place(0, Cell { x: 4, y: 6 }, Wall { shape: 0, x: 4, y: 6 })
+  Console.print("{race.distance(0)} steps to go after {race.turn_count()} turn")  // 7 after 1
+  race.undo()
+
   // Set a position, read it, and shift its first wall.
   race.set_position(Position {
     walls: [Wall { shape: 1, x: 2, y: 3 }, Wall { shape: 0, x: 3, y: 1 }],
@@ -71,9 +76,19 @@ same grid point. Runners never block each other. Turns, jumps and wall supplies 
 | `legal_walls_into(edit set)`, `survey_into(edit survey)` | The same, reusing memory. Start with `WallSet<w, h>.new()` or `Survey<w, h>.new()`. |
 | `place(wall)` | Builds a wall, or fails with a `Refusal` that says why not. |
 | `move_runner(runner, cell)` | Puts a runner on any cell from which it has a route, or fails. |
-| `undo()` | Takes back the latest wall, move or setting. `turn_count()` says how many there are. |
+| `move_and_place(runner, cell, wall)` | Does both as one turn, or fails with a `Refusal` and does neither. |
+| `undo()` | Takes back the latest turn: a wall, a move, a move with a wall, or a setting. `turn_count()` says how many there are. |
 | `distance(runner)`, `position(runner)` | Look up what's already known, with no search. |
 | `can_step(from, to)` | Says whether two cells are neighbors with no wall between them. |
+
+`move_and_place` is for games such as Blockade. The cell may be the one that the runner is on. The
+move is judged first, and then the wall with the runner on its new cell, so a refusal has the reason
+that `move_runner` and then `place` would give.
+
+Any cell that the runner could move to makes a turn with any wall that's offered now, **unless that
+wall would shut the runner in on its new cell.** That fails with `traps(runner)`, so a search that
+picks both from one look has to catch it and go on to its next choice. A runner may also step out of
+a pocket and close it, with a wall that wasn't offered while it stood inside.
 
 ## Positions and keys
 A `Position` is plain data: the `walls` that stand, and the runners' `cells`. How it was reached is
@@ -126,6 +141,8 @@ bench/main.stet times single calls, over 2,000 Quoridor positions with 0 to 19 w
 | All legal walls | 110 ns | 170 ns |
 | All legal walls, with both runners' delays | 260 ns | 400 ns |
 | Place and undo, with new distances | 100 ns | 120 ns |
+| `move_and_place` and undo | 170 ns | 220 ns |
+| The same as a move, a wall and two undos | 175 ns | 230 ns |
 | The key | 3 ns | 3 ns |
 | Read the position | 290 ns | 300 ns |
 | Set a position and undo | 1,200 ns | 1,300 ns |
@@ -140,12 +157,13 @@ thousands that don't touch.
 
 The package is meant for boards that people play on. Its tables take about 0.4 × cells² bytes for
 each shape, which is 6 KB at 9 by 9, 55 KB at 19 by 19 and 7 MB at 64 by 64. Copies of a race share
-them. A Quoridor race also keeps about 100 bytes for each wall or move that can be taken back. For a
-setting it keeps the position that was replaced, which is about 650 bytes with ten walls.
+them. A Quoridor race also keeps about 100 bytes for each wall or move that can be taken back, whether
+or not they share a turn. For a setting it keeps the position that was replaced, which is about 650
+bytes with ten walls.
 
 ## What's proved and what's tested
-These are proved about the real code, for any shapes, runners and holes, and after any walls, moves,
-settings and undos:
+These are proved about the real code, for any shapes, runners and holes, and after any turns and
+undos:
 - **Every runner always has a route,** and `distance` is the length of its shortest.
 - **A wall is offered, and accepted, exactly when it's legal.** Placing it builds that wall alone,
   and moves nobody. A loop over a set visits each of its walls once, `count` says how many they are,
@@ -153,8 +171,12 @@ settings and undos:
 - **Delays are exact.** After `place`, each runner's distance has grown by what the survey said, and
   `delaying` has just the legal walls that delay someone. It doesn't matter what a reused set or
   survey held.
-- **Undo restores the whole race,** with its position and its key, after a wall, a move or a setting,
-  however deep a search goes.
+- **Undo restores the whole race,** with its position and its key, after a wall, a move, a move with
+  a wall or a setting, however deep a search goes.
+- **A move with a wall is accepted exactly when** the move alone would be, and the wall is legal with
+  the runner on its new cell. It's then one turn, which moves just that runner and builds just that
+  wall. A refusal changes nothing, and gives the move's reason if it has one, or else a true reason
+  for the wall. A good move with an offered wall is refused only for trapping the runner that moved.
 - **Reading gives the walls that stand and the runners' cells,** with each wall once and in order.
 - **A position is accepted exactly when** it has a cell and a route for each runner, and its walls fit
   and neither overlap nor cross. The race then has just those walls and cells. A refusal changes
@@ -187,19 +209,21 @@ The proofs stop here:
   and arithmetic are checked at run time where the compiler can't show that they're safe. It's a
   panic to name a runner that doesn't exist, to undo when there's no turn, to make an empty shape or a
   segment with a negative x or y, or to start a race whose width or height is 0.
-- **Which kind of reason `place` or `Race.new` gives, when several are true, is only tested.** So is
-  that `==` on shapes ignores the order in which they were drawn.
+- **Which kind of reason a wall or a setup gets from `place`, `move_and_place` or `Race.new`, when
+  several are true, is only tested.** So is that `==` on shapes ignores the order in which they were
+  drawn.
 - **That different positions get different keys is only tested,** along with how evenly the low bits
   spread, and that every build gives the same few known keys.
 
 Tests also check the claims' words, and the compiler's vector code, from outside:
 - Legal walls, refusals, distances, delays and positions match a plain version that tries each wall
   with a breadth-first search (tests/plain.stet). They're compared in random games with holes, odd
-  shapes, settings and up to nine runners, and for every set of Quoridor walls on a 4 by 4 board.
-  Sets and surveys are reused, as a search would reuse them.
+  shapes, settings, moves with walls and up to nine runners, and for every set of Quoridor walls on a
+  4 by 4 board. On that board, so is every move with a wall after any one or two walls. Sets and
+  surveys are reused, as a search would reuse them.
 - They also match in optimized builds, with AVX-512 where the processor has it and without, on boards
-  of up to 64 by 64 (tests/soak.stet). That covers `delaying`, refused walls, moves, settings
-  and undo.
+  of up to 64 by 64 (tests/soak.stet). That covers `delaying`, refused walls, moves, moves with
+  walls, settings and undo.
 - A race starts within a test's limit of steps even if one of its setup's lists is very long, or one
   shape is a whole 64 by 64 maze (tests/large.tests). The same goes for setting a board that's full
   of walls, and for turns after 20,000 settings.
