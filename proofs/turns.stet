@@ -67,14 +67,10 @@ proof fn turns_are_joined<w, h>(
 
   claim joined.undone(layout) == before
 
-  unfold moved.undone(layout)
-  unfold placed.undone(layout)
   replaced = placed.replaced[before.replaced.size..]
   prove every r in 0..placed.routes.size {
     restored(placed.routes[r], r, replaced) == before.routes[r]
   } by {
     restored_in_parts(placed.routes[r], r, replaced, moving.replaced_count)
   }
-
-  prove all_restored(placed.routes, replaced) == before.routes
 }
