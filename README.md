@@ -162,31 +162,34 @@ or not they share a turn. For a setting it keeps the position that was replaced,
 bytes with ten walls.
 
 ## What's proved and what's tested
-These are proved about the real code, for any shapes, runners and holes, and after any turns and
-undos:
+These are proved about the real code, on sixteen sizes of board (see below), for any shapes, runners
+and holes, and after any turns and undos:
 - **Every runner always has a route,** and `distance` is the length of its shortest.
 - **A wall is offered, and accepted, exactly when it's legal.** Placing it builds that wall alone,
-  and moves nobody. A loop over a set visits each of its walls once, `count` says how many they are,
-  and two sets are equal exactly if they have the same walls.
+  and moves nobody.
+- **A loop over a set visits each of its walls once,** and `count` says how many there are. Two sets
+  are equal exactly if they have the same walls.
 - **Delays are exact.** After `place`, each runner's distance has grown by what the survey said, and
   `delaying` has just the legal walls that delay someone. It doesn't matter what a reused set or
   survey held.
 - **Undo restores the whole race,** with its position and its key, after a wall, a move, a move with
   a wall or a setting, however deep a search goes.
+- **A move is accepted exactly when** it's to a cell from which that runner has a route. It changes
+  only that runner.
 - **A move with a wall is accepted exactly when** the move alone would be, and the wall is legal with
   the runner on its new cell. It's then one turn, which moves just that runner and builds just that
-  wall. A refusal changes nothing, and gives the move's reason if it has one, or else a true reason
-  for the wall. A good move with an offered wall is refused only for trapping the runner that moved.
+  wall. A good move with an offered wall is refused only for trapping the runner that moved.
+- **A refused wall, move or move with a wall changes nothing,** and the reason that's given is true.
+  If both halves of a turn are bad, it's the move's reason. If a wall would trap several runners, it
+  names the first.
 - **Reading gives the walls that stand and the runners' cells,** with each wall once and in order.
 - **A position is accepted exactly when** it has a cell and a route for each runner, and its walls fit
   and neither overlap nor cross. The race then has just those walls and cells. A refusal changes
-  nothing, and gives the first reason that applies. A position that was read is always accepted by a
-  race on the same board, and reads back the same.
+  nothing, and gives the first reason that applies.
+- **A position that was read can always be set,** in any race with the same board, shapes and goals,
+  and then reads back the same.
 - **The key, the legal walls, the distances and the delays depend only on the position,** among races
-  that have the same tables for their board, shapes and goals. No call changes those tables.
-- **A refused wall or move changes nothing,** and the reason that's given is true. Of the runners
-  that a wall would trap, it names the first. A move is accepted exactly when it's to a cell that has
-  a route, and changes only that runner.
+  with the same board, shapes and goals.
 - **A new race has the setup's cells, starts and goals, and no walls.** A setup is refused exactly if
   it has a cell that's off the board, a start or a goal in a hole, or a runner with no route.
   `position` and `can_step` agree with the board.
@@ -205,13 +208,16 @@ The proofs stop here:
 - **Each size of board is proved separately.** proved.stet lists sixteen, from 1 by 1 to 64 by 64 and
   131 by 3, and has 9 by 9 and 11 by 11 among them. No other size is proved until you add it there and
   `stet prove` passes.
-- **They're about calls that return.** That no call panics or runs forever is only tested. Indexes
-  and arithmetic are checked at run time where the compiler can't show that they're safe. It's a
-  panic to name a runner that doesn't exist, to undo when there's no turn, to make an empty shape or a
-  segment with a negative x or y, or to start a race whose width or height is 0.
-- **Which kind of reason a wall or a setup gets from `place`, `move_and_place` or `Race.new`, when
-  several are true, is only tested.** So is that `==` on shapes ignores the order in which they were
-  drawn.
+- **"The same board, shapes and goals" means equal tables,** which `Race.new` works out from the
+  setup and no later call changes. So a race and its copies always qualify. That two races which
+  were started from one setup get equal tables is only tested.
+- **The proofs are about calls that return.** That no call panics or runs forever is only tested.
+  Indexes and arithmetic are checked at run time where the compiler can't show that they're safe.
+  It's a panic to name a runner that doesn't exist, to undo when there's no turn, to make an empty
+  shape or a segment with a negative x or y, or to start a race whose width or height is 0.
+- **If a wall both overlaps and crosses, or a setup has several faults, the choice of reason is only
+  tested.** That goes for `place`, `move_and_place` and `Race.new`.
+- **That `==` on shapes ignores the order in which they were drawn is only tested.**
 - **That different positions get different keys is only tested,** along with how evenly the low bits
   spread, and that every build gives the same few known keys.
 
