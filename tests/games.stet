@@ -110,7 +110,7 @@ pub fn random_setup(edit rng: Rng, width: Int, height: Int) -> Setup {
 }
 
 // A line, a closed box, or a few segments that may bend, branch or not touch at all.
-fn random_shape(edit rng: Rng) -> Shape {
+pub fn random_shape(edit rng: Rng) -> Shape {
   match rng.below(8) {
     0 | 1 => Shape.horizontal(rng.between(1, 3))
     2 | 3 => Shape.vertical(rng.between(1, 3))

@@ -3,7 +3,7 @@
 //
 // The board is drawn on a grid of twice its size, where the cell (x, y) is the point
 // (2x + 1, 2y + 1). A wall is the set of points that it fills between the cells.
-import walls { Cell, Position, PositionError, Refusal, Setup, Wall }
+import walls { Cell, Position, PositionError, Refusal, Segment, Setup, Wall }
 
 type Point = (Int, Int)
 
@@ -20,6 +20,25 @@ pub data Plain {
 
 pub fn Plain.new(width: Int, height: Int, setup: Setup) -> Plain {
   Plain { width, height, setup, positions: setup.runners.map(runner => runner.start) }
+}
+
+// Two games have the same rules exactly if these are equal. A set has no order and no repeats.
+pub data Rules {
+  width: Int,
+  height: Int,
+  holes: Set<Cell>,
+  shapes: List<Set<Segment>>,
+  goals: List<Set<Cell>>,
+}
+
+pub fn Rules.new(width: Int, height: Int, setup: Setup) -> Rules {
+  Rules {
+    width,
+    height,
+    holes: Set.of(setup.holes),
+    shapes: setup.shapes.map(shape => Set.of(shape.segments)),
+    goals: setup.runners.map(runner => Set.of(runner.goals)),
+  }
 }
 
 pub fn Plain.has_cell(self, cell: Cell) -> Bool {
