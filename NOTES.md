@@ -25,6 +25,8 @@
 8. Among races with the same board size and setup, the same position has the same key in every run,
    build and processor. Games keep keys in files, so no change may give a position another key.
 9. An accepted move with a wall is one turn, which moves just that runner and builds just that wall.
+10. Races with the same rules have the same `rules_key`, whatever has been played, in every run,
+    build and processor. Games keep it in files, so no change may give any rules another.
 
 ## Other rules
 - A wall fits if each of its segments lies between two cells, so none runs along the rim or a hole.
@@ -42,6 +44,7 @@
 - A position is the walls that stand, each with its shape's number and place, and each runner's
   cell. Different walls on the same segments make different positions, and so do swapped runners.
 - Different positions share a key no more often than random numbers would, even in its low bits.
+- A shape that fits nowhere, or that repeats another, is still part of the rules.
 - Setting a position is one turn, even if nothing differs. Routes are judged only in the finished
   position.
 - A bad position is refused for the first of these that applies: the number of cells, the first

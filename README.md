@@ -98,6 +98,7 @@ no part of it, and nor is whose turn it is.
 |-|-|
 | `read_position()` | Returns the position, with its walls by shape, then y, then x. So two that were read are equal exactly if they're the same. |
 | `key()` | Returns a `u64` for the position. Its low bits alone make a good table index. |
+| `rules_key()` | Returns a `u64` for the rules, to keep with a book. |
 | `set_position(position)` | Replaces every wall and moves every runner, or fails with a `PositionError` and changes nothing. The walls may be in any order. |
 
 With the same size of board and the same setup, a position has the same key in every run, build and
@@ -105,6 +106,19 @@ processor, so you can keep an opening book. **Keys can collide,** about as often
 numbers do: among a billion positions, the chance that any two share a key is about 3%. A key is no
 defense against someone who looks for a collision. Where one would matter, compare the positions
 too. Keep whose turn it is and the walls in hand beside the key, as demo/player.stet does.
+
+**Store `rules_key()` with your book, and compare it when you load the book.** Neither a position
+nor its key says anything about the rules, so after a change of rules an old book would give wrong
+answers without warning. The rules' key depends on just these:
+- the board's width and height
+- the holes, in any order and with any repeats
+- the shapes in their order, however each was drawn
+- each runner's goals, in the runners' order, and in any order and with any repeats for one runner
+
+Where the runners start doesn't matter, and nor does any turn. It's the same in every run, build and
+processor, and no later version will change it. Different rules share one about as often as random
+64-bit numbers do. Each call works it out afresh, so keep it out of a search. Rules that are your
+game's own, such as jumps and wall supplies, need a number of your own.
 
 Setting is one turn, even if nothing differs, and one `undo` takes it all back. So a game that sets
 positions can't tell whose turn it is from `turn_count()`. Routes are judged only in the finished

@@ -46,6 +46,19 @@ pub fn Race.read_position(self) -> Position {
 // numbers are equal. Any of its bits will do for a table's index.
 pub inline fn Race.key(self) -> u64 { keys.key_of(@key_sum) }
 
+// A number for the rules, to keep with an opening book, since a position's key says nothing of
+// them. It depends on just the board's size and holes, the shapes and each runner's goals, and is
+// the same on any machine. Different rules share one as rarely as two random numbers are equal.
+pub fn Race.rules_key(self) -> u64 {
+  holes = grid_of<w, h>(cell => @layout.number_of(cell) is none)
+  goals = @layout.goals.map(own => grid_of<w, h>(cell => own.has(cell.x, cell.y)))
+  keys.of_rules<w, h>(holes, @layout.shapes, goals)
+}
+
+fn grid_of<w, h>(is_in: fn(Cell) -> Bool) -> keys.Grid {
+  List.filled_by(w * h, i => is_in(Cell { x: i % w, y: i / w }))
+}
+
 // Replaces all of the walls and moves every runner, as one turn. The walls may be in any order. If
 // the position is a bad one, this fails and changes nothing.
 pub fn Race.set_position(edit self, position: Position) fails PositionError {

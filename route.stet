@@ -5,7 +5,7 @@
 // routes, and a wall that cuts both nearly always cuts the rest.
 part proofs/route
 
-import ./bits { Bits, Cells, nodes_of, only, pair }
+import ./bits { Bits, Cells, nodes_of, only, pair, stride }
 import ./edges { Edges, Maze, above_left, above_right, cuts, edges_among, graph_of, is_walled }
 import ./proofs/waves { Walk, Wave }
 import ./rings { AnyInt, Ring }
@@ -105,6 +105,13 @@ pub inline fn TwoWays.of(cells: Cells<w, h>) -> TwoWays<w, h> {
   }
 
   TwoWays { even, odd }
+}
+
+pub fn TwoWays.has(self, x: Int, y: Int) -> Bool {
+  require 0 <= x < w, 0 <= y < h
+
+  number = stride<w>() * y + x
+  if number % 2 == 0 { @even.has(0, number / 2) } else { @odd.has(0, number / 2) }
 }
 
 // Reversing the bits takes each post to its place on the turned board, and a cell's bottom right

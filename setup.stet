@@ -41,6 +41,8 @@ pub fn Shape.of(segments: [Segment]) -> Shape {
   }
 
   moved = segments.map(s => Segment { side: s.side, x: s.x - x, y: s.y - y })
+
+  // Games keep the rules' key in files, and it depends on this order.
   sorted = Set.of(moved).keys().sorted_by(s => (s.y, s.x, s.side is :left))
   shape = Shape { segments: sorted }
   prove shape.is_drawn_as(segments, Cell { x, y })

@@ -4,9 +4,6 @@ import walls { Race, Runner, Segment, Setup, Shape, Wall }
 import ./games { disturbed, quoridor, random_cell, random_setup, random_shape, wall_near }
 import ./plain { Rules }
 
-// The only number that a game can store with its book.
-fn stamp<w, h>(race: Race<w, h>) -> u64 { race.key() }
-
 test "longer walls leave a position's key alone, but the book can tell" {
   longer = Setup { ..quoridor(9, 9), shapes: [Shape.horizontal(3), Shape.vertical(3)] }
   var short = Race<9, 9>.new(quoridor(9, 9)), long = Race<9, 9>.new(longer)
@@ -15,7 +12,7 @@ test "longer walls leave a position's key alone, but the book can tell" {
   expect short.distance(0) == 9 and short.distance(1) == 9
   expect long.distance(0) == 10 and long.distance(1) == 10
   expect short.key() == 0x9901_c733_0ce1_5dbc and long.key() == 0x9901_c733_0ce1_5dbc
-  expect stamp(short) != stamp(long)
+  expect short.rules_key() != long.rules_key()
 }
 
 // The same rules, with other starts, and with the cells and segments shuffled and repeated.
@@ -76,14 +73,14 @@ fn play_on<w, h>(edit rng: Rng, edit race: Race<w, h>, shapes: Int) {
 // Starts a race if the setup is a good one, and compares it with all that were started before.
 fn compare_with_earlier<w, h>(edit rng: Rng, setup: Setup, edit earlier: List<(Rules, u64)>) {
   var race = Race<w, h>.new(setup) catch _ { return }
-  (rules, number) = (Rules.new(w, h, setup), stamp(race))
+  (rules, number) = (Rules.new(w, h, setup), race.rules_key())
   for (other_rules, other_number) in earlier {
     expect (number == other_number) == (rules == other_rules)
   }
 
   for _ in 0..10 {
     play_on(edit rng, edit race, setup.shapes.size)
-    expect stamp(race) == number
+    expect race.rules_key() == number
   }
 
   earlier.push((rules, number))
