@@ -38,6 +38,8 @@ test "any of a setup's lists can be long" {
   }
 
   var race = Race<3, 3>.new(setup)
+  expect race.rules_key() != Race<3, 3>.new(games.quoridor(3, 3)).rules_key()
+
   wall = Wall { shape: 0, x: 0, y: 1 }
   expect race.legal_walls().has(wall) and race.survey().delay(wall, 0) == 0
   race.place(wall)

@@ -1,6 +1,7 @@
 // Reading a race's position, its key, and setting it, in cases that were worked out by hand.
 import walls { Cell, Position, PositionError, Race, Setup, Shape, Wall }
 import ./games { quoridor }
+import ./spread { expect_even_spread }
 
 const starts = [(4, 8), (4, 0)]
 
@@ -89,18 +90,10 @@ test "each pair of walls has one position and one key, in either order" {
   expect ways == 15_904 and positions.size == 7_952 and keys.size == 7_952
 }
 
-// Among n random numbers of b bits, n(n - 1) / 2^(b + 1) pairs are equal on average. The standard
-// deviation is about the square root of that, and this allows four.
 test "a key's low bits spread similar positions as random numbers would" {
   var keys = Set<u64>()
   each_pair(race => { keys.add(race.key()) })
-  for bits in 1..=24 {
-    var slots = Map<u64, Int>()
-    for key in keys { slots.increment(key % (u64(1) << bits)) }
-    pairs = slots.values().sum(count => count * (count - 1) / 2)
-    expected = F64(keys.size * (keys.size - 1) / 2) / F64(1 << bits)
-    expect (F64(pairs) - expected).abs() < 4.0 * expected.sqrt()
-  }
+  expect_even_spread(keys)
 }
 
 fn key_with_runners(cells: [(Int, Int)]) -> u64 {

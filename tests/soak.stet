@@ -2,7 +2,7 @@
 // tests run vector code a lane at a time, so only this one tries the processor's own instructions.
 import random { Rng }
 import walls { Cell, Race, Refusal, Setup, Survey, Wall, WallSet }
-import ./games { disturbed, nearby_cell, quoridor, random_setup, wall_near }
+import ./games { disturbed, nearby_cell, quarry, quoridor, random_setup, wall_near }
 import ./plain { Plain }
 
 // Every game on one size of board shares these, as the positions of a search would.
@@ -190,17 +190,22 @@ fn expect_every_kind(refusals: Map<Refusal, Int>) {
   }
 }
 
-// tests/positions.tests has the same key, from a build that isn't optimized.
-fn expect_known_key() {
+// tests/positions.tests and tests/books.tests have the same keys, from a build that isn't
+// optimized.
+fn expect_known_keys() {
   var race = Race<9, 9>.new(quoridor(9, 9))
   race.place(Wall { shape: 1, x: 2, y: 3 })
   race.place(Wall { shape: 0, x: 3, y: 1 })
   race.move_runner(0, Cell { x: 4, y: 7 })
   confirm<9, 9>(race.key() == 0xbebf_9083_7d41_3352, "this build's key and the known one")
+  confirm<11, 11>(
+    Race<11, 11>.new(quarry()).rules_key() == 0x9904_44c5_a5f7_c582,
+    "this build's key for the rules and the known one",
+  )
 }
 
 fn main() {
-  expect_known_key()
+  expect_known_keys()
   expect_every_kind(soak<5, 4>(2000))
   expect_every_kind(soak<9, 9>(100))
   expect_every_kind(soak<11, 11>(12))
