@@ -1,7 +1,7 @@
 // A game that keeps an opening book has to be able to tell when its rules have changed.
 import random { Rng }
 import walls { Cell, Race, Runner, Segment, Setup, Shape, Wall }
-import ./games { disturbed, quarry, quoridor, random_cell, random_setup, random_shape, wall_near }
+import ./games { play_on, quarry, quoridor, random_cell, random_setup, random_shape }
 import ./plain { Rules }
 import ./spread { expect_even_spread }
 
@@ -157,19 +157,6 @@ fn amended(edit rng: Rng, take setup: Setup) -> Setup {
   }
 
   setup
-}
-
-// Tries a turn of any kind, or takes one back.
-fn play_on<w, h>(edit rng: Rng, edit race: Race<w, h>, shapes: Int) {
-  (runner, to) = (rng.below(race.runner_count()), random_cell(edit rng, w, h))
-  wall = wall_near(edit rng, to, shapes)
-  match rng.below(5) {
-    0 => race.place(wall) catch _ {}
-    1 => race.move_runner(runner, to) catch _ {}
-    2 => race.move_and_place(runner, to, wall) catch _ {}
-    3 => race.set_position(disturbed(edit rng, race.read_position(), shapes, w, h)) catch _ {}
-    else => if race.turn_count() > 0 { race.undo() }
-  }
 }
 
 // Starts a race if the setup is a good one, and compares it with all that were started before.

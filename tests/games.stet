@@ -88,6 +88,19 @@ pub fn disturbed(
   Position { walls, cells }
 }
 
+// Tries a turn of any kind, or takes one back.
+pub fn play_on<w, h>(edit rng: Rng, edit race: Race<w, h>, shapes: Int) {
+  (runner, to) = (rng.below(race.runner_count()), random_cell(edit rng, w, h))
+  wall = wall_near(edit rng, to, shapes)
+  match rng.below(5) {
+    0 => race.place(wall) catch _ {}
+    1 => race.move_runner(runner, to) catch _ {}
+    2 => race.move_and_place(runner, to, wall) catch _ {}
+    3 => race.set_position(disturbed(edit rng, race.read_position(), shapes, w, h)) catch _ {}
+    else => if race.turn_count() > 0 { race.undo() }
+  }
+}
+
 // Any holes, shapes, runners and goals. The holes may leave a runner with no route.
 pub fn random_setup(edit rng: Rng, width: Int, height: Int) -> Setup {
   var setup = Setup { shapes: [], runners: [] }
