@@ -19,7 +19,7 @@
 5. A wall, a move or a position that is refused changes nothing. If a move with a wall is refused,
    neither half happens.
 6. Legal walls, distances, delays and the key depend only on the position, whatever walls, moves,
-   settings and undos led to it.
+   settings, undos and forgetting led to it.
 7. A position is accepted exactly when each runner is on a cell and has a route, and its walls fit
    and neither overlap nor cross. Reading then gives those walls and cells.
 8. Among races with the same board size and setup, the same position has the same key in every run,
@@ -27,6 +27,8 @@
 9. An accepted move with a wall is one turn, which moves just that runner and builds just that wall.
 10. Races with the same rules have the same `rules_key`, whatever has been played, in every run,
     build and processor. Games keep it in files, so no change may give any rules another.
+11. Forgetting changes neither the position nor its key, legal walls, distances or delays, and one
+    undo still takes back just one later turn. A race never forgets unless it's told to.
 
 ## Other rules
 - A wall fits if each of its segments lies between two cells, so none runs along the rim or a hole.

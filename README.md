@@ -78,6 +78,7 @@ same grid point. Runners never block each other. Turns, jumps and wall supplies 
 | `move_runner(runner, cell)` | Puts a runner on any cell from which it has a route, or fails. |
 | `move_and_place(runner, cell, wall)` | Does both as one turn, or fails with a `Refusal` and does neither. |
 | `undo()` | Takes back the latest turn: a wall, a move, a move with a wall, or a setting. `turn_count()` says how many there are. |
+| `forget_past()` | Stays in the position and sets `turn_count()` to 0, which frees the memory of those turns. |
 | `distance(runner)`, `position(runner)` | Look up what's already known, with no search. |
 | `can_step(from, to)` | Says whether two cells are neighbors with no wall between them. |
 
@@ -89,6 +90,12 @@ Any cell that the runner could move to makes a turn with any wall that's offered
 wall would shut the runner in on its new cell.** That fails with `traps(runner)`, so a search that
 picks both from one look has to catch it and go on to its next choice. A runner may also step out of
 a pocket and close it, with a wall that wasn't offered while it stood inside.
+
+**A race keeps every turn until it's undone or forgotten.** If you won't go back, as in a pass over a
+file of positions, call `forget_past()` now and then, and the race stays the same size however long
+it's used. Forgetting isn't a turn, and changes nothing if there are none. Later turns count from 1,
+and can be undone as far as that position, so don't forget in the middle of a search. A copy that was
+made earlier keeps its own past.
 
 ## Positions and keys
 A `Position` is plain data: the `walls` that stand, and the runners' `cells`. How it was reached is
@@ -121,8 +128,8 @@ processor, and no later version will change it. Different rules share one about 
 game's own, such as jumps and wall supplies, need a number of your own.
 
 Setting is one turn, even if nothing differs, and one `undo` takes it all back. So a game that sets
-positions can't tell whose turn it is from `turn_count()`. Routes are judged only in the finished
-position. A bad position is refused for the first of these that applies:
+positions, or forgets, can't tell whose turn it is from `turn_count()`. Routes are judged only in the
+finished position. A bad position is refused for the first of these that applies:
 1. `wrong_cell_count`: there isn't exactly one cell for each runner.
 2. `not_on_a_cell(runner)`: the first runner that's off the board or in a hole.
 3. `bad_wall(index, refusal)`: the first wall in the list that doesn't fit, or that overlaps or

@@ -397,6 +397,15 @@ pub simd fn Race.undo(edit self) {
   prove before.state().undone(@layout) == @state()
 }
 
+// Frees what undo would need for the turns so far, so that none of them can be taken back. The race
+// stays in its position, with no turns. This isn't a turn itself.
+pub fn Race.forget_past(edit self) {
+  // These are new lists, since `clear` would keep the memory of the longest past that there's been.
+  @history = []
+  @replaced = []
+  @snapshots = []
+}
+
 // A race breaks its claims partway through a turn, so these helpers take its fields and not itself.
 
 // The wall's index, if it fits, and neither overlaps nor crosses another.

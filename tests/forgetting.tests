@@ -1,10 +1,10 @@
 // A race that won't go back has to keep nothing of its past.
 import random { Rng }
 import walls { Cell, Race }
-import ./games { let_go, play_on, random_cell, random_setup }
+import ./games { play_on, random_cell, random_setup }
 
 // `==` looks at all that two races hold, so whatever one kept of its past would show.
-test "a race that lets go holds no more after a long game than after one setting" (seed: u64) {
+test "a race that forgets holds no more after a long game than after one setting" (seed: u64) {
   var rng = random.new(seed)
   setup = random_setup(edit rng, 5, 4)
   start = Race<5, 4>.new(setup) catch _ { return }
@@ -15,8 +15,8 @@ test "a race that lets go holds no more after a long game than after one setting
     position = used.read_position()
     used.set_position(position)
     fresh.set_position(position)
-    let_go(edit used)
-    let_go(edit fresh)
+    used.forget_past()
+    fresh.forget_past()
     expect used == fresh
   }
 }
@@ -39,7 +39,7 @@ test "nor does it hold more after its runners have wandered and come back" (seed
   cells = rested.read_position().cells
   move_all_to(edit used, cells)
   move_all_to(edit rested, cells)
-  let_go(edit used)
-  let_go(edit rested)
+  used.forget_past()
+  rested.forget_past()
   expect used == rested
 }

@@ -145,6 +145,3 @@ pub fn box() -> Shape {
     Segment { side: :left, x: 1, y: 0 },
   ])
 }
-
-// A game would say here that it won't go back, but it has no way to.
-pub fn let_go<w, h>(edit _race: Race<w, h>) {}

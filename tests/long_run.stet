@@ -1,7 +1,7 @@
 // One race goes through millions of positions and moves, and the program has to stay small.
 import unix { Process }
 import walls { Cell, Position, Race, Wall }
-import ./games { let_go, quoridor }
+import ./games { quoridor }
 
 const turns = 5_000_000
 const most_bytes = 20_000_000
@@ -25,13 +25,13 @@ fn main() {
   position = Position { ..race.read_position(), walls }
   for turn in 1..=turns {
     race.set_position(position)
-    let_go(edit race)
+    race.forget_past()
     expect_small(turn, "settings")
   }
 
   for turn in 1..=turns {
     race.move_runner(0, Cell { x: 4, y: 8 - turn % 2 })
-    if turn % 100 == 0 { let_go(edit race) }
+    if turn % 100 == 0 { race.forget_past() }
     expect_small(turn, "moves")
   }
 
