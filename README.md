@@ -49,6 +49,13 @@ fn main() {
   Console.print("The same key: {race.key() == key}")  // false
   race.undo()
   Console.print("The same key: {race.key() == key}")  // true
+
+  // Stay in this position, and free what undo would have needed.
+  race.forget_past()
+  Console.print("{race.turn_count()} turns to take back")  // 0
+
+  // Keep this with a book of keys, and compare it on loading.
+  Console.print("The rules are {race.rules_key().hex(16)}")  // 23533db0a165558f
 }
 ```
 

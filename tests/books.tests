@@ -54,7 +54,7 @@ test "it doesn't matter how the rules are written down, or where the runners sta
     == rules_key_of(with_holes([(8, 4), (0, 4), (8, 4)]))
 }
 
-test "no turn changes the number for the rules" {
+test "neither a turn nor forgetting changes the number for the rules" {
   var race = Race<9, 9>.new(quoridor(9, 9))
   (number, start) = (race.rules_key(), race.read_position())
   race.place(Wall { shape: 0, x: 3, y: 1 })
@@ -66,6 +66,8 @@ test "no turn changes the number for the rules" {
   race.set_position(start)
   expect race.rules_key() == number
   race.undo()
+  expect race.rules_key() == number
+  race.forget_past()
   expect race.rules_key() == number
 }
 

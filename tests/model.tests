@@ -110,6 +110,14 @@ fn expect_same_walls<w, h>(race: Race<w, h>, model: Plain, edit reused: Reused<w
   }
 }
 
+// Each undo goes back to the race before it, all the way to the first.
+fn expect_undone<w, h>(take race: Race<w, h>, earlier: [(Race<w, h>, Plain)]) {
+  for (old_race, _) in reverse earlier {
+    race.undo()
+    expect race == old_race
+  }
+}
+
 fn compare<w, h>(seed: u64) {
   var rng = random.new(seed)
   setup = random_setup(edit rng, w, h)
@@ -141,6 +149,14 @@ fn compare<w, h>(seed: u64) {
       if try_setting(edit rng, edit race, edit model) { earlier.push(before) }
     }
 
+    if rng.below(2 * w * h) == 0 {
+      remembering = copy race
+      race.forget_past()
+      expect race.key() == remembering.key() and race.survey() == remembering.survey()
+      expect_undone(remembering, earlier)
+      earlier.clear()
+    }
+
     expect race.turn_count() == earlier.size
     expect_same(race, model)
 
@@ -155,10 +171,7 @@ fn compare<w, h>(seed: u64) {
     expect race.can_step(from, to) == model.can_step(from, to)
   }
 
-  for (old_race, _) in reverse earlier {
-    race.undo()
-    expect race == old_race
-  }
+  expect_undone(race, earlier)
 }
 
 test "a small board" (seed: u64) { compare<5, 4>(seed) }

@@ -49,6 +49,7 @@ fn Soak.fill_board(edit self, edit rng: Rng, setup: Setup, most_walls: Int) {
     if rng.chance(0.3) { move_someone(edit rng, edit race, edit model) }
     @compare_moves_with_walls(edit race, model)
     if rng.chance(0.3) { @set_nearby(edit rng, edit race, edit model) }
+    if race.turn_count() > 20 { race.forget_past() }
     confirm_position(race, model)
   }
 }
