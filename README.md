@@ -183,11 +183,24 @@ It also runs one search from positions that were played, and again from the same
 Setting groups the walls and the holes afresh. On a 64 by 64 board, that takes up to 0.1 s with
 thousands that don't touch.
 
+**Long mazes on large boards are slow,** so choose your board's size with that in mind. In a maze,
+nearly every wall could trap a runner and needs a flood of its own, which takes many steps over a
+large bitboard. bench/maze.stet has walls of length 1, one runner, and one corridor that winds
+through every cell. A second runner makes finding and playing two or three times slower.
+
+| A corridor on | Finding the legal walls, or a survey | Playing it wall by wall | Setting it |
+|-|-:|-:|-:|
+| 9 by 9 | 0.001 ms | 0.01 ms | 0.002 ms |
+| 19 by 19 | 0.05 ms | 0.5 ms | 0.02 ms |
+| 32 by 32 | 1 ms | 15 ms | 0.07 ms |
+| 64 by 64 | 85 ms | 1 s | 3 ms |
+| 128 by 128 | 4.5 s | 65 s | 65 ms |
+
 The package is meant for boards that people play on. Its tables take about 0.4 × cells² bytes for
 each shape, which is 6 KB at 9 by 9, 55 KB at 19 by 19 and 7 MB at 64 by 64. Copies of a race share
 them. A Quoridor race also keeps about 100 bytes for each wall or move that can be taken back, whether
 or not they share a turn. For a setting it keeps the position that was replaced, which is about 650
-bytes with ten walls.
+bytes with ten walls. `forget_past` frees all of that.
 
 ## What's proved and what's tested
 These are proved about the real code, on sixteen sizes of board (see below), for any shapes, runners
