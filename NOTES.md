@@ -1,13 +1,7 @@
 # Notes
 
 ## Open questions about the spec
-1. **A cell and a wall that are each fine now can trap the runner together.** The ticket for
-   `move_and_place` says that any such pair makes a turn, but rule 1 forbids this one, so it's
-   refused with `traps(runner)`. In Quoridor, place (0, 0, 7). Runner 0 can then move to (1, 8), and
-   the wall (1, 2, 7) is offered, but it would shut that cell in. Is refusing what the owner wants?
-2. **May a runner step out of a pocket and close it in one turn?** That wall isn't offered before
-   the move, so the ticket could mean it as a bad wall. It's accepted, since it leaves every runner
-   a route (rule 2), and a move followed by that wall is accepted too.
+None.
 
 ## Rules that must always hold
 1. No wall that is offered or accepted leaves a runner without a route to a goal.
