@@ -64,6 +64,29 @@ test "keys never change" {
   expect oblong.key() == 0xf055_16ba_a426_deeb
 }
 
+// The sum of many keys, which between them have each runner on every cell and every wall.
+fn sum_of_keys<w, h>() -> u64 {
+  var race = Race<w, h>.new(quoridor(w, h)), sum: u64 = 0
+  for y in 0..h {
+    for x in 0..w {
+      race.set_position(position([], [(x, y), (w - 1 - x, h - 1 - y)]))
+      sum = sum +% race.key()
+      for shape in 0..2 {
+        race.place(wall(shape, x, y)) catch _ { continue }
+        sum = sum +% race.key()
+        race.undo()
+      }
+    }
+  }
+
+  sum
+}
+
+test "no wall's or runner's part of a key ever changes" {
+  expect sum_of_keys<9, 9>() == 0xe2be_1537_af04_dd7f
+  expect sum_of_keys<12, 14>() == 0x6b78_24ed_d882_e8f6
+}
+
 // Visits the position after each way to place two walls in a row.
 fn each_pair(visit: fn(Race<9, 9>)) {
   var race = played([])
