@@ -186,7 +186,8 @@ thousands that don't touch.
 **Long mazes on large boards are slow,** so choose your board's size with that in mind. In a maze,
 nearly every wall could trap a runner and needs a flood of its own, which takes many steps over a
 large bitboard. bench/maze.stet has walls of length 1, one runner, and one corridor that winds
-through every cell. A second runner makes finding and playing two or three times slower.
+through every cell. Change its `side` to time your own board. A second runner makes finding and
+playing two or three times slower.
 
 | A corridor on | Finding the legal walls, or a survey | Playing it wall by wall | Setting it |
 |-|-:|-:|-:|

@@ -1,8 +1,12 @@
-// Times a long maze on boards of several sizes: one corridor that winds through every cell.
+// Times a long maze on a square board: one corridor that winds through every cell.
 import walls { Cell, Position, Race, Runner, Setup, Shape, Wall }
 
+// Change this to time another board. `stet prove` proves the package for whichever size is here, so
+// commit only one that proved.stet lists.
+const side = 64
+
 // Each row is shut off from the one above, except at alternate ends.
-fn corridor(side: Size) -> List<Wall> {
+fn corridor() -> List<Wall> {
   var walls = List<Wall>()
   for y in 1..side {
     gap = if y % 2 == 1 { side - 1 } else { 0 }
@@ -28,14 +32,14 @@ fn best_time<E>(work: fn() fails E) -> Duration {
   times.min() else panic("there has been a round")
 }
 
-fn time_maze<side>() {
+fn main() {
   (first, last) = (Cell { x: 0, y: 0 }, Cell { x: (side % 2) * (side - 1), y: side - 1 })
   start = Race<side, side>.new(Setup {
     shapes: [Shape.horizontal(1), Shape.vertical(1)],
     runners: [Runner { start: first, goals: [last] }],
   })
 
-  walls = corridor(side)
+  walls = corridor()
   var race = copy start
   playing = best_time(() => {
     race = copy start
@@ -59,12 +63,4 @@ fn time_maze<side>() {
   Console.print(
     "{side} by {side}: legal walls {finding}, survey {surveying}, played {playing}, set {setting}"
   )
-}
-
-fn main() {
-  time_maze<9>()
-  time_maze<19>()
-  time_maze<32>()
-  time_maze<64>()
-  time_maze<128>()
 }
