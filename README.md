@@ -205,7 +205,7 @@ bytes with ten walls. `forget_past` frees all of that.
 
 ## What's proved and what's tested
 These are proved about the real code, on sixteen sizes of board (see below), for any shapes, runners
-and holes, and after any turns and undos:
+and holes, and after any turns, undos and forgetting:
 - **Every runner always has a route,** and `distance` is the length of its shortest.
 - **A wall is offered, and accepted, exactly when it's legal.** Placing it builds that wall alone,
   and moves nobody.
@@ -232,6 +232,11 @@ and holes, and after any turns and undos:
   and then reads back the same.
 - **The key, the legal walls, the distances and the delays depend only on the position,** among races
   with the same board, shapes and goals.
+- **Forgetting leaves no turns, and no record for undoing one.** Nothing else changes, so the position,
+  its key, the legal walls, the distances and the delays stay, and later turns can be undone as far as
+  that position. With no turns, it changes nothing at all.
+- **Races with the same rules have the same `rules_key`, whatever is played.** That's for setups with
+  equal shapes, however their holes and goals are ordered or repeated, and wherever the runners start.
 - **A new race has the setup's cells, starts and goals, and no walls.** A setup is refused exactly if
   it has a cell that's off the board, a start or a goal in a hole, or a runner with no route.
   `position` and `can_step` agree with the board.
@@ -261,20 +266,25 @@ The proofs stop here:
   tested.** That goes for `place`, `move_and_place` and `Race.new`.
 - **That `==` on shapes ignores the order in which they were drawn is only tested.**
 - **That different positions get different keys is only tested,** along with how evenly the low bits
-  spread, and that every build gives the same few known keys.
+  spread, and that every build gives the same few known keys. The same goes for different rules and
+  `rules_key`.
+- **That a race which forgets stays the same size is only tested.** Five million settings and five
+  million moves have to stay below 20 MB (test/long-run.sh), and take about 2 MB.
 
 Tests also check the claims' words, and the compiler's vector code, from outside:
 - Legal walls, refusals, distances, delays and positions match a plain version that tries each wall
   with a breadth-first search (tests/plain.stet). They're compared in random games with holes, odd
-  shapes, settings, moves with walls and up to nine runners, and for every set of Quoridor walls on a
-  4 by 4 board. On that board, so is every move with a wall after any one or two walls. Sets and
-  surveys are reused, as a search would reuse them.
+  shapes, settings, moves with walls, forgetting and up to nine runners, and for every set of Quoridor
+  walls on a 4 by 4 board. On that board, so is every move with a wall after any one or two walls. Sets
+  and surveys are reused, as a search would reuse them.
 - They also match in optimized builds, with AVX-512 where the processor has it and without, on boards
   of up to 64 by 64 (tests/soak.stet). That covers `delaying`, refused walls, moves, moves with
-  walls, settings and undo.
+  walls, settings, undo and forgetting.
 - A race starts within a test's limit of steps even if one of its setup's lists is very long, or one
   shape is a whole 64 by 64 maze (tests/large.tests). The same goes for setting a board that's full
   of walls, and for turns after 20,000 settings.
+- Random setups, and small changes to them, share a `rules_key` exactly if they have the same rules
+  (tests/books.tests).
 - Quoridor has 131, 16,677 and 2,062,264 openings of one, two and three moves.
 - The demo plays the same game with its memory as without, and tries fewer moves (test/demo.sh).
 - A new program can add the package and run the example above (test/importer.sh).

@@ -50,13 +50,25 @@ pub inline fn Race.key(self) -> u64 { keys.key_of(@key_sum) }
 // them. It depends on just the board's size and holes, the shapes and each runner's goals, and is
 // the same on any machine. Different rules share one as rarely as two random numbers are equal.
 pub fn Race.rules_key(self) -> u64 {
-  holes = grid_of<w, h>(cell => @layout.number_of(cell) is none)
-  goals = @layout.goals.map(own => grid_of<w, h>(cell => own.has(cell.x, cell.y)))
-  keys.of_rules<w, h>(holes, @layout.shapes, goals)
+  keys.of_rules<w, h>(hole_grid(@layout), @layout.shapes, goal_grids(@layout))
 }
 
-fn grid_of<w, h>(is_in: fn(Cell) -> Bool) -> keys.Grid {
-  List.filled_by(w * h, i => is_in(Cell { x: i % w, y: i / w }))
+fn hole_grid<w, h>(board: Layout<w, h>) -> keys.Grid {
+  claim result.size == w * h
+  claim every i in 0..w * h { result[i] == not is_cell(board.cells, i % w, i / w) }
+
+  List.filled_by(w * h, i => board.number_of(Cell { x: i % w, y: i / w }) is none)
+}
+
+fn goal_grids<w, h>(board: Layout<w, h>) -> List<keys.Grid> {
+  claim result.size == board.goals.size
+  claim every r in 0..result.size {
+    result[r].size == w * h and every i in 0..w * h {
+      result[r][i] == board.goals[r].nodes().has(trips.node_at(number<w>(i % w, i / w)))
+    }
+  }
+
+  board.goals.map(goals => List.filled_by(w * h, i => goals.has(i % w, i / w)))
 }
 
 // Replaces all of the walls and moves every runner, as one turn. The walls may be in any order. If

@@ -164,6 +164,54 @@ pub fn save_then_load<w, h>(saved: Race<w, h>, edit race: Race<w, h>) -> Bool {
   race.read_position() == position
 }
 
+// A race that forgets has no turns, and gives the answers that it gave before. Later turns can be
+// taken back as far as that position.
+pub fn forget_then_search<w, h>(
+  edit race: Race<w, h>,
+  turns: [Turn],
+  wall: Wall,
+  runner: Int,
+) -> Bool {
+  require w > 0, h > 0, 0 <= runner < race.runner_count()
+  claim result
+
+  before = copy race
+  race.forget_past()
+  search(edit race, turns)
+  race.turn_count() == 0
+    and race.read_position() == before.read_position()
+    and agree(race, before, wall, runner)
+}
+
+pub type Call = play(Turn) | undo | forget
+
+// Races that were started with the same rules have the same key for them, whatever is played.
+pub fn keep_their_rules<w, h>(game: Setup, other: Setup, calls: [Call]) -> Bool {
+  require w > 0, h > 0
+  claim if succeeds and walls.have_same_rules(game, other) { result }
+
+  (start, rival) = (Race<w, h>.new(game), Race<w, h>.new(other))
+  proof {
+    if walls.have_same_rules(game, other) { walls.same_rules_key(start, rival, game, other) }
+  }
+
+  var race = copy start
+  for call in calls {
+    invariant race.has_board_of(start)
+
+    match call {
+      :play(:build(wall)) => race.place(wall) catch _ {}
+      :play(:move(runner, to)) => race.move_runner(runner, to) catch _ {}
+      :play(:both(runner, to, wall)) => race.move_and_place(runner, to, wall) catch _ {}
+      :play(:set(position)) => race.set_position(position) catch _ {}
+      :undo => race.undo()
+      :forget => race.forget_past()
+    }
+  }
+
+  race.rules_key() == rival.rules_key()
+}
+
 // Claims are proved for the sizes that something calls them with.
 pub fn on_each_board(game: Setup, turns: [Turn], wall: Wall) {
   try_all<1, 1>(game, turns, wall)
@@ -192,11 +240,13 @@ fn try_all<w, h>(game: Setup, turns: [Turn], wall: Wall) {
   start = copy race
   search(edit race, turns)
   _ = save_then_load(start, edit race)
+  _ = keep_their_rules<w, h>(game, game, turns.map(turn => Call.play(turn)))
   _ = listed(race.legal_walls())
   _ = are_equal(race.legal_walls(), WallSet<w, h>.new())
   if race.runner_count() > 0 {
     _ = race.can_step(race.position(0), Cell { x: wall.x, y: wall.y })
     _ = agree(race, start, wall, 0)
+    _ = forget_then_search(edit race, turns, wall, 0)
     _ = foresee_then_place(edit race, wall, 0)
     _ = look_then_do_both(edit race, 0, Cell { x: wall.x, y: wall.y }, wall)
   }

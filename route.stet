@@ -109,6 +109,7 @@ pub inline fn TwoWays.of(cells: Cells<w, h>) -> TwoWays<w, h> {
 
 pub fn TwoWays.has(self, x: Int, y: Int) -> Bool {
   require 0 <= x < w, 0 <= y < h
+  claim result == @nodes().has(node_at(stride<w>() * y + x))
 
   number = stride<w>() * y + x
   if number % 2 == 0 { @even.has(0, number / 2) } else { @odd.has(0, number / 2) }

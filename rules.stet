@@ -406,3 +406,14 @@ spec fn comes_before(a: Wall, b: Wall) -> Bool {
 internal spec fn Race.has_board_of(self, other: Race<w, h>) -> Bool {
   identical(@layout, other.layout)
 }
+
+// Whether two setups have the same holes, the same shapes and the same goals for each runner,
+// however those cells are listed, and wherever the runners start.
+internal spec fn have_same_rules(a: Setup, b: Setup) -> Bool {
+  a.shapes == b.shapes
+    and (every cell: Cell { a.holes.has(cell) == b.holes.has(cell) })
+    and a.runners.size == b.runners.size
+    and every r in 0..a.runners.size {
+      every cell: Cell { a.runners[r].goals.has(cell) == b.runners[r].goals.has(cell) }
+    }
+}

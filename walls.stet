@@ -400,6 +400,16 @@ pub simd fn Race.undo(edit self) {
 // Frees what undo would need for the turns so far, so that none of them can be taken back. The race
 // stays in its position, with no turns. This isn't a turn itself.
 pub fn Race.forget_past(edit self) {
+  claim @state().has_no_past()
+  claim identical(self, Race {
+    ..old self,
+    history: @history,
+    replaced: @replaced,
+    snapshots: @snapshots,
+  })
+
+  claim if (old self).turn_count() == 0 { identical(self, old self) }
+
   // These are new lists, since `clear` would keep the memory of the longest past that there's been.
   @history = []
   @replaced = []

@@ -493,3 +493,34 @@ internal proof fn accepts_its_own<w, h>(race: Race<w, h>, other: Race<w, h>, pos
     journey_is_trip(other, r)
   }
 }
+
+// Races that began with the same rules spell them out alike.
+internal proof fn same_rules_key<w, h>(a: Race<w, h>, b: Race<w, h>, game: Setup, other: Setup) {
+  require a.begins(game), b.begins(other), have_same_rules(game, other)
+  claim a.rules_key() == b.rules_key()
+
+  unfold a.begins(game)
+  unfold b.begins(other)
+  prove every x in 0..w {
+    every y in 0..h { is_listed(game.holes, x, y) == is_listed(other.holes, x, y) }
+  } by {
+    prove game.holes.has(Cell { x, y }) == other.holes.has(Cell { x, y })
+  }
+
+  prove hole_grid(a.layout) == hole_grid(b.layout)
+  prove every r in 0..a.routes.size {
+    every x in 0..w {
+      every y in 0..h { a.journey(r).is_goal(x, y) == b.journey(r).is_goal(x, y) }
+    }
+  } by {
+    prove game.runners[r].goals.has(Cell { x, y }) == other.runners[r].goals.has(Cell { x, y })
+  }
+
+  prove every r in 0..a.routes.size { goal_grids(a.layout)[r] == goal_grids(b.layout)[r] } by {
+    prove every i in 0..w * h { goal_grids(a.layout)[r][i] == goal_grids(b.layout)[r][i] } by {
+      prove a.journey(r).is_goal(i % w, i / w) == b.journey(r).is_goal(i % w, i / w)
+    }
+  }
+
+  prove goal_grids(a.layout) == goal_grids(b.layout)
+}

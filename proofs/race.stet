@@ -99,7 +99,12 @@ spec fn State.is_sound(self, layout: Layout<w, h>) -> Bool {
   decreases @history.size
 
   @is_right(layout)
-    and (@history.size == 0 or (@undone(layout) is some(earlier) and earlier.is_sound(layout)))
+    and (@has_no_past() or (@undone(layout) is some(earlier) and earlier.is_sound(layout)))
+}
+
+// Whether there's no turn, and nothing is kept for undoing one.
+spec fn State.has_no_past(self) -> Bool {
+  @history.size == 0 and @replaced.size == 0 and @snapshots.size == 0
 }
 
 spec fn State.is_right(self, layout: Layout<w, h>) -> Bool {
