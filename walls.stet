@@ -292,6 +292,8 @@ pub simd fn Race.place(edit self, wall: Wall) fails Refusal {
     route.has_a_route(@routes[r], @open, @layout.goals[r])
   }
 
+  // This spares the next step a long search.
+  prove @state().is_sound(@layout) by { unfold @state().is_sound(@layout) }
   proof wall_is_built(before, self, wall)
 }
 
