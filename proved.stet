@@ -197,6 +197,7 @@ pub fn keep_their_rules<w, h>(game: Setup, other: Setup, calls: [Call]) -> Bool 
 
   var race = copy start
   for call in calls {
+    // The key comes from the tables alone, and no call changes them.
     invariant race.has_board_of(start)
 
     match call {

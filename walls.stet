@@ -293,7 +293,7 @@ pub simd fn Race.place(edit self, wall: Wall) fails Refusal {
   }
 
   // This spares the next step a long search.
-  prove @state().is_sound(@layout) by { unfold @state().is_sound(@layout) }
+  prove @state().is_sound(@layout)
   proof wall_is_built(before, self, wall)
 }
 
